@@ -1,0 +1,25 @@
+// Helpers for the tests that run the whole server. Its clock starts at 09:00 UTC on 2027-03-01.
+import server/scenarios { Reply, TestClient, as_user }
+
+pub const token_settings: [Str] = ["FEED_TOKENS=wire:token-of-wire-for-tests"]
+
+fn holder(name: Str) -> TestClient {
+  as_user(name).with_header("authorization", "Bearer token-of-{name}-for-tests")
+}
+
+pub fn feed() -> TestClient { holder("wire") }
+
+// A time on the day of the tests, such as "08:15:00".
+pub fn today(clock: Str) -> Text { "2027-03-01T{clock}Z" }
+
+pub fn rate(currency: Str, aed_per_unit: Str, at: Str) -> Text {
+  `{"currency":"` + currency + `","aed_per_unit":` + aed_per_unit + `,"at":"` + today(at) + `"}`
+}
+
+pub fn post_rates(rates: [Text]) -> Reply {
+  feed().post("/rates", `{"rates":[` + rates.join(",") + "]}")
+}
+
+pub fn is_refused(reply: Reply, field: Str) -> Bool {
+  reply.status() == 400 and reply.text_at("field") == field
+}

@@ -20,6 +20,24 @@ pub fn post_rates(rates: [Text]) -> Reply {
   feed().post("/rates", `{"rates":[` + rates.join(",") + "]}")
 }
 
+// The fields of a price for one gram of pure gold.
+pub fn gram_at(price: Str, currency: Str = "AED") -> Text {
+  `"price":`
+    + price
+    + `,"currency":"`
+    + currency
+    + `","weight":1,"unit":"gram","purity":{"karat":24}`
+}
+
+pub fn quote(dealer: Str, side: Str, terms: Str, at: Str, expires: Str) -> Text {
+  times = `"at":"` + today(at) + `","expires":"` + today(expires) + `"`
+  `{"dealer":"` + dealer + `","side":"` + side + `",` + terms + "," + times + "}"
+}
+
+pub fn post_quotes(quotes: [Text]) -> Reply {
+  feed().post("/quotes", `{"quotes":[` + quotes.join(",") + "]}")
+}
+
 pub fn is_refused(reply: Reply, field: Str) -> Bool {
   reply.status() == 400 and reply.text_at("field") == field
 }

@@ -1,6 +1,6 @@
 // These tests run the real server on a simulated network, disk and clock.
 import server/scenarios { anonymous }
-import ./client { is_refused, post_rates, rate }
+import ./client { gram_at, is_refused, post_quotes, post_rates, quote, rate }
 
 with scenarios
 
@@ -26,5 +26,29 @@ test "a bad rate is refused" {
     ] {
       expect is_refused(post_rates([bad]), "rates[0].{field}")
     }
+  })
+}
+
+test "a feed posts quotes, and a bad one is refused" {
+  with_server(() => {
+    good = quote("noor", "ask", gram_at("300"), "08:00:00", "08:10:00")
+    expect post_quotes([good, good]).int_at("saved") == 2
+    for (was, bad, field) in [
+      ("noor", "Noor", "dealer"),
+      ("ask", "sell", "side"),
+      ("300", "0", "price"),
+      ("300", "300.0000001", "price"),
+      (`"weight":1`, `"weight":0`, "weight"),
+      (`"gram"`, `"ounce"`, "unit"),
+      (`"karat":24`, `"karat":25`, "purity.karat"),
+      (`"karat":24`, `"fineness":0.995`, "purity.fineness"),
+      (`"karat":24`, `"fineness":1000.1`, "purity.fineness"),
+      ("08:00:00", "12:00:00", "at"),
+      ("08:10:00", "07:59:59", "expires"),
+    ] {
+      expect is_refused(post_quotes([good, good.replace(was, bad)]), "quotes[1].{field}")
+    }
+
+    expect is_refused(post_quotes(List.filled(1001, good)), "quotes")
   })
 }

@@ -2,17 +2,33 @@
 import server/saved_state { Tx }
 import server/store { OnDisk, Table }
 import ./access
-import ./money { Currency, ExchangeRate }
+import ./gold { Terms }
+import ./market { Quote, Rate, Side }
+import ./money { ExchangeRate }
 
 // Who sent a row, and when it arrived.
 pub data Receipt { sender: Text, at: Moment }
 
-// The currency, the timestamp and the number.
+// A side's name, a dealer and a product. Each quote in a series replaces the one before it.
+pub type Series = (Text, Text, Text)
+
+// The series, the timestamp and the row's number.
+pub type QuoteKey = (Text, Text, Text, Moment, Int)
+pub data QuoteRow { terms: Terms, expires: Moment, receipt: Receipt }
+
+// The currency, the timestamp and the row's number.
 pub type RateKey = (Text, Moment, Int)
 pub data RateRow { aed_per_unit: ExchangeRate, receipt: Receipt }
 
+pub data Listed {}
+
 pub type State {
+  pub readonly quotes: Table<QuoteKey, QuoteRow, OnDisk> = Table(),
   pub readonly rates: Table<RateKey, RateRow, OnDisk> = Table(),
+
+  // Every series that has a quote, and every currency that has a rate.
+  pub readonly series: Table<Series, Listed> = Table(),
+  pub readonly currencies: Table<Text, Listed> = Table(),
 
   // Rows are numbered as they arrive, which settles the order of two with the same timestamp.
   last_number: Int = 0,
@@ -24,19 +40,41 @@ pub const database = saved_state.Database<State>.new()
 
 pub fn receipt(tx: Tx) -> Receipt { Receipt { sender: tx.user_id, at: tx.now } }
 
-pub fn State.add_rate(edit self, currency: Currency, at: Moment, take row: RateRow) {
+pub fn State.add_quote(edit self, side: Side, quote: Quote, take receipt: Receipt) {
+  series: Series = (side.name, quote.dealer, quote.product)
+  if not @series.has(series) { @series.insert(series, Listed {}) }
+
   @last_number += 1
-  @rates.insert((currency, at, @last_number), row)
+  key: QuoteKey = (side.name, quote.dealer, quote.product, quote.at, @last_number)
+  @quotes.insert(key, QuoteRow { terms: quote.terms, expires: quote.expires, receipt })
+}
+
+pub fn State.add_rate(edit self, rate: Rate, take receipt: Receipt) {
+  if not @currencies.has(rate.currency) { @currencies.insert(rate.currency, Listed {}) }
+
+  @last_number += 1
+  key: RateKey = (rate.currency, rate.at, @last_number)
+  @rates.insert(key, RateRow { aed_per_unit: rate.aed_per_unit, receipt })
 }
 
 pub State is saved_state.Stored {
   fn rules(before: State, after: State, edit tx: Tx) {
-    State { rates, last_number: _ } = after
+    State { quotes, rates, series, currencies, last_number: _ } = after
 
-    only_added = rates.all_old_rows(before.rates, _ => false)
+    only_added = quotes.all_old_rows(before.quotes, _ => false)
+      and rates.all_old_rows(before.rates, _ => false)
+      and series.all_old_rows(before.series, _ => false)
+      and currencies.all_old_rows(before.currencies, _ => false)
     tx.guard_rule("nothing that was accepted is altered or removed", only_added)
 
-    by_feed = tx.role == access.feed_role or rates.all_changes(before.rates, (_, _, _) => false)
+    // A search for the best price goes through these lists, and would miss any other row.
+    listed = quotes.all_changes(before.quotes, (key, _, _) => series.has((key.0, key.1, key.2)))
+      and rates.all_changes(before.rates, (key, _, _) => currencies.has(key.0))
+    tx.guard_rule("every series and currency is listed", listed)
+
+    is_feed = tx.role == access.feed_role
+    by_feed = quotes.all_changes(before.quotes, (_, _, _) => is_feed)
+      and rates.all_changes(before.rates, (_, _, _) => is_feed)
     tx.guard_rule("only a feed posts quotes and rates", by_feed)
   }
 }

@@ -1,0 +1,58 @@
+// These tests break each rule on purpose. The routes never do, so nothing else would notice if a
+// rule were weakened.
+
+const start = Moment.epoch()
+
+fn sent() -> Receipt { Receipt { sender: "wire", at: start } }
+
+fn terms() -> Terms {
+  Terms { price: 300, currency: "AED", weight: 1, unit: :gram, purity: :karat(24) }
+}
+
+fn add_quote(edit state: State) {
+  quote = Quote { dealer: "noor", product: "", terms: terms(), at: start, expires: start + 1m }
+  state.add_quote(:ask, quote, sent())
+}
+
+fn add_rate(edit state: State) {
+  state.add_rate(Rate { currency: "USD", aed_per_unit: 4, at: start }, sent())
+}
+
+// Returns whether the rules let someone in this role make the edit, to a State with one of each
+// row.
+fn is_allowed(role: Int, make_edit: fn(edit State)) -> Bool {
+  var before = State {}
+  add_quote(edit before)
+  add_rate(edit before)
+  var after = copy before, tx = saved_state.fake_tx("someone", start, role)
+  make_edit(edit after)
+  saved_state.run_rules(before, after, edit tx)
+  tx.broken_rule is none
+}
+
+test "nothing that was accepted is altered or removed" {
+  feed = access.feed_role
+  expect not is_allowed(feed, state => state.quotes.remove(("ask", "noor", "", start, 1)))
+  expect not is_allowed(feed, state => state.series.remove(("ask", "noor", "")))
+  expect not is_allowed(feed, state => state.currencies.remove("USD"))
+  expect not is_allowed(feed, state => {
+    state.rates.put(("USD", start, 2), RateRow { aed_per_unit: 5, receipt: sent() })
+  })
+}
+
+test "every series and currency is listed" {
+  expect not is_allowed(access.feed_role, state => {
+    row = QuoteRow { terms: terms(), expires: start, receipt: sent() }
+    state.quotes.insert(("bid", "noor", "", start, 9), row)
+  })
+
+  expect not is_allowed(access.feed_role, state => {
+    state.rates.insert(("EUR", start, 9), RateRow { aed_per_unit: 5, receipt: sent() })
+  })
+}
+
+test "only a feed posts quotes and rates" {
+  role = each(0..=3)
+  expect is_allowed(role, state => add_quote(edit state)) == (role == access.feed_role)
+  expect is_allowed(role, state => add_rate(edit state)) == (role == access.feed_role)
+}

@@ -50,9 +50,10 @@ fn post_quotes(feed: Feed, request: Request, new: NewQuotes) -> Response {
         terms: sent.terms.value,
         at,
         expires,
+        receipt: receipt(tx),
       }
 
-      state.add_quote(sent.side, quote, receipt(tx))
+      state.add_quote(sent.side, quote)
     }
 
     Created(Saved { saved: new.quotes.size }).respond()
@@ -69,10 +70,12 @@ fn post_rates(feed: Feed, request: Request, new: NewRates) -> Response {
   database.write(request, feed.caller, (state, tx) => {
     for index, rate in new.rates {
       at = times.not_in_future("rates[{index}].at", rate.at, tx.now)
-      state.add_rate(
-        Rate { currency: rate.currency, aed_per_unit: rate.aed_per_unit, at },
-        receipt(tx),
-      )
+      state.add_rate(Rate {
+        currency: rate.currency,
+        aed_per_unit: rate.aed_per_unit,
+        at,
+        receipt: receipt(tx),
+      })
     }
 
     Created(Saved { saved: new.rates.size }).respond()

@@ -1,9 +1,19 @@
 // Quotes and exchange rates, apart from how they're stored or sent.
+import ./fraction { Fraction }
 import ./gold { Terms }
 import ./money { ExchangeRate }
 
 // A dealer buys at its bid, and sells at its ask.
 pub type Side = bid | ask
+
+// Returns 1 if `price` is better for the firm than `other`, -1 if it's worse, and 0 if they're
+// equal.
+pub fn Side.compare(self, price: Fraction, other: Fraction) -> Int {
+  match self {
+    :bid => price.compare(other)
+    :ask => other.compare(price)
+  }
+}
 
 const code_characters = ascii_set("abcdefghijklmnopqrstuvwxyz0123456789-_.")
 
@@ -12,7 +22,26 @@ pub type Code = Text
   where 1 <= it.size <= 64 and it.bytes.all(byte => code_characters.has(byte)),
     "must be 1 to 64 lower-case letters, digits, dashes, underscores or dots"
 
-// A quote is in force from `at` until just before `expires`, unless it's replaced first.
-pub data Quote { dealer: Text, product: Text, terms: Terms, at: Moment, expires: Moment }
+// Who sent something, and when it arrived.
+pub data Receipt { sender: Text, at: Moment }
 
-pub data Rate { currency: Text, aed_per_unit: ExchangeRate, at: Moment }
+// A quote is in force from `at` until just before `expires`, unless it's replaced first.
+pub data Quote {
+  dealer: Text,
+  product: Text,
+  terms: Terms,
+  at: Moment,
+  expires: Moment,
+  receipt: Receipt,
+}
+
+// Of two quotes on one side, the later replaces the earlier if this is true.
+pub fn Quote.is_same_series(self, other: Quote) -> Bool {
+  @dealer == other.dealer and @product == other.product
+}
+
+pub fn Quote.comes_before(self, other: Quote) -> Bool {
+  (@at, @dealer[..], @product[..]) < (other.at, other.dealer[..], other.product[..])
+}
+
+pub data Rate { currency: Text, aed_per_unit: ExchangeRate, at: Moment, receipt: Receipt }

@@ -3,11 +3,8 @@ import server/saved_state { Tx }
 import server/store { OnDisk, Table }
 import ./access
 import ./gold { Terms }
-import ./market { Quote, Rate, Side }
+import ./market { Quote, Rate, Receipt, Side }
 import ./money { ExchangeRate }
-
-// Who sent a row, and when it arrived.
-pub data Receipt { sender: Text, at: Moment }
 
 // A side's name, a dealer and a product. Each quote in a series replaces the one before it.
 pub type Series = (Text, Text, Text)
@@ -40,21 +37,25 @@ pub const database = saved_state.Database<State>.new()
 
 pub fn receipt(tx: Tx) -> Receipt { Receipt { sender: tx.user_id, at: tx.now } }
 
-pub fn State.add_quote(edit self, side: Side, quote: Quote, take receipt: Receipt) {
+pub fn State.add_quote(edit self, side: Side, quote: Quote) {
   series: Series = (side.name, quote.dealer, quote.product)
   if not @series.has(series) { @series.insert(series, Listed {}) }
 
   @last_number += 1
   key: QuoteKey = (side.name, quote.dealer, quote.product, quote.at, @last_number)
-  @quotes.insert(key, QuoteRow { terms: quote.terms, expires: quote.expires, receipt })
+  @quotes.insert(key, QuoteRow {
+    terms: quote.terms,
+    expires: quote.expires,
+    receipt: quote.receipt,
+  })
 }
 
-pub fn State.add_rate(edit self, rate: Rate, take receipt: Receipt) {
+pub fn State.add_rate(edit self, rate: Rate) {
   if not @currencies.has(rate.currency) { @currencies.insert(rate.currency, Listed {}) }
 
   @last_number += 1
   key: RateKey = (rate.currency, rate.at, @last_number)
-  @rates.insert(key, RateRow { aed_per_unit: rate.aed_per_unit, receipt })
+  @rates.insert(key, RateRow { aed_per_unit: rate.aed_per_unit, receipt: rate.receipt })
 }
 
 pub State is saved_state.Stored {

@@ -1,22 +1,11 @@
 // These tests break each rule on purpose. The routes never do, so nothing else would notice if a
 // rule were weakened.
+import ./samples
 
 const start = Moment.epoch()
 
-fn sent() -> Receipt { Receipt { sender: "wire", at: start } }
-
-fn terms() -> Terms {
-  Terms { price: 300, currency: "AED", weight: 1, unit: :gram, purity: :karat(24) }
-}
-
-fn add_quote(edit state: State) {
-  quote = Quote { dealer: "noor", product: "", terms: terms(), at: start, expires: start + 1m }
-  state.add_quote(:ask, quote, sent())
-}
-
-fn add_rate(edit state: State) {
-  state.add_rate(Rate { currency: "USD", aed_per_unit: 4, at: start }, sent())
-}
+fn add_quote(edit state: State) { state.add_quote(:ask, samples.quote("noor", 300, 0, 60)) }
+fn add_rate(edit state: State) { state.add_rate(samples.rate("USD", 4, 0)) }
 
 // Returns whether the rules let someone in this role make the edit, to a State with one of each
 // row.
@@ -32,22 +21,22 @@ fn is_allowed(role: Int, make_edit: fn(edit State)) -> Bool {
 
 test "nothing that was accepted is altered or removed" {
   feed = access.feed_role
-  expect not is_allowed(feed, state => state.quotes.remove(("ask", "noor", "", start, 1)))
-  expect not is_allowed(feed, state => state.series.remove(("ask", "noor", "")))
+  expect not is_allowed(feed, state => state.quotes.remove(("ask", "noor", "gold", start, 1)))
+  expect not is_allowed(feed, state => state.series.remove(("ask", "noor", "gold")))
   expect not is_allowed(feed, state => state.currencies.remove("USD"))
   expect not is_allowed(feed, state => {
-    state.rates.put(("USD", start, 2), RateRow { aed_per_unit: 5, receipt: sent() })
+    state.rates.put(("USD", start, 2), RateRow { aed_per_unit: 5, receipt: samples.receipt() })
   })
 }
 
 test "every series and currency is listed" {
   expect not is_allowed(access.feed_role, state => {
-    row = QuoteRow { terms: terms(), expires: start, receipt: sent() }
-    state.quotes.insert(("bid", "noor", "", start, 9), row)
+    row = QuoteRow { terms: samples.pure_gram(300), expires: start, receipt: samples.receipt() }
+    state.quotes.insert(("bid", "noor", "gold", start, 9), row)
   })
 
   expect not is_allowed(access.feed_role, state => {
-    state.rates.insert(("EUR", start, 9), RateRow { aed_per_unit: 5, receipt: sent() })
+    state.rates.insert(("EUR", start, 9), RateRow { aed_per_unit: 5, receipt: samples.receipt() })
   })
 }
 

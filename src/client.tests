@@ -1,13 +1,19 @@
 // Helpers for the tests that run the whole server. Its clock starts at 09:00 UTC on 2027-03-01.
 import server/scenarios { Reply, TestClient, as_user }
 
-pub const token_settings: [Str] = ["FEED_TOKENS=wire:token-of-wire-for-tests"]
+pub const token_settings: [Str] = [
+  "FEED_TOKENS=wire:token-of-wire-for-tests",
+  "CLERK_TOKENS=amal:token-of-amal-for-tests",
+  "SUPERVISOR_TOKENS=sara:token-of-sara-for-tests",
+]
 
 fn holder(name: Str) -> TestClient {
   as_user(name).with_header("authorization", "Bearer token-of-{name}-for-tests")
 }
 
 pub fn feed() -> TestClient { holder("wire") }
+pub fn clerk() -> TestClient { holder("amal") }
+pub fn supervisor() -> TestClient { holder("sara") }
 
 // A time on the day of the tests, such as "08:15:00".
 pub fn today(clock: Str) -> Text { "2027-03-01T{clock}Z" }

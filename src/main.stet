@@ -10,10 +10,12 @@ import server/saved_state
 import server/saved_state_disk
 import ./access
 import ./feeds
+import ./prices
 import ./state { database }
 
 fn add_routes(edit router: http.Router<Text>) {
   feeds.add_routes(edit router)
+  prices.add_routes(edit router)
   router.health("/healthz", () => true)
 }
 

@@ -1,6 +1,8 @@
 // These tests run the real server on a simulated network, disk and clock.
-import server/scenarios { anonymous }
-import ./client { gram_at, is_refused, post_quotes, post_rates, quote, rate }
+import server/scenarios { Reply, anonymous, kill, start }
+import ./client {
+  clerk, feed, supervisor, today, gram_at, is_refused, post_quotes, post_rates, quote, rate,
+}
 
 with scenarios
 
@@ -50,5 +52,86 @@ test "a feed posts quotes, and a bad one is refused" {
     }
 
     expect is_refused(post_quotes(List.filled(1001, good)), "quotes")
+  })
+}
+
+fn best_at(clock: Str) -> Reply { clerk().get("/best?at={today(clock)}") }
+
+test "the best prices are converted from each dealer's terms, and survive a crash" {
+  with_server(() => {
+    ounce =
+      `"price":2650,"currency":"USD","weight":1,"unit":"troy_ounce","purity":{"fineness":999.9}`
+    tolas = `"price":36400,"currency":"AED","weight":10,"unit":"tola","purity":{"fineness":999}`
+    _ = post_rates([rate("USD", "3.6725", "07:00:00")])
+    _ = post_quotes([
+      quote("noor", "ask", ounce, "08:00:00", "10:00:00"),
+      quote("souk", "ask", gram_at("313"), "08:00:00", "10:00:00"),
+      quote("souk", "bid", tolas, "08:00:00", "10:00:00"),
+      quote("noor", "bid", gram_at("70", "EUR"), "08:00:00", "10:00:00"),
+    ])
+
+    kill()
+    start([])
+    best = clerk().get("/best")
+    expect best.text_at("ask.best.aed_per_gram") == "312.9264"
+    expect best.text_at("ask.best.quote.dealer") == "noor"
+    expect best.text_at("ask.best.quote.receipt.sender") == "wire"
+    expect best.json_at("ask.best.rate.aed_per_unit") == "3.672500000000"
+    expect best.text_at("bid.best.aed_per_gram") == "312.3890"
+    expect best.json_at("bid.best.rate") == "null"
+    expect best.json_at("bid.missing_rates") == `["EUR"]`
+    expect best_at("07:59:59.999999").json_at("ask.best") == "null"
+    expect clerk().get("/best?at=2027-03-01T12:00:00%2B04:00").json_at("ask") == best.json_at("ask")
+    expect is_refused(best_at("12:00:00"), "at")
+  })
+}
+
+test "a quote is replaced by timestamp, and by order of arrival only in a tie" {
+  with_server(() => {
+    _ = post_quotes([quote("noor", "ask", gram_at("305"), "08:05:00", "08:06:00")])
+    _ = post_quotes([quote("noor", "ask", gram_at("300"), "08:00:00", "08:30:00")])
+    expect best_at("08:04:59").text_at("ask.best.aed_per_gram") == "300.0000"
+    expect best_at("08:05:00").text_at("ask.best.aed_per_gram") == "305.0000"
+    expect best_at("08:06:00").json_at("ask.best") == "null"
+
+    _ = post_quotes([quote("noor", "ask", gram_at("306"), "08:05:00", "08:06:00")])
+    expect best_at("08:05:00").text_at("ask.best.aed_per_gram") == "306.0000"
+  })
+}
+
+test "a batch with a bad quote saves nothing" {
+  with_server(() => {
+    good = quote("noor", "ask", gram_at("300"), "08:00:00", "08:30:00")
+    expect post_quotes([good, good.replace("08:30", "07:00")]).status() == 400
+    expect best_at("08:10:00").json_at("ask.best") == "null"
+  })
+}
+
+test "each role can use only its own routes" {
+  with_server(() => {
+    // The statuses are for a feed, a clerk and a supervisor.
+    for (method, path, body, statuses) in [
+      ("POST", "/quotes", `{"quotes":[]}`, [201, 403, 403]),
+      ("POST", "/rates", `{"rates":[]}`, [201, 403, 403]),
+      ("GET", "/best", "", [403, 200, 200]),
+    ] {
+      for index, caller in [feed(), clerk(), supervisor()] {
+        expect caller.call(method, path, body).status() == statuses[index]
+      }
+
+      forger = anonymous().with_header("authorization", "Bearer [REDACTED]")
+      for stranger in [anonymous(), forger] {
+        expect stranger.call(method, path, body).status() == 401
+      }
+    }
+  })
+}
+
+test "the server won't start if two roles share a name or a token" {
+  scenarios.run(main, autostart: false, settings: client.token_settings, () => {
+    list = each("CLERK_TOKENS", "SUPERVISOR_TOKENS")
+    pair = each("wire:another-token-for-tests", "omar:token-of-wire-for-tests")
+    ended = scenarios.run_command("{list}={pair}")
+    expect ended.exit_code == 2 and ended.stderr.contains("shares a name or a token")
   })
 }

@@ -13,9 +13,19 @@ pub type Series = (Text, Text, Text)
 pub type QuoteKey = (Text, Text, Text, Moment, Int)
 pub data QuoteRow { terms: Terms, expires: Moment, receipt: Receipt }
 
+pub fn QuoteRow.quote(self, key: QuoteKey) -> Quote {
+  (_, dealer, product, at, _) = key
+  Quote { dealer, product, terms: @terms, at, expires: @expires, receipt: @receipt }
+}
+
 // The currency, the timestamp and the row's number.
 pub type RateKey = (Text, Moment, Int)
 pub data RateRow { aed_per_unit: ExchangeRate, receipt: Receipt }
+
+pub fn RateRow.rate(self, key: RateKey) -> Rate {
+  (currency, at, _) = key
+  Rate { currency, aed_per_unit: @aed_per_unit, at, receipt: @receipt }
+}
 
 pub data Listed {}
 

@@ -64,6 +64,10 @@ pub fn Book.advance(edit self, to: Moment) {
   @unpriced.retain(quote => quote.expires > to)
 }
 
+pub fn Book.next_expiry(self) -> Moment? {
+  (@offers.map(offer => offer.quote.expires) + @unpriced.map(quote => quote.expires)).min()
+}
+
 // The highest bid or the lowest ask. Of equal prices, it's the one that was quoted first.
 pub fn Book.best(self) -> read Offer? {
   if @offers.is_empty() { return none }

@@ -107,6 +107,44 @@ test "a batch with a bad quote saves nothing" {
   })
 }
 
+fn morning() -> Text { "from={today("08:00:00")}&to={today("09:00:00")}" }
+
+test "a clerk reads a period's prices whole, or in steps" {
+  with_server(() => {
+    _ = post_quotes([
+      quote("noor", "bid", gram_at("300"), "07:00:00", "08:40:00"),
+      quote("souk", "bid", gram_at("302"), "08:10:00", "08:20:00"),
+      quote("souk", "ask", gram_at("80", "USD"), "08:10:00", "08:20:00"),
+    ])
+
+    whole = clerk().get("/history?{morning()}")
+    expect whole.int_at("intervals.size") == 1
+    prices =
+      ["open", "high", "low", "close"].map(name => whole.text_at("intervals.0.bid.prices.{name}"))
+    expect prices == ["300.0000", "302.0000", "300.0000", "300.0000"]
+    expect whole.text_at("intervals.0.bid.prices.high_at") == today("08:10:00.000")
+    expect whole.json_at("intervals.0.ask") == `{"prices":null,"missing_rates":["USD"]}`
+
+    steps = clerk().get("/history?{morning()}&step=1500")
+    expect steps.int_at("intervals.size") == 3
+    expect steps.text_at("intervals.1.bid.prices.high") == "300.0000"
+    expect steps.text_at("intervals.2.from") == today("08:50:00.000")
+    expect steps.text_at("intervals.2.to") == today("09:00:00.000")
+    expect steps.json_at("intervals.2.bid.prices") == "null"
+  })
+}
+
+test "any period can be read, unless it's backwards or has too many steps" {
+  with_server(() => {
+    all_time = "from=0000-01-01T00:00:00Z&to=9999-12-31T23:59:59Z"
+    expect clerk().get("/history?{all_time}").int_at("intervals.size") == 1
+    expect clerk().get("/history?{all_time}&step={Int.max_value()}").int_at("intervals.size") == 1
+    expect is_refused(clerk().get("/history?{all_time}&step=1"), "step")
+    expect is_refused(clerk().get("/history?{morning()}&step=0"), "step")
+    expect is_refused(clerk().get("/history?from={today("08:00:00")}&to={today("08:00:00")}"), "to")
+  })
+}
+
 test "each role can use only its own routes" {
   with_server(() => {
     // The statuses are for a feed, a clerk and a supervisor.
@@ -114,6 +152,7 @@ test "each role can use only its own routes" {
       ("POST", "/quotes", `{"quotes":[]}`, [201, 403, 403]),
       ("POST", "/rates", `{"rates":[]}`, [201, 403, 403]),
       ("GET", "/best", "", [403, 200, 200]),
+      ("GET", "/history?{morning()}", "", [403, 200, 200]),
     ] {
       for index, caller in [feed(), clerk(), supervisor()] {
         expect caller.call(method, path, body).status() == statuses[index]

@@ -3,12 +3,18 @@ import json { Json }
 import server/http { Request }
 import server/verbs { Verbs }
 import ./access { Reader }
+import ./history { Intervals }
 import ./lookup
 import ./state { database }
 import ./times { SentTime }
-import ./views { BookView }
+import ./views { BookView, CandleView }
 
-pub fn add_routes(edit router: http.Router<Text>) { router.read("GET /best", best) }
+pub fn add_routes(edit router: http.Router<Text>) {
+  router.read("GET /best", best)
+
+  // It reads every quote in the period, which may be years long.
+  router.with(http.Options { slow: :finish }, group => group.read("GET /history", show_history))
+}
 
 data When is http.Query { at: SentTime? = none }
 data BestPrices is Json { at: Moment, bid: BookView, ask: BookView }
@@ -20,5 +26,35 @@ fn best(_: Reader, request: Request, when: When) -> BestPrices {
     at,
     bid: BookView.of(lookup.book_at(state, :bid, at)),
     ask: BookView.of(lookup.book_at(state, :ask, at)),
+  })
+}
+
+const max_intervals = 10_000
+
+type Seconds = Int where it >= 1
+data Period is http.Query { from: SentTime, to: SentTime, step: Seconds? = none }
+
+data IntervalView { from: Moment, to: Moment, bid: CandleView, ask: CandleView }
+data History is Json { intervals: List<IntervalView> }
+
+fn show_history(_: Reader, request: Request, period: Period) -> History {
+  (from, to) = (period.from.moment(), period.to.moment())
+  if to <= from { fail times.invalid("to", "must be after from") }
+  step = if period.step is some(seconds) { Duration.from_seconds(seconds) } else { to - from }
+  intervals = Intervals { from, to, step }
+  if intervals.count() > max_intervals { fail times.invalid("step", "gives over 10,000 intervals") }
+
+  now = Clock.now()
+  database.read(request, state => {
+    bids = history.candles(state, :bid, intervals, now)
+    asks = history.candles(state, :ask, intervals, now)
+    History {
+      intervals: List.filled_by(intervals.count(), index => IntervalView {
+        from: intervals.start(index),
+        to: intervals.start(index + 1),
+        bid: CandleView.of(bids[index]),
+        ask: CandleView.of(asks[index]),
+      }),
+    }
   })
 }

@@ -18,6 +18,12 @@ pub fn QuoteRow.quote(self, key: QuoteKey) -> Quote {
   Quote { dealer, product, terms: @terms, at, expires: @expires, receipt: @receipt }
 }
 
+pub data QuoteIndexes { time: store.Index<(Text, Moment)> }  // by side and timestamp
+
+pub QuoteIndexes is store.Indexes<QuoteKey, QuoteRow> {
+  fn add_keys(edit self, key: QuoteKey, _row: QuoteRow) { @time.add((key.0, key.3)) }
+}
+
 // The currency, the timestamp and the row's number.
 pub type RateKey = (Text, Moment, Int)
 pub data RateRow { aed_per_unit: ExchangeRate, receipt: Receipt }
@@ -27,11 +33,17 @@ pub fn RateRow.rate(self, key: RateKey) -> Rate {
   Rate { currency, aed_per_unit: @aed_per_unit, at, receipt: @receipt }
 }
 
+pub data RateIndexes { time: store.Index<Moment> }
+
+pub RateIndexes is store.Indexes<RateKey, RateRow> {
+  fn add_keys(edit self, key: RateKey, _row: RateRow) { @time.add(key.1) }
+}
+
 pub data Listed {}
 
 pub type State {
-  pub readonly quotes: Table<QuoteKey, QuoteRow, OnDisk> = Table(),
-  pub readonly rates: Table<RateKey, RateRow, OnDisk> = Table(),
+  pub readonly quotes: Table<QuoteKey, QuoteRow, OnDisk, QuoteIndexes> = Table(),
+  pub readonly rates: Table<RateKey, RateRow, OnDisk, RateIndexes> = Table(),
 
   // Every series that has a quote, and every currency that has a rate.
   pub readonly series: Table<Series, Listed> = Table(),
@@ -42,6 +54,8 @@ pub type State {
 }
 
 pub State is store.Tables
+
+pub fn State.new() -> State { State {} }
 
 pub const database = saved_state.Database<State>.new()
 

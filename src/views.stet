@@ -4,6 +4,7 @@ import json { Json }
 import ./book { Book, Offer }
 import ./fraction { Fraction }
 import ./gold { Terms }
+import ./history { Candle, Ohlc }
 import ./market { Rate, Receipt }
 
 pub fn per_gram(price: Fraction) -> Text { price.rounded_text(4) }
@@ -36,5 +37,28 @@ pub fn BookView.of(book: Book) -> BookView {
   BookView {
     best: book.best().map(offer => OfferView.of(offer)),
     missing_rates: book.missing_rates(),
+  }
+}
+
+data OhlcView { open: Text, high: Text, low: Text, close: Text, high_at: Moment, low_at: Moment }
+
+fn OhlcView.of(prices: Ohlc) -> OhlcView {
+  OhlcView {
+    open: per_gram(prices.open),
+    high: per_gram(prices.high),
+    low: per_gram(prices.low),
+    close: per_gram(prices.close),
+    high_at: prices.high_at,
+    low_at: prices.low_at,
+  }
+}
+
+pub data CandleView { prices: OhlcView?, missing_rates: List<Text> }
+pub CandleView is Json { writes_null = true }
+
+pub fn CandleView.of(candle: Candle) -> CandleView {
+  CandleView {
+    prices: candle.prices.map(prices => OhlcView.of(prices)),
+    missing_rates: candle.missing_rates.keys().sorted(),
   }
 }

@@ -1,0 +1,59 @@
+import ./market { Quote, Rate }
+import ./samples { quote, rate, second }
+
+// Describes each interval's asks as "open high low close", or "-" if it had none.
+fn asks(
+  quotes: [Quote],
+  rates: [Rate],
+  from: Int,
+  to: Int,
+  step: Int,
+  now: Int = 1000,
+) -> List<Text> {
+  var state = State()
+  for sample in quotes { state.add_quote(:ask, sample) }
+  for sample in rates { state.add_rate(sample) }
+  intervals = Intervals { from: second(from), to: second(to), step: step * 1s }
+  candles(state, :ask, intervals, second(now)).map(candle => {
+    ohlc = candle.prices else return "-"
+    [ohlc.open, ohlc.high, ohlc.low, ohlc.close]
+      .map(price => price.rounded_text(1))
+      .join(" ")
+      .replace(".0", "")
+  })
+}
+
+test "an expiry moves the price, and an interval opens with what already stood" {
+  quotes = [quote("a", 300, 0, 15), quote("b", 302, 0, 30), quote("c", 299, 12, 13)]
+  expect asks(quotes, [], 5, 40, 10)
+    == ["300 300 299 300", "302 302 302 302", "302 302 302 302", "-"]
+}
+
+test "an interval includes its start but not its end" {
+  expect asks([quote("a", 300, 10, 20)], [], 0, 30, 10) == ["-", "300 300 300 300", "-"]
+}
+
+test "a gap has no price, so an interval opens and closes with the first and last that it had" {
+  expect asks([quote("a", 300, 2, 4), quote("a", 301, 6, 8)], [], 0, 10, 10) == ["300 301 300 301"]
+}
+
+test "a new rate moves the price" {
+  rates = [rate("USD", 3, 2), rate("USD", 4, 5), rate("USD", 3.5, 7)]
+  expect asks([quote("a", 100, 0, 99, "USD")], rates, 0, 10, 10) == ["300 400 300 350"]
+}
+
+test "a price that lasted no time at all isn't a high or a low" {
+  quotes = [
+    quote("a", 300, 0, 5),
+    quote("b", 400, 0, 99),
+    quote("a", 1, 5, 99),
+    quote("a", 301, 5, 99),
+  ]
+  expect asks(quotes, [], 0, 10, 10) == ["300 301 300 301"]
+}
+
+test "the history stops at the present" {
+  quotes = [quote("a", 300, 0, 8), quote("b", 400, 0, 99)]
+  expect asks(quotes, [], 0, 20, 10, now: 7) == ["300 300 300 300", "-"]
+  expect asks(quotes, [], 10, 20, 10, now: 7) == ["-"]
+}

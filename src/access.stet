@@ -56,6 +56,16 @@ pub Feed is verbs.Caller<Text> {
   }
 }
 
+pub check Clerk { pub caller: SignedIn<Text> }
+
+pub Clerk is verbs.Caller<Text> {
+  checks = ["clerk"]
+  fn admit(take by: SignedIn<Text>, _given: (), edit _tx: verbs.NoDatabase) -> Clerk {
+    if by.role != clerk_role { fail error.forbidden() }
+    Clerk { caller: by }
+  }
+}
+
 // Someone who may read prices. A feed may not, since it would see other dealers' quotes.
 pub check Reader {}
 

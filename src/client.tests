@@ -44,6 +44,11 @@ pub fn post_quotes(quotes: [Text]) -> Reply {
   feed().post("/quotes", `{"quotes":[` + quotes.join(",") + "]}")
 }
 
+pub fn trade(reference: Str, direction: Str, terms: Str, at: Str) -> Text {
+  names = `"reference":"` + reference + `","direction":"` + direction + `"`
+  `{` + names + "," + terms + `,"at":"` + today(at) + `"}`
+}
+
 pub fn is_refused(reply: Reply, field: Str) -> Bool {
   reply.status() == 400 and reply.text_at("field") == field
 }

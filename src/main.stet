@@ -12,10 +12,12 @@ import ./access
 import ./feeds
 import ./prices
 import ./state { database }
+import ./trades
 
 fn add_routes(edit router: http.Router<Text>) {
   feeds.add_routes(edit router)
   prices.add_routes(edit router)
+  trades.add_routes(edit router)
   router.health("/healthz", () => true)
 }
 

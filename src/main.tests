@@ -1,7 +1,8 @@
 // These tests run the real server on a simulated network, disk and clock.
+import tasks
 import server/scenarios { Reply, anonymous, kill, start }
 import ./client {
-  clerk, feed, supervisor, today, gram_at, is_refused, post_quotes, post_rates, quote, rate,
+  clerk, feed, supervisor, today, trade, gram_at, is_refused, post_quotes, post_rates, quote, rate,
 }
 
 with scenarios
@@ -145,12 +146,34 @@ test "any period can be read, unless it's backwards or has too many steps" {
   })
 }
 
+fn buy(reference: Str, price: Str, at: Str) -> Reply {
+  clerk().post("/trades", trade(reference, "buy", gram_at(price), at))
+}
+
+test "a trade is recorded once, however its reference is written" {
+  with_server(() => {
+    expect buy("t-1", "300", "08:00:00").text_at("reference") == "T-1"
+    expect buy("T-1", "301", "08:05:00").text_at("error") == "reference_taken"
+    expect is_refused(buy("T-1 ", "300", "08:00:00"), "reference")
+    expect is_refused(buy("T-2", "300", "12:00:00"), "at")
+  })
+}
+
+test "when two requests record the same trade at once, only one succeeds" {
+  with_server(() => {
+    statuses =
+      simulate(only: [], () => tasks.map_index(2, _ => buy("T-1", "300", "08:00:00").status()))
+    expect statuses.sorted() == [201, 409]
+  })
+}
+
 test "each role can use only its own routes" {
   with_server(() => {
     // The statuses are for a feed, a clerk and a supervisor.
     for (method, path, body, statuses) in [
       ("POST", "/quotes", `{"quotes":[]}`, [201, 403, 403]),
       ("POST", "/rates", `{"rates":[]}`, [201, 403, 403]),
+      ("POST", "/trades", trade("T-1", "buy", gram_at("300"), "08:00:00"), [403, 201, 403]),
       ("GET", "/best", "", [403, 200, 200]),
       ("GET", "/history?{morning()}", "", [403, 200, 200]),
     ] {

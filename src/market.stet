@@ -1,4 +1,4 @@
-// Quotes and exchange rates, apart from how they're stored or sent.
+// Quotes, exchange rates and trades, apart from how they're stored or sent.
 import ./fraction { Fraction }
 import ./gold { Terms }
 import ./money { ExchangeRate }
@@ -45,3 +45,8 @@ pub fn Quote.comes_before(self, other: Quote) -> Bool {
 }
 
 pub data Rate { currency: Text, aed_per_unit: ExchangeRate, at: Moment, receipt: Receipt }
+
+// What the firm did.
+pub type Direction = buy | sell
+
+pub data Trade { direction: Direction, terms: Terms, at: Moment, receipt: Receipt }

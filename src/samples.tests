@@ -1,6 +1,7 @@
-// Short ways to write quotes and rates, for the tests that need no server. Times are in seconds.
+// Short ways to write quotes, rates and trades, for the tests that need no server. Times are in
+// seconds.
 import ./gold { Amount, Terms }
-import ./market { Quote, Rate, Receipt }
+import ./market { Direction, Quote, Rate, Receipt, Trade }
 import ./money { Currency, ExchangeRate }
 
 pub fn second(count: Int) -> Moment { Moment.epoch() + count * 1s }
@@ -30,4 +31,8 @@ pub fn quote(
 
 pub fn rate(currency: Str, aed_per_unit: ExchangeRate, at: Int) -> Rate {
   Rate { currency, aed_per_unit, at: second(at), receipt: receipt() }
+}
+
+pub fn trade(direction: Direction, price: Amount, at: Int, currency: Currency = "AED") -> Trade {
+  Trade { direction, terms: pure_gram(price, currency), at: second(at), receipt: receipt() }
 }

@@ -3,7 +3,7 @@ import server/saved_state { Tx }
 import server/store { OnDisk, Table }
 import ./access
 import ./gold { Terms }
-import ./market { Quote, Rate, Receipt, Side }
+import ./market { Quote, Rate, Receipt, Side, Trade }
 import ./money { ExchangeRate }
 
 // A side's name, a dealer and a product. Each quote in a series replaces the one before it.
@@ -44,6 +44,7 @@ pub data Listed {}
 pub type State {
   pub readonly quotes: Table<QuoteKey, QuoteRow, OnDisk, QuoteIndexes> = Table(),
   pub readonly rates: Table<RateKey, RateRow, OnDisk, RateIndexes> = Table(),
+  pub trades: Table<Text, Trade, OnDisk> = Table(),  // by reference
 
   // Every series that has a quote, and every currency that has a rate.
   pub readonly series: Table<Series, Listed> = Table(),
@@ -84,10 +85,11 @@ pub fn State.add_rate(edit self, rate: Rate) {
 
 pub State is saved_state.Stored {
   fn rules(before: State, after: State, edit tx: Tx) {
-    State { quotes, rates, series, currencies, last_number: _ } = after
+    State { quotes, rates, trades, series, currencies, last_number: _ } = after
 
     only_added = quotes.all_old_rows(before.quotes, _ => false)
       and rates.all_old_rows(before.rates, _ => false)
+      and trades.all_old_rows(before.trades, _ => false)
       and series.all_old_rows(before.series, _ => false)
       and currencies.all_old_rows(before.currencies, _ => false)
     tx.guard_rule("nothing that was accepted is altered or removed", only_added)
@@ -101,5 +103,8 @@ pub State is saved_state.Stored {
     by_feed = quotes.all_changes(before.quotes, (_, _, _) => is_feed)
       and rates.all_changes(before.rates, (_, _, _) => is_feed)
     tx.guard_rule("only a feed posts quotes and rates", by_feed)
+
+    by_clerk = trades.all_changes(before.trades, (_, _, _) => tx.role == access.clerk_role)
+    tx.guard_rule("only a clerk records trades", by_clerk)
   }
 }

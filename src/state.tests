@@ -13,6 +13,7 @@ fn is_allowed(role: Int, make_edit: fn(edit State)) -> Bool {
   var before = State {}
   add_quote(edit before)
   add_rate(edit before)
+  before.trades.insert("T-1", samples.trade(:buy, 300, 0))
   var after = copy before, tx = saved_state.fake_tx("someone", start, role)
   make_edit(edit after)
   saved_state.run_rules(before, after, edit tx)
@@ -24,6 +25,10 @@ test "nothing that was accepted is altered or removed" {
   expect not is_allowed(feed, state => state.quotes.remove(("ask", "noor", "gold", start, 1)))
   expect not is_allowed(feed, state => state.series.remove(("ask", "noor", "gold")))
   expect not is_allowed(feed, state => state.currencies.remove("USD"))
+  expect not is_allowed(
+    access.clerk_role,
+    state => state.trades.put("T-1", samples.trade(:buy, 1, 0)),
+  )
   expect not is_allowed(feed, state => {
     state.rates.put(("USD", start, 2), RateRow { aed_per_unit: 5, receipt: samples.receipt() })
   })
@@ -44,4 +49,10 @@ test "only a feed posts quotes and rates" {
   role = each(0..=3)
   expect is_allowed(role, state => add_quote(edit state)) == (role == access.feed_role)
   expect is_allowed(role, state => add_rate(edit state)) == (role == access.feed_role)
+}
+
+test "only a clerk records trades" {
+  role = each(0..=3)
+  allowed = is_allowed(role, state => state.trades.insert("T-2", samples.trade(:sell, 300, 0)))
+  expect allowed == (role == access.clerk_role)
 }

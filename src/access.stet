@@ -66,6 +66,16 @@ pub Clerk is verbs.Caller<Text> {
   }
 }
 
+pub check Supervisor {}
+
+pub Supervisor is verbs.Caller<Text> {
+  checks = ["supervisor"]
+  fn admit(take by: SignedIn<Text>, _given: (), edit _tx: verbs.NoDatabase) -> Supervisor {
+    if by.role != supervisor_role { fail error.forbidden() }
+    Supervisor {}
+  }
+}
+
 // Someone who may read prices. A feed may not, since it would see other dealers' quotes.
 pub check Reader {}
 

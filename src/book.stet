@@ -2,7 +2,6 @@
 // in time, and is told of quotes and rates in the order of their timestamps.
 import ./fraction { Fraction }
 import ./market { Quote, Rate, Side }
-import ./money { dirham }
 
 // A quote with its price in dirhams per gram of pure gold. One in dirhams has no rate.
 pub type Offer {
@@ -13,12 +12,8 @@ pub type Offer {
 
 // Returns none if the quote is in a currency that has no rate.
 fn Offer.of(quote: Quote, rates: Map<Text, Rate>) -> Offer? {
-  if quote.terms.currency == dirham {
-    return Offer { quote, rate: none, per_gram: quote.terms.per_gram(1) }
-  }
-
-  rate = try rates.get(quote.terms.currency)
-  Offer { quote, rate, per_gram: quote.terms.per_gram(rate.aed_per_unit) }
+  rate = rates.get(quote.terms.currency)
+  Offer { quote, rate, per_gram: try market.convert(quote.terms, rate) }
 }
 
 pub type Book {

@@ -13,7 +13,7 @@ fn latest_quote(state: State, series: Series, moment: Moment) -> Quote? {
 }
 
 // The currency's last rate up to and including `moment`.
-pub fn latest_rate(state: State, currency: Str, moment: Moment) -> Rate? {
+fn latest_rate(state: State, currency: Str, moment: Moment) -> Rate? {
   rows = state.rates.all().under(currency).through((currency, moment))
   (key, row) = try rows.reversed().limit(1).to_list().first()
   row.rate(key)

@@ -167,6 +167,55 @@ test "when two requests record the same trade at once, only one succeeds" {
   })
 }
 
+test "a supervisor sees how a trade compared, with quotes that arrived after it" {
+  with_server(() => {
+    terms = gram_at("8200", "USD").replace(`"weight":1`, `"weight":100`)
+    _ = clerk().post("/trades", trade("T-1", "buy", terms, "08:10:00"))
+    expect supervisor().get("/trades/T-1").text_at("verdict") == "no_rate"
+    _ = post_rates([rate("USD", "3.6725", "08:00:00"), rate("USD", "3", "08:10:00.000001")])
+    expect supervisor().get("/trades/T-1").text_at("verdict") == "no_quote"
+    _ = post_quotes([
+      quote("noor", "ask", gram_at("301"), "08:10:00", "08:20:00"),
+      quote("souk", "ask", gram_at("290"), "08:10:00.000001", "08:20:00"),
+    ])
+
+    report = supervisor().get("/trades/t-1")
+    expect report.text_at("verdict") == "worse" and report.text_at("aed_per_gram") == "301.1450"
+    expect report.text_at("gain_per_gram") == "-0.1450" and report.text_at("gain") == "-14.50"
+    expect report.text_at("rate.at") == today("08:00:00.000")
+    expect report.text_at("market.best.quote.dealer") == "noor"
+    expect supervisor().get("/trades/T-2").status() == 404
+  })
+}
+
+fn references(page: Reply) -> List<Text> {
+  List.filled_by(
+    page.int_at("trades.size"),
+    index => page.text_at("trades.{index}.trade.reference"),
+  )
+}
+
+test "a period's trades are listed in time order, by page and by verdict" {
+  with_server(() => {
+    _ = post_quotes([quote("noor", "ask", gram_at("300"), "07:00:00", "10:00:00")])
+    for (reference, price, at) in [
+      ("A", "301", "08:30:00"),
+      ("B", "299", "08:30:00"),
+      ("C", "302", "08:00:00"),
+      ("EARLY", "301", "07:59:59"),
+      ("LATE", "301", "09:00:00"),
+    ] {
+      _ = buy(reference, price, at)
+    }
+
+    first = supervisor().get("/trades?{morning()}&limit=2")
+    rest = supervisor().get("/trades?{morning()}&limit=2&cursor={first.text_at("next")}")
+    expect references(first) == ["C", "A"] and references(rest) == ["B"]
+    expect rest.json_at("next") == "null"
+    expect references(supervisor().get("/trades?{morning()}&verdict=worse")) == ["C", "A"]
+  })
+}
+
 test "each role can use only its own routes" {
   with_server(() => {
     // The statuses are for a feed, a clerk and a supervisor.
@@ -174,6 +223,8 @@ test "each role can use only its own routes" {
       ("POST", "/quotes", `{"quotes":[]}`, [201, 403, 403]),
       ("POST", "/rates", `{"rates":[]}`, [201, 403, 403]),
       ("POST", "/trades", trade("T-1", "buy", gram_at("300"), "08:00:00"), [403, 201, 403]),
+      ("GET", "/trades/T-1", "", [403, 403, 200]),
+      ("GET", "/trades?{morning()}", "", [403, 403, 200]),
       ("GET", "/best", "", [403, 200, 200]),
       ("GET", "/history?{morning()}", "", [403, 200, 200]),
     ] {

@@ -1,7 +1,7 @@
 // Quotes, exchange rates and trades, apart from how they're stored or sent.
 import ./fraction { Fraction }
 import ./gold { Terms }
-import ./money { ExchangeRate }
+import ./money { dirham, ExchangeRate }
 
 // A dealer buys at its bid, and sells at its ask.
 pub type Side = bid | ask
@@ -46,7 +46,15 @@ pub fn Quote.comes_before(self, other: Quote) -> Bool {
 
 pub data Rate { currency: Text, aed_per_unit: ExchangeRate, at: Moment, receipt: Receipt }
 
-// What the firm did.
-pub type Direction = buy | sell
+// Dirhams per gram of pure gold. It's none for a price in another currency that has no rate.
+pub fn convert(terms: Terms, rate: Rate?) -> Fraction? {
+  terms.per_gram(if terms.currency == dirham { 1 } else { try rate?.aed_per_unit })
+}
+
+// What the firm did, and the side of the dealers' quotes that it could have dealt on instead.
+pub table Direction | side: Side {
+  buy               | :ask
+  sell              | :bid
+}
 
 pub data Trade { direction: Direction, terms: Terms, at: Moment, receipt: Receipt }

@@ -38,8 +38,7 @@ data IntervalView { from: Moment, to: Moment, bid: CandleView, ask: CandleView }
 data History is Json { intervals: List<IntervalView> }
 
 fn show_history(_: Reader, request: Request, period: Period) -> History {
-  (from, to) = (period.from.moment(), period.to.moment())
-  if to <= from { fail times.invalid("to", "must be after from") }
+  (from, to) = times.period(period.from, period.to)
   step = if period.step is some(seconds) { Duration.from_seconds(seconds) } else { to - from }
   intervals = Intervals { from, to, step }
   if intervals.count() > max_intervals { fail times.invalid("step", "gives over 10,000 intervals") }

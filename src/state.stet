@@ -39,12 +39,18 @@ pub RateIndexes is store.Indexes<RateKey, RateRow> {
   fn add_keys(edit self, key: RateKey, _row: RateRow) { @time.add(key.1) }
 }
 
+pub data TradeIndexes { time: store.Index<Moment> }
+
+pub TradeIndexes is store.Indexes<Text, Trade> {
+  fn add_keys(edit self, _reference: Text, trade: Trade) { @time.add(trade.at) }
+}
+
 pub data Listed {}
 
 pub type State {
   pub readonly quotes: Table<QuoteKey, QuoteRow, OnDisk, QuoteIndexes> = Table(),
   pub readonly rates: Table<RateKey, RateRow, OnDisk, RateIndexes> = Table(),
-  pub trades: Table<Text, Trade, OnDisk> = Table(),  // by reference
+  pub trades: Table<Text, Trade, OnDisk, TradeIndexes> = Table(),  // by reference
 
   // Every series that has a quote, and every currency that has a rate.
   pub readonly series: Table<Series, Listed> = Table(),

@@ -17,6 +17,12 @@ pub fn not_in_future(field: Str, sent: SentTime, now: Moment) -> Moment {
   moment
 }
 
+// A query's period, which runs until just before `to`.
+pub fn period(from: SentTime, to: SentTime) -> (Moment, Moment) {
+  if to.moment() <= from.moment() { fail invalid("to", "must be after from") }
+  (from.moment(), to.moment())
+}
+
 pub fn invalid(field: Str, reason: error.Sentence) -> error.Error {
   error.with_field(error.bad_request(reason), field)
 }

@@ -4,13 +4,21 @@ import format { Flat }
 import json { Json }
 import server/http { Created, Reply, Request, Response }
 import server/verbs { Verbs }
-import ./access { Clerk }
+import ./access { Clerk, Supervisor }
 import ./gold { Terms }
-import ./market { Direction, Receipt, Trade }
+import ./judging { Judgment, Verdict }
+import ./market { Direction, Rate, Receipt, Trade }
 import ./state { database, receipt }
 import ./times { SentTime }
+import ./views { BookView }
 
-pub fn add_routes(edit router: http.Router<Text>) { router.write("POST /trades", record) }
+pub fn add_routes(edit router: http.Router<Text>) {
+  router.write("POST /trades", record)
+  router.read("GET /trades/:reference", show)
+
+  // It may judge every trade in the period, to find those with one verdict.
+  router.with(http.Options { slow: :finish }, group => group.read("GET /trades", list))
+}
 
 const reference_characters =
   ascii_set_where(byte => byte is 'A'..='Z' | 'a'..='z' | '0'..='9' | '-' | '_')
@@ -51,5 +59,64 @@ fn record(clerk: Clerk, request: Request, new: NewTrade) -> Response {
     trade = Trade { direction: new.direction, terms: new.terms.value, at, receipt: receipt(tx) }
     state.trades.insert(reference, trade)
     Created(TradeView.of(reference, trade)).respond()
+  })
+}
+
+data Report {
+  trade: TradeView,
+  verdict: Verdict,
+  aed_per_gram: Text?,
+  rate: Rate?,
+  gain_per_gram: Text?,
+  gain: Text?,
+  market: BookView,
+}
+
+Report is Json { writes_null = true }
+
+fn Report.of(reference: Str, trade: Trade, judgment: Judgment) -> Report {
+  Report {
+    trade: TradeView.of(reference, trade),
+    verdict: judgment.verdict,
+    aed_per_gram: judgment.per_gram.map(price => views.per_gram(price)),
+    rate: judgment.rate,
+    gain_per_gram: judgment.gain.map(gain => views.per_gram(gain.per_gram)),
+    gain: judgment.gain.map(gain => views.dirhams(gain.total)),
+    market: BookView.of(judgment.book),
+  }
+}
+
+fn show(_: Supervisor, request: Request, reference: Reference) -> Report {
+  key = reference.upper_ascii()
+  database.read(request, state => {
+    trade = error.found(state.trades.get(key))
+    Report.of(key, trade, judging.judge(state, trade))
+  })
+}
+
+type PageSize = Int where 1 <= it <= 1000
+
+data Wanted is http.Query {
+  from: SentTime,
+  to: SentTime,
+  verdict: Verdict? = none,
+  cursor: Text = "",
+  limit: PageSize = 100,
+}
+
+data Reports { trades: List<Report>, next: Text? }
+Reports is Json { writes_null = true }
+
+fn list(_: Supervisor, request: Request, wanted: Wanted) -> Reports {
+  (from, to) = times.period(wanted.from, wanted.to)
+  database.read(request, state => {
+    rows = state.trades.all_by(it => it.time).from(from).before(to)
+    page = rows.page(wanted.cursor, wanted.limit, (reference, trade) => {
+      judgment = judging.judge(state, trade)
+      if wanted.verdict is some(verdict) and verdict != judgment.verdict { return none }
+      some(Report.of(reference, trade, judgment))
+    })
+
+    Reports { trades: page.items, next: page.next }
   })
 }

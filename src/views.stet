@@ -8,6 +8,7 @@ import ./history { Candle, Ohlc }
 import ./market { Rate, Receipt }
 
 pub fn per_gram(price: Fraction) -> Text { price.rounded_text(4) }
+pub fn dirhams(amount: Fraction) -> Text { amount.rounded_text(2) }
 
 data QuoteView {
   dealer: Text,

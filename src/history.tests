@@ -1,4 +1,5 @@
 import ./market { Quote, Rate }
+import ./model { Few, Money, Second, World, is_same }
 import ./samples { quote, rate, second }
 
 // Describes each interval's asks as "open high low close", or "-" if it had none.
@@ -56,4 +57,38 @@ test "the history stops at the present" {
   quotes = [quote("a", 300, 0, 8), quote("b", 400, 0, 99)]
   expect asks(quotes, [], 0, 20, 10, now: 7) == ["300 300 300 300", "-"]
   expect asks(quotes, [], 10, 20, 10, now: 7) == ["-"]
+}
+
+test "each candle is made of the model's best prices" (
+  world: World,
+  side: Side,
+  from: Second,
+  length: Second,
+  step: Few,
+  until: Second,
+) {
+  (to, now) = (from + length + 1, 2 * until)
+  intervals = Intervals { from: second(from), to: second(to), step: step * 1s }
+  found = candles(world.saved(), side, intervals, second(now))
+  seconds = List.filled_by(to - from, offset => from + offset).chunks(step).map(chunk => copy chunk)
+  expect found.size == seconds.size
+  for index, candle in found {
+    past = seconds[index].filter(at => at <= now)
+    prices = past.filter_map(at => world.best(side, at))
+    expect is_same(candle.prices?.open, prices.first())
+    expect is_same(candle.prices?.high, model.highest(prices))
+    expect is_same(candle.prices?.low, model.lowest(prices))
+    expect is_same(candle.prices?.close, prices.last())
+    if candle.prices is some(ohlc) {
+      for (price, reached) in [(ohlc.high, ohlc.high_at), (ohlc.low, ohlc.low_at)] {
+        expect past.first_where(at => is_same(price, world.best(side, at))).map(at => second(at))
+          == reached
+      }
+    }
+
+    for currency in Money.all {
+      lacked = past.any(at => world.lacks_rate(side, at, currency))
+      expect candle.missing_rates.has(currency.code()) == lacked
+    }
+  }
 }

@@ -1,3 +1,5 @@
+import ./market { Direction }
+import ./model { Deal, Second, World }
 import ./samples { quote, rate, second, trade }
 import ./gold
 
@@ -54,4 +56,43 @@ test "a later rate converts neither the trade nor a quote" {
   expect summary(state, trade(:buy, 75, 15, "USD")) == "no_rate"
   expect summary(state, trade(:buy, 300, 15)) == "better 1.00"
   expect summary(state, trade(:buy, 75, 16, "USD")) == "worse -20.00"
+}
+
+test "the verdict and the gain are the model's" (
+  world: World,
+  direction: Direction,
+  deal: Deal,
+  at: Second,
+) {
+  judgment = judge(world.saved(), Trade { ..trade(direction, 1, at), terms: deal.terms() })
+  price = world.per_gram(deal, at) else {
+    expect judgment.verdict == :no_rate
+    return
+  }
+
+  best = world.best(if direction == :buy { :ask } else { :bid }, at) else {
+    expect judgment.verdict == :no_quote
+    return
+  }
+
+  gain = if direction == :buy { best.minus(price) } else { price.minus(best) }
+  expect model.is_same(judgment.gain?.per_gram, gain)
+  expect judgment.verdict == [Verdict.worse, :equal, :better][gain.top.sign() + 1]
+}
+
+test "deleting all that's timestamped after a trade changes nothing about it" (
+  world: World,
+  direction: Direction,
+  deal: Deal,
+  at: Second,
+) {
+  made = Trade { ..trade(direction, 1, at), terms: deal.terms() }
+  until_then = World {
+    quotes: world.quotes.filter(post => post.at <= at),
+    rates: world.rates.filter(post => post.at <= at),
+  }
+
+  (judgment, then) = (judge(world.saved(), made), judge(until_then.saved(), made))
+  expect judgment.verdict == then.verdict and judgment.gain == then.gain
+  expect judgment.rate == then.rate and judgment.book.best() == then.book.best()
 }

@@ -1,0 +1,132 @@
+// A slow and obvious version of the rules, for tests to compare with. It searches every row for
+// each second, has its own arithmetic, and calls none of the program's functions. Its world is
+// small, so that rows often share a timestamp, a series or a price.
+import ./fraction
+import ./gold { SixPlaces, Terms }
+import ./market { Quote, Rate, Side }
+import ./money { TwelvePlaces }
+import ./samples { second }
+import ./state
+
+pub const last_second = 11
+pub type Second = Int where 0 <= it <= last_second
+pub type Few = Int where 1 <= it <= 4
+
+pub type Money = aed | usd | eur
+pub type Name = a | ab | b
+
+// A kilogram's or a half-pure gram's price is scaled, so that they still compete.
+pub type Lot = gram | kilogram | three_grams | half_pure
+
+pub data Deal { price: Few, money: Money, lot: Lot }
+
+pub data QuotePost { side: Side, dealer: Name, is_bar: Bool, deal: Deal, at: Second, lasts: Second }
+pub data RatePost { is_euro: Bool, halves: Few, at: Second }
+
+// Both are in the order that they arrived.
+pub data World { quotes: List<QuotePost>, rates: List<RatePost> }
+
+pub data Ratio { top: Int, bottom: Int }
+
+pub fn Ratio.minus(self, other: Ratio) -> Ratio {
+  Ratio { top: @top * other.bottom - other.top * @bottom, bottom: @bottom * other.bottom }
+}
+
+pub fn World.per_gram(self, deal: Deal, at: Int) -> Ratio? {
+  var halves: Int = 2
+  if deal.money != :aed {
+    known = @rates.filter(rate => rate.is_euro == (deal.money == :eur) and rate.at <= at)
+    halves = (try known.sorted_by(rate => rate.at).last()).halves
+  }
+
+  match deal.lot {
+    :gram | :kilogram => Ratio { top: deal.price * halves, bottom: 2 }
+    :three_grams => Ratio { top: deal.price * halves, bottom: 6 }
+    :half_pure => Ratio { top: deal.price * halves, bottom: 1 }
+  }
+}
+
+fn World.standing(self, side: Side, at: Int) -> List<QuotePost> {
+  var found = List<QuotePost>()
+  for index, quote in @quotes {
+    var stands = quote.side == side and quote.at <= at < quote.at + quote.lasts
+    for other_index, other in @quotes {
+      is_later = other.at > quote.at or (other.at == quote.at and other_index > index)
+      is_rival =
+        other.side == side and other.dealer == quote.dealer and other.is_bar == quote.is_bar
+      if is_rival and is_later and other.at <= at { stands = false }
+    }
+
+    if stands { found.push(quote) }
+  }
+
+  found
+}
+
+pub fn World.best(self, side: Side, at: Int) -> Ratio? {
+  prices = @standing(side, at).filter_map(quote => @per_gram(quote.deal, at))
+  if side == :bid { highest(prices) } else { lowest(prices) }
+}
+
+pub fn World.lacks_rate(self, side: Side, at: Int, currency: Money) -> Bool {
+  @standing(side, at)
+    .any(quote => quote.deal.money == currency and @per_gram(quote.deal, at) is none)
+}
+
+pub fn highest(prices: [Ratio]) -> Ratio? {
+  prices.first_where(price => prices.all(other => price.minus(other).top >= 0))
+}
+
+pub fn lowest(prices: [Ratio]) -> Ratio? {
+  prices.first_where(price => prices.all(other => price.minus(other).top <= 0))
+}
+
+// ## The same rows, as the program takes them
+
+pub fn Money.code(self) -> Text { @name.upper_ascii() }
+
+pub fn Deal.terms(self) -> Terms {
+  gram = samples.pure_gram(SixPlaces(@price), @money.code())
+  match @lot {
+    :gram => gram
+    :kilogram => Terms {
+      ..gram,
+      price: SixPlaces(@price * 995),
+      unit: :kilogram,
+      purity: :fineness(995),
+    }
+    :three_grams => Terms { ..gram, weight: 3 }
+    :half_pure => Terms { ..gram, purity: :karat(12) }
+  }
+}
+
+pub fn QuotePost.quote(self) -> Quote {
+  Quote {
+    dealer: @dealer.name,
+    product: if @is_bar { "bar" } else { "gold" },
+    terms: @deal.terms(),
+    at: second(@at),
+    expires: second(@at + @lasts),
+    receipt: samples.receipt(),
+  }
+}
+
+pub fn RatePost.rate(self) -> Rate {
+  samples.rate(
+    if @is_euro { "EUR" } else { "USD" },
+    TwelvePlaces.units(@halves * 500_000_000_000),
+    @at,
+  )
+}
+
+pub fn World.saved(self) -> state.State {
+  var saved = state.State()
+  for post in @quotes { saved.add_quote(post.side, post.quote()) }
+  for post in @rates { saved.add_rate(post.rate()) }
+  saved
+}
+
+pub fn is_same(price: fraction.Fraction?, expected: Ratio?) -> Bool {
+  ratio = expected else return price is none
+  price?.compare(fraction.Fraction(ratio.top, ratio.bottom)) == 0
+}

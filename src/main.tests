@@ -1,5 +1,7 @@
 // These tests run the real server on a simulated network, disk and clock.
 import tasks
+import server/access_test { Customer }
+import server/request_search
 import server/scenarios { Reply, anonymous, kill, start }
 import ./client {
   clerk, feed, supervisor, today, trade, gram_at, is_refused, post_quotes, post_rates, quote, rate,
@@ -247,4 +249,58 @@ test "the server won't start if two roles share a name or a token" {
     ended = scenarios.run_command("{list}={pair}")
     expect ended.exit_code == 2 and ended.stderr.contains("shares a name or a token")
   })
+}
+
+// A rate, a quote and a trade. The trade can only be judged equal if all three were saved.
+fn send_part(part: Int) -> Reply {
+  (caller, path, body) = match part {
+    0 => (feed(), "/rates", `{"rates":[` + rate("USD", "4", "08:00:00") + "]}")
+    1 => (
+      feed(),
+      "/quotes",
+      `{"quotes":[` + quote("noor", "ask", gram_at("75", "USD"), "08:00:00", "08:30:00") + "]}",
+    )
+    else => (clerk(), "/trades", trade("T-1", "buy", gram_at("300"), "08:10:00"))
+  }
+
+  caller.with_header("idempotency-key", "part-{part}").post(path, body)
+}
+
+test "whatever fails, what was accepted is kept, and a retry doesn't record a trade twice" {
+  set_time_limit(120s)
+  with_server(() => {
+    replies = simulate(() => tasks.map_index(3, part => send_part(part)))
+    for part, reply in replies {
+      if reply.end is not :status(201) { expect send_part(part).status() == 201 }
+    }
+
+    listed = supervisor().get("/trades?{morning()}")
+    expect references(listed) == ["T-1"] and listed.text_at("trades.0.verdict") == "equal"
+  })
+}
+
+test "a feed's retry doesn't bring back a quote that was replaced in the same instant" {
+  with_server(() => {
+    _ = send_part(1)
+    _ = post_quotes([quote("noor", "ask", gram_at("305"), "08:00:00", "08:30:00")])
+    expect send_part(1).status() == 201
+    expect best_at("08:10:00").text_at("ask.best.aed_per_gram") == "305.0000"
+  })
+}
+
+// There's one firm, so every "customer" has the same people.
+fn set_up(name: Str) -> Customer {
+  _ = post_rates([rate("USD", "4", "08:00:00")])
+  _ = post_quotes([quote("noor", "ask", gram_at("75", "USD"), "08:00:00", "08:30:00")])
+  _ = buy(name, "300", "08:10:00")
+  for path in ["/trades/{name}", "/trades?{morning()}", "/history?{morning()}&step=600"] {
+    _ = supervisor().get(path)
+  }
+
+  Customer { people: [supervisor(), clerk(), feed()] }
+}
+
+test "no sequence of requests breaks a rule or causes a panic" (seed: request_search.Seed) {
+  set_time_limit(120s)
+  request_search.run(with_server, seed, set_up)
 }

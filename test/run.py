@@ -1,0 +1,156 @@
+#!/usr/bin/env python3
+"""Runs the built server on a day of quotes, sent in the largest batches and out of order.
+
+It kills the server, and then checks the largest history and page of trades against Python's own
+fractions. Pass a number of days to time a longer history.
+"""
+import http.client
+import json
+import os
+import random
+import subprocess
+import sys
+import time
+from datetime import datetime, timedelta, timezone
+from fractions import Fraction
+
+SECONDS = 86_400 * (int(sys.argv[1]) if len(sys.argv) > 1 else 1)
+START = datetime(2024, 1, 1, tzinfo=timezone.utc)
+TOKENS = {role: f"token-of-the-{role}-for-tests" for role in ("feed", "clerk", "supervisor")}
+
+# A unit, the weight, the purity, and the grams of pure gold in that.
+LOTS = [
+    ("gram", 1, {"karat": 22}, Fraction(22, 24)),
+    ("kilogram", 1, {"fineness": 995}, Fraction(995)),
+    ("troy_ounce", 1, {"fineness": 999.9}, Fraction("31.1034768") * Fraction("0.9999")),
+    ("tola", 10, {"fineness": 999}, Fraction("116.638038") * Fraction("0.999")),
+]
+USUAL_RATES = {"AED": 1, "USD": 3.6725, "EUR": 4.02, "INR": 0.0442}
+rng = random.Random(1)
+
+
+def stamp(second):
+    return (START + timedelta(seconds=second)).strftime("%Y-%m-%dT%H:%M:%SZ")
+
+
+def start_server():
+    settings = {f"{role.upper()}_TOKENS": f"{role}:{token}" for role, token in TOKENS.items()}
+    with open("server.log", "a") as log:
+        server = subprocess.Popen(
+            [os.environ["PROGRAM"]], env=os.environ | settings, stdout=subprocess.PIPE, stderr=log
+        )
+    assert server.stdout.readline().startswith(b"ready"), "the server didn't start"
+    return server
+
+
+def call(role, path, body=None):
+    connection = http.client.HTTPConnection("127.0.0.1", int(os.environ["PORT"]), timeout=600)
+    headers = {"authorization": f"Bearer {TOKENS[role]}", "content-type": "application/json"}
+    began = time.monotonic()
+    connection.request("POST" if body else "GET", path, body and json.dumps(body), headers)
+    reply = connection.getresponse()
+    text = reply.read()
+    connection.close()
+    assert reply.status == (201 if body else 200), (path, reply.status, text)
+    if not body:
+        print(f"{time.monotonic() - began:.2f} s  {path}")
+    return json.loads(text)
+
+
+def draw_terms():
+    """Returns terms near 300 AED a gram, and their price per pure gram in their own currency."""
+    unit, weight, purity, grams = rng.choice(LOTS)
+    currency = rng.choice(list(USUAL_RATES))
+    price = f"{rng.uniform(295, 305) * float(grams) / USUAL_RATES[currency]:.6f}"
+    terms = dict(price=price, currency=currency, weight=weight, unit=unit, purity=purity)
+    return terms, Fraction(price) / grams
+
+
+def shown(price):
+    units = (price * 20_000 + 1) // 2
+    return f"{units // 10_000}.{units % 10_000:04}"
+
+
+# Each side has a quote a second, from one of 20 dealers. Rates change each minute.
+rates = {
+    (currency, minute): f"{usual * rng.uniform(0.999, 1.001):.12f}"
+    for currency, usual in USUAL_RATES.items()
+    if currency != "AED"
+    for minute in range(SECONDS // 60)
+}
+quotes = {
+    side: [(rng.randrange(20), rng.randrange(60), *draw_terms()) for _ in range(SECONDS)]
+    for side in ("bid", "ask")
+}
+trades = [(second, rng.choice(["buy", "sell"]), *draw_terms()) for second in range(0, 50_000, 50)]
+
+
+def in_dirhams(terms, price, second):
+    return price * Fraction(rates.get((terms["currency"], second // 60), 1))
+
+
+def best(side, second):
+    latest = {quotes[side][at][0]: at for at in range(max(second - 60, 0), second + 1)}
+    standing = [quotes[side][at] for at in latest.values() if second < at + quotes[side][at][1]]
+    prices = [in_dirhams(terms, price, second) for _, _, terms, price in standing]
+    return (max if side == "bid" else min)(prices, default=None)
+
+
+def post_all(name, rows):
+    batches = [rows[at : at + 1000] for at in range(0, len(rows), 1000)]
+    rng.shuffle(batches)
+    began = time.monotonic()
+    for batch in batches:
+        assert call("feed", f"/{name}", {name: batch}) == {"saved": len(batch)}
+    print(f"{time.monotonic() - began:.2f} s  posting {len(rows)} {name}")
+
+
+def load():
+    post_all("rates", [
+        dict(currency=currency, aed_per_unit=rate, at=stamp(minute * 60))
+        for (currency, minute), rate in rates.items()
+    ])
+    post_all("quotes", [
+        dict(terms, dealer=f"dealer-{dealer}", side=side, at=stamp(at), expires=stamp(at + lasts))
+        for side in quotes
+        for at, (dealer, lasts, terms, _) in enumerate(quotes[side])
+    ])
+    for second, direction, terms, _ in trades:
+        trade = dict(terms, reference=f"T-{second}", direction=direction, at=stamp(second))
+        call("clerk", "/trades", trade)
+
+
+def check_history():
+    intervals = call("clerk", f"/history?from={stamp(0)}&to={stamp(80_000)}&step=8")["intervals"]
+    assert len(intervals) == 10_000
+    whole = call("clerk", f"/history?from={stamp(0)}&to={stamp(SECONDS)}")["intervals"][0]
+    for side in quotes:
+        for index in rng.sample(range(10_000), 200):
+            prices = [p for at in range(index * 8, index * 8 + 8) if (p := best(side, at))]
+            expected = [shown(p) for p in (prices[0], max(prices), min(prices), prices[-1])]
+            found = intervals[index][side]["prices"]
+            assert [found[name] for name in ("open", "high", "low", "close")] == expected, found
+        assert whole[side]["prices"]["close"] == shown(best(side, SECONDS - 1))
+
+
+def check_trades():
+    page = call("supervisor", f"/trades?from={stamp(0)}&to={stamp(SECONDS)}&limit=1000")
+    for report, (second, direction, terms, price) in zip(page["trades"], trades, strict=True):
+        market = best("ask" if direction == "buy" else "bid", second)
+        gain = (market - in_dirhams(terms, price, second)) * (1 if direction == "buy" else -1)
+        assert report["market"]["best"]["aed_per_gram"] == shown(market), report
+        assert report["verdict"] == ("better" if gain > 0 else "worse" if gain else "equal"), report
+
+
+server = start_server()
+try:
+    load()
+    server.kill()
+    server.wait()
+    server = start_server()
+    check_history()
+    check_trades()
+    server.terminate()
+    assert server.wait(30) == 0, "the server didn't stop cleanly"
+finally:
+    server.kill()

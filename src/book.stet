@@ -1,27 +1,28 @@
 // The quotes that stand on one side at one moment, and the best of them. A Book only moves forward
 // in time, and is told of quotes and rates in the order of their timestamps.
+//
+// A history passes every quote through a Book, so it keeps its best offer up to date, and only
+// looks at all of its quotes when that offer goes or a rate changes.
 import ./fraction { Fraction }
-import ./market { Quote, Rate, Side }
+import ./market { Quote, Rate, Series, Side }
 
 // A quote with its price in dirhams per gram of pure gold. One in dirhams has no rate.
-pub type Offer {
-  pub readonly quote: Quote,
-  pub readonly rate: Rate?,
-  pub readonly per_gram: Fraction,
-}
-
-// Returns none if the quote is in a currency that has no rate.
-fn Offer.of(quote: Quote, rates: Map<Text, Rate>) -> Offer? {
-  rate = rates.get(quote.terms.currency)
-  Offer { quote, rate, per_gram: try market.convert(quote.terms, rate) }
-}
+pub data Offer { quote: Quote, rate: Rate?, per_gram: Fraction }
 
 pub type Book {
   pub readonly side: Side,
   pub readonly now: Moment,
+  pub readonly quotes: Map<Series, Quote> = Map(),
   pub readonly rates: Map<Text, Rate> = Map(),  // by currency
-  pub readonly offers: List<Offer> = [],
-  pub readonly unpriced: List<Quote> = [],  // These stand too, but are waiting for a first rate.
+
+  // The highest bid or the lowest ask. Of equal prices, it's the one that was quoted first.
+  pub readonly best: Offer? = none,
+
+  // No quote expires before this. It's early if the quote that set it has been replaced.
+  pub readonly next_expiry: Moment? = none,
+
+  // The currency of each quote that can't be compared, for want of a rate.
+  unpriced: Map<Series, Text> = Map(),
 }
 
 pub fn Book.new(side: Side, now: Moment) -> Book { Book { side, now } }
@@ -30,55 +31,62 @@ pub fn Book.new(side: Side, now: Moment) -> Book { Book { side, now } }
 pub fn Book.add_quote(edit self, quote: Quote) {
   require quote.at <= @now
 
-  @offers.retain(offer => not offer.quote.is_same_series(quote))
-  @unpriced.retain(other => not other.is_same_series(quote))
+  series = quote.series()
+  _ = @quotes.swap_remove(series)
+  _ = @unpriced.swap_remove(series)
+  if @best is some(best) and best.quote.series() == series {
+    @best = find_best(@side, @quotes, @rates)
+  }
+
   if quote.expires <= @now { return }
-  if Offer.of(quote, @rates) is some(offer) { @offers.push(offer) } else { @unpriced.push(quote) }
+  @quotes[series] = quote
+  @next_expiry = min(@next_expiry else quote.expires, quote.expires)
+  if not consider(edit @best, @side, quote, @rates) { @unpriced[series] = quote.terms.currency }
 }
 
-// Converts each quote in the rate's currency again.
 pub fn Book.add_rate(edit self, rate: Rate) {
   require rate.at <= @now
 
   @rates[rate.currency] = rate
-  for edit offer in @offers {
-    if offer.quote.terms.currency == rate.currency {
-      offer = Offer.of(offer.quote, @rates) else panic("its currency has just been given a rate")
-    }
+  @unpriced.retain((_, currency) => currency != rate.currency)
+  if @quotes.any((_, quote) => quote.terms.currency == rate.currency) {
+    @best = find_best(@side, @quotes, @rates)
   }
-
-  @offers.append(@unpriced.filter_map(quote => Offer.of(quote, @rates)))
-  @unpriced.retain(quote => quote.terms.currency != rate.currency)
 }
 
 pub fn Book.advance(edit self, to: Moment) {
   require to >= @now
 
   @now = to
-  @offers.retain(offer => offer.quote.expires > to)
-  @unpriced.retain(quote => quote.expires > to)
-}
-
-pub fn Book.next_expiry(self) -> Moment? {
-  (@offers.map(offer => offer.quote.expires) + @unpriced.map(quote => quote.expires)).min()
-}
-
-// The highest bid or the lowest ask. Of equal prices, it's the one that was quoted first.
-pub fn Book.best(self) -> read Offer? {
-  if @offers.is_empty() { return none }
-  var best = 0
-  for index in 1..@offers.size {
-    (offer, leader) = (@offers[index], @offers[best])
-    order = @side.compare(offer.per_gram, leader.per_gram)
-    if order > 0 or (order == 0 and offer.quote.comes_before(leader.quote)) { best = index }
-  }
-
-  @offers[best]
+  if to < (@next_expiry else return) { return }
+  @quotes.retain((_, quote) => quote.expires > to)
+  @unpriced.retain((series, _) => @quotes.has(series))
+  @next_expiry = @quotes.map((_, quote) => quote.expires).min()
+  if @best is some(best) and best.quote.expires <= to { @best = find_best(@side, @quotes, @rates) }
 }
 
 // The currencies of the quotes that stand, but can't be compared for want of a rate.
 pub fn Book.missing_rates(self) -> List<Text> {
   var currencies = List<Text>()
-  for quote in @unpriced { currencies.push_unique(quote.terms.currency) }
+  for _, currency in @unpriced { currencies.push_unique(currency) }
   currencies.sorted()
+}
+
+fn find_best(side: Side, quotes: Map<Series, Quote>, rates: Map<Text, Rate>) -> Offer? {
+  var best: Offer? = none
+  for _, quote in quotes { _ = consider(edit best, side, quote, rates) }
+  best
+}
+
+// Makes the quote the best offer if it beats the one so far. Returns false if it has no rate.
+fn consider(edit best: Offer?, side: Side, quote: Quote, rates: Map<Text, Rate>) -> Bool {
+  rate = rates.get(quote.terms.currency)
+  per_gram = market.convert(quote.terms, rate) else return false
+  if best is some(leader) {
+    order = side.compare(per_gram, leader.per_gram)
+    if order < 0 or (order == 0 and not quote.comes_before(leader.quote)) { return true }
+  }
+
+  best = Offer { quote, rate, per_gram }
+  true
 }

@@ -8,7 +8,7 @@ fn book_of(side: Side, quotes: [Quote]) -> Book {
 }
 
 fn Book.leader(self) -> Text {
-  best = @best() else return "nobody"
+  best = @best else return "nobody"
   "{best.quote.dealer} {best.per_gram.rounded_text(1)}"
 }
 

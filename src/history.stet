@@ -42,8 +42,8 @@ fn Ohlc.add(edit self, price: Fraction, at: Moment) {
 pub data Candle { prices: Ohlc? = none, missing_rates: Set<Text> = Set() }
 
 fn Candle.add(edit self, book: Book, at: Moment) {
-  for quote in book.unpriced { @missing_rates.add(quote.terms.currency) }
-  best = book.best() else return
+  @missing_rates.extend(book.missing_rates())
+  best = book.best else return
   if edit @prices is some(prices) {
     prices.add(best.per_gram, at)
   } else {
@@ -76,7 +76,7 @@ fn replay(state: State, side: Side, from: Moment, to: Moment, visit: fn(Book, Mo
   var next_rate = rates.next().map(row => row.value().rate(row.key()))
   loop {
     next_news = min(next_quote?.at else to, next_rate?.at else to)
-    until = min(next_news, book.next_expiry() else to)
+    until = min(next_news, book.next_expiry else to)
     visit(book, until)
     if until == to { return }
 

@@ -26,7 +26,7 @@ pub fn judge(state: State, trade: Trade) -> Judgment {
   per_gram = market.convert(trade.terms, rate)
     else return Judgment { book, rate, per_gram: none, verdict: :no_rate }
 
-  best = book.best() else return Judgment { book, rate, per_gram, verdict: :no_quote }
+  best = book.best else return Judgment { book, rate, per_gram, verdict: :no_quote }
   gain = match trade.direction {
     :buy => best.per_gram.minus(per_gram)
     :sell => per_gram.minus(best.per_gram)

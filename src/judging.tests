@@ -94,5 +94,5 @@ test "deleting all that's timestamped after a trade changes nothing about it" (
 
   (judgment, then) = (judge(world.saved(), made), judge(until_then.saved(), made))
   expect judgment.verdict == then.verdict and judgment.gain == then.gain
-  expect judgment.rate == then.rate and judgment.book.best() == then.book.best()
+  expect judgment.rate == then.rate and judgment.book.best == then.book.best
 }

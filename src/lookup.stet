@@ -2,10 +2,10 @@
 // arrives late takes its place in the history by its timestamp.
 import ./book { Book }
 import ./market { Quote, Rate, Side }
-import ./state { Series, State }
+import ./state { SeriesKey, State }
 
 // The series' last quote up to and including `moment`, even if that has expired.
-fn latest_quote(state: State, series: Series, moment: Moment) -> Quote? {
+fn latest_quote(state: State, series: SeriesKey, moment: Moment) -> Quote? {
   (side, dealer, product) = series
   rows = state.quotes.all().under(series).through((side, dealer, product, moment))
   (key, row) = try rows.reversed().limit(1).to_list().first()

@@ -27,8 +27,11 @@ fn main() {
   port = settings.port("PORT") else 8080
   tokens = access.Tokens.from_env()
 
-  // Feeds often put a price in quotes, to keep it away from floating point.
-  http_config = http.Config { max_body: 65_536, accepts_quoted_numbers: true }
+  http_config = http.Config {
+    max_body: 65_536,
+    accepts_quoted_numbers: true,  // Feeds often send a price as text, to avoid floating point.
+    time_limit: 10m,  // for a long history. A route's own `time_limit` would turn off its `slow`.
+  }
 
   // Check the settings first, since opening the data may upgrade it, and that can't be undone.
   http_config.validate(host)

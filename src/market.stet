@@ -35,10 +35,10 @@ pub data Quote {
   receipt: Receipt,
 }
 
-// Of two quotes on one side, the later replaces the earlier if this is true.
-pub fn Quote.is_same_series(self, other: Quote) -> Bool {
-  @dealer == other.dealer and @product == other.product
-}
+// A dealer and a product. On each side, a quote replaces the one before it in its series.
+pub type Series = (Text, Text)
+
+pub fn Quote.series(self) -> Series { (@dealer, @product) }
 
 pub fn Quote.comes_before(self, other: Quote) -> Bool {
   (@at, @dealer[..], @product[..]) < (other.at, other.dealer[..], other.product[..])

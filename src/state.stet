@@ -6,8 +6,8 @@ import ./gold { Terms }
 import ./market { Quote, Rate, Receipt, Side, Trade }
 import ./money { ExchangeRate }
 
-// A side's name, a dealer and a product. Each quote in a series replaces the one before it.
-pub type Series = (Text, Text, Text)
+// A side's name, a dealer and a product.
+pub type SeriesKey = (Text, Text, Text)
 
 // The series, the timestamp and the row's number.
 pub type QuoteKey = (Text, Text, Text, Moment, Int)
@@ -53,7 +53,7 @@ pub type State {
   pub trades: Table<Text, Trade, OnDisk, TradeIndexes> = Table(),  // by reference
 
   // Every series that has a quote, and every currency that has a rate.
-  pub readonly series: Table<Series, Listed> = Table(),
+  pub readonly series: Table<SeriesKey, Listed> = Table(),
   pub readonly currencies: Table<Text, Listed> = Table(),
 
   // Rows are numbered as they arrive, which settles the order of two with the same timestamp.
@@ -69,7 +69,7 @@ pub const database = saved_state.Database<State>.new()
 pub fn receipt(tx: Tx) -> Receipt { Receipt { sender: tx.user_id, at: tx.now } }
 
 pub fn State.add_quote(edit self, side: Side, quote: Quote) {
-  series: Series = (side.name, quote.dealer, quote.product)
+  series: SeriesKey = (side.name, quote.dealer, quote.product)
   if not @series.has(series) { @series.insert(series, Listed {}) }
 
   @last_number += 1

@@ -36,7 +36,7 @@ pub BookView is Json { writes_null = true }
 
 pub fn BookView.of(book: Book) -> BookView {
   BookView {
-    best: book.best().map(offer => OfferView.of(offer)),
+    best: book.best.map(offer => OfferView.of(offer)),
     missing_rates: book.missing_rates(),
   }
 }

@@ -24,12 +24,51 @@ pub type Book {
   // The currency of each quote that can't be compared, for want of a rate.
   unpriced: Map<Series, Text> = Map(),
 }
+  claim every series, quote in @quotes {
+    series == quote.series() and quote.at <= @now < quote.expires
+  }
+  claim every _, quote in @quotes { @next_expiry is some(next) and next <= quote.expires }
+  claim is_best(@best, @side, @quotes, @rates)
+
+// The offer is one of the quotes at its currency's rate, and no quote that has a price beats it.
+pub spec fn is_best(
+  best: Offer?,
+  side: Side,
+  quotes: Map<Series, Quote>,
+  rates: Map<Text, Rate>,
+) -> Bool {
+  (if best is some(offer) {
+    quotes.get(offer.quote.series()) == offer.quote and offer.is_priced_by(rates)
+  }) and every _, quote in quotes { holds_off(best, side, quote, rates) }
+}
+
+pub spec fn Offer.is_priced_by(self, rates: Map<Text, Rate>) -> Bool {
+  @rate == rates.get(@quote.terms.currency)
+    and market.exact_price(@quote.terms, @rate) == @per_gram.exact()
+}
+
+pub spec fn holds_off(best: Offer?, side: Side, quote: Quote, rates: Map<Text, Rate>) -> Bool {
+  if market.exact_price(quote.terms, rates.get(quote.terms.currency)) is some(price) {
+    best is some(offer) and not side.prefers(price, offer.per_gram.exact())
+  }
+}
 
 pub fn Book.new(side: Side, now: Moment) -> Book { Book { side, now } }
 
 // The quote replaces the last of its series, even if it has itself already expired.
 pub fn Book.add_quote(edit self, quote: Quote) {
   require quote.at <= @now
+  claim @side == old @side and @now == old @now and identical(@rates, old @rates)
+  claim every series: Series {
+    @quotes.get(series)
+      == if series != quote.series() {
+        (old @quotes).get(series)
+      } else if quote.expires > @now {
+        some(quote)
+      } else {
+        none
+      }
+  }
 
   series = quote.series()
   _ = @quotes.swap_remove(series)
@@ -46,6 +85,11 @@ pub fn Book.add_quote(edit self, quote: Quote) {
 
 pub fn Book.add_rate(edit self, rate: Rate) {
   require rate.at <= @now
+  claim @side == old @side and @now == old @now and identical(@quotes, old @quotes)
+  claim every currency: Text {
+    @rates.get(currency)
+      == if currency == rate.currency { some(rate) } else { (old @rates).get(currency) }
+  }
 
   @rates[rate.currency] = rate
   @unpriced.retain((_, currency) => currency != rate.currency)
@@ -56,6 +100,15 @@ pub fn Book.add_rate(edit self, rate: Rate) {
 
 pub fn Book.advance(edit self, to: Moment) {
   require to >= @now
+  claim @side == old @side and @now == to and identical(@rates, old @rates)
+  claim every series: Series {
+    @quotes.get(series)
+      == if (old @quotes).get(series) is some(quote) and quote.expires > to {
+        some(quote)
+      } else {
+        none
+      }
+  }
 
   @now = to
   if to < (@next_expiry else return) { return }
@@ -73,13 +126,34 @@ pub fn Book.missing_rates(self) -> List<Text> {
 }
 
 fn find_best(side: Side, quotes: Map<Series, Quote>, rates: Map<Text, Rate>) -> Offer? {
+  proved require every series, quote in quotes { series == quote.series() }
+  claim is_best(result, side, quotes, rates)
+
   var best: Offer? = none
-  for _, quote in quotes { _ = consider(edit best, side, quote, rates) }
+  for _, quote in quotes {
+    invariant if best is some(offer) {
+      quotes.get(offer.quote.series()) == offer.quote and offer.is_priced_by(rates)
+    }
+
+    invariant every series, seen in quotes {
+      _rest.has(series) or holds_off(best, side, seen, rates)
+    }
+
+    _ = consider(edit best, side, quote, rates)
+  }
+
   best
 }
 
 // Makes the quote the best offer if it beats the one so far. Returns false if it has no rate.
 fn consider(edit best: Offer?, side: Side, quote: Quote, rates: Map<Text, Rate>) -> Bool {
+  claim best == old best
+    or (best is some(offer) and offer.quote == quote and offer.is_priced_by(rates))
+  claim holds_off(best, side, quote, rates)
+  claim every other: Quote {
+    if holds_off(old best, side, other, rates) { holds_off(best, side, other, rates) }
+  }
+
   rate = rates.get(quote.terms.currency)
   per_gram = market.convert(quote.terms, rate) else return false
   if best is some(leader) {

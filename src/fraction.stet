@@ -6,17 +6,21 @@ import big { Integer }
 pub type Fraction { numerator: Integer, denominator: Integer }
   claim @denominator.value() > 0
 
-// The numerator and the denominator, as claims see them.
-pub spec fn Fraction.top(self) -> Int { @numerator.value() }
+// A fraction as claims see it, in integers that have no limit.
+pub spec data Ratio { top: Int, bottom: Int }
+
+pub spec fn Ratio.is_below(self, other: Ratio) -> Bool { @top * other.bottom < other.top * @bottom }
+
+pub spec fn Fraction.exact(self) -> Ratio {
+  Ratio { top: @numerator.value(), bottom: @denominator.value() }
+}
+
+pub spec fn Fraction.top(self) -> Int { @exact().top }
 
 pub spec fn Fraction.bottom(self) -> Int {
   claim result > 0
 
-  @denominator.value()
-}
-
-pub spec fn Fraction.is_below(self, other: Fraction) -> Bool {
-  @top() * other.bottom() < other.top() * @bottom()
+  @exact().bottom
 }
 
 pub fn Fraction.new(numerator: i128, denominator: i128) -> Fraction {
@@ -28,7 +32,9 @@ pub fn Fraction.new(numerator: i128, denominator: i128) -> Fraction {
 
 // Returns -1, 0 or 1, as this is less than, equal to or greater than `other`.
 pub fn Fraction.compare(self, other: Fraction) -> Int {
-  claim result == if @is_below(other) { -1 } else if other.is_below(self) { 1 } else { 0 }
+  claim -1 <= result <= 1
+  claim (result == -1) == @exact().is_below(other.exact())
+  claim (result == 1) == other.exact().is_below(@exact())
 
   @numerator.mul(other.denominator).compare(other.numerator.mul(@denominator))
 }

@@ -1,6 +1,6 @@
 // Converts a price in any currency, weight and purity to dirhams per gram of pure gold.
 import json { Json }
-import ./fraction { Fraction }
+import ./fraction { Fraction, Ratio }
 import ./money { Currency, ExchangeRate }
 
 pub type SixPlaces = Decimal(6)
@@ -58,15 +58,21 @@ pub fn Terms.pure_grams(self) -> Fraction {
   Fraction(i128(@weight.units) * @unit.nanograms, million * billion).times(@purity.share())
 }
 
+// Price × rate ÷ (weight × grams in the unit × purity), with nothing rounded.
+pub spec fn Terms.exact_per_gram(self, rate: ExchangeRate) -> Ratio {
+  claim result.bottom > 0
+
+  Ratio {
+    top: @price.units * rate.units * 1_000_000_000_000_000 * @purity.whole(),
+    bottom: 1_000_000_000_000_000_000 * @weight.units * @unit.nanograms * @purity.gold(),
+  }
+}
+
 // Dirhams per gram of pure gold, when a unit of the currency is worth `rate`.
 pub fn Terms.per_gram(self, rate: ExchangeRate) -> Fraction {
   // Gold is never free, however small the price or large the weight.
   claim result.top() > 0
-
-  // It's price × rate ÷ (weight × grams in the unit × purity), with nothing rounded.
-  claim result.top() == @price.units * rate.units * 1_000_000_000_000_000 * @purity.whole()
-  claim result.bottom()
-    == 1_000_000_000_000_000_000 * @weight.units * @unit.nanograms * @purity.gold()
+  claim result.exact() == @exact_per_gram(rate)
 
   dirhams = Fraction(i128(@price.units) * rate.units, million * trillion)
   dirhams.over(@pure_grams())

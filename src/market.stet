@@ -1,14 +1,23 @@
 // Quotes, exchange rates and trades, apart from how they're stored or sent.
-import ./fraction { Fraction }
+import ./fraction { Fraction, Ratio }
 import ./gold { Terms }
 import ./money { dirham, ExchangeRate }
 
 // A dealer buys at its bid, and sells at its ask.
 pub type Side = bid | ask
 
+// The firm wants a higher bid, and a lower ask.
+pub spec fn Side.prefers(self, price: Ratio, other: Ratio) -> Bool {
+  if self == :bid { other.is_below(price) } else { price.is_below(other) }
+}
+
 // Returns 1 if `price` is better for the firm than `other`, -1 if it's worse, and 0 if they're
 // equal.
 pub fn Side.compare(self, price: Fraction, other: Fraction) -> Int {
+  claim -1 <= result <= 1
+  claim (result == 1) == @prefers(price.exact(), other.exact())
+  claim (result == -1) == @prefers(other.exact(), price.exact())
+
   match self {
     :bid => price.compare(other)
     :ask => other.compare(price)
@@ -46,8 +55,21 @@ pub fn Quote.comes_before(self, other: Quote) -> Bool {
 
 pub data Rate { currency: Text, aed_per_unit: ExchangeRate, at: Moment, receipt: Receipt }
 
+pub spec fn exact_price(terms: Terms, rate: Rate?) -> Ratio? {
+  claim if result is some(price) { price.bottom > 0 }
+
+  if terms.currency == dirham { return terms.exact_per_gram(1) }
+  if rate is some(known) { terms.exact_per_gram(known.aed_per_unit) } else { none }
+}
+
 // Dirhams per gram of pure gold. It's none for a price in another currency that has no rate.
 pub fn convert(terms: Terms, rate: Rate?) -> Fraction? {
+  claim if result is some(price) {
+    exact_price(terms, rate) == price.exact()
+  } else {
+    exact_price(terms, rate) is none
+  }
+
   terms.per_gram(if terms.currency == dirham { 1 } else { try rate?.aed_per_unit })
 }
 

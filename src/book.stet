@@ -28,6 +28,7 @@ pub type Book {
     series == quote.series() and quote.at <= @now < quote.expires
   }
   claim every _, quote in @quotes { @next_expiry is some(next) and next <= quote.expires }
+  claim every _, rate in @rates { rate.at <= @now }
   claim is_best(@best, @side, @quotes, @rates)
 
 // The offer is one of the quotes at its currency's rate, and no quote that has a price beats it.

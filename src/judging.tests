@@ -1,4 +1,3 @@
-import ./market { Direction }
 import ./model { Deal, Second, World }
 import ./samples { quote, rate, second, trade }
 import ./gold

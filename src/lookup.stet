@@ -1,31 +1,152 @@
 // Finds what stood at a moment. Nothing that's worked out is stored, so a quote or a rate that
 // arrives late takes its place in the history by its timestamp.
+import server/store { Prefix }
 import ./book { Book }
 import ./market { Quote, Rate, Side }
-import ./state { SeriesKey, State }
+import ./state { QuoteKey, RateKey, SeriesKey, State }
+
+// These two say that a key's timestamp is `moment` or earlier. They put it in the store's terms,
+// since the prover doesn't know where a range ends if its keys have over two parts. That they mean
+// just that is tested against the model, and a Book also refuses any row that's later.
+pub spec fn is_quoted_by(key: QuoteKey, moment: Moment) -> Bool {
+  last: Prefix<QuoteKey> = (key.0, key.1, key.2, moment)
+  last.follows(key) or last.covers(key)
+}
+
+pub spec fn is_set_by(key: RateKey, moment: Moment) -> Bool {
+  last: Prefix<RateKey> = (key.0, moment)
+  last.follows(key) or last.covers(key)
+}
+
+// The stored quote had been made by `moment`, and nothing had replaced it. It may have expired.
+pub spec fn is_last_quote(state: State, key: QuoteKey, moment: Moment) -> Bool {
+  state.quotes.row(key) is not none and is_quoted_by(key, moment) and every other: QuoteKey {
+    is_rival = (other.0, other.1, other.2) == (key.0, key.1, key.2)
+    if is_rival and state.quotes.row(other) is not none and is_quoted_by(other, moment) {
+      other.3 < key.3 or (other.3 == key.3 and other.4 <= key.4)
+    }
+  }
+}
+
+pub spec fn is_last_rate(state: State, key: RateKey, moment: Moment) -> Bool {
+  state.rates.row(key) is not none and is_set_by(key, moment) and every other: RateKey {
+    if other.0 == key.0 and state.rates.row(other) is not none and is_set_by(other, moment) {
+      other.1 < key.1 or (other.1 == key.1 and other.2 <= key.2)
+    }
+  }
+}
+
+pub spec fn stored_quote(state: State, key: QuoteKey) -> Quote? {
+  if state.quotes.row(key) is some(row) { row.quote(key) } else { none }
+}
+
+pub spec fn stored_rate(state: State, key: RateKey) -> Rate? {
+  if state.rates.row(key) is some(row) { row.rate(key) } else { none }
+}
 
 // The series' last quote up to and including `moment`, even if that has expired.
 fn latest_quote(state: State, series: SeriesKey, moment: Moment) -> Quote? {
+  claim if result is some(quote) {
+    quote.series() == (series.1, series.2) and any key: QuoteKey {
+      key.0 == series.0 and is_last_quote(state, key, moment) and stored_quote(state, key) == quote
+    }
+  }
+
+  claim every key: QuoteKey {
+    if (key.0, key.1, key.2) == series and is_last_quote(state, key, moment) {
+      result == stored_quote(state, key)
+    }
+  }
+
   (side, dealer, product) = series
   rows = state.quotes.all().under(series).through((side, dealer, product, moment))
   (key, row) = try rows.reversed().limit(1).to_list().first()
+  prove is_last_quote(state, key, moment) and stored_quote(state, key) == row.quote(key)
   row.quote(key)
 }
 
 // The currency's last rate up to and including `moment`.
 fn latest_rate(state: State, currency: Str, moment: Moment) -> Rate? {
+  claim if result is some(rate) {
+    rate.currency == currency and any key: RateKey {
+      is_last_rate(state, key, moment) and stored_rate(state, key) == rate
+    }
+  }
+
+  claim every key: RateKey {
+    if key.0 == currency and is_last_rate(state, key, moment) { result == stored_rate(state, key) }
+  }
+
   rows = state.rates.all().under(currency).through((currency, moment))
   (key, row) = try rows.reversed().limit(1).to_list().first()
+  prove is_last_rate(state, key, moment) and stored_rate(state, key) == row.rate(key)
   row.rate(key)
 }
 
+// The book has nothing but its side's last quotes, and the last rates.
+pub spec fn has_only_latest(book: Book, state: State) -> Bool {
+  (every _, quote in book.quotes {
+    any key: QuoteKey {
+      key.0 == book.side.name
+        and is_last_quote(state, key, book.now)
+        and stored_quote(state, key) == quote
+    }
+  })
+    and every currency, rate in book.rates {
+      rate.currency == currency and any key: RateKey {
+        is_last_rate(state, key, book.now) and stored_rate(state, key) == rate
+      }
+    }
+}
+
+pub spec fn has_standing_quote(book: Book, state: State, key: QuoteKey) -> Bool {
+  if key.0 == book.side.name
+      and is_last_quote(state, key, book.now)
+      and stored_quote(state, key) is some(quote)
+      and book.now < quote.expires {
+    book.quotes.get(quote.series()) == quote
+  }
+}
+
+pub spec fn has_last_rate(book: Book, state: State, key: RateKey) -> Bool {
+  if is_last_rate(state, key, book.now) { book.rates.get(key.0) == stored_rate(state, key) }
+}
+
+// The book misses nothing that's listed, and `State.rules` has every series and currency listed.
+pub spec fn has_all_latest(book: Book, state: State) -> Bool {
+  (every key: QuoteKey {
+    if state.series.row((key.0, key.1, key.2)) is not none { has_standing_quote(book, state, key) }
+  })
+    and every key: RateKey {
+      if state.currencies.row(key.0) is not none { has_last_rate(book, state, key) }
+    }
+}
+
 pub fn book_at(state: State, side: Side, moment: Moment) -> Book {
+  claim result.side == side and result.now == moment
+  claim has_only_latest(result, state)
+  claim has_all_latest(result, state)
+
   var book = Book(side, moment)
-  for currency in state.currencies.all().keys() {
+  currencies = state.currencies.all().keys()
+  for done, currency in currencies {
+    invariant book.side == side and book.now == moment and has_only_latest(book, state)
+    invariant every key: RateKey {
+      if currencies[..done].has(key.0) { has_last_rate(book, state, key) }
+    }
+
     if latest_rate(state, currency, moment) is some(rate) { book.add_rate(rate) }
   }
 
-  for series in state.series.all().under(side.name).keys() {
+  spec rates = book.rates
+  listed = state.series.all().under(side.name).keys()
+  for done, series in listed {
+    invariant book.side == side and book.now == moment and has_only_latest(book, state)
+    invariant identical(book.rates, rates)
+    invariant every key: QuoteKey {
+      if listed[..done].has((key.0, key.1, key.2)) { has_standing_quote(book, state, key) }
+    }
+
     if latest_quote(state, series, moment) is some(quote) { book.add_quote(quote) }
   }
 

@@ -35,7 +35,10 @@ data NewQuotes is Json { quotes: QuoteBatch }
 
 fn post_quotes(feed: Feed, request: Request, new: NewQuotes) -> Response {
   database.write(request, feed.caller, (state, tx) => {
+    spec before = state
     for index, sent in new.quotes {
+      invariant state.extends(before)
+
       at = times.not_in_future("quotes[{index}].at", sent.at, tx.now)
 
       // One that expires at once is allowed, since that's how a dealer withdraws its last.
@@ -68,7 +71,10 @@ data NewRates is Json { rates: RateBatch }
 
 fn post_rates(feed: Feed, request: Request, new: NewRates) -> Response {
   database.write(request, feed.caller, (state, tx) => {
+    spec before = state
     for index, rate in new.rates {
+      invariant state.extends(before)
+
       at = times.not_in_future("rates[{index}].at", rate.at, tx.now)
       state.add_rate(Rate {
         currency: rate.currency,

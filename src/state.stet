@@ -68,7 +68,28 @@ pub const database = saved_state.Database<State>.new()
 
 pub fn receipt(tx: Tx) -> Receipt { Receipt { sender: tx.user_id, at: tx.now } }
 
+// Every row of `before` is still here, and each new quote's series and rate's currency is listed.
+pub spec fn State.extends(self, before: State) -> Bool {
+  identical(@trades, before.trades)
+    and (every key: SeriesKey {
+      before.series.row(key) is none or @series.row(key) is not none
+    })
+    and (every key: Text {
+      before.currencies.row(key) is none or @currencies.row(key) is not none
+    })
+    and (every key: QuoteKey {
+      @quotes.row(key) == before.quotes.row(key)
+        or (before.quotes.row(key) is none and @series.row((key.0, key.1, key.2)) is not none)
+    })
+    and every key: RateKey {
+      @rates.row(key) == before.rates.row(key)
+        or (before.rates.row(key) is none and @currencies.row(key.0) is not none)
+    }
+}
+
 pub fn State.add_quote(edit self, side: Side, quote: Quote) {
+  claim @extends(old self)
+
   series: SeriesKey = (side.name, quote.dealer, quote.product)
   if not @series.has(series) { @series.insert(series, Listed {}) }
 
@@ -82,6 +103,8 @@ pub fn State.add_quote(edit self, side: Side, quote: Quote) {
 }
 
 pub fn State.add_rate(edit self, rate: Rate) {
+  claim @extends(old self)
+
   if not @currencies.has(rate.currency) { @currencies.insert(rate.currency, Listed {}) }
 
   @last_number += 1
@@ -98,12 +121,14 @@ pub State is saved_state.Stored {
       and trades.all_old_rows(before.trades, _ => false)
       and series.all_old_rows(before.series, _ => false)
       and currencies.all_old_rows(before.currencies, _ => false)
-    tx.guard_rule("nothing that was accepted is altered or removed", only_added)
+    kept_only_added = tx.keeps_rule("nothing that was accepted is altered or removed", only_added)
+    proved require kept_only_added
 
     // A search for the best price goes through these lists, and would miss any other row.
     listed = quotes.all_changes(before.quotes, (key, _, _) => series.has((key.0, key.1, key.2)))
       and rates.all_changes(before.rates, (key, _, _) => currencies.has(key.0))
-    tx.guard_rule("every series and currency is listed", listed)
+    kept_listed = tx.keeps_rule("every series and currency is listed", listed)
+    proved require kept_listed
 
     is_feed = tx.role == access.feed_role
     by_feed = quotes.all_changes(before.quotes, (_, _, _) => is_feed)

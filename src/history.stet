@@ -21,6 +21,8 @@ pub type Ohlc {
   pub readonly high_at: Moment,  // when the high was first reached
   pub readonly low_at: Moment,
 }
+  claim not @high.exact().is_below(@open.exact()) and not @open.exact().is_below(@low.exact())
+  claim not @high.exact().is_below(@close.exact()) and not @close.exact().is_below(@low.exact())
 
 fn Ohlc.new(price: Fraction, at: Moment) -> Ohlc {
   Ohlc { open: price, high: price, low: price, close: price, high_at: at, low_at: at }

@@ -21,6 +21,26 @@ The spec is silent on these. Each has the answer that the program gives today.
 3. Prices are compared exactly. They're rounded only to be shown.
 4. A trade is never judged against a quote or an exchange rate that's timestamped after it.
 5. A quote, a rate or a trade that was accepted is never lost or altered.
-6. No trade is recorded twice.
+6. No two trades have the same reference.
 7. Only feeds post quotes and rates, only clerks record trades, and only supervisors see how trades
    compared.
+
+## Other rules
+- Of two quotes or rates with the same timestamp, the one that arrived later replaces the other.
+- A replaced quote doesn't come back when its replacement expires or has no rate.
+- A quote or a rate with exactly a trade's timestamp counts for that trade.
+- Of equal prices, the best is the one quoted first, and then the first by dealer and product.
+- An interval opens with its first best price, which may be from a quote made before it, and closes
+  with its last. One that never had a best price has null prices.
+- A history stops at the present, even if its period doesn't.
+- A price per gram is shown to four places and a gain to two, with a half rounded away from zero.
+  So a trade can be `worse` with a gain of 0.00.
+- An `at` that's over five minutes in the future is refused, as is any time that's finer than a
+  microsecond.
+- A price or a weight has up to 6 places, a fineness 3 and a rate 12. More are refused, not rounded.
+- A fineness has to be over 100, which catches 995 written as 0.995 or 99.5. A karat is exactly 1/24.
+- A currency is any three capital letters. AED can't be given a rate.
+- A dealer or a product is up to 64 lower-case letters, digits, dashes, underscores or dots.
+- A reference is up to 64 letters, digits, dashes or underscores, and is stored in capitals.
+- Supervisors save nothing, and feeds read nothing. The server won't start if two roles share a name
+  or a token.

@@ -1,67 +1,72 @@
 // Finds what stood at a moment. Nothing that's worked out is stored, so a quote or a rate that
 // arrives late takes its place in the history by its timestamp.
-import server/store { Prefix }
+import server/store { Prefix, SavedKey }
 import ./book { Book }
 import ./market { Quote, Rate, Side }
 import ./state { QuoteKey, RateKey, SeriesKey, State }
 
-// These two say that a key's timestamp is `moment` or earlier. They put it in the store's terms,
-// since the prover doesn't know where a range ends if its keys have over two parts. That they mean
-// just that is tested against the model, and a Book also refuses any row that's later.
-pub spec fn is_quoted_by(key: QuoteKey, moment: Moment) -> Bool {
-  last: Prefix<QuoteKey> = (key.0, key.1, key.2, moment)
-  last.follows(key) or last.covers(key)
-}
-
-pub spec fn is_set_by(key: RateKey, moment: Moment) -> Bool {
-  last: Prefix<RateKey> = (key.0, moment)
-  last.follows(key) or last.covers(key)
-}
-
 // The stored quote had been made by `moment`, and nothing had replaced it. It may have expired.
 pub spec fn is_last_quote(state: State, key: QuoteKey, moment: Moment) -> Bool {
-  state.quotes.row(key) is not none and is_quoted_by(key, moment) and every other: QuoteKey {
+  state.quotes.row(key) is not none and key.3 <= moment and every other: QuoteKey {
     is_rival = (other.0, other.1, other.2) == (key.0, key.1, key.2)
-    if is_rival and state.quotes.row(other) is not none and is_quoted_by(other, moment) {
+    if is_rival and state.quotes.row(other) is not none and other.3 <= moment {
       other.3 < key.3 or (other.3 == key.3 and other.4 <= key.4)
     }
   }
 }
 
 pub spec fn is_last_rate(state: State, key: RateKey, moment: Moment) -> Bool {
-  state.rates.row(key) is not none and is_set_by(key, moment) and every other: RateKey {
-    if other.0 == key.0 and state.rates.row(other) is not none and is_set_by(other, moment) {
+  state.rates.row(key) is not none and key.1 <= moment and every other: RateKey {
+    if other.0 == key.0 and state.rates.row(other) is not none and other.1 <= moment {
       other.1 < key.1 or (other.1 == key.1 and other.2 <= key.2)
     }
   }
 }
 
-pub spec fn stored_quote(state: State, key: QuoteKey) -> Quote? {
-  if state.quotes.row(key) is some(row) { row.quote(key) } else { none }
+// Whether the store's `through(last)` keeps the key. The two lemmas say what that means for ours.
+spec fn reaches<K: SavedKey>(last: Prefix<K>, key: K) -> Bool {
+  last.follows(key) or last.covers(key)
 }
 
-pub spec fn stored_rate(state: State, key: RateKey) -> Rate? {
-  if state.rates.row(key) is some(row) { row.rate(key) } else { none }
+proof fn quotes_end_at(moment: Moment, key: QuoteKey) {
+  claim reaches<QuoteKey>((key.0, key.1, key.2, moment), key) == (key.3 <= moment)
+
+  own: Prefix<QuoteKey> = (key.0, key.1, key.2, moment)
+  prove own.covers(key) == (key.3 == moment)
+  prove own.follows(key) == (key.3 < moment)
+}
+
+proof fn rates_end_at(moment: Moment, key: RateKey) {
+  claim reaches<RateKey>((key.0, moment), key) == (key.1 <= moment)
 }
 
 // The series' last quote up to and including `moment`, even if that has expired.
 fn latest_quote(state: State, series: SeriesKey, moment: Moment) -> Quote? {
   claim if result is some(quote) {
     quote.series() == (series.1, series.2) and any key: QuoteKey {
-      key.0 == series.0 and is_last_quote(state, key, moment) and stored_quote(state, key) == quote
+      key.0 == series.0 and is_last_quote(state, key, moment) and state.stored_quote(key) == quote
     }
   }
 
   claim every key: QuoteKey {
     if (key.0, key.1, key.2) == series and is_last_quote(state, key, moment) {
-      result == stored_quote(state, key)
+      result == state.stored_quote(key)
     }
   }
 
   (side, dealer, product) = series
   rows = state.quotes.all().under(series).through((side, dealer, product, moment))
+  spec last: Prefix<QuoteKey> = (side, dealer, product, moment)
+  prove every key: QuoteKey {
+    if (key.0, key.1, key.2) == series {
+      (last.follows(key) or last.covers(key)) == (key.3 <= moment)
+    }
+  } by {
+    quotes_end_at(moment, key)
+  }
+
   (key, row) = try rows.reversed().limit(1).to_list().first()
-  prove is_last_quote(state, key, moment) and stored_quote(state, key) == row.quote(key)
+  prove is_last_quote(state, key, moment) and state.stored_quote(key) == row.quote(key)
   row.quote(key)
 }
 
@@ -69,17 +74,24 @@ fn latest_quote(state: State, series: SeriesKey, moment: Moment) -> Quote? {
 fn latest_rate(state: State, currency: Str, moment: Moment) -> Rate? {
   claim if result is some(rate) {
     rate.currency == currency and any key: RateKey {
-      is_last_rate(state, key, moment) and stored_rate(state, key) == rate
+      is_last_rate(state, key, moment) and state.stored_rate(key) == rate
     }
   }
 
   claim every key: RateKey {
-    if key.0 == currency and is_last_rate(state, key, moment) { result == stored_rate(state, key) }
+    if key.0 == currency and is_last_rate(state, key, moment) { result == state.stored_rate(key) }
   }
 
   rows = state.rates.all().under(currency).through((currency, moment))
+  spec last: Prefix<RateKey> = (currency, moment)
+  prove every key: RateKey {
+    if key.0 == currency { (last.follows(key) or last.covers(key)) == (key.1 <= moment) }
+  } by {
+    rates_end_at(moment, key)
+  }
+
   (key, row) = try rows.reversed().limit(1).to_list().first()
-  prove is_last_rate(state, key, moment) and stored_rate(state, key) == row.rate(key)
+  prove is_last_rate(state, key, moment) and state.stored_rate(key) == row.rate(key)
   row.rate(key)
 }
 
@@ -89,12 +101,12 @@ pub spec fn has_only_latest(book: Book, state: State) -> Bool {
     any key: QuoteKey {
       key.0 == book.side.name
         and is_last_quote(state, key, book.now)
-        and stored_quote(state, key) == quote
+        and state.stored_quote(key) == quote
     }
   })
     and every currency, rate in book.rates {
       rate.currency == currency and any key: RateKey {
-        is_last_rate(state, key, book.now) and stored_rate(state, key) == rate
+        is_last_rate(state, key, book.now) and state.stored_rate(key) == rate
       }
     }
 }
@@ -102,14 +114,14 @@ pub spec fn has_only_latest(book: Book, state: State) -> Bool {
 pub spec fn has_standing_quote(book: Book, state: State, key: QuoteKey) -> Bool {
   if key.0 == book.side.name
       and is_last_quote(state, key, book.now)
-      and stored_quote(state, key) is some(quote)
+      and state.stored_quote(key) is some(quote)
       and book.now < quote.expires {
     book.quotes.get(quote.series()) == quote
   }
 }
 
 pub spec fn has_last_rate(book: Book, state: State, key: RateKey) -> Bool {
-  if is_last_rate(state, key, book.now) { book.rates.get(key.0) == stored_rate(state, key) }
+  if is_last_rate(state, key, book.now) { book.rates.get(key.0) == state.stored_rate(key) }
 }
 
 // The book misses nothing that's listed, and `State.rules` has every series and currency listed.

@@ -68,6 +68,25 @@ pub const database = saved_state.Database<State>.new()
 
 pub fn receipt(tx: Tx) -> Receipt { Receipt { sender: tx.user_id, at: tx.now } }
 
+// What a stored row means, to a claim. These don't call `QuoteRow.quote` or `RateRow.rate`, so that
+// a slip in one of those fails a proof.
+pub spec fn State.stored_quote(self, key: QuoteKey) -> Quote? {
+  row = @quotes.row(key) else return none
+  Quote {
+    dealer: key.1,
+    product: key.2,
+    terms: row.terms,
+    at: key.3,
+    expires: row.expires,
+    receipt: row.receipt,
+  }
+}
+
+pub spec fn State.stored_rate(self, key: RateKey) -> Rate? {
+  row = @rates.row(key) else return none
+  Rate { currency: key.0, aed_per_unit: row.aed_per_unit, at: key.1, receipt: row.receipt }
+}
+
 // Every row of `before` is still here, and each new quote's series and rate's currency is listed.
 pub spec fn State.extends(self, before: State) -> Bool {
   identical(@trades, before.trades)

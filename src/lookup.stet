@@ -5,24 +5,6 @@ import ./book { Book }
 import ./market { Quote, Rate, Side }
 import ./state { QuoteKey, RateKey, SeriesKey, State }
 
-// The stored quote had been made by `moment`, and nothing had replaced it. It may have expired.
-pub spec fn is_last_quote(state: State, key: QuoteKey, moment: Moment) -> Bool {
-  state.quotes.row(key) is not none and key.3 <= moment and every other: QuoteKey {
-    is_rival = (other.0, other.1, other.2) == (key.0, key.1, key.2)
-    if is_rival and state.quotes.row(other) is not none and other.3 <= moment {
-      other.3 < key.3 or (other.3 == key.3 and other.4 <= key.4)
-    }
-  }
-}
-
-pub spec fn is_last_rate(state: State, key: RateKey, moment: Moment) -> Bool {
-  state.rates.row(key) is not none and key.1 <= moment and every other: RateKey {
-    if other.0 == key.0 and state.rates.row(other) is not none and other.1 <= moment {
-      other.1 < key.1 or (other.1 == key.1 and other.2 <= key.2)
-    }
-  }
-}
-
 // Whether the store's `through(last)` keeps the key. The two lemmas say what that means for ours.
 spec fn reaches<K: SavedKey>(last: Prefix<K>, key: K) -> Bool {
   last.follows(key) or last.covers(key)
@@ -44,12 +26,12 @@ proof fn rates_end_at(moment: Moment, key: RateKey) {
 fn latest_quote(state: State, series: SeriesKey, moment: Moment) -> Quote? {
   claim if result is some(quote) {
     quote.series() == (series.1, series.2) and any key: QuoteKey {
-      key.0 == series.0 and is_last_quote(state, key, moment) and state.stored_quote(key) == quote
+      key.0 == series.0 and state.is_last_quote(key, moment) and state.stored_quote(key) == quote
     }
   }
 
   claim every key: QuoteKey {
-    if (key.0, key.1, key.2) == series and is_last_quote(state, key, moment) {
+    if (key.0, key.1, key.2) == series and state.is_last_quote(key, moment) {
       result == state.stored_quote(key)
     }
   }
@@ -66,7 +48,7 @@ fn latest_quote(state: State, series: SeriesKey, moment: Moment) -> Quote? {
   }
 
   (key, row) = try rows.reversed().limit(1).to_list().first()
-  prove is_last_quote(state, key, moment) and state.stored_quote(key) == row.quote(key)
+  prove state.is_last_quote(key, moment) and state.stored_quote(key) == row.quote(key)
   row.quote(key)
 }
 
@@ -74,12 +56,12 @@ fn latest_quote(state: State, series: SeriesKey, moment: Moment) -> Quote? {
 fn latest_rate(state: State, currency: Str, moment: Moment) -> Rate? {
   claim if result is some(rate) {
     rate.currency == currency and any key: RateKey {
-      is_last_rate(state, key, moment) and state.stored_rate(key) == rate
+      state.is_last_rate(key, moment) and state.stored_rate(key) == rate
     }
   }
 
   claim every key: RateKey {
-    if key.0 == currency and is_last_rate(state, key, moment) { result == state.stored_rate(key) }
+    if key.0 == currency and state.is_last_rate(key, moment) { result == state.stored_rate(key) }
   }
 
   rows = state.rates.all().under(currency).through((currency, moment))
@@ -91,7 +73,7 @@ fn latest_rate(state: State, currency: Str, moment: Moment) -> Rate? {
   }
 
   (key, row) = try rows.reversed().limit(1).to_list().first()
-  prove is_last_rate(state, key, moment) and state.stored_rate(key) == row.rate(key)
+  prove state.is_last_rate(key, moment) and state.stored_rate(key) == row.rate(key)
   row.rate(key)
 }
 
@@ -100,20 +82,20 @@ pub spec fn has_only_latest(book: Book, state: State) -> Bool {
   (every _, quote in book.quotes {
     any key: QuoteKey {
       key.0 == book.side.name
-        and is_last_quote(state, key, book.now)
+        and state.is_last_quote(key, book.now)
         and state.stored_quote(key) == quote
     }
   })
     and every currency, rate in book.rates {
       rate.currency == currency and any key: RateKey {
-        is_last_rate(state, key, book.now) and state.stored_rate(key) == rate
+        state.is_last_rate(key, book.now) and state.stored_rate(key) == rate
       }
     }
 }
 
 pub spec fn has_standing_quote(book: Book, state: State, key: QuoteKey) -> Bool {
   if key.0 == book.side.name
-      and is_last_quote(state, key, book.now)
+      and state.is_last_quote(key, book.now)
       and state.stored_quote(key) is some(quote)
       and book.now < quote.expires {
     book.quotes.get(quote.series()) == quote
@@ -121,7 +103,7 @@ pub spec fn has_standing_quote(book: Book, state: State, key: QuoteKey) -> Bool 
 }
 
 pub spec fn has_last_rate(book: Book, state: State, key: RateKey) -> Bool {
-  if is_last_rate(state, key, book.now) { book.rates.get(key.0) == state.stored_rate(key) }
+  if state.is_last_rate(key, book.now) { book.rates.get(key.0) == state.stored_rate(key) }
 }
 
 // The book misses nothing that's listed, and `State.rules` has every series and currency listed.

@@ -57,7 +57,7 @@ pub type State {
   pub readonly currencies: Table<Text, Listed> = Table(),
 
   // Rows are numbered as they arrive, which settles the order of two with the same timestamp.
-  last_number: Int = 0,
+  pub readonly last_number: Int = 0,
 }
 
 pub State is store.Tables
@@ -87,6 +87,40 @@ pub spec fn State.stored_rate(self, key: RateKey) -> Rate? {
   Rate { currency: key.0, aed_per_unit: row.aed_per_unit, at: key.1, receipt: row.receipt }
 }
 
+// The stored quote had been made by `moment`, and nothing had replaced it. It may have expired.
+pub spec fn State.is_last_quote(self, key: QuoteKey, moment: Moment) -> Bool {
+  @quotes.row(key) is not none and key.3 <= moment and every other: QuoteKey {
+    is_rival = (other.0, other.1, other.2) == (key.0, key.1, key.2)
+    if is_rival and @quotes.row(other) is not none and other.3 <= moment {
+      other.3 < key.3 or (other.3 == key.3 and other.4 <= key.4)
+    }
+  }
+}
+
+pub spec fn State.is_last_rate(self, key: RateKey, moment: Moment) -> Bool {
+  @rates.row(key) is not none and key.1 <= moment and every other: RateKey {
+    if other.0 == key.0 and @rates.row(other) is not none and other.1 <= moment {
+      other.1 < key.1 or (other.1 == key.1 and other.2 <= key.2)
+    }
+  }
+}
+
+// Every row can be found through the lists, and has a lower number than the next row will.
+pub spec fn State.is_valid(self) -> Bool {
+  (every key: QuoteKey {
+    if @quotes.row(key) is not none {
+      @series.row((key.0, key.1, key.2)) is not none and key.4 <= @last_number
+    }
+  })
+    and every key: RateKey {
+      if @rates.row(key) is not none {
+        @currencies.row(key.0) is not none and key.2 <= @last_number
+      }
+    }
+}
+
+pub proof fn new_state_is_valid() { claim State {}.is_valid() }
+
 // Every row of `before` is still here, and each new quote's series and rate's currency is listed.
 pub spec fn State.extends(self, before: State) -> Bool {
   identical(@trades, before.trades)
@@ -106,8 +140,22 @@ pub spec fn State.extends(self, before: State) -> Bool {
     }
 }
 
+pub spec fn key_of(side: Side, quote: Quote, number: Int) -> QuoteKey {
+  (side.name, quote.dealer, quote.product, quote.at, number)
+}
+
 pub fn State.add_quote(edit self, side: Side, quote: Quote) {
-  claim @extends(old self)
+  claim @extends(old self) and @last_number == old @last_number + 1
+
+  // It's saved as it was given, on its own side, and nothing else is.
+  claim @stored_quote(key_of(side, quote, @last_number)) == quote
+  claim @quotes.differs_only_at(old @quotes, key_of(side, quote, @last_number))
+    and identical(@rates, old @rates)
+
+  // It replaces any of its series that have the same timestamp.
+  claim if (old self).is_valid() {
+    @is_valid() and @is_last_quote(key_of(side, quote, @last_number), quote.at)
+  }
 
   series: SeriesKey = (side.name, quote.dealer, quote.product)
   if not @series.has(series) { @series.insert(series, Listed {}) }
@@ -122,7 +170,13 @@ pub fn State.add_quote(edit self, side: Side, quote: Quote) {
 }
 
 pub fn State.add_rate(edit self, rate: Rate) {
-  claim @extends(old self)
+  claim @extends(old self) and @last_number == old @last_number + 1
+  claim @stored_rate((rate.currency, rate.at, @last_number)) == rate
+  claim @rates.differs_only_at(old @rates, (rate.currency, rate.at, @last_number))
+    and identical(@quotes, old @quotes)
+  claim if (old self).is_valid() {
+    @is_valid() and @is_last_rate((rate.currency, rate.at, @last_number), rate.at)
+  }
 
   if not @currencies.has(rate.currency) { @currencies.insert(rate.currency, Listed {}) }
 
@@ -156,5 +210,9 @@ pub State is saved_state.Stored {
 
     by_clerk = trades.all_changes(before.trades, (_, _, _) => tx.role == access.clerk_role)
     tx.guard_rule("only a clerk records trades", by_clerk)
+
+    if not tx.skips_proof {
+      proved require if before.is_valid() { after.is_valid() }
+    }
   }
 }

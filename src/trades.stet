@@ -8,7 +8,7 @@ import ./access { Clerk, Supervisor }
 import ./gold { Terms }
 import ./judging { Judgment, Verdict }
 import ./market { Direction, Rate, Receipt, Trade }
-import ./state { database, receipt }
+import ./state { State, database, receipt }
 import ./times { SentTime }
 import ./views { BookView }
 
@@ -50,16 +50,31 @@ fn TradeView.of(reference: Str, trade: Trade) -> TradeView {
 
 fn record(clerk: Clerk, request: Request, new: NewTrade) -> Response {
   database.write(request, clerk.caller, (state, tx) => {
-    at = times.not_in_future("at", new.at, tx.now)
     reference = new.reference.upper_ascii()
-    if state.trades.has(reference) {
-      fail error.conflict("a trade already has that reference", code: "reference_taken")
-    }
-
-    trade = Trade { direction: new.direction, terms: new.terms.value, at, receipt: receipt(tx) }
-    state.trades.insert(reference, trade)
+    trade = save_trade(edit state, reference, new, receipt(tx))
     Created(TradeView.of(reference, trade)).respond()
   })
+}
+
+fn save_trade(edit state: State, reference: Text, new: NewTrade, received: Receipt) -> Trade {
+  // It's refused only for its time or a reference that's taken, and is otherwise stored as sent.
+  claim succeeds
+    == (new.at.moment() <= received.at + 5m and (old state).trades.row(reference) is none)
+  claim if succeeds {
+    state.trades.row(reference) == result
+      and (result.direction, result.terms, result.at)
+        == (new.direction, new.terms.value, new.at.moment())
+      and result.receipt == received
+  }
+
+  at = times.not_in_future("at", new.at, received.at)
+  if state.trades.has(reference) {
+    fail error.conflict("a trade already has that reference", code: "reference_taken")
+  }
+
+  trade = Trade { direction: new.direction, terms: new.terms.value, at, receipt: received }
+  state.trades.insert(reference, trade)
+  trade
 }
 
 data Report {

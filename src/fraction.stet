@@ -11,6 +11,20 @@ pub spec data Ratio { top: Int, bottom: Int }
 
 pub spec fn Ratio.is_below(self, other: Ratio) -> Bool { @top * other.bottom < other.top * @bottom }
 
+pub spec fn Ratio.equals(self, other: Ratio) -> Bool { @top * other.bottom == other.top * @bottom }
+
+pub spec fn Ratio.minus(self, other: Ratio) -> Ratio {
+  Ratio { top: @top * other.bottom - other.top * @bottom, bottom: @bottom * other.bottom }
+}
+
+pub spec fn Ratio.times(self, other: Ratio) -> Ratio {
+  Ratio { top: @top * other.top, bottom: @bottom * other.bottom }
+}
+
+pub spec fn Ratio.over(self, divisor: Ratio) -> Ratio {
+  Ratio { top: @top * divisor.bottom, bottom: @bottom * divisor.top }
+}
+
 pub spec fn Fraction.exact(self) -> Ratio {
   Ratio { top: @numerator.value(), bottom: @denominator.value() }
 }

@@ -50,10 +50,21 @@ fn Purity.share(self) -> Fraction {
   }
 }
 
+pub spec fn Terms.exact_pure_grams(self) -> Ratio {
+  Ratio {
+    top: @weight.units * @unit.nanograms * @purity.gold(),
+    bottom: 1_000_000_000_000_000 * @purity.whole(),
+  }
+}
+
+// The whole price, when a unit of the currency is worth `rate`.
+pub spec fn Terms.exact_dirhams(self, rate: ExchangeRate) -> Ratio {
+  Ratio { top: @price.units * rate.units, bottom: 1_000_000_000_000_000_000 }
+}
+
 pub fn Terms.pure_grams(self) -> Fraction {
   claim result.top() > 0
-  claim result.top() == @weight.units * @unit.nanograms * @purity.gold()
-  claim result.bottom() == 1_000_000_000_000_000 * @purity.whole()
+  claim result.exact() == @exact_pure_grams()
 
   Fraction(i128(@weight.units) * @unit.nanograms, million * billion).times(@purity.share())
 }

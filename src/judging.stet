@@ -34,6 +34,17 @@ spec fn right_verdict(direction: Direction, own_price: Ratio?, best: Offer?) -> 
   :equal
 }
 
+// The firm gains by paying less than it might have, or by being paid more.
+spec fn saving(direction: Direction, dealt: Ratio, available: Ratio) -> Ratio {
+  if direction == :buy { available.minus(dealt) } else { dealt.minus(available) }
+}
+
+proof fn saving_scales(direction: Direction, paid: Ratio, grams: Ratio, best: Ratio) {
+  claim saving(direction, paid.over(grams), best)
+    .times(grams)
+    .equals(saving(direction, paid, best.times(grams)))
+}
+
 pub fn judge(state: State, trade: Trade) -> Judgment {
   // A purchase is judged by the asks that stood at its own moment, and a sale by the bids.
   claim result.book.now == trade.at
@@ -53,6 +64,29 @@ pub fn judge(state: State, trade: Trade) -> Judgment {
     market.exact_price(trade.terms, result.rate),
     result.book.best,
   )
+
+  // A trade that was compared has a gain, and no other does.
+  claim (result.gain is none) == (result.verdict is :no_rate | :no_quote)
+  claim result.per_gram.map(price => price.exact()) == market.exact_price(trade.terms, result.rate)
+  claim if result.gain is some(gain) {
+    result.per_gram is some(price)
+      and result.book.best is some(best)
+      and gain.per_gram.exact()
+        .equals(saving(trade.direction, price.exact(), best.per_gram.exact()))
+  }
+
+  // The total is what the trade's pure gold was worth at the best price, against what was paid.
+  claim if result.gain is some(gain) {
+    market.exact_rate(trade.terms, result.rate) is some(rate)
+      and result.book.best is some(best)
+      and gain.total.exact().equals(
+        saving(
+          trade.direction,
+          trade.terms.exact_dirhams(rate),
+          best.per_gram.exact().times(trade.terms.exact_pure_grams()),
+        )
+      )
+  }
 
   // A loss is never reported as a gain, nor a gain as a loss.
   claim if result.gain is some(gain) {
@@ -78,5 +112,11 @@ pub fn judge(state: State, trade: Trade) -> Judgment {
   }
 
   total = gain.times(trade.terms.pure_grams())
+  spec paid = trade.terms.exact_dirhams(market.exact_rate(trade.terms, rate) else 1)
+  spec grams = trade.terms.exact_pure_grams()
+  prove per_gram.exact() == paid.over(grams)
+  prove total.exact()
+    == saving(trade.direction, paid.over(grams), best.per_gram.exact()).times(grams)
+  proof saving_scales(trade.direction, paid, grams, best.per_gram.exact())
   Judgment { book, rate, per_gram, gain: Gain { per_gram: gain, total }, verdict }
 }

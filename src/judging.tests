@@ -76,6 +76,7 @@ test "the verdict and the gain are the model's" (
 
   gain = if direction == :buy { best.minus(price) } else { price.minus(best) }
   expect model.is_same(judgment.gain?.per_gram, gain)
+  expect model.is_same(judgment.gain?.total, deal.worth_at(gain))
   expect judgment.verdict == [Verdict.worse, :equal, :better][gain.top.sign() + 1]
 }
 

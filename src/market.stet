@@ -55,6 +55,11 @@ pub fn Quote.comes_before(self, other: Quote) -> Bool {
 
 pub data Rate { currency: Text, aed_per_unit: ExchangeRate, at: Moment, receipt: Receipt }
 
+// What a unit of the terms' currency is worth, given that currency's rate if it has one.
+pub spec fn exact_rate(terms: Terms, rate: Rate?) -> ExchangeRate? {
+  if terms.currency == dirham { 1 } else { rate?.aed_per_unit }
+}
+
 pub spec fn exact_price(terms: Terms, rate: Rate?) -> Ratio? {
   claim if result is some(price) { price.bottom > 0 }
 

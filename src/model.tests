@@ -32,6 +32,16 @@ pub fn Ratio.minus(self, other: Ratio) -> Ratio {
   Ratio { top: @top * other.bottom - other.top * @bottom, bottom: @bottom * other.bottom }
 }
 
+// What the deal's pure gold is worth at a price per gram.
+pub fn Deal.worth_at(self, price: Ratio) -> Ratio {
+  match @lot {
+    :gram => price
+    :kilogram => Ratio { top: price.top * 995, bottom: price.bottom }
+    :three_grams => Ratio { top: price.top * 3, bottom: price.bottom }
+    :half_pure => Ratio { top: price.top, bottom: price.bottom * 2 }
+  }
+}
+
 pub fn World.per_gram(self, deal: Deal, at: Int) -> Ratio? {
   var halves: Int = 2
   if deal.money != :aed {

@@ -66,9 +66,10 @@ def draw_terms():
     return terms, Fraction(price) / grams
 
 
-def shown(price):
-    units = (price * 20_000 + 1) // 2
-    return f"{units // 10_000}.{units % 10_000:04}"
+def shown(amount, places=4):
+    scale = 10**places
+    units = (abs(amount) * 2 * scale + 1) // 2
+    return f"{'-' if amount < 0 and units else ''}{units // scale}.{units % scale:0{places}}"
 
 
 # Each side has a quote a second, from one of 20 dealers. Rates change each minute.
@@ -140,6 +141,10 @@ def check_trades():
         gain = (market - in_dirhams(terms, price, second)) * (1 if direction == "buy" else -1)
         assert report["market"]["best"]["aed_per_gram"] == shown(market), report
         assert report["verdict"] == ("better" if gain > 0 else "worse" if gain else "equal"), report
+        assert report["aed_per_gram"] == shown(in_dirhams(terms, price, second)), report
+        assert report["gain_per_gram"] == shown(gain), report
+        grams = next(grams for unit, _, _, grams in LOTS if unit == terms["unit"])
+        assert report["gain"] == shown(gain * grams, 2), report
 
 
 server = start_server()

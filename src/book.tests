@@ -65,3 +65,11 @@ test "a tie goes to the earlier quote, and then by name" {
   quotes = [quote("a", 300, 2, 99), quote("c", 300, 1, 99), quote("b", 300, 1, 99)]
   expect book_of(each(Side.all), each(quotes, quotes.reversed())).leader() == "b 300.0"
 }
+
+test "a tie between one dealer's quotes goes by product" {
+  quotes = ["tola", "bar", "kilo"].map(product => Quote { ..quote("a", 300, 1, 99), product })
+  rival = Quote { ..quote("b", 300, 1, 99), product: "1g" }
+  all = quotes + [rival]
+  best = book_of(each(Side.all), each(all, all.reversed())).best else panic("they all stand")
+  expect best.quote.series() == ("a", "bar")
+}

@@ -1,5 +1,5 @@
 import ./market { Quote, Rate }
-import ./model { Few, Money, Second, World, is_same }
+import ./model { Few, Money, Tick, World, is_same }
 import ./samples { quote, rate, second }
 
 // Describes each interval's asks as "open high low close", or "-" if it had none.
@@ -59,21 +59,44 @@ test "the history stops at the present" {
   expect asks(quotes, [], 10, 20, 10, now: 7) == ["-"]
 }
 
+test "a quote, an expiry or a rate counts from its own microsecond, at an interval's edge" {
+  (offset, first, next) = each(
+    (-1us, "300 400 300 400", "400 400 400 400"),
+    (0us, "300 300 300 300", "400 400 400 400"),
+    (1us, "300 300 300 300", "300 400 300 400"),
+  )
+
+  at = second(10) + offset
+  (cheap, dear) = (quote("a", 300, 0, 99), quote("a", 400, 0, 99))
+  expect asks([cheap, Quote { ..dear, at }], [], 0, 20, 10) == [first, next]
+  expect asks([Quote { ..cheap, expires: at }, Quote { ..dear, dealer: "b" }], [], 0, 20, 10)
+    == [first, next]
+
+  rates = [rate("USD", 3, 0), Rate { ..rate("USD", 4, 0), at }]
+  expect asks([quote("a", 100, 0, 99, "USD")], rates, 0, 20, 10) == [first, next]
+}
+
 test "each candle is made of the model's best prices" (
   world: World,
   side: Side,
-  from: Second,
-  length: Second,
+  from: Tick,
+  length: Tick,
   step: Few,
-  until: Second,
+  until: Tick,
 ) {
-  (to, now) = (from + length + 1, 2 * until)
-  intervals = Intervals { from: second(from), to: second(to), step: step * 1s }
-  found = candles(world.saved(), side, intervals, second(now))
-  seconds = List.filled_by(to - from, offset => from + offset).chunks(step).map(chunk => copy chunk)
-  expect found.size == seconds.size
+  pace = world.pace
+  (to, now, width) = (from + length + 1, 2 * until, step * pace.stride())
+  intervals = Intervals {
+    from: pace.moment(from),
+    to: pace.moment(to),
+    step: pace.moment(width) - pace.moment(0),
+  }
+
+  found = candles(world.saved(), side, intervals, pace.moment(now))
+  ticks = List.filled_by(to - from, offset => from + offset).chunks(width).map(chunk => copy chunk)
+  expect found.size == ticks.size
   for index, candle in found {
-    past = seconds[index].filter(at => at <= now)
+    past = ticks[index].filter(at => at <= now)
     prices = past.filter_map(at => world.best(side, at))
     expect is_same(candle.prices?.open, prices.first())
     expect is_same(candle.prices?.high, model.highest(prices))
@@ -81,7 +104,9 @@ test "each candle is made of the model's best prices" (
     expect is_same(candle.prices?.close, prices.last())
     if candle.prices is some(ohlc) {
       for (price, reached) in [(ohlc.high, ohlc.high_at), (ohlc.low, ohlc.low_at)] {
-        expect past.first_where(at => is_same(price, world.best(side, at))).map(at => second(at))
+        expect past
+            .first_where(at => is_same(price, world.best(side, at)))
+            .map(at => pace.moment(at))
           == reached
       }
     }

@@ -1,4 +1,4 @@
-import ./model { Deal, Second, World }
+import ./model { Deal, Tick, World }
 import ./samples { quote, rate, second, trade }
 import ./gold
 
@@ -61,9 +61,9 @@ test "the verdict and the gain are the model's" (
   world: World,
   direction: Direction,
   deal: Deal,
-  at: Second,
+  at: Tick,
 ) {
-  judgment = judge(world.saved(), Trade { ..trade(direction, 1, at), terms: deal.terms() })
+  judgment = judge(world.saved(), world.trade(direction, deal, at))
   price = world.per_gram(deal, at) else {
     expect judgment.verdict == :no_rate
     return
@@ -84,10 +84,11 @@ test "deleting all that's timestamped after a trade changes nothing about it" (
   world: World,
   direction: Direction,
   deal: Deal,
-  at: Second,
+  at: Tick,
 ) {
-  made = Trade { ..trade(direction, 1, at), terms: deal.terms() }
+  made = world.trade(direction, deal, at)
   until_then = World {
+    pace: world.pace,
     quotes: world.quotes.filter(post => post.at <= at),
     rates: world.rates.filter(post => post.at <= at),
   }

@@ -1,15 +1,15 @@
 // A slow and obvious version of the rules, for tests to compare with. It searches every row for
-// each second, has its own arithmetic, and calls none of the program's functions. Its world is
+// each tick, has its own arithmetic, and calls none of the program's functions. Its world is
 // small, so that rows often share a timestamp, a series or a price.
 import ./fraction
 import ./gold { SixPlaces, Terms }
-import ./market { Quote, Rate, Side }
+import ./market { Direction, Quote, Rate, Side, Trade }
 import ./money { TwelvePlaces }
 import ./samples { second }
 import ./state
 
-pub const last_second = 11
-pub type Second = Int where 0 <= it <= last_second
+pub const last_tick = 11
+pub type Tick = Int where 0 <= it <= last_tick
 pub type Few = Int where 1 <= it <= 4
 
 pub type Money = aed | usd | eur
@@ -20,11 +20,15 @@ pub type Lot = gram | kilogram | three_grams | half_pure
 
 pub data Deal { price: Few, money: Money, lot: Lot }
 
-pub data QuotePost { side: Side, dealer: Name, is_bar: Bool, deal: Deal, at: Second, lasts: Second }
-pub data RatePost { is_euro: Bool, halves: Few, at: Second }
+pub data QuotePost { side: Side, dealer: Name, is_bar: Bool, deal: Deal, at: Tick, lasts: Tick }
+pub data RatePost { is_euro: Bool, halves: Few, at: Tick }
 
-// Both are in the order that they arrived.
-pub data World { quotes: List<QuotePost>, rates: List<RatePost> }
+// How far apart the ticks are. With `edges`, they're whole seconds and a microsecond on either
+// side.
+pub type Pace = seconds | microseconds | edges
+
+// Both lists are in the order that they arrived.
+pub data World { pace: Pace, quotes: List<QuotePost>, rates: List<RatePost> }
 
 pub data Ratio { top: Int, bottom: Int }
 
@@ -78,6 +82,13 @@ pub fn World.best(self, side: Side, at: Int) -> Ratio? {
   if side == :bid { highest(prices) } else { lowest(prices) }
 }
 
+// The quote that sets the best price.
+pub fn World.leader(self, side: Side, at: Int) -> QuotePost? {
+  best = try @best(side, at)
+  tied = @standing(side, at).filter(quote => @per_gram(quote.deal, at)?.minus(best).top == 0)
+  tied.min_by(quote => (quote.at, Int(quote.dealer), not quote.is_bar))
+}
+
 pub fn World.lacks_rate(self, side: Side, at: Int, currency: Money) -> Bool {
   @standing(side, at)
     .any(quote => quote.deal.money == currency and @per_gram(quote.deal, at) is none)
@@ -92,6 +103,20 @@ pub fn lowest(prices: [Ratio]) -> Ratio? {
 }
 
 // ## The same rows, as the program takes them
+
+// The microseconds straddle the start of 1970, where a moment changes its sign.
+pub fn Pace.moment(self, tick: Int) -> Moment {
+  match self {
+    :seconds => second(tick)
+    :microseconds => second(0) + (tick - 5) * 1us
+    :edges => second(1_800_000_000 + tick / 3) + (tick % 3 - 1) * 1us
+  }
+}
+
+// The fewest ticks that always take the same time.
+pub fn Pace.stride(self) -> Int {
+  if self == :edges { 3 } else { 1 }
+}
 
 pub fn Money.code(self) -> Text { @name.upper_ascii() }
 
@@ -110,29 +135,34 @@ pub fn Deal.terms(self) -> Terms {
   }
 }
 
-pub fn QuotePost.quote(self) -> Quote {
+pub fn QuotePost.quote(self, pace: Pace) -> Quote {
   Quote {
     dealer: @dealer.name,
     product: if @is_bar { "bar" } else { "gold" },
     terms: @deal.terms(),
-    at: second(@at),
-    expires: second(@at + @lasts),
+    at: pace.moment(@at),
+    expires: pace.moment(@at + @lasts),
     receipt: samples.receipt(),
   }
 }
 
-pub fn RatePost.rate(self) -> Rate {
-  samples.rate(
-    if @is_euro { "EUR" } else { "USD" },
-    TwelvePlaces.units(@halves * 500_000_000_000),
-    @at,
-  )
+pub fn RatePost.rate(self, pace: Pace) -> Rate {
+  Rate {
+    currency: if @is_euro { "EUR" } else { "USD" },
+    aed_per_unit: TwelvePlaces.units(@halves * 500_000_000_000),
+    at: pace.moment(@at),
+    receipt: samples.receipt(),
+  }
+}
+
+pub fn World.trade(self, direction: Direction, deal: Deal, at: Int) -> Trade {
+  Trade { direction, terms: deal.terms(), at: @pace.moment(at), receipt: samples.receipt() }
 }
 
 pub fn World.saved(self) -> state.State {
   var saved = state.State()
-  for post in @quotes { saved.add_quote(post.side, post.quote()) }
-  for post in @rates { saved.add_rate(post.rate()) }
+  for post in @quotes { saved.add_quote(post.side, post.quote(@pace)) }
+  for post in @rates { saved.add_rate(post.rate(@pace)) }
   saved
 }
 

@@ -1,5 +1,9 @@
 // Helpers for the tests that run the whole server. Its clock starts at 09:00 UTC on 2027-03-01.
+import format { Flat }
+import json { Json }
 import server/scenarios { Reply, TestClient, as_user }
+import ./gold { Terms }
+import ./market { Direction, Quote, Rate, Side, Trade }
 
 pub const token_settings: [Str] = [
   "FEED_TOKENS=wire:token-of-wire-for-tests",
@@ -51,4 +55,37 @@ pub fn trade(reference: Str, direction: Str, terms: Str, at: Str) -> Text {
 
 pub fn is_refused(reply: Reply, field: Str) -> Bool {
   reply.status() == 400 and reply.text_at("field") == field
+}
+
+// ## Sending the program's own values
+
+data SentQuote is Json {
+  side: Side,
+  dealer: Text,
+  product: Text,
+  terms: Flat<Terms>,
+  at: Moment,
+  expires: Moment,
+}
+
+data SentRate is Json { currency: Text, aed_per_unit: Text, at: Moment }
+data SentTrade is Json { reference: Text, direction: Direction, terms: Flat<Terms>, at: Moment }
+
+pub fn send(quotes: [(Side, Quote)], rates: [Rate]) {
+  sent_quotes = quotes.map(((side, given)) => {
+    Quote { dealer, product, terms, at, expires, .. } = given
+    json.encode(SentQuote { side, dealer, product, terms: Flat(terms), at, expires })
+  })
+
+  sent_rates = rates.map(given => {
+    Rate { currency, aed_per_unit, at, .. } = given
+    json.encode(SentRate { currency, aed_per_unit: aed_per_unit.text(), at })
+  })
+
+  expect post_quotes(sent_quotes).status() == 201 and post_rates(sent_rates).status() == 201
+}
+
+pub fn record(reference: Str, made: Trade) -> Reply {
+  Trade { direction, terms, at, .. } = made
+  clerk().post("/trades", json.encode(SentTrade { reference, direction, terms: Flat(terms), at }))
 }

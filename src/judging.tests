@@ -64,17 +64,12 @@ test "the verdict and the gain are the model's" (
   at: Tick,
 ) {
   judgment = judge(world.saved(), world.trade(direction, deal, at))
-  price = world.per_gram(deal, at) else {
-    expect judgment.verdict == :no_rate
+  gain = world.gain(direction, deal, at) else {
+    expect judgment.verdict
+      == if world.per_gram(deal, at) is none { Verdict.no_rate } else { :no_quote }
     return
   }
 
-  best = world.best(if direction == :buy { :ask } else { :bid }, at) else {
-    expect judgment.verdict == :no_quote
-    return
-  }
-
-  gain = if direction == :buy { best.minus(price) } else { price.minus(best) }
   expect model.is_same(judgment.gain?.per_gram, gain)
   expect model.is_same(judgment.gain?.total, deal.worth_at(gain))
   expect judgment.verdict == [Verdict.worse, :equal, :better][gain.top.sign() + 1]

@@ -1,4 +1,5 @@
 // These tests run the real server on a simulated network, disk and clock.
+import json
 import tasks
 import server/access_test { Customer }
 import server/request_search
@@ -6,6 +7,8 @@ import server/scenarios { Reply, anonymous, kill, start }
 import ./client {
   clerk, feed, supervisor, today, trade, gram_at, is_refused, post_quotes, post_rates, quote, rate,
 }
+import ./market { Direction, Side }
+import ./model { Deal, Tick, World }
 
 with scenarios
 
@@ -99,6 +102,41 @@ test "a quote is replaced by timestamp, and by order of arrival only in a tie" {
 
     _ = post_quotes([quote("noor", "ask", gram_at("306"), "08:05:00", "08:06:00")])
     expect best_at("08:05:00").text_at("ask.best.aed_per_gram") == "306.0000"
+  })
+}
+
+type Restart = clean | killed | power_lost
+
+fn restart(how: Restart) {
+  match how {
+    :clean => scenarios.send_sigterm()
+    :killed => kill()
+    :power_lost => scenarios.power_loss()
+  }
+
+  start([])
+}
+
+fn post_pair(price: Str, aed_per_unit: Str) {
+  expect post_quotes([quote("noor", "ask", gram_at(price, "USD"), "08:00:00", "08:30:00")]).status()
+    == 201
+  expect post_rates([rate("USD", aed_per_unit, "08:00:00")]).status() == 201
+}
+
+test "a quote or a rate from after a restart replaces one from before it with its timestamp" {
+  with_server(() => {
+    // There are two of each, so that a count which began again wouldn't catch up.
+    post_pair("70", "2")
+    post_pair("80", "3")
+    restart(each(Restart.all))
+    post_pair("75", "4")
+    expect best_at("08:00:00").text_at("ask.best.aed_per_gram") == "300.0000"
+    for from in ["07:00:00", "08:10:00"] {
+      history = clerk().get("/history?from={today(from)}&to={today("09:00:00")}")
+      for name in ["high", "low"] {
+        expect history.text_at("intervals.0.ask.prices.{name}") == "300.0000"
+      }
+    }
   })
 }
 
@@ -285,6 +323,86 @@ test "a feed's retry doesn't bring back a quote that was replaced in the same in
     _ = post_quotes([quote("noor", "ask", gram_at("305"), "08:00:00", "08:30:00")])
     expect send_part(1).status() == 201
     expect best_at("08:10:00").text_at("ask.best.aed_per_gram") == "305.0000"
+  })
+}
+
+// Compares a field of a reply with one of the model's prices, or with null.
+fn expect_shown(reply: Reply, field: Str, price: model.Ratio?, places: Int = 4) {
+  expect reply.json_at(field) == (price.map(known => json.quote(known.shown(places))) else "null")
+}
+
+fn expect_best(world: World, at: Int) {
+  reply = clerk().get("/best?at={world.pace.moment(at)}")
+  for side in Side.all {
+    leader = world.leader(side, at) else {
+      expect reply.json_at("{side.name}.best") == "null"
+      continue
+    }
+
+    expect_shown(reply, "{side.name}.best.aed_per_gram", world.best(side, at))
+    sent = leader.quote(world.pace)
+    shown = ["dealer", "product", "at", "expires"].map(
+      name => reply.text_at("{side.name}.best.quote.{name}")
+    )
+    expect shown == [sent.dealer, sent.product, "{sent.at}", "{sent.expires}"]
+  }
+}
+
+// Reads twelve ticks, in intervals of a second. If they take less than that, there's just one.
+fn expect_history(world: World, from: Int) {
+  period = "from={world.pace.moment(from)}&to={world.pace.moment(from + 12)}"
+  reply = clerk().get("/history?{period}&step=1")
+  width = if world.pace == :microseconds { 12 } else { world.pace.stride() }
+  expect reply.int_at("intervals.size") == 12 / width
+  for index in 0..12 / width {
+    ticks = List.filled_by(width, offset => from + index * width + offset)
+    expect reply.text_at("intervals.{index}.from") == "{world.pace.moment(ticks[0])}"
+    for side in Side.all {
+      field = "intervals.{index}.{side.name}.prices"
+      prices = ticks.filter_map(at => world.best(side, at))
+      if prices.is_empty() {
+        expect reply.json_at(field) == "null"
+        continue
+      }
+
+      expect_shown(reply, "{field}.open", prices.first())
+      expect_shown(reply, "{field}.close", prices.last())
+      for (name, price) in [("high", model.highest(prices)), ("low", model.lowest(prices))] {
+        expect_shown(reply, "{field}.{name}", price)
+        reached = ticks.first_where(at => model.is_equal(world.best(side, at), price))
+        expect reply.text_at("{field}.{name}_at") == reached.map(at => "{world.pace.moment(at)}")
+      }
+    }
+  }
+}
+
+fn expect_gain(world: World, direction: Direction, deal: Deal, at: Int) {
+  expect client.record("T-1", world.trade(direction, deal, at)).status() == 201
+  report = supervisor().get("/trades/T-1")
+  gain = world.gain(direction, deal, at)
+  expect_shown(report, "aed_per_gram", world.per_gram(deal, at))
+  expect_shown(report, "gain_per_gram", gain)
+  expect_shown(report, "gain", gain.map(known => deal.worth_at(known)), places: 2)
+}
+
+// The model's other tests have no disk, whose keys and indexes are kept in another way.
+test "the server agrees with the model, after a restart partway through the posts" (
+  world: World,
+  how: Restart,
+  from: Tick,
+  direction: Direction,
+  deal: Deal,
+) {
+  set_time_limit(120s)
+  quotes = world.quotes.map(post => (post.side, post.quote(world.pace)))
+  rates = world.rates.map(post => post.rate(world.pace))
+  with_server(() => {
+    client.send(quotes[..quotes.size / 2], rates[..rates.size / 2])
+    restart(how)
+    client.send(quotes[quotes.size / 2..], rates[rates.size / 2..])
+    for at in 0..=model.last_tick { expect_best(world, at) }
+    expect_history(world, from)
+    expect_gain(world, direction, deal, from)
   })
 }
 

@@ -36,6 +36,17 @@ pub fn Ratio.minus(self, other: Ratio) -> Ratio {
   Ratio { top: @top * other.bottom - other.top * @bottom, bottom: @bottom * other.bottom }
 }
 
+pub fn is_equal(one: Ratio?, other: Ratio?) -> Bool {
+  one is some(a) and other is some(b) and a.minus(b).top == 0
+}
+
+pub fn Ratio.shown(self, places: Int) -> Text {
+  scale = 10.pow(places)
+  units = (2 * @top.abs() * scale + @bottom) / (2 * @bottom)
+  sign = if @top < 0 and units > 0 { "-" } else { "" }
+  "{sign}{units / scale}.{(units % scale).zero_pad(places)}"
+}
+
 // What the deal's pure gold is worth at a price per gram.
 pub fn Deal.worth_at(self, price: Ratio) -> Ratio {
   match @lot {
@@ -84,9 +95,18 @@ pub fn World.best(self, side: Side, at: Int) -> Ratio? {
 
 // The quote that sets the best price.
 pub fn World.leader(self, side: Side, at: Int) -> QuotePost? {
-  best = try @best(side, at)
-  tied = @standing(side, at).filter(quote => @per_gram(quote.deal, at)?.minus(best).top == 0)
+  best = @best(side, at)
+  tied = @standing(side, at).filter(quote => is_equal(@per_gram(quote.deal, at), best))
   tied.min_by(quote => (quote.at, Int(quote.dealer), not quote.is_bar))
+}
+
+// What a trade gained on each gram.
+pub fn World.gain(self, direction: Direction, deal: Deal, at: Int) -> Ratio? {
+  price = try @per_gram(deal, at)
+  match direction {
+    :buy => (try @best(:ask, at)).minus(price)
+    :sell => price.minus(try @best(:bid, at))
+  }
 }
 
 pub fn World.lacks_rate(self, side: Side, at: Int, currency: Money) -> Bool {

@@ -5,6 +5,7 @@
 // looks at all of its quotes when that offer goes or a rate changes.
 import ./fraction { Fraction }
 import ./market { Quote, Rate, Series, Side }
+import ./money { dirham }
 
 // A quote with its price in dirhams per gram of pure gold. One in dirhams has no rate.
 pub data Offer { quote: Quote, rate: Rate?, per_gram: Fraction }
@@ -30,8 +31,12 @@ pub type Book {
   claim every _, quote in @quotes { @next_expiry is some(next) and next <= quote.expires }
   claim every _, rate in @rates { rate.at <= @now }
   claim is_best(@best, @side, @quotes, @rates)
+  claim every series: Series {
+    @unpriced.get(series) == missing_rate(@quotes.get(series), @rates)
+  }
 
-// The offer is one of the quotes at its currency's rate, and no quote that has a price beats it.
+// The offer is one of the quotes at its currency's rate, and no quote that has a price beats it
+// or wins a tie with it.
 pub spec fn is_best(
   best: Offer?,
   side: Side,
@@ -50,8 +55,16 @@ pub spec fn Offer.is_priced_by(self, rates: Map<Text, Rate>) -> Bool {
 
 pub spec fn holds_off(best: Offer?, side: Side, quote: Quote, rates: Map<Text, Rate>) -> Bool {
   if market.exact_price(quote.terms, rates.get(quote.terms.currency)) is some(price) {
-    best is some(offer) and not side.prefers(price, offer.per_gram.exact())
+    best is some(offer)
+      and not side.prefers(price, offer.per_gram.exact())
+      and (side.prefers(offer.per_gram.exact(), price) or not quote.wins_tie(offer.quote))
   }
+}
+
+spec fn missing_rate(standing: Quote?, rates: Map<Text, Rate>) -> Text? {
+  quote = standing else return none
+  currency = quote.terms.currency
+  if currency == dirham or rates.has(currency) { none } else { currency }
 }
 
 pub fn Book.new(side: Side, now: Moment) -> Book { Book { side, now } }
@@ -121,8 +134,19 @@ pub fn Book.advance(edit self, to: Moment) {
 
 // The currencies of the quotes that stand, but can't be compared for want of a rate.
 pub fn Book.missing_rates(self) -> List<Text> {
+  claim every currency: Text {
+    result.has(currency) == any _, quote in @quotes { missing_rate(quote, @rates) == currency }
+  }
+
   var currencies = List<Text>()
-  for _, currency in @unpriced { currencies.push_unique(currency) }
+  for _, currency in @unpriced {
+    invariant every found in currencies {
+      any _, quote in @quotes { missing_rate(quote, @rates) == found }
+    }
+
+    currencies.push_unique(currency)
+  }
+
   currencies.sorted()
 }
 
@@ -148,6 +172,7 @@ fn find_best(side: Side, quotes: Map<Series, Quote>, rates: Map<Text, Rate>) -> 
 
 // Makes the quote the best offer if it beats the one so far. Returns false if it has no rate.
 fn consider(edit best: Offer?, side: Side, quote: Quote, rates: Map<Text, Rate>) -> Bool {
+  claim result == (missing_rate(quote, rates) is none)
   claim best == old best
     or (best is some(offer) and offer.quote == quote and offer.is_priced_by(rates))
   claim holds_off(best, side, quote, rates)

@@ -49,7 +49,15 @@ pub type Series = (Text, Text)
 
 pub fn Quote.series(self) -> Series { (@dealer, @product) }
 
+// Of equal prices, the best is the one quoted first, and then the first by dealer and product.
+pub spec fn Quote.wins_tie(self, other: Quote) -> Bool {
+  if @at != other.at { return @at < other.at }
+  if @dealer != other.dealer { @dealer < other.dealer } else { @product < other.product }
+}
+
 pub fn Quote.comes_before(self, other: Quote) -> Bool {
+  claim result == @wins_tie(other)
+
   (@at, @dealer[..], @product[..]) < (other.at, other.dealer[..], other.product[..])
 }
 

@@ -1,16 +1,15 @@
 // The opening, high, low and closing best prices of one side, over a run of intervals.
 import ./book { Book }
 import ./fraction { Fraction }
-import ./lookup
 import ./market { Side }
+import ./replay { Replay }
 import ./state { State }
 
 // From `from` until just before `to`, in intervals of `step`. The last may be shorter.
 pub data Intervals { from: Moment, to: Moment, step: Duration } where from < to and step > 0s
 
-pub fn Intervals.count(self) -> Int { @index_of(@to - 1us) + 1 }
+pub fn Intervals.count(self) -> Int { (@to - 1us - @from) / @step + 1 }
 pub fn Intervals.start(self, index: Int) -> Moment { min(@from + @step * index, @to) }
-fn Intervals.index_of(self, moment: Moment) -> Int { (moment - @from) / @step }
 
 // The first, highest, lowest and last of the best prices that an interval had.
 pub type Ohlc {
@@ -43,54 +42,34 @@ fn Ohlc.add(edit self, price: Fraction, at: Moment) {
 // It has no prices if there was no best price at any time in the interval.
 pub data Candle { prices: Ohlc? = none, missing_rates: Set<Text> = Set() }
 
-fn Candle.add(edit self, book: Book, at: Moment) {
+fn Candle.add(edit self, book: Book) {
   @missing_rates.extend(book.missing_rates())
   best = book.best else return
   if edit @prices is some(prices) {
-    prices.add(best.per_gram, at)
+    prices.add(best.per_gram, book.now)
   } else {
-    @prices = Ohlc(best.per_gram, at)
+    @prices = Ohlc(best.per_gram, book.now)
   }
 }
 
 // Returns a candle for each interval. The history stops at `now`, since a price that would be the
 // best once another expires may yet be replaced.
 pub fn candles(state: State, side: Side, intervals: Intervals, now: Moment) -> List<Candle> {
-  var found = List.filled(intervals.count(), Candle {})
-  replay(state, side, intervals.from, min(intervals.to, now + 1us), (book, until) => {
-    for index in intervals.index_of(book.now)..=intervals.index_of(until - 1us) {
-      found[index].add(book, max(book.now, intervals.start(index)))
-    }
-  })
+  var found = List<Candle>(), replay = Replay(state, side, intervals.from)
+  for index in 0..intervals.count() {
+    found.push(next_candle(edit replay, min(intervals.start(index + 1), now + 1us)))
+  }
 
   found
 }
 
-// Cuts the time from `from` until just before `to` into stretches in which nothing happens, and
-// passes `visit` each one's book and end. All that shares a timestamp happens at once, so a book
-// that's partway through those changes is never seen.
-fn replay(state: State, side: Side, from: Moment, to: Moment, visit: fn(Book, Moment)) {
-  if from >= to { return }
-  var book = lookup.book_at(state, side, from)
-  var quotes = state.quotes.all_by(it => it.time).after((side.name, from)).before((side.name, to))
-  var rates = state.rates.all_by(it => it.time).after(from).before(to)
-  var next_quote = quotes.next().map(row => row.value().quote(row.key()))
-  var next_rate = rates.next().map(row => row.value().rate(row.key()))
-  loop {
-    next_news = min(next_quote?.at else to, next_rate?.at else to)
-    until = min(next_news, book.next_expiry else to)
-    visit(book, until)
-    if until == to { return }
-
-    book.advance(until)
-    while next_rate is some(rate) and rate.at == until {
-      book.add_rate(rate)
-      next_rate = rates.next().map(row => row.value().rate(row.key()))
-    }
-
-    while next_quote is some(quote) and quote.at == until {
-      book.add_quote(quote)
-      next_quote = quotes.next().map(row => row.value().quote(row.key()))
-    }
+// Sums up the time from where the replay is until just before `end`.
+fn next_candle(edit replay: Replay, end: Moment) -> Candle {
+  var candle = Candle {}
+  while replay.book.now < end {
+    candle.add(replay.book)
+    replay.advance(end)
   }
+
+  candle
 }

@@ -29,6 +29,7 @@ pub type Book {
     series == quote.series() and quote.at <= @now < quote.expires
   }
   claim every _, quote in @quotes { @next_expiry is some(next) and next <= quote.expires }
+  claim if @next_expiry is some(next) { @now < next }
   claim every _, rate in @rates { rate.at <= @now }
   claim is_best(@best, @side, @quotes, @rates)
   claim every series: Series {

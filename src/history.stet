@@ -57,18 +57,18 @@ fn Candle.add(edit self, book: Book) {
 pub fn candles(state: State, side: Side, intervals: Intervals, now: Moment) -> List<Candle> {
   var found = List<Candle>(), replay = Replay(state, side, intervals.from)
   for index in 0..intervals.count() {
-    found.push(next_candle(edit replay, min(intervals.start(index + 1), now + 1us)))
+    found.push(next_candle(edit replay, state, min(intervals.start(index + 1), now + 1us)))
   }
 
   found
 }
 
 // Sums up the time from where the replay is until just before `end`.
-fn next_candle(edit replay: Replay, end: Moment) -> Candle {
+fn next_candle(edit replay: Replay, state: State, end: Moment) -> Candle {
   var candle = Candle {}
   while replay.book.now < end {
     candle.add(replay.book)
-    replay.advance(end)
+    replay.advance(state, end)
   }
 
   candle

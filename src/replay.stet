@@ -2,12 +2,26 @@
 import ./book { Book }
 import ./lookup
 import ./market { Side }
-import ./state { State }
+import ./state { QuoteKey, RateKey, State }
 import ./walks { QuoteWalk, RateWalk }
 
 pub type Replay { pub readonly book: Book, quotes: QuoteWalk, rates: RateWalk }
 
+pub spec fn Replay.is_faithful(self) -> Bool { @quotes.is_faithful and @rates.is_faithful }
+
+// The book is just what stood at its moment, and all that's later is still to be read.
+pub spec fn Replay.is_in_step(self, state: State) -> Bool {
+  lookup.has_only_latest(@book, state)
+    and lookup.has_all_latest(@book, state)
+    and @quotes.side == @book.side
+    and @quotes.is_after(state, @book.now)
+    and @rates.is_after(state, @book.now)
+}
+
 pub fn Replay.new(state: State, side: Side, from: Moment) -> Replay {
+  claim result.book.side == side and result.book.now == from
+  claim if result.is_faithful() { result.is_in_step(state) }
+
   Replay {
     book: lookup.book_at(state, side, from),
     quotes: QuoteWalk.after(state, side, from),
@@ -17,25 +31,113 @@ pub fn Replay.new(state: State, side: Side, from: Moment) -> Replay {
 
 // Goes to the next moment at which anything may happen, or to `limit` if that's sooner. All that
 // shares a timestamp happens at once, so a book that's partway through those changes is never seen.
-pub fn Replay.advance(edit self, limit: Moment) {
+pub fn Replay.advance(edit self, state: State, limit: Moment) {
+  require limit > @book.now
+  claim @book.side == old @book.side and @book.now <= limit
+  claim if @is_faithful() { (old self).is_faithful() }
+  claim if @is_faithful() and (old self).is_in_step(state) {
+    @is_in_step(state) and @book.now > old @book.now
+  }
+
+  spec was_in_step = @is_in_step(state)
   var until = min(limit, @book.next_expiry else limit)
   if @quotes.next is some((key, _)) { until = min(until, key.3) }
   if @rates.next is some((key, _)) { until = min(until, key.1) }
+  spec earlier = @book
   @book.advance(until)
-  add_rates(edit @book, edit @rates)
-  add_quotes(edit @book, edit @quotes)
+  prove if was_in_step { awaits_rates(@book, @rates, state) }
+  prove if was_in_step { awaits_quotes(@book, @quotes, state) }
+  add_rates(edit @book, edit @rates, state)
+  prove if was_in_step { awaits_quotes(@book, @quotes, state) }
+  add_quotes(edit @book, edit @quotes, state)
 }
 
-fn add_rates(edit book: Book, edit rates: RateWalk) {
-  while rates.next is some((key, row)) and key.1 == book.now {
+// The book's rates are right, apart from those of its own moment that the walk has still to give.
+spec fn awaits_rates(book: Book, walk: RateWalk, state: State) -> Bool {
+  walk.is_on_a_row(state)
+    and (every key: RateKey {
+      if state.rates.row(key) is not none and key.1 != book.now {
+        walk.has_left(state, key) == (key.1 > book.now)
+      }
+    })
+    and (every currency, rate in book.rates {
+      rate.currency == currency and any key: RateKey {
+        (state.is_last_rate(key, book.now) and state.stored_rate(key) == rate)
+          or (key.0 == currency and key.1 == book.now and walk.has_left(state, key))
+      }
+    })
+    and every key: RateKey {
+      if state.currencies.row(key.0) is not none and not walk.has_left(state, key) {
+        lookup.has_last_rate(book, state, key)
+      }
+    }
+}
+
+fn add_rates(edit book: Book, edit walk: RateWalk, state: State) {
+  claim book.side == old book.side and book.now == old book.now
+  claim identical(book.quotes, old book.quotes)
+  claim if walk.is_faithful { old walk.is_faithful }
+  claim if walk.is_faithful and awaits_rates(old book, old walk, state) {
+    awaits_rates(book, walk, state) and walk.is_after(state, book.now)
+  }
+
+  spec first_book = book
+  spec first_walk = walk
+  while walk.next is some((key, row)) and key.1 == book.now {
+    invariant book.side == first_book.side and book.now == first_book.now
+    invariant identical(book.quotes, first_book.quotes)
+    invariant if walk.is_faithful { first_walk.is_faithful }
+    invariant if walk.is_faithful and awaits_rates(first_book, first_walk, state) {
+      awaits_rates(book, walk, state)
+    }
+
     book.add_rate(row.rate(key))
-    rates.step()
+    walk.step(state)
   }
 }
 
-fn add_quotes(edit book: Book, edit quotes: QuoteWalk) {
-  while quotes.next is some((key, row)) and key.3 == book.now {
+// The same for its quotes.
+spec fn awaits_quotes(book: Book, walk: QuoteWalk, state: State) -> Bool {
+  walk.side == book.side
+    and walk.is_on_a_row(state)
+    and (every key: QuoteKey {
+      if state.quotes.row(key) is not none and key.0 == book.side.name and key.3 != book.now {
+        walk.has_left(state, key) == (key.3 > book.now)
+      }
+    })
+    and (every series, quote in book.quotes {
+      any key: QuoteKey {
+        key.0 == book.side.name
+          and ((state.is_last_quote(key, book.now) and state.stored_quote(key) == quote)
+            or ((key.1, key.2) == series and key.3 == book.now and walk.has_left(state, key)))
+      }
+    })
+    and every key: QuoteKey {
+      if state.series.row((key.0, key.1, key.2)) is not none and not walk.has_left(state, key) {
+        lookup.has_standing_quote(book, state, key)
+      }
+    }
+}
+
+fn add_quotes(edit book: Book, edit walk: QuoteWalk, state: State) {
+  claim book.side == old book.side and book.now == old book.now
+  claim identical(book.rates, old book.rates)
+  claim if walk.is_faithful { old walk.is_faithful }
+  claim if walk.is_faithful and awaits_quotes(old book, old walk, state) {
+    awaits_quotes(book, walk, state) and walk.is_after(state, book.now)
+  }
+
+  spec first_book = book
+  spec first_walk = walk
+  while walk.next is some((key, row)) and key.3 == book.now {
+    invariant book.side == first_book.side and book.now == first_book.now
+    invariant identical(book.rates, first_book.rates)
+    invariant if walk.is_faithful { first_walk.is_faithful }
+    invariant if walk.is_faithful and awaits_quotes(first_book, first_walk, state) {
+      awaits_quotes(book, walk, state)
+    }
+
     book.add_quote(row.quote(key))
-    quotes.step()
+    walk.step(state)
   }
 }

@@ -1,30 +1,106 @@
 // Reads the quotes or the rates that are timestamped after a moment, in time order.
+//
+// The prover doesn't know which rows an index on disk gives. So each walk notes, for proofs only,
+// whether it `is_faithful`: the index has so far given each of the right rows once, in order. The
+// claims about a history have that as their condition, and walks.tests tests it.
 import server/store { ByIndex, Iter, OnDisk }
 import ./market { Side }
 import ./state { QuoteKey, QuoteRow, RateKey, RateRow, State }
 
 pub type QuoteWalk {
+  pub readonly side: Side,
   pub readonly next: (QuoteKey, QuoteRow)?,
+  pub readonly is_faithful: ProofOnly<Bool> = proof_only(false),
   rest: Iter<QuoteKey, QuoteRow, OnDisk, ByIndex<(Text, Moment)>>,
 }
 
-pub fn QuoteWalk.after(state: State, side: Side, moment: Moment) -> QuoteWalk {
-  var rest = state.quotes.all_by(it => it.time).under(side.name).after((side.name, moment))
-  next = rest.next().map(row => (row.key(), row.value()))
-  QuoteWalk { next, rest }
+// The key is of a stored quote on this side, which is `next` or comes after it in the index.
+pub spec fn QuoteWalk.has_left(self, state: State, key: QuoteKey) -> Bool {
+  state.quotes.row(key) is not none
+    and key.0 == @side.name
+    and @next is some((first, _))
+    and (first.3, first.1, first.2, first.4) <= (key.3, key.1, key.2, key.4)
 }
 
-pub fn QuoteWalk.step(edit self) { @next = @rest.next().map(row => (row.key(), row.value())) }
+pub spec fn QuoteWalk.is_on_a_row(self, state: State) -> Bool {
+  if @next is some((key, row)) { key.0 == @side.name and state.quotes.row(key) == row }
+}
+
+// What's left is just the side's quotes from after `moment`.
+pub spec fn QuoteWalk.is_after(self, state: State, moment: Moment) -> Bool {
+  @is_on_a_row(state) and every key: QuoteKey {
+    @has_left(state, key)
+      == (state.quotes.row(key) is not none and key.0 == @side.name and key.3 > moment)
+  }
+}
+
+// What's left is what `earlier` had left, less its next row.
+pub spec fn QuoteWalk.follows(self, earlier: QuoteWalk, state: State) -> Bool {
+  @is_on_a_row(state) and every key: QuoteKey {
+    @has_left(state, key) == (earlier.has_left(state, key) and earlier.next?.0 != key)
+  }
+}
+
+pub fn QuoteWalk.after(state: State, side: Side, moment: Moment) -> QuoteWalk {
+  claim result.side == side and result.is_faithful == result.is_after(state, moment)
+
+  var rest = state.quotes.all_by(it => it.time).under(side.name).after((side.name, moment))
+  next = rest.next().map(row => (row.key(), row.value()))
+  var walk = QuoteWalk { side, next, rest }
+  walk.is_faithful = proof_only(walk.is_after(state, moment))
+  walk
+}
+
+pub fn QuoteWalk.step(edit self, state: State) {
+  claim @side == old @side and @is_faithful == (old @is_faithful and @follows(old self, state))
+
+  spec earlier = self
+  @next = @rest.next().map(row => (row.key(), row.value()))
+  @is_faithful = proof_only(@is_faithful and @follows(earlier, state))
+}
 
 pub type RateWalk {
   pub readonly next: (RateKey, RateRow)?,
+  pub readonly is_faithful: ProofOnly<Bool> = proof_only(false),
   rest: Iter<RateKey, RateRow, OnDisk, ByIndex<Moment>>,
 }
 
-pub fn RateWalk.after(state: State, moment: Moment) -> RateWalk {
-  var rest = state.rates.all_by(it => it.time).after(moment)
-  next = rest.next().map(row => (row.key(), row.value()))
-  RateWalk { next, rest }
+pub spec fn RateWalk.has_left(self, state: State, key: RateKey) -> Bool {
+  state.rates.row(key) is not none
+    and @next is some((first, _))
+    and (first.1, first.0, first.2) <= (key.1, key.0, key.2)
 }
 
-pub fn RateWalk.step(edit self) { @next = @rest.next().map(row => (row.key(), row.value())) }
+pub spec fn RateWalk.is_on_a_row(self, state: State) -> Bool {
+  if @next is some((key, row)) { state.rates.row(key) == row }
+}
+
+pub spec fn RateWalk.is_after(self, state: State, moment: Moment) -> Bool {
+  @is_on_a_row(state) and every key: RateKey {
+    @has_left(state, key) == (state.rates.row(key) is not none and key.1 > moment)
+  }
+}
+
+pub spec fn RateWalk.follows(self, earlier: RateWalk, state: State) -> Bool {
+  @is_on_a_row(state) and every key: RateKey {
+    @has_left(state, key) == (earlier.has_left(state, key) and earlier.next?.0 != key)
+  }
+}
+
+pub fn RateWalk.after(state: State, moment: Moment) -> RateWalk {
+  claim result.is_faithful == result.is_after(state, moment)
+
+  var rest = state.rates.all_by(it => it.time).after(moment)
+  next = rest.next().map(row => (row.key(), row.value()))
+  var walk = RateWalk { next, rest }
+  walk.is_faithful = proof_only(walk.is_after(state, moment))
+  walk
+}
+
+pub fn RateWalk.step(edit self, state: State) {
+  claim @is_faithful == (old @is_faithful and @follows(old self, state))
+
+  spec earlier = self
+  @next = @rest.next().map(row => (row.key(), row.value()))
+  @is_faithful = proof_only(@is_faithful and @follows(earlier, state))
+}

@@ -3,7 +3,7 @@
 //
 // A history passes every quote through a Book, so it keeps its best offer up to date, and only
 // looks at all of its quotes when that offer goes or a rate changes.
-import ./fraction { Fraction }
+import ./fraction { Fraction, Ratio }
 import ./market { Quote, Rate, Series, Side }
 import ./money { dirham }
 
@@ -66,6 +66,28 @@ spec fn missing_rate(standing: Quote?, rates: Map<Text, Rate>) -> Text? {
   quote = standing else return none
   currency = quote.terms.currency
   if currency == dirham or rates.has(currency) { none } else { currency }
+}
+
+pub spec fn Book.price(self) -> Ratio? {
+  if @best is some(offer) { offer.per_gram.exact() } else { none }
+}
+
+// A quote in this currency stands, but can't be compared for want of a rate.
+pub spec fn Book.lacks_rate(self, currency: Text) -> Bool {
+  any _, quote in @quotes { missing_rate(quote, @rates) == currency }
+}
+
+pub spec fn Book.is_like(self, other: Book) -> Bool {
+  @price() == other.price()
+    and every currency: Text { @lacks_rate(currency) == other.lacks_rate(currency) }
+}
+
+// It makes no difference in which order the quotes and rates came.
+pub proof fn contents_decide(one: Book, other: Book) {
+  require one.side == other.side
+  require every series: Series { one.quotes.get(series) == other.quotes.get(series) }
+  require every currency: Text { one.rates.get(currency) == other.rates.get(currency) }
+  claim one.is_like(other)
 }
 
 pub fn Book.new(side: Side, now: Moment) -> Book { Book { side, now } }
@@ -135,15 +157,11 @@ pub fn Book.advance(edit self, to: Moment) {
 
 // The currencies of the quotes that stand, but can't be compared for want of a rate.
 pub fn Book.missing_rates(self) -> List<Text> {
-  claim every currency: Text {
-    result.has(currency) == any _, quote in @quotes { missing_rate(quote, @rates) == currency }
-  }
+  claim every currency: Text { result.has(currency) == @lacks_rate(currency) }
 
   var currencies = List<Text>()
   for _, currency in @unpriced {
-    invariant every found in currencies {
-      any _, quote in @quotes { missing_rate(quote, @rates) == found }
-    }
+    invariant every found in currencies { @lacks_rate(found) }
 
     currencies.push_unique(currency)
   }

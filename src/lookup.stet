@@ -116,6 +116,14 @@ pub spec fn has_all_latest(book: Book, state: State) -> Bool {
     }
 }
 
+// The book is what stood on this side, at some moment from `from` until just before `to`.
+pub spec fn stood(book: Book, state: State, side: Side, from: Moment, to: Moment) -> Bool {
+  book.side == side
+    and from <= book.now < to
+    and has_only_latest(book, state)
+    and has_all_latest(book, state)
+}
+
 pub fn book_at(state: State, side: Side, moment: Moment) -> Book {
   claim result.side == side and result.now == moment
   claim has_only_latest(result, state)

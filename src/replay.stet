@@ -39,17 +39,70 @@ pub fn Replay.advance(edit self, state: State, limit: Moment) {
     @is_in_step(state) and @book.now > old @book.now
   }
 
+  // It skips over no change.
+  claim if @is_faithful() and (old self).is_in_step(state) and state.is_valid() {
+    every other: Book {
+      if lookup.stood(other, state, @book.side, old @book.now, @book.now) {
+        other.is_like(old @book)
+      }
+    }
+  }
+
   spec was_in_step = @is_in_step(state)
   var until = min(limit, @book.next_expiry else limit)
   if @quotes.next is some((key, _)) { until = min(until, key.3) }
   if @rates.next is some((key, _)) { until = min(until, key.1) }
-  spec earlier = @book
+  prove every other: Book {
+    if was_in_step
+        and state.is_valid()
+        and lookup.stood(other, state, @book.side, @book.now, until) {
+      other.is_like(@book)
+    }
+  } by {
+    nothing_changes(@book, other, state)
+  }
+
   @book.advance(until)
   prove if was_in_step { awaits_rates(@book, @rates, state) }
   prove if was_in_step { awaits_quotes(@book, @quotes, state) }
   add_rates(edit @book, edit @rates, state)
   prove if was_in_step { awaits_quotes(@book, @quotes, state) }
   add_quotes(edit @book, edit @quotes, state)
+}
+
+proof fn nothing_changes(earlier: Book, later: Book, state: State) {
+  require state.is_valid() and earlier.side == later.side and earlier.now <= later.now
+  require lookup.has_only_latest(earlier, state) and lookup.has_all_latest(earlier, state)
+  require lookup.has_only_latest(later, state) and lookup.has_all_latest(later, state)
+  require every _, quote in earlier.quotes { later.now < quote.expires }
+  require every key: QuoteKey {
+    if state.quotes.row(key) is not none and key.0 == later.side.name {
+      not (earlier.now < key.3 <= later.now)
+    }
+  }
+
+  require every key: RateKey {
+    if state.rates.row(key) is not none { not (earlier.now < key.1 <= later.now) }
+  }
+
+  claim later.is_like(earlier)
+
+  prove every key: QuoteKey {
+    if key.0 == later.side.name {
+      state.is_last_quote(key, earlier.now) == state.is_last_quote(key, later.now)
+    }
+  }
+
+  prove every key: RateKey {
+    state.is_last_rate(key, earlier.now) == state.is_last_rate(key, later.now)
+  }
+
+  prove every series, quote in earlier.quotes { later.quotes.get(series) == quote }
+  prove every series, quote in later.quotes { earlier.quotes.get(series) == quote }
+  prove every currency, rate in earlier.rates { later.rates.get(currency) == rate }
+  prove every currency, rate in later.rates { earlier.rates.get(currency) == rate }
+
+  book.contents_decide(later, earlier)
 }
 
 // The book's rates are right, apart from those of its own moment that the walk has still to give.

@@ -33,7 +33,7 @@ pub fn Replay.new(state: State, side: Side, from: Moment) -> Replay {
 // shares a timestamp happens at once, so a book that's partway through those changes is never seen.
 pub fn Replay.advance(edit self, state: State, limit: Moment) {
   require limit > @book.now
-  claim @book.side == old @book.side and @book.now <= limit
+  claim @book.side == old @book.side and old @book.now <= @book.now <= limit
   claim if @is_faithful() { (old self).is_faithful() }
   claim if @is_faithful() and (old self).is_in_step(state) {
     @is_in_step(state) and @book.now > old @book.now

@@ -6,8 +6,8 @@ import ./gold { Terms }
 import ./market { Direction, Quote, Rate, Side, Trade }
 
 pub const token_settings: [Str] = [
-  "FEED_TOKENS=wire:token-of-wire-for-tests",
-  "CLERK_TOKENS=amal:token-of-amal-for-tests",
+  "FEED_TOKENS=wire:token-of-wire-for-tests,tape:token-of-tape-for-tests",
+  "CLERK_TOKENS=amal:token-of-amal-for-tests,zaid:token-of-zaid-for-tests",
   "SUPERVISOR_TOKENS=sara:token-of-sara-for-tests",
 ]
 
@@ -18,6 +18,8 @@ fn holder(name: Str) -> TestClient {
 pub fn feed() -> TestClient { holder("wire") }
 pub fn clerk() -> TestClient { holder("amal") }
 pub fn supervisor() -> TestClient { holder("sara") }
+pub fn other_feed() -> TestClient { holder("tape") }
+pub fn other_clerk() -> TestClient { holder("zaid") }
 
 // A time on the day of the tests, such as "08:15:00".
 pub fn today(clock: Str) -> Text { "2027-03-01T{clock}Z" }

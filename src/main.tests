@@ -4,6 +4,7 @@ import tasks
 import server/access_test { Customer }
 import server/request_search
 import server/scenarios { Reply, anonymous, kill, start }
+import server/two_worlds
 import ./client {
   clerk, feed, supervisor, today, trade, gram_at, is_refused, post_quotes, post_rates, quote, rate,
 }
@@ -415,7 +416,60 @@ fn set_up(name: Str) -> Customer {
     _ = supervisor().get(path)
   }
 
-  Customer { people: [supervisor(), clerk(), feed()] }
+  Customer {
+    people: [supervisor(), clerk(), feed()],
+    refused: [
+      (feed(), "/* except /quotes /rates /healthz"),
+      (clerk(), "GET /* except /best /history /healthz"),
+      (supervisor(), "POST PUT PATCH DELETE /*"),
+    ],
+  }
+}
+
+test "no route, even a new one, is open to a role that isn't listed for it" {
+  set_time_limit(120s)
+  access_test.run(with_server, set_up, [:shared("/*")])
+}
+
+fn morning_reads() -> List<Text> {
+  ["/best?at={today("08:10:00")}", "/history?{morning()}", "/trades?{morning()}&verdict=worse"]
+}
+
+// The search for leaks can't make up a rate, so each outsider sends one.
+fn try_posting_rates(outsiders: [scenarios.TestClient]) {
+  for outsider in outsiders {
+    _ = outsider.post("/rates", `{"rates":[` + rate("USD", "4", "08:00:00") + "]}")
+  }
+}
+
+test "only a supervisor can tell whether a trade was better or worse" {
+  set_time_limit(120s)
+  two_worlds.run(with_server, worlds => {
+    _ = post_quotes([quote("noor", "ask", gram_at("300"), "08:00:00", "08:30:00")])
+    outsiders = [client.other_clerk(), feed(), anonymous()]
+    _ = worlds.secretly_either(
+      owner: supervisor(),
+      outsiders,
+      () => buy("T-1", "299", "08:10:00"),
+      () => buy("T-1", "301", "08:10:00"),
+    )
+    try_posting_rates(outsiders)
+    worlds.also_get(morning_reads() + ["/trades/T-1"])
+  })
+}
+
+test "a feed can't tell what another feed has posted" {
+  set_time_limit(120s)
+  two_worlds.run(with_server, worlds => {
+    outsiders = [client.other_feed(), anonymous()]
+    _ = worlds.secretly(owner: clerk(), outsiders, () => {
+      _ = post_rates([rate("USD", "3", "08:00:00")])
+      post_quotes([quote("noor", "ask", gram_at("100", "USD"), "08:00:00", "10:00:00")])
+    })
+
+    try_posting_rates(outsiders)
+    worlds.also_get(morning_reads())
+  })
 }
 
 test "no sequence of requests breaks a rule or causes a panic" (seed: request_search.Seed) {

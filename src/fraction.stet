@@ -84,11 +84,20 @@ pub fn Fraction.over(self, divisor: Fraction) -> Fraction {
 
 pub type Places = Int where 1 <= it <= 18
 
-// The only rounding in the program. It gives text, so nothing can go on to calculate with it.
-// A half is rounded away from zero.
-pub fn Fraction.rounded_text(self, places: Places) -> Text {
-  scaled = @numerator.mul_int(10.pow(places)).div_rounded(@denominator, :half_up)
+// The nearest whole number of `1 / scale`. A half is rounded away from zero.
+fn Fraction.rounded_units(self, scale: Int) -> Integer {
+  claim 2 * (result.value() * @bottom() - @top() * scale).abs() <= @bottom()
+  claim if 2 * (result.value() * @bottom() - @top() * scale).abs() == @bottom() {
+    (result.value() * @bottom()).abs() > (@top() * scale).abs()
+  }
+
+  @numerator.mul_int(scale).div_rounded(@denominator, :half_up)
     else panic("a denominator is never zero")
+}
+
+// The only rounding in the program. It gives text, so nothing can go on to calculate with it.
+pub fn Fraction.rounded_text(self, places: Places) -> Text {
+  scaled = @rounded_units(10.pow(places))
   digits = scaled.magnitude.decimal().pad_start(places + 1, '0')
   point = digits.size - places
   sign = if scaled.negative { "-" } else { "" }

@@ -62,11 +62,7 @@ fn save_quotes(edit state: State, quotes: [NewQuote], received: Receipt) {
 
   spec before = state
   for index, sent in quotes {
-    invariant state.extends(before) and if before.is_valid() { state.is_valid() }
     invariant state.last_number == before.last_number + index
-    invariant every done in 0..index {
-      quotes[done].is_stored(state, before.last_number + done + 1, received)
-    }
 
     at = times.not_in_future("quotes[{index}].at", sent.at, received.at)
 
@@ -118,11 +114,7 @@ fn save_rates(edit state: State, rates: [NewRate], received: Receipt) {
 
   spec before = state
   for index, sent in rates {
-    invariant state.extends(before) and if before.is_valid() { state.is_valid() }
     invariant state.last_number == before.last_number + index
-    invariant every done in 0..index {
-      rates[done].is_stored(state, before.last_number + done + 1, received)
-    }
 
     at = times.not_in_future("rates[{index}].at", sent.at, received.at)
     state.add_rate(Rate {

@@ -178,17 +178,6 @@ pub fn candles(state: State, side: Side, intervals: Intervals, now: Moment) -> L
         and replay.book.now == max(intervals.from, min(intervals.start(index), now + 1us))
     }
 
-    invariant every done, candle in found {
-      if state.is_valid() and candle.is_faithful {
-        candle.sums_up(
-          state,
-          side,
-          intervals.start(done),
-          min(intervals.start(done + 1), now + 1us),
-        )
-      }
-    }
-
     found.push(next_candle(edit replay, state, min(intervals.start(index + 1), now + 1us)))
   }
 

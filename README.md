@@ -53,20 +53,24 @@ A history reads every quote in its period. With two quotes a second, a day took 
 ## What's proved and what's tested
 
 Proved, taking the store's word for what its tables do:
-- Converting a price to dirhams per pure gram, and comparing two prices, is exact.
-- The best price at a moment comes from a stored quote on that side that has neither expired nor been replaced, at its currency's latest rate. No other such quote is better. This takes for granted that the store's search for "up to this moment" finds just those rows, and that a row is read back as the right quote or rate, both of which are only tested.
-- A trade's verdict follows from its exact price and that best price at its own moment, and its gain has the verdict's sign.
-- An interval's open and close are between its low and its high.
-- No route alters or removes a quote, a rate or a trade.
+- **Prices.** Converting a price to dirhams per pure gram, and comparing two prices, is exact. Rounding gives the nearest value, with a half going away from zero.
+- **The best price** at a moment comes from a stored quote on that side that's timestamped no later, and has neither expired nor been replaced. It's at its currency's latest rate up to that moment. No other such quote is better, or wins a tie with it by time, dealer and product. `missing_rates` has just the currencies of those that have no rate.
+- **A trade's verdict** follows from its exact price and that best price at its own moment. A trade has a gain just when it's `better`, `equal` or `worse`. The gain per gram is the exact difference, and the total is the difference between what was paid and what the trade's pure gold was worth at the best price.
+- **A history** agrees with that best price at every microsecond up to the present. An interval's open, high, low and close are its first, highest, lowest and last, `high_at` and `low_at` are when those were first reached, and `missing_rates` has just the currencies that were missing at some time in it. This holds if the time indexes give each later quote and rate once, in order, which is only tested.
+- **Saving.** Once a request has been read, each of its quotes or rates, or its trade, is put in the store as it was sent. The program itself refuses one only for its times, or for a reference that's taken. A new quote or rate replaces an older one of its series or currency that has the same timestamp.
+- **Stored rows.** No route alters or removes a quote, a rate or a trade. The proofs above rely on every row's series or currency being listed, and on rows being numbered as they arrive. A new store starts that way and every route keeps it so, but nothing checks it of the files at startup.
+
+These proofs run from a request's values to the reply's, and don't cover a handler's few lines that pass them on.
 
 Checked on every call:
-- A quote or a rate that's timestamped after the moment can't enter a best price or a verdict. The request would fail instead.
 - Only a feed saves a quote or a rate, and only a clerk a trade.
 
 Only tested:
-- That a history has the right prices, along with `missing_rates` and the size of a gain. Tests compare these with a slow model or with worked examples, and test/run.py checks the built server against Python's fractions.
-- The grams in each unit, rounding for display, reading requests and writing replies, and who may read what.
-- That what was accepted survives crashes and power failures, and that a reference is recorded once.
+- The time indexes, since the prover can't see into an index on disk. Their rows are compared with a sorted list.
+- Reading requests and writing replies, including a rounded number's digits, and which trades are on a page. The whole server is compared with a slow model, at whole seconds and a microsecond on either side, and test/run.py checks the built server against Python's fractions.
+- The grams in each unit, and that a reference's capitals make no difference.
+- Who may read what. Tests try every route to see that it's closed to the wrong roles, that a feed learns nothing of another's posts, and that a clerk isn't told a verdict. A clerk who knows a trade can still work one out from `/best`.
+- That a batch is saved whole or not at all, and that what was accepted, and its order of arrival, survives restarts, crashes and power failures.
 
 ## The code
 
@@ -75,5 +79,6 @@ Only tested:
 | fraction, money, gold | Exact arithmetic, and the conversion to pure grams |
 | market, book | Quotes, rates and trades, and the best offer among some quotes |
 | state, lookup | The stored rows and their rules, and what stood at a moment |
-| history, judging | Open, high, low and close, and a trade's verdict |
+| walks, replay, history | Reading rows in time order, moving a book through them, and open, high, low and close |
+| judging | A trade's verdict and gain |
 | main, access, feeds, prices, trades, times, views | The server, its callers and its routes |

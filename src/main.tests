@@ -229,6 +229,22 @@ test "a supervisor sees how a trade compared, with quotes that arrived after it"
   })
 }
 
+test "a trade isn't judged by a later quote whose time can't be told from its own" {
+  (made, quoted) = each(
+    ("2027-03-01T08:10:00Z", "2027-03-01T08:10:00.0000000001Z"),
+    ("2016-12-31T23:59:60.5Z", "2017-01-01T00:00:00.2Z"),
+  )
+
+  with_server(() => {
+    ask = quote("noor", "ask", gram_at("290"), "08:00:00", "08:30:00")
+    bought = trade("T-1", "buy", gram_at("300"), "08:00:00")
+    posted = post_quotes([ask.replace(today("08:00:00"), quoted)])
+    recorded = clerk().post("/trades", bought.replace(today("08:00:00"), made))
+    expect not supervisor().get("/trades/T-1").contains("noor")
+    expect is_refused(posted, "quotes[0].at") != is_refused(recorded, "at")
+  })
+}
+
 fn references(page: Reply) -> List<Text> {
   List.filled_by(
     page.int_at("trades.size"),

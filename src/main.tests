@@ -245,6 +245,29 @@ test "a trade isn't judged by a later quote whose time can't be told from its ow
   })
 }
 
+test "no route takes a time that it would have to move" {
+  odd = each(
+    "2017-01-01T00:00:00.0000001Z",
+    "2017-01-01T00:00:00.0000000001Z",
+    "2016-12-31T23:59:60Z",
+  )
+  with_server(() => {
+    (early, late) = (today("08:00:00"), today("09:00:00"))
+    ask = quote("noor", "ask", gram_at("300"), "08:00:00", "09:00:00")
+    old_ask = ask.replace(early, "2016-01-01T00:00:00Z")
+    bought = trade("T-1", "buy", gram_at("300"), "08:00:00")
+    expect is_refused(post_quotes([ask.replace(early, odd)]), "quotes[0].at")
+    expect is_refused(post_quotes([old_ask.replace(late, odd)]), "quotes[0].expires")
+    expect is_refused(post_rates([rate("USD", "4", "08:00:00").replace(early, odd)]), "rates[0].at")
+    expect is_refused(clerk().post("/trades", bought.replace(early, odd)), "at")
+    expect is_refused(clerk().get("/best?at={odd}"), "at")
+    for path in ["/history", "/trades"] {
+      expect is_refused(supervisor().get("{path}?from={odd}&to={late}"), "from")
+      expect is_refused(supervisor().get("{path}?from=2016-01-01T00:00:00Z&to={odd}"), "to")
+    }
+  })
+}
+
 fn references(page: Reply) -> List<Text> {
   List.filled_by(
     page.int_at("trades.size"),

@@ -36,7 +36,7 @@ The spec is silent on these. Each has the answer that the program gives today.
 - A price per gram is shown to four places and a gain to two, with a half rounded away from zero.
   So a trade can be `worse` with a gain of 0.00.
 - An `at` that's over five minutes in the future is refused, as is any time that's finer than a
-  microsecond.
+  microsecond or in a leap second.
 - A price or a weight has up to 6 places, a fineness 3 and a rate 12. More are refused, not rounded.
 - A fineness has to be over 100, which catches 995 written as 0.995 or 99.5. A karat is exactly 1/24.
 - A currency is any three capital letters. AED can't be given a rate.

@@ -41,9 +41,9 @@ fn post_quotes(feed: Feed, request: Request, new: NewQuotes) -> Response {
 }
 
 spec fn NewQuote.is_stored(self, state: State, number: Int, received: Receipt) -> Bool {
-  key: QuoteKey = (@side.name, @dealer, @product, @at.moment(), number)
+  key: QuoteKey = (@side.name, @dealer, @product, @at.moment, number)
   state.quotes.row(key)
-    == QuoteRow { terms: @terms.value, expires: @expires.moment(), receipt: received }
+    == QuoteRow { terms: @terms.value, expires: @expires.moment, receipt: received }
 }
 
 fn save_quotes(edit state: State, quotes: [NewQuote], received: Receipt) {
@@ -51,7 +51,7 @@ fn save_quotes(edit state: State, quotes: [NewQuote], received: Receipt) {
 
   // A batch is refused only for its times. Otherwise each quote is stored as it was sent, in order.
   claim succeeds == every sent in quotes {
-    sent.at.moment() <= received.at + 5m and sent.at.moment() <= sent.expires.moment()
+    sent.at.moment <= received.at + 5m and sent.at.moment <= sent.expires.moment
   }
 
   claim if succeeds {
@@ -67,7 +67,7 @@ fn save_quotes(edit state: State, quotes: [NewQuote], received: Receipt) {
     at = times.not_in_future("quotes[{index}].at", sent.at, received.at)
 
     // One that expires at once is allowed, since that's how a dealer withdraws its last.
-    expires = sent.expires.moment()
+    expires = sent.expires.moment
     if expires < at {
       fail times.invalid("quotes[{index}].expires", "can't be before at")
     }
@@ -99,13 +99,13 @@ fn post_rates(feed: Feed, request: Request, new: NewRates) -> Response {
 }
 
 spec fn NewRate.is_stored(self, state: State, number: Int, received: Receipt) -> Bool {
-  key: RateKey = (@currency, @at.moment(), number)
+  key: RateKey = (@currency, @at.moment, number)
   state.rates.row(key) == RateRow { aed_per_unit: @aed_per_unit, receipt: received }
 }
 
 fn save_rates(edit state: State, rates: [NewRate], received: Receipt) {
   claim state.extends(old state) and if (old state).is_valid() { state.is_valid() }
-  claim succeeds == every sent in rates { sent.at.moment() <= received.at + 5m }
+  claim succeeds == every sent in rates { sent.at.moment <= received.at + 5m }
   claim if succeeds {
     state.last_number == old state.last_number + rates.size and every index, sent in rates {
       sent.is_stored(state, old state.last_number + index + 1, received)

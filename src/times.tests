@@ -26,6 +26,6 @@ test "a time is read as just the instant that was written, or is refused if no M
   }
 
   micros = significant.pad_end(6, '0').to_int() else panic("they're digits")
-  expect found.map(sent => sent.moment())
+  expect found.map(sent => sent.moment)
     == Moment.from_seconds(1_483_228_740 + second) + micros * 1us
 }

@@ -59,11 +59,11 @@ fn record(clerk: Clerk, request: Request, new: NewTrade) -> Response {
 fn save_trade(edit state: State, reference: Text, new: NewTrade, received: Receipt) -> Trade {
   // It's refused only for its time or a reference that's taken, and is otherwise stored as sent.
   claim succeeds
-    == (new.at.moment() <= received.at + 5m and (old state).trades.row(reference) is none)
+    == (new.at.moment <= received.at + 5m and (old state).trades.row(reference) is none)
   claim if succeeds {
     state.trades.row(reference) == result
       and (result.direction, result.terms, result.at)
-        == (new.direction, new.terms.value, new.at.moment())
+        == (new.direction, new.terms.value, new.at.moment)
       and result.receipt == received
   }
 

@@ -33,9 +33,12 @@ fn main() {
     time_limit: 10m,  // for a long history. A route's own `time_limit` would turn off its `slow`.
   }
 
+  // A feed may post each quote by itself, with its own key. The keys are on disk, and last a day.
+  store_options = saved_state.Options { max_idempotency_keys_per_caller: system.no_limit }
+
   // Check the settings first, since opening the data may upgrade it, and that can't be undone.
   http_config.validate(host)
-  with saved_state.Store = saved_state_disk.open(database) {
+  with saved_state.Store = saved_state_disk.open(database, store_options) {
     cores.each(config.core_count(port), _ => {
       http.serve(
         host,

@@ -43,8 +43,8 @@ def start_server():
     return server
 
 
-def call(role, path, body=None):
-    connection = http.client.HTTPConnection("127.0.0.1", int(os.environ["PORT"]), timeout=600)
+def call(role, path, body=None, timeout=600):
+    connection = http.client.HTTPConnection("127.0.0.1", int(os.environ["PORT"]), timeout=timeout)
     headers = {"authorization": f"Bearer {TOKENS[role]}", "content-type": "application/json"}
     began = time.monotonic()
     connection.request("POST" if body else "GET", path, body and json.dumps(body), headers)
@@ -116,6 +116,13 @@ def load():
         for side in quotes
         for at, (dealer, lasts, terms, _) in enumerate(quotes[side])
     ])
+    # Lots that were each quoted once, under a label of their own, before that day or after it.
+    post_all("quotes", [
+        dict(terms, dealer="lots", product=f"lot{at}", side=side)
+        | dict(at=stamp(at), expires=stamp(at + 30))
+        for at in [*range(-25_030, -30), *range(SECONDS, SECONDS + 25_000)]
+        for side, (terms, _) in [("bid", draw_terms()), ("ask", draw_terms())]
+    ])
     for second, direction, terms, _ in trades:
         trade = dict(terms, reference=f"T-{second}", direction=direction, at=stamp(second))
         call("clerk", "/trades", trade)
@@ -135,7 +142,8 @@ def check_history():
 
 
 def check_trades():
-    page = call("supervisor", f"/trades?from={stamp(0)}&to={stamp(SECONDS)}&limit=1000")
+    path = f"/trades?from={stamp(0)}&to={stamp(SECONDS)}&limit=1000"
+    page = call("supervisor", path, timeout=30)  # It should take about a second.
     for report, (second, direction, terms, price) in zip(page["trades"], trades, strict=True):
         market = best("ask" if direction == "buy" else "bid", second)
         gain = (market - in_dirhams(terms, price, second)) * (1 if direction == "buy" else -1)

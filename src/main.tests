@@ -8,8 +8,9 @@ import server/two_worlds
 import ./client {
   clerk, feed, supervisor, today, trade, gram_at, is_refused, post_quotes, post_rates, quote, rate,
 }
-import ./market { Direction, Side }
-import ./model { Deal, Tick, World }
+import ./market { Direction, Quote, Side, Trade }
+import ./model { Deal, QuotePost, Tick, World }
+import ./samples
 
 with scenarios
 
@@ -443,6 +444,57 @@ test "the server agrees with the model, after a restart partway through the post
     for at in 0..=model.last_tick { expect_best(world, at) }
     expect_history(world, from)
     expect_gain(world, direction, deal, from)
+  })
+}
+
+// The server, on a disk where any read of the quotes of the dealer "idle" fails, if IDLE is set.
+fn serve_without_idle() {
+  (tokens, config) = (access.Tokens.from_env(), http.Config { accepts_quoted_numbers: true })
+  var opened = saved_state_disk.open(database)
+  if settings.has("IDLE") { opened.fail_reads("idle") }
+  with saved_state.Store = edit opened {
+    http.serve(
+      "127.0.0.1",
+      scenarios.port,
+      config,
+      request => tokens.sign_in(request),
+      http.coded_errors,
+      add_routes,
+      store: database.upkeep(),
+    )
+  }
+}
+
+fn main_without_idle() -> u8 {
+  serve_without_idle() catch _ { return 1 }
+  0
+}
+
+// Rows are never removed, so any that a lookup reads needlessly would slow it for good.
+test "no lookup reads a series that hadn't begun, or whose quotes had all expired" (
+  first: QuotePost,
+  others: List<QuotePost>,
+) {
+  set_time_limit(120s)
+  pace = model.Pace.microseconds
+  posts =
+    ([first] + others).map(post => Quote { ..post.quote(pace), dealer: "idle", product: "bar" })
+  scenarios.run(main_without_idle, settings: client.token_settings, () => {
+    client.send(posts.map(post => (first.side, copy post)), [])
+    kill()
+    start(["IDLE=1"])
+    for tick in -1..=2 * model.last_tick {
+      at = pace.moment(tick)
+      if posts.any(post => post.at <= at) and posts.any(post => at < post.expires) { continue }
+      direction = if first.side == :ask { Direction.buy } else { :sell }
+      _ = client.record("T{tick}", Trade { ..samples.trade(direction, 300, 0), at })
+      for path in ["/best?at={at}", "/trades/T{tick}"] {
+        expect supervisor().get(path).status() == 200
+      }
+    }
+
+    // This has to read them, so it shows that they can't be read.
+    expect clerk().get("/history?from={pace.moment(-1)}&to={today("08:00:00")}").status() == 503
   })
 }
 

@@ -48,7 +48,7 @@ The last says that the trade was `worse`: the firm paid 313.0909 a gram when the
 - **Retries.** Send an `Idempotency-Key` header with a POST, and a repeat within a day gets the first reply and saves nothing.
 - **Errors** look like `{"error": …, "message": …, "field": "quotes[0].price"}`.
 
-A history reads every quote in its period. With two quotes a second, a day took 0.6 s and 30 days took 26 s, in under 200 MB of memory. A request is stopped after ten minutes, so read more than about 100 million quotes in parts.
+A best price or a verdict reads one quote for each dealer and product that was in use at its moment, which is from its first quote until its last expiry. A history reads every quote in its period. With two quotes a second, a day took 0.6 s and 30 days took 26 s, in under 200 MB of memory. A request is stopped after ten minutes, so read more than about 100 million quotes in parts.
 
 ## What's proved and what's tested
 
@@ -58,7 +58,7 @@ Proved, taking the store's word for what its tables do:
 - **A trade's verdict** follows from its exact price and that best price at its own moment. A trade has a gain just when it's `better`, `equal` or `worse`. The gain per gram is the exact difference, and the total is the difference between what was paid and what the trade's pure gold was worth at the best price.
 - **A history** agrees with that best price at every microsecond up to the present. An interval's open, high, low and close are its first, highest, lowest and last, `high_at` and `low_at` are when those were first reached, and `missing_rates` has just the currencies that were missing at some time in it. This holds if the time indexes give each later quote and rate once, in order, which is only tested.
 - **Saving.** Once a request has been read, each of its quotes or rates, or its trade, is put in the store as it was sent. The program itself refuses one only for its times, or for a reference that's taken. A new quote or rate replaces an older one of its series or currency that has the same timestamp.
-- **Stored rows.** No route alters or removes a quote, a rate or a trade. The proofs above rely on every row's series or currency being listed, and on rows being numbered as they arrive. A new store starts that way and every route keeps it so, but nothing checks it of the files at startup.
+- **Stored rows.** No route alters or removes a quote, a rate or a trade. The proofs above rely on every rate's currency being listed, on every quote's series being listed for the quote's whole life, and on rows being numbered as they arrive. A new store starts that way and every route keeps it so, but nothing checks it of the files at startup.
 
 These proofs run from a request's values to the reply's, and don't cover a handler's few lines that pass them on.
 
@@ -78,7 +78,7 @@ Only tested:
 |-|-|
 | fraction, money, gold | Exact arithmetic, and the conversion to pure grams |
 | market, book | Quotes, rates and trades, and the best offer among some quotes |
-| state, lookup | The stored rows and their rules, and what stood at a moment |
+| state, spans, lookup | The stored rows and their rules, when each series was in use, and what stood at a moment |
 | walks, replay, history | Reading rows in time order, moving a book through them, and open, high, low and close |
 | judging | A trade's verdict and gain |
 | main, access, feeds, prices, trades, times, views | The server, its callers and its routes |

@@ -3,9 +3,10 @@
 import server/store { Prefix, SavedKey }
 import ./book { Book }
 import ./market { Quote, Rate, Side }
-import ./state { QuoteKey, RateKey, SeriesKey, State }
+import ./spans { Length }
+import ./state { EndKey, QuoteKey, RateKey, SeriesKey, State }
 
-// Whether the store's `through(last)` keeps the key. The two lemmas say what that means for ours.
+// Whether the store's `through(last)` keeps the key. The lemmas say what that means for ours.
 spec fn reaches<K: SavedKey>(last: Prefix<K>, key: K) -> Bool {
   last.follows(key) or last.covers(key)
 }
@@ -20,6 +21,84 @@ proof fn quotes_end_at(moment: Moment, key: QuoteKey) {
 
 proof fn rates_end_at(moment: Moment, key: RateKey) {
   claim reaches<RateKey>((key.0, moment), key) == (key.1 <= moment)
+}
+
+proof fn spans_end_at(moment: Moment, key: EndKey) {
+  claim reaches<EndKey>((key.0, key.1, moment), key) == (key.2 <= moment)
+
+  own: Prefix<EndKey> = (key.0, key.1, moment)
+  prove own.covers(key) == (key.2 == moment)
+  prove own.follows(key) == (key.2 < moment)
+}
+
+// The series is on this side, had begun by `moment`, and its quotes hadn't all expired.
+spec fn is_in_use(state: State, series: SeriesKey, side: Side, moment: Moment) -> Bool {
+  series.0 == side.name and state.series.row(series) is some(span) and span.has(moment)
+}
+
+spec fn has_length(state: State, series: SeriesKey, length: Length) -> Bool {
+  state.series.row(series) is some(span) and span.length() == length
+}
+
+fn series_in_use(state: State, side: Side, moment: Moment) -> List<SeriesKey> {
+  claim every series: SeriesKey { result.has(series) == is_in_use(state, series, side, moment) }
+
+  var found = List<SeriesKey>()
+  for done, length in Length.all {
+    invariant every series in found { is_in_use(state, series, side, moment) }
+    invariant every series: SeriesKey, shorter: Length {
+      if Int(shorter) < done
+          and has_length(state, series, shorter)
+          and is_in_use(state, series, side, moment) {
+        found.has(series)
+      }
+    }
+
+    found.append(series_of_length(state, side, length, moment))
+  }
+
+  found
+}
+
+fn series_of_length(state: State, side: Side, length: Length, moment: Moment) -> List<SeriesKey> {
+  claim every series in result { is_in_use(state, series, side, moment) }
+  claim every series: SeriesKey {
+    if is_in_use(state, series, side, moment) and has_length(state, series, length) {
+      result.has(series)
+    }
+  }
+
+  spec group: Prefix<EndKey> = (side.name, length.name)
+  spec first: Prefix<EndKey> = (side.name, length.name, moment)
+  spec last: Prefix<EndKey> = (side.name, length.name, moment + length.longest)
+  prove every key: EndKey {
+    group.covers(key) == (key.0 == side.name and key.1 == length.name)
+  }
+
+  prove every key: EndKey {
+    if key.0 == side.name and key.1 == length.name {
+      (first.follows(key) or first.covers(key)) == (key.2 <= moment)
+        and (last.follows(key) or last.covers(key)) == (key.2 <= moment + length.longest)
+    }
+  } by {
+    spans_end_at(moment, key)
+    spans_end_at(moment + length.longest, key)
+  }
+
+  ending = state.series
+    .all_by(it => it.end)
+    .under((side.name, length.name))
+    .after((side.name, length.name, moment))
+    .through((side.name, length.name, moment + length.longest))
+    .keys()
+  prove every series in ending { series.0 == side.name }
+  prove every series: SeriesKey {
+    if is_in_use(state, series, side, moment) and has_length(state, series, length) {
+      ending.has(series)
+    }
+  }
+
+  ending.filter(series => state.series.get(series) is some(span) and span.has(moment))
 }
 
 // The series' last quote up to and including `moment`, even if that has expired.
@@ -109,7 +188,7 @@ pub spec fn has_last_rate(book: Book, state: State, key: RateKey) -> Bool {
 // The book misses nothing that's listed, and `State.rules` has every series and currency listed.
 pub spec fn has_all_latest(book: Book, state: State) -> Bool {
   (every key: QuoteKey {
-    if state.series.row((key.0, key.1, key.2)) is not none { has_standing_quote(book, state, key) }
+    if state.lists(key) { has_standing_quote(book, state, key) }
   })
     and every key: RateKey {
       if state.currencies.row(key.0) is not none { has_last_rate(book, state, key) }
@@ -141,7 +220,7 @@ pub fn book_at(state: State, side: Side, moment: Moment) -> Book {
   }
 
   spec rates = book.rates
-  listed = state.series.all().under(side.name).keys()
+  listed = series_in_use(state, side, moment)
   for done, series in listed {
     invariant book.side == side and book.now == moment and has_only_latest(book, state)
     invariant identical(book.rates, rates)

@@ -160,7 +160,7 @@ spec fn awaits_quotes(book: Book, walk: QuoteWalk, state: State) -> Bool {
       }
     })
     and every key: QuoteKey {
-      if state.series.row((key.0, key.1, key.2)) is not none and not walk.has_left(state, key) {
+      if state.lists(key) and not walk.has_left(state, key) {
         lookup.has_standing_quote(book, state, key)
       }
     }

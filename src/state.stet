@@ -1,13 +1,25 @@
-// The stored data, and the rules that every change follows. Rows are only ever added.
+// The stored data, and the rules that every change follows. Quotes, rates and trades are only ever
+// added.
 import server/saved_state { Tx }
-import server/store { OnDisk, Table }
+import server/store { InMemory, OnDisk, Table }
 import ./access
 import ./gold { Terms }
 import ./market { Quote, Rate, Receipt, Side, Trade }
 import ./money { ExchangeRate }
+import ./spans { Span }
 
 // A side's name, a dealer and a product.
 pub type SeriesKey = (Text, Text, Text)
+
+// A side's name, and the length and the end of a series' span.
+pub type EndKey = (Text, Text, Moment)
+pub data SeriesIndexes { end: store.Index<EndKey> }
+
+pub SeriesIndexes is store.Indexes<SeriesKey, Span> {
+  fn add_keys(edit self, key: SeriesKey, span: Span) {
+    @end.add((key.0, span.length().name, span.until))
+  }
+}
 
 // The series, the timestamp and the row's number.
 pub type QuoteKey = (Text, Text, Text, Moment, Int)
@@ -53,7 +65,7 @@ pub type State {
   pub trades: Table<Text, Trade, OnDisk, TradeIndexes> = Table(),  // by reference
 
   // Every series that has a quote, and every currency that has a rate.
-  pub readonly series: Table<SeriesKey, Listed> = Table(),
+  pub readonly series: Table<SeriesKey, Span, InMemory, SeriesIndexes> = Table(),
   pub readonly currencies: Table<Text, Listed> = Table(),
 
   // Rows are numbered as they arrive, which settles the order of two with the same timestamp.
@@ -105,12 +117,18 @@ pub spec fn State.is_last_rate(self, key: RateKey, moment: Moment) -> Bool {
   }
 }
 
+// The quote is stored, and its series is listed for all the time in which it could stand.
+pub spec fn State.lists(self, key: QuoteKey) -> Bool {
+  @quotes.row(key) is some(row)
+    and @series.row((key.0, key.1, key.2)) is some(span)
+    and span.from <= key.3
+    and row.expires <= span.until
+}
+
 // Every row can be found through the lists, and has a lower number than the next row will.
 pub spec fn State.is_valid(self) -> Bool {
   (every key: QuoteKey {
-    if @quotes.row(key) is not none {
-      @series.row((key.0, key.1, key.2)) is not none and key.4 <= @last_number
-    }
+    if @quotes.row(key) is not none { @lists(key) and key.4 <= @last_number }
   })
     and every key: RateKey {
       if @rates.row(key) is not none {
@@ -125,14 +143,13 @@ pub proof fn new_state_is_valid() { claim State {}.is_valid() }
 pub spec fn State.extends(self, before: State) -> Bool {
   identical(@trades, before.trades)
     and (every key: SeriesKey {
-      before.series.row(key) is none or @series.row(key) is not none
+      if before.series.row(key) is some(was) { @series.row(key) is some(span) and span.covers(was) }
     })
     and (every key: Text {
       before.currencies.row(key) is none or @currencies.row(key) is not none
     })
     and (every key: QuoteKey {
-      @quotes.row(key) == before.quotes.row(key)
-        or (before.quotes.row(key) is none and @series.row((key.0, key.1, key.2)) is not none)
+      @quotes.row(key) == before.quotes.row(key) or (before.quotes.row(key) is none and @lists(key))
     })
     and every key: RateKey {
       @rates.row(key) == before.rates.row(key)
@@ -158,7 +175,8 @@ pub fn State.add_quote(edit self, side: Side, quote: Quote) {
   }
 
   series: SeriesKey = (side.name, quote.dealer, quote.product)
-  if not @series.has(series) { @series.insert(series, Listed {}) }
+  span = Span { from: quote.at, until: quote.expires }
+  @series.put(series, span.joined(@series.get(series) else span))
 
   @last_number += 1
   key: QuoteKey = (side.name, quote.dealer, quote.product, quote.at, @last_number)
@@ -185,6 +203,11 @@ pub fn State.add_rate(edit self, rate: Rate) {
   @rates.insert(key, RateRow { aed_per_unit: rate.aed_per_unit, receipt: rate.receipt })
 }
 
+fn is_within(inner: Span?, outer: Span?) -> Bool {
+  span = inner else return true
+  outer is some(listed) and listed.covers(span)
+}
+
 pub State is saved_state.Stored {
   fn rules(before: State, after: State, edit tx: Tx) {
     State { quotes, rates, trades, series, currencies, last_number: _ } = after
@@ -192,14 +215,17 @@ pub State is saved_state.Stored {
     only_added = quotes.all_old_rows(before.quotes, _ => false)
       and rates.all_old_rows(before.rates, _ => false)
       and trades.all_old_rows(before.trades, _ => false)
-      and series.all_old_rows(before.series, _ => false)
+      and series.all_changes(before.series, (_, was, span) => is_within(was, span))
       and currencies.all_old_rows(before.currencies, _ => false)
     kept_only_added = tx.keeps_rule("nothing that was accepted is altered or removed", only_added)
     proved require kept_only_added
 
     // A search for the best price goes through these lists, and would miss any other row.
-    listed = quotes.all_changes(before.quotes, (key, _, _) => series.has((key.0, key.1, key.2)))
-      and rates.all_changes(before.rates, (key, _, _) => currencies.has(key.0))
+    listed = quotes.all_changes(before.quotes, (key, _, row) => {
+      span = row.map(added => Span { from: key.3, until: added.expires })
+      is_within(span, series.get((key.0, key.1, key.2)))
+    }) and rates.all_changes(before.rates, (key, _, _) => currencies.has(key.0))
+
     kept_listed = tx.keeps_rule("every series and currency is listed", listed)
     proved require kept_listed
 

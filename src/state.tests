@@ -45,6 +45,19 @@ test "every series and currency is listed" {
   })
 }
 
+test "a series is listed for the whole life of each of its quotes" {
+  series: SeriesKey = ("ask", "noor", "gold")
+  for (early, late) in [(1us, 0us), (0us, 1us)] {
+    narrower = Span { from: start + early, until: start + 60s - late }
+    expect not is_allowed(access.feed_role, state => state.series.put(series, narrower))
+
+    expires = start + 60s + late
+    row = QuoteRow { terms: samples.pure_gram(300), expires, receipt: samples.receipt() }
+    key: QuoteKey = ("ask", "noor", "gold", start - early, 9)
+    expect not is_allowed(access.feed_role, state => state.quotes.insert(key, row))
+  }
+}
+
 test "only a feed posts quotes and rates" {
   role = each(0..=3)
   expect is_allowed(role, state => add_quote(edit state)) == (role == access.feed_role)

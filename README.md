@@ -56,7 +56,7 @@ Proved, taking the store's word for what its tables do:
 - **Prices.** Converting a price to dirhams per pure gram, and comparing two prices, is exact. Rounding gives the nearest value, with a half going away from zero.
 - **The best price** at a moment comes from a stored quote on that side that's timestamped no later, and has neither expired nor been replaced. It's at its currency's latest rate up to that moment. No other such quote is better, or wins a tie with it by time, dealer and product. `missing_rates` has just the currencies of those that have no rate.
 - **A trade's verdict** follows from its exact price and that best price at its own moment. A trade has a gain just when it's `better`, `equal` or `worse`. The gain per gram is the exact difference, and the total is the difference between what was paid and what the trade's pure gold was worth at the best price.
-- **A history** agrees with that best price at every microsecond up to the present. An interval's open, high, low and close are its first, highest, lowest and last, `high_at` and `low_at` are when those were first reached, and `missing_rates` has just the currencies that were missing at some time in it. This holds if the time indexes give each later quote and rate once, in order, which is only tested.
+- **A history** agrees with that best price at every microsecond up to the present. An interval's open, high, low and close are its first, highest, lowest and last, `high_at` and `low_at` are when those were first reached, and `missing_rates` has just the currencies that were missing at some time in it. This holds if walks.stet, reading the time indexes, gives each later quote and rate once, in order, which is only tested.
 - **Saving.** Once a request has been read, each of its quotes or rates, or its trade, is put in the store as it was sent. The program itself refuses one only for its times, or for a reference that's taken. A new quote or rate replaces an older one of its series or currency that has the same timestamp.
 - **Stored rows.** No route alters or removes a quote, a rate or a trade. The proofs above rely on every rate's currency being listed, on every quote's series being listed for the quote's whole life, and on rows being numbered as they arrive. A new store starts that way and every route keeps it so, but nothing checks it of the files at startup.
 
@@ -66,7 +66,7 @@ Checked on every call:
 - Only a feed saves a quote or a rate, and only a clerk a trade.
 
 Only tested:
-- The time indexes, since the prover can't see into an index on disk. Their rows are compared with a sorted list.
+- The time indexes and the code that reads them, since the prover can't see into an index on disk. Their rows are compared with a sorted list.
 - Reading requests and writing replies, including a rounded number's digits, and which trades are on a page. The whole server is compared with a slow model, at whole seconds and a microsecond on either side, and test/run.py checks the built server against Python's fractions.
 - The grams in each unit, and that a reference's capitals make no difference.
 - Who may read what. Tests try every route to see that it's closed to the wrong roles, that a feed learns nothing of another's posts, and that a clerk isn't told a verdict. A clerk who knows a trade can still work one out from `/best`.

@@ -102,7 +102,9 @@ fn Ohlc.add(edit self, price: Fraction, at: Moment) {
 pub data Candle {
   prices: Ohlc? = none,
   missing_rates: Set<Text> = Set(),
-  is_faithful: ProofOnly<Bool> = proof_only(false),  // whether the walks that it came from were
+
+  // Whether the walks that it came from were. One that came from none has to be right.
+  is_faithful: ProofOnly<Bool> = proof_only(true),
 }
 
 spec fn Candle.fits(self, book: Book) -> Bool {

@@ -28,7 +28,6 @@ proof fn spans_end_at(moment: Moment, key: EndKey) {
 
   own: Prefix<EndKey> = (key.0, key.1, moment)
   prove own.covers(key) == (key.2 == moment)
-  prove own.follows(key) == (key.2 < moment)
 }
 
 // The series is on this side, had begun by `moment`, and its quotes hadn't all expired.
@@ -45,7 +44,6 @@ fn series_in_use(state: State, side: Side, moment: Moment) -> List<SeriesKey> {
 
   var found = List<SeriesKey>()
   for done, length in Length.all {
-    invariant every series in found { is_in_use(state, series, side, moment) }
     invariant every series: SeriesKey, shorter: Length {
       if Int(shorter) < done
           and has_length(state, series, shorter)

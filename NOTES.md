@@ -14,6 +14,15 @@ The spec is silent on these. Each has the answer that the program gives today.
   price is for, so a quote for a gram can set the price that a trade of ten kilos is judged by.
 - **Can a mistyped trade be corrected?** No. It can be entered again under another reference, and
   both are then listed.
+- **Is a quote that's sent again a new quote?** Yes, unless it has the same `Idempotency-Key` within
+  a day. So if another with the same timestamp had replaced it, it stands again. Ignoring exact
+  repeats would instead miss a dealer who goes back to a price within one timestamp.
+- **May one feed replace or withdraw what another posted?** Yes. Any feed may post for any dealer or
+  currency. The alternative is to list each feed's own.
+- **Must a verdict be a secret from clerks?** They aren't told one, but can work it out from `/best`,
+  or from `/history` for one microsecond. Hiding it would mean limiting which prices they can read.
+- **How many quotes can stand at once?** There's no limit, but a history is built for hundreds on a
+  side and not thousands. README.md has the times.
 
 ## Rules that must always hold
 1. An expired or replaced quote never sets the best price.

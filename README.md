@@ -48,7 +48,9 @@ The last says that the trade was `worse`: the firm paid 313.0909 a gram when the
 - **Retries.** Send an `Idempotency-Key` header with a POST, and a repeat within a day gets the first reply and saves nothing.
 - **Errors** look like `{"error": …, "message": …, "field": "quotes[0].price"}`.
 
-A best price or a verdict reads one quote for each dealer and product that was in use at its moment, which is from its first quote until its last expiry. A history reads every quote in its period. With two quotes a second, a day took 0.6 s and 30 days took 26 s, in under 200 MB of memory. A request is stopped after ten minutes, so read more than about 100 million quotes in parts.
+A best price or a verdict reads one quote for each dealer and product that was in use at its moment, which is from its first quote until its last expiry. A history reads every quote in its period. With two quotes a second, a day took 0.6 s and 30 days took 26 s, in under 200 MB of memory. It also slows with the square of the number that stand at once: at worst, 500 took 0.05 s and 8,000 took 10 s.
+
+A request is stopped after ten minutes. One that reads for over ten seconds can also get a 503 if the store compacts its files meanwhile, which is likeliest after a feed has caught up. So try it again, or read a long period in parts.
 
 ## What's proved and what's tested
 
@@ -70,6 +72,7 @@ Only tested:
 - Reading requests and writing replies, including a rounded number's digits, and which trades are on a page. The whole server is compared with a slow model, at whole seconds and a microsecond on either side, and test/run.py checks the built server against Python's fractions.
 - The grams in each unit, and that a reference's capitals make no difference.
 - Who may read what. Tests try every route to see that it's closed to the wrong roles, that a feed learns nothing of another's posts, and that a clerk isn't told a verdict. A clerk who knows a trade can still work one out from `/best`.
+- That a time is read as the instant that was written, or else refused. The proofs about what came before a trade rely on that.
 - That a batch is saved whole or not at all, and that what was accepted, and its order of arrival, survives restarts, crashes and power failures.
 
 ## The code

@@ -1,40 +1,40 @@
 # Notes
 
 ## Open questions
-The spec is silent on these. Each has the answer that the program gives today.
+The spec and the tickets are silent on these. Each has the answer that the program gives today.
 
-- **What replaces a quote?** The same dealer's next quote on the same side. A dealer who quotes
-  several things at once, such as kilobars and ten-tola bars, needs a `product` label on each, and
-  a quote then replaces only the one with its own label.
-- **Which exchange rate converts a quote?** The latest at the moment that's asked about, and not the
-  one from when the quote was made. So a new rate can move the best price. Rates don't expire.
-- **Does a quote count if it arrives late?** Yes, from its own timestamp. So the history and a
-  trade's verdict can change when a feed catches up.
-- **Does a quote's weight limit the trades that it's compared with?** No. It only says what the
-  price is for, so a quote for a gram can set the price that a trade of ten kilos is judged by.
-- **Can a mistyped trade be corrected?** No. It can be entered again under another reference, and
-  both are then listed.
-- **Is a quote that's sent again a new quote?** Yes, unless it has the same `Idempotency-Key` within
-  a day. So if another with the same timestamp had replaced it, it stands again. Ignoring exact
-  repeats would instead miss a dealer who goes back to a price within one timestamp.
-- **May one feed replace or withdraw what another posted?** Yes. Any feed may post for any dealer or
-  currency. The alternative is to list each feed's own.
-- **Must a verdict be a secret from clerks?** They aren't told one, but can work it out from `/best`,
-  or from `/history` for one microsecond. Hiding it would mean limiting which prices they can read.
-- **How many quotes can stand at once?** There's no limit, but a history is built for hundreds on a
-  side and not thousands. README.md has the times.
+- **What is `void` in a change's `was` and `now`?** True or false, since that's all that a day's
+  results hold. The reason is in the trade's report, under `voided`.
+- **Can one day's version sign another day?** No, even if both are empty. So a supervisor who
+  mistypes the date doesn't sign a day that they never read.
 
 ## Rules that must always hold
 1. An expired or replaced quote never sets the best price.
 2. No quote that stands, and that has an exchange rate, is better than the best price.
 3. Prices are compared exactly. They're rounded only to be shown.
 4. A trade is never judged against a quote or an exchange rate that's timestamped after it.
-5. A quote, a rate or a trade that was accepted is never lost or altered.
+5. A quote, a rate, a trade, a void or a sign-off that was accepted is never lost or altered.
 6. No two trades have the same reference.
-7. Only feeds post quotes and rates, only clerks record trades, and only supervisors see how trades
-   compared.
+7. Only feeds post quotes and rates, only clerks record or void trades, and only supervisors see
+   how trades compared or sign a day off.
+8. A day is `signed` only while its results are exactly those that its latest signer read.
+   Otherwise every trade that differs is in `changes`.
+9. Every trade is in exactly one day, where it's either counted once or listed as void.
 
 ## Other rules
+- A quote replaces the same dealer's last on that side with the same `product`. So a dealer who
+  quotes several things at once, such as kilobars and ten-tola bars, needs a label on each.
+- A quote is converted at the latest rate at the moment that's asked about, so a new rate can move
+  the best price. Rates don't expire.
+- A quote that arrives late counts from its own timestamp, so it can change the history, a verdict
+  or a day that was signed.
+- A quote's weight doesn't limit the trades that it's compared with.
+- A quote that's sent again is a new quote, unless it has the same `Idempotency-Key` within a day.
+  So if another with the same timestamp had replaced it, it stands again.
+- Any feed may post for any dealer or currency, and so replace or withdraw another feed's quotes.
+- Any number of quotes may stand at once, but a history is built for hundreds on a side.
+- Clerks aren't told a verdict, but may read the prices from which one can be worked out.
+- A mistyped trade is voided, and entered again under a new reference. Any clerk may void any trade.
 - Of two quotes or rates with the same timestamp, the one that arrived later replaces the other.
 - A replaced quote doesn't come back when its replacement expires or has no rate.
 - A quote or a rate with exactly a trade's timestamp counts for that trade.
@@ -51,5 +51,7 @@ The spec is silent on these. Each has the answer that the program gives today.
 - A currency is any three capital letters. AED can't be given a rate.
 - A dealer or a product is up to 64 lower-case letters, digits, dashes, underscores or dots.
 - A reference is up to 64 letters, digits, dashes or underscores, and is stored in capitals.
-- Supervisors save nothing, and feeds read nothing. The server won't start if two roles share a name
-  or a token.
+- A reason or a note is kept as it was sent, and its length is counted in Unicode characters.
+- A day that hasn't ended, or hasn't begun, can be checked like any other.
+- Supervisors save nothing but sign-offs, and feeds read nothing. The server won't start if two
+  roles share a name or a token.

@@ -55,6 +55,10 @@ pub fn trade(reference: Str, direction: Str, terms: Str, at: Str) -> Text {
   `{` + names + "," + terms + `,"at":"` + today(at) + `"}`
 }
 
+pub fn void(reference: Str, reason: Str = "mistyped", by: TestClient = clerk()) -> Reply {
+  by.post("/trades/{reference}/void", json.object().put("reason", reason).finish())
+}
+
 pub fn is_refused(reply: Reply, field: Str) -> Bool {
   reply.status() == 400 and reply.text_at("field") == field
 }

@@ -7,6 +7,7 @@ import server/scenarios { Reply, anonymous, kill, start }
 import server/two_worlds
 import ./client {
   clerk, feed, supervisor, today, trade, gram_at, is_refused, post_quotes, post_rates, quote, rate,
+  void,
 }
 import ./market { Direction, Quote, Side, Trade }
 import ./model { Deal, QuotePost, Tick, World }
@@ -297,6 +298,64 @@ test "a period's trades are listed in time order, by page and by verdict" {
   })
 }
 
+test "a void trade keeps its reference, and is listed and judged as before" {
+  with_server(() => {
+    _ = post_quotes([quote("noor", "ask", gram_at("300"), "07:00:00", "10:00:00")])
+    _ = buy("C", "299", "08:00:00")
+    before = supervisor().get("/trades/C")
+    expect before.json_at("void") == "null"
+
+    voided = void("c", by: client.other_clerk())
+    expect voided.status() == 201 and voided.text_at("reference") == "C"
+    expect void("C", "another reason").status() == 409
+      and buy("C", "300", "08:00:00").status() == 409
+    restart(each(Restart.all))
+
+    report = supervisor().get("/trades/C")
+    expect report.text_at("void.reason") == "mistyped"
+    expect report.text_at("void.receipt.sender") == "zaid"
+    expect report.text_at("void.receipt.at").starts_with("2027-03-01T09:00")
+    expect report.json_at("void") == voided.json_at("void")
+    expect report.body.replace(report.json_at("void"), "null") == before.body
+    expect supervisor().get("/trades?{morning()}&verdict=better").json_at("trades.0") == report.body
+  })
+}
+
+test "a void needs a trade, and a reason of 1 to 500 characters" {
+  with_server(() => {
+    _ = buy("A", "300", "08:00:00")
+    expect void("Z").status() == 404
+    for bad in ["", " ", "\t\n\u{a0}", "x".repeat(501)] {
+      expect is_refused(void("A", bad), "reason")
+    }
+
+    expect is_refused(clerk().post("/trades/A/void", "\{}"), "reason")
+    expect void("A", "خ".repeat(500)).text_at("void.reason") == "خ".repeat(500)
+  })
+}
+
+test "when two clerks void a trade at once, only one succeeds, and that void is kept" {
+  with_server(() => {
+    _ = buy("A", "300", "08:00:00")
+    clerks = [clerk(), client.other_clerk()]
+    replies =
+      simulate(only: [], () => tasks.map_index(2, index => void("A", "{index}", clerks[index])))
+    expect replies.map(reply => reply.status()).sorted() == [201, 409]
+    winner = replies.find_where(reply => reply.status() == 201)
+    expect supervisor().get("/trades/A").text_at("void.reason").to_int() == winner
+  })
+}
+
+test "a void that's sent again with its key gets the first reply" {
+  with_server(() => {
+    _ = buy("A", "300", "08:00:00")
+    retrying = clerk().with_header("idempotency-key", "void-a")
+    first = void("A", by: retrying)
+    again = void("A", by: retrying)
+    expect again.status() == 201 and again.body == first.body
+  })
+}
+
 test "each role can use only its own routes" {
   with_server(() => {
     // The statuses are for a feed, a clerk and a supervisor.
@@ -304,6 +363,7 @@ test "each role can use only its own routes" {
       ("POST", "/quotes", `{"quotes":[]}`, [201, 403, 403]),
       ("POST", "/rates", `{"rates":[]}`, [201, 403, 403]),
       ("POST", "/trades", trade("T-1", "buy", gram_at("300"), "08:00:00"), [403, 201, 403]),
+      ("POST", "/trades/T-1/void", `{"reason":"mistyped"}`, [403, 201, 403]),
       ("GET", "/trades/T-1", "", [403, 403, 200]),
       ("GET", "/trades?{morning()}", "", [403, 403, 200]),
       ("GET", "/best", "", [403, 200, 200]),
@@ -503,6 +563,8 @@ fn set_up(name: Str) -> Customer {
   _ = post_rates([rate("USD", "4", "08:00:00")])
   _ = post_quotes([quote("noor", "ask", gram_at("75", "USD"), "08:00:00", "08:30:00")])
   _ = buy(name, "300", "08:10:00")
+  _ = buy("{name}-void", "30", "08:10:00")
+  _ = void("{name}-void")
   for path in ["/trades/{name}", "/trades?{morning()}", "/history?{morning()}&step=600"] {
     _ = supervisor().get(path)
   }

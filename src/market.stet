@@ -1,4 +1,5 @@
 // Quotes, exchange rates and trades, apart from how they're stored or sent.
+import json { Json }
 import ./fraction { Fraction, Ratio }
 import ./gold { Terms }
 import ./money { dirham, ExchangeRate }
@@ -93,3 +94,7 @@ pub table Direction | side: Side {
 }
 
 pub data Trade { direction: Direction, terms: Terms, at: Moment, receipt: Receipt }
+
+// A clerk's word that a trade shouldn't count.
+pub data Void { reason: Text, receipt: Receipt }
+pub Void is Json

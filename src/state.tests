@@ -7,6 +7,8 @@ const start = Moment.epoch()
 fn add_quote(edit state: State) { state.add_quote(:ask, samples.quote("noor", 300, 0, 60)) }
 fn add_rate(edit state: State) { state.add_rate(samples.rate("USD", 4, 0)) }
 
+fn void(reason: Str) -> Void { Void { reason, receipt: samples.receipt() } }
+
 // Returns whether the rules let someone in this role make the edit, to a State with one of each
 // row.
 fn is_allowed(role: Int, make_edit: fn(edit State)) -> Bool {
@@ -14,6 +16,7 @@ fn is_allowed(role: Int, make_edit: fn(edit State)) -> Bool {
   add_quote(edit before)
   add_rate(edit before)
   before.trades.insert("T-1", samples.trade(:buy, 300, 0))
+  before.voids.insert("T-1", void("mistyped"))
   var after = copy before, tx = saved_state.fake_tx("someone", start, role)
   make_edit(edit after)
   saved_state.run_rules(before, after, edit tx)
@@ -32,6 +35,11 @@ test "nothing that was accepted is altered or removed" {
   expect not is_allowed(feed, state => {
     state.rates.put(("USD", start, 2), RateRow { aed_per_unit: 5, receipt: samples.receipt() })
   })
+}
+
+test "a void is never altered or removed" {
+  expect not is_allowed(access.clerk_role, state => state.voids.remove("T-1"))
+  expect not is_allowed(access.clerk_role, state => state.voids.put("T-1", void("canceled")))
 }
 
 test "every series and currency is listed" {
@@ -67,5 +75,11 @@ test "only a feed posts quotes and rates" {
 test "only a clerk records trades" {
   role = each(0..=3)
   allowed = is_allowed(role, state => state.trades.insert("T-2", samples.trade(:sell, 300, 0)))
+  expect allowed == (role == access.clerk_role)
+}
+
+test "only a clerk voids trades" {
+  role = each(0..=3)
+  allowed = is_allowed(role, state => state.voids.insert("T-2", void("mistyped")))
   expect allowed == (role == access.clerk_role)
 }

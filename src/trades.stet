@@ -7,13 +7,14 @@ import server/verbs { Verbs }
 import ./access { Clerk, Supervisor }
 import ./gold { Terms }
 import ./judging { Judgment, Verdict }
-import ./market { Direction, Rate, Receipt, Trade }
+import ./market { Direction, Rate, Receipt, Trade, Void }
 import ./state { State, database, receipt }
 import ./times { SentTime }
 import ./views { BookView }
 
 pub fn add_routes(edit router: http.Router<Text>) {
   router.write("POST /trades", record)
+  router.write("POST /trades/:reference/void", void_trade)
   router.read("GET /trades/:reference", show)
 
   // It may judge every trade in the period, to find those with one verdict.
@@ -77,8 +78,34 @@ fn save_trade(edit state: State, reference: Text, new: NewTrade, received: Recei
   trade
 }
 
+type Reason = Text
+  where it.char_count() <= 500 and not it.is_blank(), "must be 1 to 500 characters, not all blank"
+
+data NewVoid is Json { reason: Reason }
+data Voided is Json { reference: Text, void: Void }
+
+// The reply isn't a report, since a clerk isn't told a verdict.
+fn void_trade(clerk: Clerk, request: Request, reference: Reference, new: NewVoid) -> Response {
+  key = reference.upper_ascii()
+  database.write(request, clerk.caller, (state, tx) => {
+    void = Void { reason: new.reason, receipt: receipt(tx) }
+    save_void(edit state, key, void)
+    Created(Voided { reference: key, void }).respond()
+  })
+}
+
+fn save_void(edit state: State, reference: Text, void: Void) {
+  if not state.trades.has(reference) { fail error.not_found() }
+  if state.voids.has(reference) {
+    fail error.conflict("that trade is already void", code: "already_void")
+  }
+
+  state.voids.insert(reference, void)
+}
+
 data Report {
   trade: TradeView,
+  void: Void?,
   verdict: Verdict,
   aed_per_gram: Text?,
   rate: Rate?,
@@ -89,9 +116,10 @@ data Report {
 
 Report is Json { writes_null = true }
 
-fn Report.of(reference: Str, trade: Trade, judgment: Judgment) -> Report {
+fn Report.of(reference: Str, trade: Trade, void: Void?, judgment: Judgment) -> Report {
   Report {
     trade: TradeView.of(reference, trade),
+    void,
     verdict: judgment.verdict,
     aed_per_gram: judgment.per_gram.map(price => views.per_gram(price)),
     rate: judgment.rate,
@@ -105,7 +133,7 @@ fn show(_: Supervisor, request: Request, reference: Reference) -> Report {
   key = reference.upper_ascii()
   database.read(request, state => {
     trade = error.found(state.trades.get(key))
-    Report.of(key, trade, judging.judge(state, trade))
+    Report.of(key, trade, state.voids.get(key), judging.judge(state, trade))
   })
 }
 
@@ -129,7 +157,7 @@ fn list(_: Supervisor, request: Request, wanted: Wanted) -> Reports {
     page = rows.page(wanted.cursor, wanted.limit, (reference, trade) => {
       judgment = judging.judge(state, trade)
       if wanted.verdict is some(verdict) and verdict != judgment.verdict { return none }
-      some(Report.of(reference, trade, judgment))
+      some(Report.of(reference, trade, state.voids.get(reference), judgment))
     })
 
     Reports { trades: page.items, next: page.next }

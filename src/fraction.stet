@@ -1,6 +1,6 @@
 // Exact fractions of any size. Comparing two converted prices takes more than 128 bits.
 //
-// They aren't reduced, so use `compare` and not `==`.
+// Arithmetic doesn't reduce them, so use `compare` and not `==`, unless both are `reduced`.
 import big { Integer }
 
 pub type Fraction { numerator: Integer, denominator: Integer }
@@ -53,6 +53,20 @@ pub fn Fraction.compare(self, other: Fraction) -> Int {
   @numerator.mul(other.denominator).compare(other.numerator.mul(@denominator))
 }
 
+pub fn Fraction.plus(self, other: Fraction) -> Fraction {
+  Fraction {
+    numerator: @numerator.mul(other.denominator).add(other.numerator.mul(@denominator)),
+    denominator: @denominator.mul(other.denominator),
+  }
+}
+
+// Adds the two halves, since a running total's denominator grows with every item, which would take
+// time in the square of their number.
+pub fn sum(items: [Fraction]) -> Fraction {
+  if items.size <= 1 { return items.first() else Fraction(0, 1) }
+  sum(items[..items.size / 2]).plus(sum(items[items.size / 2..]))
+}
+
 pub fn Fraction.minus(self, other: Fraction) -> Fraction {
   claim result.top() == @top() * other.bottom() - other.top() * @bottom()
   claim result.bottom() == @bottom() * other.bottom()
@@ -80,6 +94,18 @@ pub fn Fraction.over(self, divisor: Fraction) -> Fraction {
     numerator: @numerator.mul(divisor.denominator),
     denominator: @denominator.mul(divisor.numerator),
   }
+}
+
+// The same value in its lowest terms.
+pub fn Fraction.reduced(self) -> Fraction {
+  factor = @numerator.magnitude.gcd(@denominator.magnitude).to_integer()
+  Fraction { numerator: quotient(@numerator, factor), denominator: quotient(@denominator, factor) }
+}
+
+fn quotient(multiple: Integer, factor: Integer) -> Integer {
+  division = multiple.div_rem_truncated(factor) else panic("a common factor isn't zero")
+  if not division.remainder.is_zero() { panic("a common factor leaves no remainder") }
+  division.quotient
 }
 
 pub type Places = Int where 1 <= it <= 18

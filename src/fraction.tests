@@ -19,3 +19,26 @@ test "it's shown as the nearest Decimal is" (numerator: i32, denominator: u16) {
   nearest = Cents.from_ratio(numerator, Int(denominator) + 1, :half_up) else panic("it fits")
   expect Fraction(numerator, Int(denominator) + 1).rounded_text(2) == nearest.text()
 }
+
+type Small = Int where -12 <= it <= 12
+type Divisor = Int where 1 <= it <= 12
+
+// Every Divisor goes into this.
+const common = 27_720
+
+test "a sum is exact" (parts: List<(Small, Divisor)>) {
+  total = sum(parts.map(((top, bottom)) => Fraction(top, bottom)))
+  expected = parts.sum(((top, bottom)) => top * (common / bottom))
+  expect total.compare(Fraction(expected, common)) == 0
+}
+
+test "equal fractions are the same once they're reduced" (top: Int, bottom: Divisor, factor: Int) {
+  if factor == 0 { return }
+  plain = Fraction(top, bottom)
+  scale = Fraction(i128(factor).abs(), i128(factor).abs())
+  expect plain.times(scale).times(scale).reduced() == plain.reduced()
+  expect plain.reduced().compare(plain) == 0
+}
+
+expect Fraction(-6, 4).reduced() == Fraction(-3, 2)
+expect Fraction(0, 7).reduced() == Fraction(0, 1)

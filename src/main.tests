@@ -15,7 +15,7 @@ import ./samples
 
 with scenarios
 
-fn with_server(scene: fn()) { scenarios.run(main, settings: client.token_settings, scene) }
+pub fn with_server(scene: fn()) { scenarios.run(main, settings: client.token_settings, scene) }
 
 test "a feed posts rates, and a stranger can't" {
   with_server(() => {
@@ -366,6 +366,7 @@ test "each role can use only its own routes" {
       ("POST", "/trades/T-1/void", `{"reason":"mistyped"}`, [403, 201, 403]),
       ("GET", "/trades/T-1", "", [403, 403, 200]),
       ("GET", "/trades?{morning()}", "", [403, 403, 200]),
+      ("GET", "/days/2027-03-01", "", [403, 403, 200]),
       ("GET", "/best", "", [403, 200, 200]),
       ("GET", "/history?{morning()}", "", [403, 200, 200]),
     ] {
@@ -565,6 +566,7 @@ fn set_up(name: Str) -> Customer {
   _ = buy(name, "300", "08:10:00")
   _ = buy("{name}-void", "30", "08:10:00")
   _ = void("{name}-void")
+  _ = supervisor().get("/days/2027-03-01")
   for path in ["/trades/{name}", "/trades?{morning()}", "/history?{morning()}&step=600"] {
     _ = supervisor().get(path)
   }
@@ -607,7 +609,7 @@ test "only a supervisor can tell whether a trade was better or worse" {
       () => buy("T-1", "301", "08:10:00"),
     )
     try_posting_rates(outsiders)
-    worlds.also_get(morning_reads() + ["/trades/T-1"])
+    worlds.also_get(morning_reads() + ["/trades/T-1", "/days/2027-03-01"])
   })
 }
 

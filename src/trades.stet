@@ -103,7 +103,7 @@ fn save_void(edit state: State, reference: Text, void: Void) {
   state.voids.insert(reference, void)
 }
 
-data Report {
+pub data Report {
   trade: TradeView,
   void: Void?,
   verdict: Verdict,
@@ -114,9 +114,9 @@ data Report {
   market: BookView,
 }
 
-Report is Json { writes_null = true }
+pub Report is Json { writes_null = true }
 
-fn Report.of(reference: Str, trade: Trade, void: Void?, judgment: Judgment) -> Report {
+pub fn Report.of(reference: Str, trade: Trade, void: Void?, judgment: Judgment) -> Report {
   Report {
     trade: TradeView.of(reference, trade),
     void,

@@ -1,0 +1,37 @@
+// The routes with which a supervisor checks a day's trades.
+import format { Flat }
+import json { Json }
+import time { Date }
+import server/http { Request }
+import server/verbs { Verbs }
+import ./access { Supervisor }
+import ./results { Results, Totals }
+import ./state { State, database }
+import ./times
+import ./trades { Report }
+
+pub fn add_routes(edit router: http.Router<Text>) {
+  // It judges every trade of the day.
+  router.with(http.Options { slow: :finish }, group => group.read("GET /days/:date", show))
+}
+
+// A handler that took a Date from its path would answer a bad one with 404.
+fn read_date(text: Str) -> Date {
+  Date.parse(text) else fail times.invalid("date", "must be a date like 2027-01-05")
+}
+
+data Check is Json { date: Date, totals: Flat<Totals>, voided: List<Report> }
+
+fn Check.of(state: State, date: Date) -> Check {
+  var voided = List<Report>()
+  results = Results.visiting(state, date, (reference, trade, void, judgment) => {
+    if void is not none { voided.push(Report.of(reference, trade, void, judgment)) }
+  })
+
+  Check { date, totals: Flat(results.totals()), voided }
+}
+
+fn show(_: Supervisor, request: Request, date: Str) -> Check {
+  day = read_date(date)
+  database.read(request, state => Check.of(state, day))
+}

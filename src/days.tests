@@ -1,0 +1,135 @@
+// These tests run the real server. Their times are UTC, in January 2027.
+import server/scenarios { Reply }
+import ./client { clerk, gram_at, is_refused, post_quotes, supervisor, void }
+import ./main { with_server }
+import ./judging
+
+with scenarios
+
+// A time such as "05T06:00:00".
+fn january(at: Str) -> Text { "2027-01-{at}Z" }
+
+fn post_ask(dealer: Str, terms: Str, at: Str, expires: Str) {
+  times = `"at":"` + january(at) + `","expires":"` + january(expires) + `"`
+  ask = `{"dealer":"` + dealer + `","side":"ask",` + terms + "," + times + "}"
+  expect post_quotes([ask]).status() == 201
+}
+
+fn grams_for(weight: Int, price: Str, currency: Str = "AED") -> Text {
+  gram_at(price, currency).replace(`"weight":1`, `"weight":` + "{weight}")
+}
+
+fn record(reference: Str, direction: Str, terms: Str, at: Str) -> Reply {
+  trade = client.trade(reference, direction, terms, "00:00:00")
+  clerk().post("/trades", trade.replace(client.today("00:00:00"), january(at)))
+}
+
+fn buy(reference: Str, price: Str, at: Str, grams: Int = 100) {
+  expect record(reference, "buy", grams_for(grams, price), at).status() == 201
+}
+
+fn check_of(day: Str, query: Str = "") -> Reply { supervisor().get("/days/2027-01-{day}{query}") }
+
+fn references(reply: Reply, list: Str) -> List<Text> {
+  List.filled_by(
+    reply.int_at("{list}.size"),
+    index => reply.text_at("{list}.{index}.trade.reference"),
+  )
+}
+
+// The numbers that are better, equal, worse, no_rate and no_quote.
+fn counts(reply: Reply, field: Str = "counts") -> List<Int> {
+  judging.Verdict.all.map(verdict => reply.int_at("{field}.{verdict.name}"))
+}
+
+// ## The ticket's cases, each of which follows on from those before it
+
+fn case_1() {
+  post_ask("noor", gram_at("300"), "04T00:00:00", "06T00:00:00")
+  buy("A", "30030", "04T20:00:00")
+  buy("B", "30030.000001", "05T06:00:00")
+  buy("C", "29900", "05T07:00:00")
+  expect record("D", "sell", grams_for(100, "30000"), "05T08:00:00").status() == 201
+  buy("E", "30000", "05T20:00:00")
+
+  fifth = check_of("05")
+  expect counts(fifth) == [1, 0, 2, 0, 1] and fifth.text_at("gain") == "40.00"
+  expect counts(check_of("06")) == [0, 1, 0, 0, 0]
+}
+
+fn case_2() {
+  for reference in ["R1", "R2", "R3"] {
+    buy(reference, "300.004", "04T06:00:00", grams: 1)
+    expect supervisor().get("/trades/{reference}").text_at("gain") == "0.00"
+  }
+
+  fourth = check_of("04")
+  expect counts(fourth) == [0, 0, 3, 0, 0] and fourth.text_at("gain") == "-0.01"
+}
+
+fn case_3() {
+  expect void("c").status() == 201
+  fifth = check_of("05")
+  expect counts(fifth) == [0, 0, 2, 0, 1] and fifth.text_at("gain") == "-60.00"
+  expect references(fifth, "voided") == ["C"]
+
+  report = supervisor().get("/trades/C")
+  expect report.text_at("verdict") == "better" and report.text_at("void.reason") == "mistyped"
+  expect fifth.json_at("voided.0") == report.body
+  expect void("C").status() == 409
+  expect record("C", "buy", gram_at("300"), "05T07:00:00").status() == 409
+  expect void("Z").status() == 404 and void("A", " ").status() == 400
+}
+
+test "the ticket's cases" {
+  with_server(() => {
+    case_1()
+    case_2()
+    case_3()
+  })
+}
+
+// ## Other cases
+
+test "a day runs from midnight in Dubai until just before the next" {
+  with_server(() => {
+    for (reference, at) in [
+      ("LAST", "05T19:59:59.999999"),
+      ("EARLY", "04T19:59:59.999999"),
+      ("LATE", "05T20:00:00"),
+      ("FIRST-B", "04T20:00:00"),
+      ("FIRST-A", "04T20:00:00"),
+    ] {
+      buy(reference, "30000", at)
+      _ = void(reference)
+    }
+
+    expect references(check_of("04"), "voided") == ["EARLY"]
+    expect references(check_of("05"), "voided") == ["FIRST-A", "FIRST-B", "LAST"]
+    expect references(check_of("06"), "voided") == ["LATE"]
+  })
+}
+
+test "any date can be checked, and nothing else" {
+  with_server(() => {
+    for date in ["0000-01-01", "2024-02-29", "9999-12-31"] {
+      empty = supervisor().get("/days/{date}")
+      expect counts(empty) == [0, 0, 0, 0, 0] and empty.text_at("gain") == "0.00"
+    }
+
+    for bad in ["2027-02-30", "2027-1-5", "20270105", "2027-01-05T00:00:00Z", "today"] {
+      expect is_refused(supervisor().get("/days/{bad}"), "date")
+    }
+  })
+}
+
+test "the earliest trade that can be recorded is in a day" {
+  with_server(() => {
+    trade = client.trade("A", "buy", gram_at("300"), "00:00:00")
+    for (at, status) in [("0000-01-01T00:00:00+04:01", 400), ("0000-01-01T00:00:00Z", 201)] {
+      expect clerk().post("/trades", trade.replace(client.today("00:00:00"), at)).status() == status
+    }
+
+    expect counts(supervisor().get("/days/0000-01-01")) == [0, 0, 0, 0, 1]
+  })
+}

@@ -5,6 +5,7 @@ import time { Date }
 import server/http { Request }
 import server/verbs { Verbs }
 import ./access { Supervisor }
+import ./exceptions { Concern, Tolerance }
 import ./results { Results, Totals }
 import ./state { State, database }
 import ./times
@@ -20,18 +21,36 @@ fn read_date(text: Str) -> Date {
   Date.parse(text) else fail times.invalid("date", "must be a date like 2027-01-05")
 }
 
-data Check is Json { date: Date, totals: Flat<Totals>, voided: List<Report> }
-
-fn Check.of(state: State, date: Date) -> Check {
-  var voided = List<Report>()
-  results = Results.visiting(state, date, (reference, trade, void, judgment) => {
-    if void is not none { voided.push(Report.of(reference, trade, void, judgment)) }
-  })
-
-  Check { date, totals: Flat(results.totals()), voided }
+data Check is Json {
+  date: Date,
+  totals: Flat<Totals>,
+  exceptions: List<Report>,
+  voided: List<Report>,
 }
 
-fn show(_: Supervisor, request: Request, date: Str) -> Check {
+fn Check.of(state: State, date: Date, tolerance: Tolerance) -> Check {
+  var flagged = List<(Concern, Report)>(), voided = List<Report>()
+  results = Results.visiting(state, date, (reference, trade, void, judgment) => {
+    if void is not none {
+      voided.push(Report.of(reference, trade, void, judgment))
+    } else if exceptions.concern(judgment, tolerance) is some(concern) {
+      flagged.push((concern, Report.of(reference, trade, void, judgment)))
+    }
+  })
+
+  // The sort is stable, so ties stay in the order of their times and references.
+  flagged.sort_with((one, other) => one.0.comes_before(other.0))
+  Check {
+    date,
+    totals: Flat(results.totals()),
+    exceptions: flagged.map(((_, report)) => report),
+    voided,
+  }
+}
+
+data Wanted is http.Query { tolerance: Tolerance = 10 }
+
+fn show(_: Supervisor, request: Request, date: Str, wanted: Wanted) -> Check {
   day = read_date(date)
-  database.read(request, state => Check.of(state, day))
+  database.read(request, state => Check.of(state, day, wanted.tolerance))
 }

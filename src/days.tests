@@ -54,6 +54,9 @@ fn case_1() {
 
   fifth = check_of("05")
   expect counts(fifth) == [1, 0, 2, 0, 1] and fifth.text_at("gain") == "40.00"
+  expect references(fifth, "exceptions") == ["D", "C", "B"]
+  expect references(check_of("05", "?tolerance=0"), "exceptions") == ["D", "C", "B", "A"]
+  expect references(check_of("05", "?tolerance=34"), "exceptions") == ["D"]
   expect counts(check_of("06")) == [0, 1, 0, 0, 0]
 }
 
@@ -65,13 +68,14 @@ fn case_2() {
 
   fourth = check_of("04")
   expect counts(fourth) == [0, 0, 3, 0, 0] and fourth.text_at("gain") == "-0.01"
+  expect references(fourth, "exceptions") == []
 }
 
 fn case_3() {
   expect void("c").status() == 201
   fifth = check_of("05")
   expect counts(fifth) == [0, 0, 2, 0, 1] and fifth.text_at("gain") == "-60.00"
-  expect references(fifth, "voided") == ["C"]
+  expect references(fifth, "exceptions") == ["D", "B"] and references(fifth, "voided") == ["C"]
 
   report = supervisor().get("/trades/C")
   expect report.text_at("verdict") == "better" and report.text_at("void.reason") == "mistyped"
@@ -131,5 +135,39 @@ test "the earliest trade that can be recorded is in a day" {
     }
 
     expect counts(supervisor().get("/days/0000-01-01")) == [0, 0, 0, 0, 1]
+  })
+}
+
+test "exceptions go by the size of their exact gain or loss, after those that weren't compared" {
+  with_server(() => {
+    post_ask("noor", gram_at("300"), "05T06:00:00", "05T12:00:00")
+    buy("FAR-BUT-SMALL", "330", "05T06:00:00", grams: 1)
+    buy("TIE-B", "30100", "05T07:00:00")
+    buy("TIE-A", "29900", "05T07:00:00")
+    buy("TIE-EARLY", "30100", "05T06:30:00")
+    buy("A-HAIR-MORE", "30100.000001", "05T08:00:00")
+    buy("LARGE-BUT-NEAR", "3003000", "05T08:00:00", grams: 10_000)
+    buy("JUST-WITHIN", "29970", "05T08:00:00")
+    buy("JUST-OUT", "29969.999999", "05T08:00:00")
+    buy("QUOTE-1", "30000", "05T05:00:00")
+    _ = record("RATE", "buy", gram_at("80", "USD"), "05T09:00:00")
+    buy("QUOTE-2", "30000", "05T13:00:00")
+
+    not_compared: List<Text> = ["QUOTE-1", "RATE", "QUOTE-2"]
+    expect references(check_of("05"), "exceptions")
+      == not_compared + ["A-HAIR-MORE", "TIE-EARLY", "TIE-A", "TIE-B", "JUST-OUT", "FAR-BUT-SMALL"]
+
+    buy("DOUBLE", "60000", "05T08:00:00")
+    buy("OVER-DOUBLE", "60000.000001", "05T08:00:00")
+    expect references(check_of("05", "?tolerance=10000"), "exceptions")
+      == not_compared + ["OVER-DOUBLE"]
+  })
+}
+
+test "a tolerance is a whole number from 0 to 10,000" {
+  with_server(() => {
+    for bad in ["-1", "1.5", "10001", "", "ten"] {
+      expect is_refused(check_of("05", "?tolerance={bad}"), "tolerance")
+    }
   })
 }

@@ -1,0 +1,24 @@
+// Which of a day's trades need a look, and which of those come first.
+import ./fraction { Fraction }
+import ./judging { Judgment }
+
+// In basis points of the best price.
+pub type Tolerance = Int where 0 <= it <= 10_000
+
+// A trade couldn't be compared, or its price was so far out that it gained or lost `amount`.
+pub type Concern = not_compared | out(amount: Fraction)
+
+pub fn concern(judgment: Judgment, tolerance: Tolerance) -> Concern? {
+  gain = judgment.gain else return :not_compared
+  best = judgment.book.best else panic("a trade that has a gain had a best price")
+  allowed = best.per_gram.times(Fraction(tolerance, 10_000))
+  if gain.per_gram.abs().compare(allowed) > 0 { :out(gain.total.abs()) } else { none }
+}
+
+pub fn Concern.comes_before(self, other: Concern) -> Bool {
+  match (self, other) {
+    (_, :not_compared) => false
+    (:not_compared, :out(_)) => true
+    (:out(amount), :out(other_amount)) => amount.compare(other_amount) > 0
+  }
+}

@@ -66,13 +66,13 @@ pub Clerk is verbs.Caller<Text> {
   }
 }
 
-pub check Supervisor {}
+pub check Supervisor { pub caller: SignedIn<Text> }
 
 pub Supervisor is verbs.Caller<Text> {
   checks = ["supervisor"]
   fn admit(take by: SignedIn<Text>, _given: (), edit _tx: verbs.NoDatabase) -> Supervisor {
     if by.role != supervisor_role { fail error.forbidden() }
-    Supervisor {}
+    Supervisor { caller: by }
   }
 }
 

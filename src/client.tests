@@ -8,7 +8,7 @@ import ./market { Direction, Quote, Rate, Side, Trade }
 pub const token_settings: [Str] = [
   "FEED_TOKENS=wire:token-of-wire-for-tests,tape:token-of-tape-for-tests",
   "CLERK_TOKENS=amal:token-of-amal-for-tests,zaid:token-of-zaid-for-tests",
-  "SUPERVISOR_TOKENS=sara:token-of-sara-for-tests",
+  "SUPERVISOR_TOKENS=sara:token-of-sara-for-tests,huda:token-of-huda-for-tests",
 ]
 
 fn holder(name: Str) -> TestClient {
@@ -20,6 +20,7 @@ pub fn clerk() -> TestClient { holder("amal") }
 pub fn supervisor() -> TestClient { holder("sara") }
 pub fn other_feed() -> TestClient { holder("tape") }
 pub fn other_clerk() -> TestClient { holder("zaid") }
+pub fn other_supervisor() -> TestClient { holder("huda") }
 
 // A time on the day of the tests, such as "08:15:00".
 pub fn today(clock: Str) -> Text { "2027-03-01T{clock}Z" }
@@ -57,6 +58,12 @@ pub fn trade(reference: Str, direction: Str, terms: Str, at: Str) -> Text {
 
 pub fn void(reference: Str, reason: Str = "mistyped", by: TestClient = clerk()) -> Reply {
   by.post("/trades/{reference}/void", json.object().put("reason", reason).finish())
+}
+
+pub fn version_of(date: Str) -> Text { supervisor().get("/days/{date}").text_at("version") }
+
+pub fn sign(date: Str, version: Str, note: Text? = none, by: TestClient = supervisor()) -> Reply {
+  by.post("/days/{date}/signoffs", json.object().put("version", version).put("note", note).finish())
 }
 
 pub fn is_refused(reply: Reply, field: Str) -> Bool {

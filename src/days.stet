@@ -1,19 +1,22 @@
-// The routes with which a supervisor checks a day's trades.
+// The routes with which a supervisor checks a day's trades, and signs the day off.
 import format { Flat }
 import json { Json }
 import time { Date }
-import server/http { Request }
+import server/http { Request, Response }
 import server/verbs { Verbs }
 import ./access { Supervisor }
 import ./exceptions { Concern, Tolerance }
+import ./market { Receipt }
 import ./results { Results, Totals }
-import ./state { State, database }
+import ./signoffs { Signoff }
+import ./state { State, database, receipt }
 import ./times
 import ./trades { Report }
 
 pub fn add_routes(edit router: http.Router<Text>) {
   // It judges every trade of the day.
   router.with(http.Options { slow: :finish }, group => group.read("GET /days/:date", show))
+  router.write("POST /days/:date/signoffs", sign_off)
 }
 
 // A handler that took a Date from its path would answer a bad one with 404.
@@ -21,11 +24,20 @@ fn read_date(text: Str) -> Date {
   Date.parse(text) else fail times.invalid("date", "must be a date like 2027-01-05")
 }
 
+data SignoffView { receipt: Receipt, note: Text?, totals: Flat<Totals> }
+SignoffView is Json { writes_null = true }
+
+fn SignoffView.of(signoff: Signoff) -> SignoffView {
+  SignoffView { receipt: signoff.receipt, note: signoff.note, totals: Flat(signoff.totals) }
+}
+
 data Check is Json {
   date: Date,
+  version: Text,
   totals: Flat<Totals>,
   exceptions: List<Report>,
   voided: List<Report>,
+  signoffs: List<SignoffView>,
 }
 
 fn Check.of(state: State, date: Date, tolerance: Tolerance) -> Check {
@@ -42,9 +54,11 @@ fn Check.of(state: State, date: Date, tolerance: Tolerance) -> Check {
   flagged.sort_with((one, other) => one.0.comes_before(other.0))
   Check {
     date,
+    version: results.version(date),
     totals: Flat(results.totals()),
     exceptions: flagged.map(((_, report)) => report),
     voided,
+    signoffs: state.signoffs.all().under(date).map(row => SignoffView.of(row.value())),
   }
 }
 
@@ -53,4 +67,15 @@ data Wanted is http.Query { tolerance: Tolerance = 10 }
 fn show(_: Supervisor, request: Request, date: Str, wanted: Wanted) -> Check {
   day = read_date(date)
   database.read(request, state => Check.of(state, day, wanted.tolerance))
+}
+
+type Note = Text where it.char_count() <= 500, "can't be over 500 characters"
+data NewSignoff is Json { version: Text, note: Note? = none }
+
+fn sign_off(supervisor: Supervisor, request: Request, date: Str, new: NewSignoff) -> Response {
+  day = read_date(date)
+  database.write(request, supervisor.caller, (state, tx) => {
+    signoff = signoffs.sign(edit state, day, new.version, new.note, receipt(tx))
+    http.json_of(201, SignoffView.of(signoff))
+  })
 }

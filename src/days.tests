@@ -1,7 +1,7 @@
 // These tests run the real server. Their times are UTC, in January 2027.
 import server/scenarios { Reply }
-import ./client { clerk, gram_at, is_refused, post_quotes, supervisor, void }
-import ./main { with_server }
+import ./client { clerk, gram_at, is_refused, post_quotes, sign, supervisor, version_of, void }
+import ./main { Restart, restart, with_server }
 import ./judging
 
 with scenarios
@@ -85,11 +85,40 @@ fn case_3() {
   expect void("Z").status() == 404 and void("A", " ").status() == 400
 }
 
+fn post_zahras_ask(price: Str) {
+  post_ask("zahra", gram_at(price), "05T06:00:00", "05T06:01:00")
+}
+
+fn case_4() {
+  version = version_of("2027-01-05")
+  post_zahras_ask("301")
+  expect sign("2027-01-05", version).status() == 201
+
+  fifth = check_of("05")
+  expect fifth.int_at("signoffs.size") == 1 and fifth.text_at("signoffs.0.gain") == "-60.00"
+  restart(:killed)
+  expect check_of("05").body == fifth.body
+}
+
+fn case_5() {
+  old_version = version_of("2027-01-05")
+  post_zahras_ask("299")
+  fifth = check_of("05")
+  expect fifth.text_at("gain") == "-160.00" and fifth.text_at("signoffs.0.gain") == "-60.00"
+
+  expect sign("2027-01-05", old_version).status() == 409
+  expect check_of("05").body == fifth.body
+  expect sign("2027-01-05", fifth.text_at("version")).status() == 201
+  expect check_of("05").int_at("signoffs.size") == 2
+}
+
 test "the ticket's cases" {
   with_server(() => {
     case_1()
     case_2()
     case_3()
+    case_4()
+    case_5()
   })
 }
 
@@ -169,5 +198,82 @@ test "a tolerance is a whole number from 0 to 10,000" {
     for bad in ["-1", "1.5", "10001", "", "ten"] {
       expect is_refused(check_of("05", "?tolerance={bad}"), "tolerance")
     }
+  })
+}
+
+test "sign-offs are kept oldest first, with who, when, the note and the totals as signed" {
+  with_server(() => {
+    first = sign("2027-01-05", version_of("2027-01-05"))
+    buy("A", "30000", "05T06:00:00")
+    note = "خ".repeat(500)
+    second = sign("2027-01-05", version_of("2027-01-05"), note, client.other_supervisor())
+    _ = sign("2027-01-06", version_of("2027-01-06"))
+    restart(each(Restart.all))
+    third = sign("2027-01-05", version_of("2027-01-05"), "")
+
+    fifth = check_of("05")
+    expect fifth.json_at("signoffs") == "[{first.body},{second.body},{third.body}]"
+    expect first.text_at("receipt.sender") == "sara" and first.json_at("note") == "null"
+    expect first.text_at("receipt.at").starts_with("2027-03-01T09:00")
+    expect second.text_at("receipt.sender") == "huda" and second.text_at("note") == note
+    expect counts(first) == [0, 0, 0, 0, 0] and counts(second) == [0, 0, 0, 0, 1]
+  })
+}
+
+test "a sign-off needs a date, that date's version, and a note of up to 500 characters" {
+  with_server(() => {
+    version = version_of("2027-01-05")
+    expect is_refused(sign("2027-02-30", version), "date")
+    expect is_refused(sign("2027-01-05", version, "x".repeat(501)), "note")
+    expect is_refused(supervisor().post("/days/2027-01-05/signoffs", `{"note":"ok"}`), "version")
+    for wrong in ["", "nonsense", version_of("2027-01-04")] {
+      expect sign("2027-01-05", wrong).status() == 409
+    }
+
+    expect check_of("05").json_at("signoffs") == "[]"
+    with_no_note = json.object().put("version", version).finish()
+    expect supervisor().post("/days/2027-01-05/signoffs", with_no_note).status() == 201
+  })
+}
+
+test "a day can't be signed until midnight in Dubai" {
+  with_server(() => {
+    version = version_of("2027-03-01")
+    scenarios.wait(10h + 59m)
+    expect sign("2027-03-01", version).text_at("error") == "day_not_ended"
+    scenarios.wait(1m)
+    expect sign("2027-03-01", version).status() == 201
+    expect sign("2027-03-02", version_of("2027-03-02")).status() == 409
+  })
+}
+
+test "a version outlasts whatever leaves the results alone" {
+  with_server(() => {
+    post_ask("noor", gram_at("300"), "05T00:00:00", "06T00:00:00")
+    buy("A", "30100", "05T06:00:00")
+    buy("VOID", "30100", "05T09:00:00")
+    _ = void("VOID")
+    version = check_of("05", "?tolerance=0").text_at("version")
+
+    // The same best price in other terms, another price for the void trade, and another day's trade
+    post_ask("noor", grams_for(7, "2100"), "05T05:00:00", "06T00:00:00")
+    post_ask("zahra", gram_at("310"), "05T08:00:00", "06T00:00:00")
+    post_ask("noor", gram_at("305"), "05T08:00:00", "06T00:00:00")
+    buy("B", "30100", "06T06:00:00")
+    restart(each(Restart.all))
+    expect check_of("05", "?tolerance=10000").text_at("version") == version
+    expect sign("2027-01-05", version).status() == 201
+  })
+}
+
+test "a sign-off that's sent again with its key gets the first reply, even if the day has changed" {
+  with_server(() => {
+    (retrying, version) =
+      (supervisor().with_header("idempotency-key", "5"), version_of("2027-01-05"))
+    first = sign("2027-01-05", version, by: retrying)
+    buy("A", "30000", "05T06:00:00")
+    again = sign("2027-01-05", version, by: retrying)
+    expect again.status() == 201 and again.body == first.body
+    expect check_of("05").int_at("signoffs.size") == 1
   })
 }

@@ -2,9 +2,12 @@
 //
 // Arithmetic doesn't reduce them, so use `compare` and not `==`, unless both are `reduced`.
 import big { Integer }
+import server/store
 
 pub type Fraction { numerator: Integer, denominator: Integer }
   claim @denominator.value() > 0
+
+pub Fraction is store.Row
 
 // A fraction as claims see it, in integers that have no limit.
 pub spec data Ratio { top: Int, bottom: Int }
@@ -111,6 +114,8 @@ fn quotient(multiple: Integer, factor: Integer) -> Integer {
   if not division.remainder.is_zero() { panic("a common factor leaves no remainder") }
   division.quotient
 }
+
+pub fn Fraction.exact_text(self) -> Text { "{@numerator}/{@denominator}" }
 
 pub type Places = Int where 1 <= it <= 18
 

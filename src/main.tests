@@ -108,9 +108,9 @@ test "a quote is replaced by timestamp, and by order of arrival only in a tie" {
   })
 }
 
-type Restart = clean | killed | power_lost
+pub type Restart = clean | killed | power_lost
 
-fn restart(how: Restart) {
+pub fn restart(how: Restart) {
   match how {
     :clean => scenarios.send_sigterm()
     :killed => kill()
@@ -367,6 +367,7 @@ test "each role can use only its own routes" {
       ("GET", "/trades/T-1", "", [403, 403, 200]),
       ("GET", "/trades?{morning()}", "", [403, 403, 200]),
       ("GET", "/days/2027-03-01", "", [403, 403, 200]),
+      ("POST", "/days/2027-03-01/signoffs", `{"version":"old"}`, [403, 403, 409]),
       ("GET", "/best", "", [403, 200, 200]),
       ("GET", "/history?{morning()}", "", [403, 200, 200]),
     ] {
@@ -567,6 +568,7 @@ fn set_up(name: Str) -> Customer {
   _ = buy("{name}-void", "30", "08:10:00")
   _ = void("{name}-void")
   _ = supervisor().get("/days/2027-03-01")
+  _ = client.sign("2027-02-28", client.version_of("2027-02-28"), name)
   for path in ["/trades/{name}", "/trades?{morning()}", "/history?{morning()}&step=600"] {
     _ = supervisor().get(path)
   }
@@ -576,7 +578,7 @@ fn set_up(name: Str) -> Customer {
     refused: [
       (feed(), "/* except /quotes /rates /healthz"),
       (clerk(), "GET /* except /best /history /healthz"),
-      (supervisor(), "POST PUT PATCH DELETE /*"),
+      (supervisor(), "POST PUT PATCH DELETE /* except /days/:date/signoffs"),
     ],
   }
 }
@@ -590,10 +592,11 @@ fn morning_reads() -> List<Text> {
   ["/best?at={today("08:10:00")}", "/history?{morning()}", "/trades?{morning()}&verdict=worse"]
 }
 
-// The search for leaks can't make up a rate, so each outsider sends one.
-fn try_posting_rates(outsiders: [scenarios.TestClient]) {
+// The search for leaks can't make up a rate or a sign-off, so each outsider sends them.
+fn try_posting(outsiders: [scenarios.TestClient]) {
   for outsider in outsiders {
     _ = outsider.post("/rates", `{"rates":[` + rate("USD", "4", "08:00:00") + "]}")
+    _ = client.sign("2027-03-01", "a guess", by: outsider)
   }
 }
 
@@ -608,7 +611,7 @@ test "only a supervisor can tell whether a trade was better or worse" {
       () => buy("T-1", "299", "08:10:00"),
       () => buy("T-1", "301", "08:10:00"),
     )
-    try_posting_rates(outsiders)
+    try_posting(outsiders)
     worlds.also_get(morning_reads() + ["/trades/T-1", "/days/2027-03-01"])
   })
 }
@@ -622,7 +625,7 @@ test "a feed can't tell what another feed has posted" {
       post_quotes([quote("noor", "ask", gram_at("100", "USD"), "08:00:00", "10:00:00")])
     })
 
-    try_posting_rates(outsiders)
+    try_posting(outsiders)
     worlds.also_get(morning_reads())
   })
 }

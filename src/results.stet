@@ -1,5 +1,7 @@
 // A day's results: which trades it has, which are void, and how each of the others compared.
+import codec
 import json { Json }
+import sha256
 import time { Date }
 import ./dubai
 import ./fraction { Fraction }
@@ -42,6 +44,23 @@ pub fn Results.visiting(
   }
 
   results
+}
+
+pub fn Results.of(state: State, date: Date) -> Results {
+  Results.visiting(state, date, (_, _, _, _) => {})
+}
+
+// A hash of the date and the results alone, so it comes back if they do.
+pub fn Results.version(self, date: Date) -> Text {
+  var hash = sha256.Sha256.new()
+  hash.add("{date}\n")
+  for reference, outcome in @outcomes {
+    verdict = outcome.verdict()?.name else "void"
+    gain = outcome.gain().map(exact => exact.exact_text()) else "none"
+    hash.add("{reference} {verdict} {gain}\n")
+  }
+
+  codec.hex(hash.digest())
 }
 
 pub data Counts { better: Int, equal: Int, worse: Int, no_rate: Int, no_quote: Int }

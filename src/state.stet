@@ -1,11 +1,12 @@
-// The stored data, and the rules that every change follows. Quotes, rates, trades and voids are
-// only ever added.
+// The stored data, and the rules that every change follows. Quotes, rates, trades, voids and
+// sign-offs are only ever added.
 import server/saved_state { Tx }
 import server/store { InMemory, OnDisk, Table }
 import ./access
 import ./gold { Terms }
 import ./market { Quote, Rate, Receipt, Side, Trade, Void }
 import ./money { ExchangeRate }
+import ./signoffs { Signoff, SignoffKey }
 import ./spans { Span }
 
 // A side's name, a dealer and a product.
@@ -64,6 +65,7 @@ pub type State {
   pub readonly rates: Table<RateKey, RateRow, OnDisk, RateIndexes> = Table(),
   pub trades: Table<Text, Trade, OnDisk, TradeIndexes> = Table(),  // by reference
   pub voids: Table<Text, Void, OnDisk> = Table(),                  // by the trade's reference
+  pub signoffs: Table<SignoffKey, Signoff, OnDisk> = Table(),
 
   // Every series that has a quote, and every currency that has a rate.
   pub readonly series: Table<SeriesKey, Span, InMemory, SeriesIndexes> = Table(),
@@ -144,6 +146,7 @@ pub proof fn new_state_is_valid() { claim State {}.is_valid() }
 pub spec fn State.extends(self, before: State) -> Bool {
   identical(@trades, before.trades)
     and identical(@voids, before.voids)
+    and identical(@signoffs, before.signoffs)
     and (every key: SeriesKey {
       if before.series.row(key) is some(was) { @series.row(key) is some(span) and span.covers(was) }
     })
@@ -212,12 +215,13 @@ fn is_within(inner: Span?, outer: Span?) -> Bool {
 
 pub State is saved_state.Stored {
   fn rules(before: State, after: State, edit tx: Tx) {
-    State { quotes, rates, trades, voids, series, currencies, last_number: _ } = after
+    State { quotes, rates, trades, voids, signoffs, series, currencies, last_number: _ } = after
 
     only_added = quotes.all_old_rows(before.quotes, _ => false)
       and rates.all_old_rows(before.rates, _ => false)
       and trades.all_old_rows(before.trades, _ => false)
       and voids.all_old_rows(before.voids, _ => false)
+      and signoffs.all_old_rows(before.signoffs, _ => false)
       and series.all_changes(before.series, (_, was, span) => is_within(was, span))
       and currencies.all_old_rows(before.currencies, _ => false)
     kept_only_added = tx.keeps_rule("nothing that was accepted is altered or removed", only_added)
@@ -241,6 +245,10 @@ pub State is saved_state.Stored {
     by_clerk = trades.all_changes(before.trades, (_, _, _) => is_clerk)
       and voids.all_changes(before.voids, (_, _, _) => is_clerk)
     tx.guard_rule("only a clerk records or voids trades", by_clerk)
+
+    is_supervisor = tx.role == access.supervisor_role
+    by_supervisor = signoffs.all_changes(before.signoffs, (_, _, _) => is_supervisor)
+    tx.guard_rule("only a supervisor signs a day off", by_supervisor)
 
     if not tx.skips_proof {
       proved require if before.is_valid() { after.is_valid() }

@@ -1,6 +1,8 @@
 // These tests break each rule on purpose. The routes never do, so nothing else would notice if a
 // rule were weakened.
+import time
 import ./samples
+import ./results
 
 const start = Moment.epoch()
 
@@ -8,6 +10,13 @@ fn add_quote(edit state: State) { state.add_quote(:ask, samples.quote("noor", 30
 fn add_rate(edit state: State) { state.add_rate(samples.rate("USD", 4, 0)) }
 
 fn void(reason: Str) -> Void { Void { reason, receipt: samples.receipt() } }
+
+fn signoff(note: Str) -> Signoff {
+  signed = results.Results {}
+  Signoff { receipt: samples.receipt(), note, totals: signed.totals(), results: signed }
+}
+
+const day = time.date(start)
 
 // Returns whether the rules let someone in this role make the edit, to a State with one of each
 // row.
@@ -17,6 +26,7 @@ fn is_allowed(role: Int, make_edit: fn(edit State)) -> Bool {
   add_rate(edit before)
   before.trades.insert("T-1", samples.trade(:buy, 300, 0))
   before.voids.insert("T-1", void("mistyped"))
+  before.signoffs.insert((day, 0), signoff("checked"))
   var after = copy before, tx = saved_state.fake_tx("someone", start, role)
   make_edit(edit after)
   saved_state.run_rules(before, after, edit tx)
@@ -40,6 +50,12 @@ test "nothing that was accepted is altered or removed" {
 test "a void is never altered or removed" {
   expect not is_allowed(access.clerk_role, state => state.voids.remove("T-1"))
   expect not is_allowed(access.clerk_role, state => state.voids.put("T-1", void("canceled")))
+}
+
+test "a sign-off is never altered or removed" {
+  role = access.supervisor_role
+  expect not is_allowed(role, state => state.signoffs.remove((day, 0)))
+  expect not is_allowed(role, state => state.signoffs.put((day, 0), signoff("not checked")))
 }
 
 test "every series and currency is listed" {
@@ -82,4 +98,10 @@ test "only a clerk voids trades" {
   role = each(0..=3)
   allowed = is_allowed(role, state => state.voids.insert("T-2", void("mistyped")))
   expect allowed == (role == access.clerk_role)
+}
+
+test "only a supervisor signs a day off" {
+  role = each(0..=3)
+  allowed = is_allowed(role, state => state.signoffs.insert((day, 1), signoff("checked")))
+  expect allowed == (role == access.supervisor_role)
 }

@@ -6,12 +6,14 @@ import server/http { Request, Response }
 import server/verbs { Verbs }
 import ./access { Supervisor }
 import ./exceptions { Concern, Tolerance }
+import ./judging { Verdict }
 import ./market { Receipt }
-import ./results { Results, Totals }
-import ./signoffs { Signoff }
+import ./results { Outcome, Results, Totals }
+import ./signoffs { Change, Signoff, Status }
 import ./state { State, database, receipt }
 import ./times
 import ./trades { Report }
+import ./views
 
 pub fn add_routes(edit router: http.Router<Text>) {
   // It judges every trade of the day.
@@ -31,13 +33,37 @@ fn SignoffView.of(signoff: Signoff) -> SignoffView {
   SignoffView { receipt: signoff.receipt, note: signoff.note, totals: Flat(signoff.totals) }
 }
 
+data OutcomeView { void: Bool, verdict: Verdict?, gain: Text? }
+OutcomeView is Json { writes_null = true }
+
+fn OutcomeView.of(outcome: Outcome) -> OutcomeView {
+  OutcomeView {
+    void: outcome is :void,
+    verdict: outcome.verdict(),
+    gain: outcome.gain().map(gain => views.dirhams(gain)),
+  }
+}
+
+data ChangeView { reference: Text, was: OutcomeView?, now: OutcomeView }
+ChangeView is Json { writes_null = true }
+
+fn ChangeView.of(change: Change) -> ChangeView {
+  ChangeView {
+    reference: change.reference,
+    was: change.was.map(was => OutcomeView.of(was)),
+    now: OutcomeView.of(change.now),
+  }
+}
+
 data Check is Json {
   date: Date,
+  status: Status,
   version: Text,
   totals: Flat<Totals>,
   exceptions: List<Report>,
   voided: List<Report>,
   signoffs: List<SignoffView>,
+  changes: List<ChangeView>,
 }
 
 fn Check.of(state: State, date: Date, tolerance: Tolerance) -> Check {
@@ -52,13 +78,16 @@ fn Check.of(state: State, date: Date, tolerance: Tolerance) -> Check {
 
   // The sort is stable, so ties stay in the order of their times and references.
   flagged.sort_with((one, other) => one.0.comes_before(other.0))
+  signed = signoffs.last_signed(state, date)
   Check {
     date,
+    status: signoffs.status(signed, results),
     version: results.version(date),
     totals: Flat(results.totals()),
     exceptions: flagged.map(((_, report)) => report),
     voided,
     signoffs: state.signoffs.all().under(date).map(row => SignoffView.of(row.value())),
+    changes: signoffs.changes(signed, results).map(change => ChangeView.of(change)),
   }
 }
 

@@ -42,6 +42,23 @@ fn counts(reply: Reply, field: Str = "counts") -> List<Int> {
   judging.Verdict.all.map(verdict => reply.int_at("{field}.{verdict.name}"))
 }
 
+// The status, and then each change as its reference, what it was and what it is now.
+fn standing(check: Reply) -> List<Text> {
+  changes = List.filled_by(check.int_at("changes.size"), index => {
+    (was, now) = (outcome(check, "changes.{index}.was"), outcome(check, "changes.{index}.now"))
+    "{check.text_at("changes.{index}.reference")}: {was} to {now}"
+  })
+
+  [check.text_at("status")] + changes
+}
+
+fn outcome(check: Reply, field: Str) -> Text {
+  if check.json_at(field) == "null" { return "null" }
+  if check.json_at(field) == `{"void":true,"verdict":null,"gain":null}` { return "void" }
+  expect check.json_at("{field}.void") == "false"
+  "{check.text_at("{field}.verdict")} {check.json_at("{field}.gain").trim_chars(`"`)}"
+}
+
 // ## The ticket's cases, each of which follows on from those before it
 
 fn case_1() {
@@ -53,6 +70,7 @@ fn case_1() {
   buy("E", "30000", "05T20:00:00")
 
   fifth = check_of("05")
+  expect standing(fifth) == ["open"]
   expect counts(fifth) == [1, 0, 2, 0, 1] and fifth.text_at("gain") == "40.00"
   expect references(fifth, "exceptions") == ["D", "C", "B"]
   expect references(check_of("05", "?tolerance=0"), "exceptions") == ["D", "C", "B", "A"]
@@ -95,6 +113,7 @@ fn case_4() {
   expect sign("2027-01-05", version).status() == 201
 
   fifth = check_of("05")
+  expect standing(fifth) == ["signed"]
   expect fifth.int_at("signoffs.size") == 1 and fifth.text_at("signoffs.0.gain") == "-60.00"
   restart(:killed)
   expect check_of("05").body == fifth.body
@@ -104,12 +123,26 @@ fn case_5() {
   old_version = version_of("2027-01-05")
   post_zahras_ask("299")
   fifth = check_of("05")
+  expect standing(fifth) == ["changed", "B: worse -30.00 to worse -130.00"]
   expect fifth.text_at("gain") == "-160.00" and fifth.text_at("signoffs.0.gain") == "-60.00"
 
   expect sign("2027-01-05", old_version).status() == 409
   expect check_of("05").body == fifth.body
   expect sign("2027-01-05", fifth.text_at("version")).status() == 201
-  expect check_of("05").int_at("signoffs.size") == 2
+  expect standing(check_of("05")) == ["signed"] and check_of("05").int_at("signoffs.size") == 2
+}
+
+fn case_6() {
+  post_zahras_ask("298.999999")
+  expect standing(check_of("05")) == ["changed", "B: worse -130.00 to worse -130.00"]
+  post_zahras_ask("299")
+  expect standing(check_of("05")) == ["signed"]
+}
+
+fn case_7() {
+  expect void("A").status() == 201
+  buy("F", "30000", "05T09:00:00")
+  expect standing(check_of("05")) == ["changed", "A: worse -30.00 to void", "F: null to equal 0.00"]
 }
 
 test "the ticket's cases" {
@@ -119,6 +152,8 @@ test "the ticket's cases" {
     case_3()
     case_4()
     case_5()
+    case_6()
+    case_7()
   })
 }
 
@@ -275,5 +310,48 @@ test "a sign-off that's sent again with its key gets the first reply, even if th
     again = sign("2027-01-05", version, by: retrying)
     expect again.status() == 201 and again.body == first.body
     expect check_of("05").int_at("signoffs.size") == 1
+  })
+}
+
+test "changes that cancel out in the totals still change the day" {
+  with_server(() => {
+    post_ask("noor", gram_at("300"), "05T00:00:00", "06T00:00:00")
+    buy("Z", "30100", "05T06:00:00")
+    _ = sign("2027-01-05", version_of("2027-01-05"))
+    _ = void("Z")
+    buy("A", "30100", "05T07:00:00")
+    buy("M", "1", "05T05:00:00")
+    _ = void("M")
+
+    fifth = check_of("05")
+    expect counts(fifth) == counts(fifth, "signoffs.0.counts")
+    expect fifth.text_at("gain") == fifth.text_at("signoffs.0.gain")
+    expect standing(fifth)
+      == ["changed", "M: null to void", "Z: worse -100.00 to void", "A: null to worse -100.00"]
+  })
+}
+
+test "a late rate from an earlier day changes a verdict that has no gain" {
+  with_server(() => {
+    _ = record("A", "buy", gram_at("80", "USD"), "05T06:00:00")
+    version = version_of("2027-01-05")
+    _ = sign("2027-01-05", version)
+    rate = client.rate("USD", "4", "00:00:00")
+    _ = client.post_rates([rate.replace(client.today("00:00:00"), january("01T00:00:00"))])
+    expect standing(check_of("05")) == ["changed", "A: no_rate null to no_quote null"]
+    expect sign("2027-01-05", version).status() == 409
+  })
+}
+
+test "a day whose results go back to those of an earlier sign-off is changed" {
+  with_server(() => {
+    buy("A", "30000", "05T06:00:00")
+    for price in ["300", "299"] {
+      post_zahras_ask(price)
+      expect sign("2027-01-05", version_of("2027-01-05")).status() == 201
+    }
+
+    post_zahras_ask("300")
+    expect standing(check_of("05")) == ["changed", "A: worse -100.00 to equal 0.00"]
   })
 }

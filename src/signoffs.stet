@@ -4,7 +4,7 @@ import error
 import time { Date }
 import ./dubai
 import ./market { Receipt }
-import ./results { Results, Totals }
+import ./results { Outcome, Results, Totals }
 import ./state { State }
 
 pub data Signoff { receipt: Receipt, note: Text?, totals: Totals, results: Results }
@@ -31,4 +31,31 @@ pub fn sign(
   signoff = Signoff { receipt: received, note, totals: results.totals(), results }
   state.signoffs.insert((date, state.signoffs.count_under(date)), signoff)
   signoff
+}
+
+// The results that the date's latest signer read, if it has been signed.
+pub fn last_signed(state: State, date: Date) -> Results? {
+  (_, signoff) = try state.signoffs.all().under(date).reversed().limit(1).to_list().first()
+  signoff.results
+}
+
+pub type Status = open | signed | changed
+
+pub fn status(signed: Results?, present: Results) -> Status {
+  was = signed else return :open
+  if was == present { :signed } else { :changed }
+}
+
+// `was` is none for a trade that was added. No trade is ever removed.
+pub data Change { reference: Text, was: Outcome?, now: Outcome }
+
+pub fn changes(signed: Results?, present: Results) -> List<Change> {
+  earlier = signed else return []
+  var found = List<Change>()
+  for reference, now in present.outcomes {
+    was = copy earlier.outcomes.get(reference)
+    if was != now { found.push(Change { reference, was, now }) }
+  }
+
+  found
 }

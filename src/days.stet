@@ -16,8 +16,12 @@ import ./trades { Report }
 import ./views
 
 pub fn add_routes(edit router: http.Router<Text>) {
-  // It judges every trade of the day.
-  router.with(http.Options { slow: :finish }, group => group.read("GET /days/:date", show))
+  // These judge every trade of their days.
+  router.with(http.Options { slow: :finish }, group => {
+    group.read("GET /days", list)
+    group.read("GET /days/:date", show)
+  })
+
   router.write("POST /days/:date/signoffs", sign_off)
 }
 
@@ -107,4 +111,27 @@ fn sign_off(supervisor: Supervisor, request: Request, date: Str, new: NewSignoff
     signoff = signoffs.sign(edit state, day, new.version, new.note, receipt(tx))
     http.json_of(201, SignoffView.of(signoff))
   })
+}
+
+const max_days = 92
+
+data Period is http.Query { from: Date, to: Date }
+data Summary { date: Date, status: Status, totals: Flat<Totals> }
+data Summaries is Json { days: List<Summary> }
+
+fn Summary.of(state: State, date: Date) -> Summary {
+  results = Results.of(state, date)
+  status = signoffs.status(signoffs.last_signed(state, date), results)
+  Summary { date, status, totals: Flat(results.totals()) }
+}
+
+fn list(_: Supervisor, request: Request, period: Period) -> Summaries {
+  count = time.days_between(period.from, period.to)
+  if not 1 <= count <= max_days { fail times.invalid("to", "must be 1 to 92 days after from") }
+
+  // Each day has its own read, since the store may cut a long one short to compact its files.
+  dates = period.from.through(period.to)
+  Summaries {
+    days: dates[..count].map(date => database.read(request, state => Summary.of(state, date))),
+  }
 }

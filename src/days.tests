@@ -143,6 +143,36 @@ fn case_7() {
   expect void("A").status() == 201
   buy("F", "30000", "05T09:00:00")
   expect standing(check_of("05")) == ["changed", "A: worse -30.00 to void", "F: null to equal 0.00"]
+
+  listed = supervisor().get("/days?from=2027-01-04&to=2027-01-07")
+  days = List.filled_by(listed.int_at("days.size"), index => {
+    ["date", "status", "gain"].map(name => listed.text_at("days.{index}.{name}")).join(" ")
+  })
+
+  expect days == ["2027-01-04 open -0.01", "2027-01-05 changed -130.00", "2027-01-06 open 0.00"]
+  expect counts(listed, "days.1.counts") == [0, 1, 1, 0, 1]
+}
+
+fn case_8() {
+  for path in [
+    "/days/2027-02-30",
+    "/days/2027-01-05?tolerance=-1",
+    "/days/2027-01-05?tolerance=1.5",
+    "/days/2027-01-05?tolerance=10001",
+    "/days?from=2027-01-01&to=2027-01-01",
+    "/days?from=2027-01-01&to=2027-04-04",
+  ] {
+    expect supervisor().get(path).status() == 400
+  }
+
+  expect sign("2027-03-01", version_of("2027-03-01")).status() == 409
+  for caller in [clerk(), client.feed()] {
+    expect caller.get("/days/2027-01-05").status() == 403
+    expect caller.get("/days?from=2027-01-04&to=2027-01-07").status() == 403
+    expect sign("2027-01-05", version_of("2027-01-05"), by: caller).status() == 403
+  }
+
+  for caller in [supervisor(), client.feed()] { expect void("B", by: caller).status() == 403 }
 }
 
 test "the ticket's cases" {
@@ -154,6 +184,7 @@ test "the ticket's cases" {
     case_5()
     case_6()
     case_7()
+    case_8()
   })
 }
 
@@ -353,5 +384,23 @@ test "a day whose results go back to those of an earlier sign-off is changed" {
 
     post_zahras_ask("300")
     expect standing(check_of("05")) == ["changed", "A: worse -100.00 to equal 0.00"]
+  })
+}
+
+test "a list has 1 to 92 days" {
+  with_server(() => {
+    _ = sign("2027-01-01", version_of("2027-01-01"))
+    longest = supervisor().get("/days?from=2027-01-01&to=2027-04-03")
+    expect longest.int_at("days.size") == 92 and longest.text_at("days.91.date") == "2027-04-02"
+    expect longest.text_at("days.0.status") == "signed"
+    expect supervisor().get("/days?from=9999-12-30&to=9999-12-31").int_at("days.size") == 1
+    for (query, field) in [
+      ("from=2027-01-02&to=2027-01-01", "to"),
+      ("from=0000-01-01&to=9999-12-31", "to"),
+      ("from=2027-01-01", "to"),
+      ("from=2027-02-30&to=2027-03-05", "from"),
+    ] {
+      expect is_refused(supervisor().get("/days?{query}"), field)
+    }
   })
 }

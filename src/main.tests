@@ -367,6 +367,7 @@ test "each role can use only its own routes" {
       ("GET", "/trades/T-1", "", [403, 403, 200]),
       ("GET", "/trades?{morning()}", "", [403, 403, 200]),
       ("GET", "/days/2027-03-01", "", [403, 403, 200]),
+      ("GET", "/days?from=2027-03-01&to=2027-03-02", "", [403, 403, 200]),
       ("POST", "/days/2027-03-01/signoffs", `{"version":"old"}`, [403, 403, 409]),
       ("GET", "/best", "", [403, 200, 200]),
       ("GET", "/history?{morning()}", "", [403, 200, 200]),
@@ -568,6 +569,7 @@ fn set_up(name: Str) -> Customer {
   _ = buy("{name}-void", "30", "08:10:00")
   _ = void("{name}-void")
   _ = supervisor().get("/days/2027-03-01")
+  _ = supervisor().get("/days?from=2027-02-28&to=2027-03-02")
   _ = client.sign("2027-02-28", client.version_of("2027-02-28"), name)
   for path in ["/trades/{name}", "/trades?{morning()}", "/history?{morning()}&step=600"] {
     _ = supervisor().get(path)
@@ -612,7 +614,8 @@ test "only a supervisor can tell whether a trade was better or worse" {
       () => buy("T-1", "301", "08:10:00"),
     )
     try_posting(outsiders)
-    worlds.also_get(morning_reads() + ["/trades/T-1", "/days/2027-03-01"])
+    worlds.also_get(morning_reads() + ["/trades/T-1"])
+    worlds.also_get(["/days/2027-03-01", "/days?from=2027-03-01&to=2027-03-02"])
   })
 }
 

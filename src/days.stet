@@ -9,7 +9,7 @@ import ./exceptions { Concern, Tolerance }
 import ./judging { Verdict }
 import ./market { Receipt }
 import ./results { Outcome, Results, Totals }
-import ./signoffs { Change, Signoff, Status }
+import ./signoffs { Change, Draft, Signoff, Status }
 import ./state { State, database, receipt }
 import ./times
 import ./trades { Report }
@@ -22,7 +22,11 @@ pub fn add_routes(edit router: http.Router<Text>) {
     group.read("GET /days/:date", show)
   })
 
-  router.write("POST /days/:date/signoffs", sign_off)
+  // If a late post overtakes its draft, this has to judge the day again inside its write.
+  router.with(
+    http.Options { cpu: 60s },
+    group => group.write("POST /days/:date/signoffs", sign_off),
+  )
 }
 
 // A handler that took a Date from its path would answer a bad one with 404.
@@ -107,8 +111,11 @@ data NewSignoff is Json { version: Text, note: Note? = none }
 
 fn sign_off(supervisor: Supervisor, request: Request, date: Str, new: NewSignoff) -> Response {
   day = read_date(date)
+
+  // Only the write may refuse it, since a retry has to get its first reply whatever has changed.
+  draft = database.read(request, state => Draft.of(state, day))
   database.write(request, supervisor.caller, (state, tx) => {
-    signoff = signoffs.sign(edit state, day, new.version, new.note, receipt(tx))
+    signoff = signoffs.sign(edit state, draft, new.version, new.note, receipt(tx))
     http.json_of(201, SignoffView.of(signoff))
   })
 }

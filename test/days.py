@@ -1,0 +1,186 @@
+#!/usr/bin/env python3
+"""Checks and signs a very busy day on the built server, against Python's own fractions.
+
+Every quote has its own odd weight, so the gains have few factors in common. Pass a number of trades
+to time a larger day.
+"""
+import http.client
+import json
+import os
+import random
+import subprocess
+import sys
+import time
+from concurrent.futures import ThreadPoolExecutor
+from datetime import datetime, timedelta, timezone
+from fractions import Fraction
+
+TRADES = int(sys.argv[1]) if len(sys.argv) > 1 else 5_000
+DEALERS = 20
+DAY = "/days/2024-01-05"
+START = datetime(2024, 1, 5, tzinfo=timezone(timedelta(hours=4)))
+TOKENS = {role: f"token-of-the-{role}-for-tests" for role in ("feed", "clerk", "supervisor")}
+rng = random.Random(1)
+
+
+def stamp(second):
+    return (START + timedelta(seconds=second)).isoformat()
+
+
+def start_server():
+    settings = {f"{role.upper()}_TOKENS": f"{role}:{token}" for role, token in TOKENS.items()}
+    with open("server.log", "a") as log:
+        server = subprocess.Popen(
+            [os.environ["PROGRAM"]], env=os.environ | settings, stdout=subprocess.PIPE, stderr=log
+        )
+    assert server.stdout.readline().startswith(b"ready"), "the server didn't start"
+    return server
+
+
+def call(role, path, body=None, or_status=None):
+    connection = http.client.HTTPConnection("127.0.0.1", int(os.environ["PORT"]), timeout=600)
+    headers = {"authorization": f"Bearer {TOKENS[role]}", "content-type": "application/json"}
+    began = time.monotonic()
+    connection.request("POST" if body else "GET", path, body and json.dumps(body), headers)
+    reply = connection.getresponse()
+    text = reply.read()
+    connection.close()
+    assert reply.status in (201 if body else 200, or_status), (path, reply.status, text[:500])
+    if role == "supervisor":
+        print(f"{time.monotonic() - began:.2f} s  {path}")
+    return json.loads(text)
+
+
+def draw_terms():
+    """Returns terms near 300 AED a gram, what they cost and their grams of pure gold."""
+    weight, fineness = f"{rng.uniform(1, 1000):.6f}", f"{rng.uniform(900, 1000):.3f}"
+    grams = Fraction(weight) * Fraction(fineness) / 1000
+    price = f"{rng.uniform(299, 301) * float(grams):.6f}"
+    purity = {"fineness": fineness}
+    terms = dict(price=price, currency="AED", weight=weight, unit="gram", purity=purity)
+    return terms, Fraction(price), grams
+
+
+def shown(amount):
+    cents = (abs(amount) * 200 + 1) // 2
+    return f"{'-' if amount < 0 and cents else ''}{cents // 100}.{cents % 100:02}"
+
+
+def post_asks(asks):
+    call("feed", "/quotes", {"quotes": [
+        dict(terms, dealer=dealer, side="ask", at=stamp(at), expires=stamp(at + 60))
+        for dealer, at, terms in asks
+    ]})
+
+
+# Each dealer quotes once a minute, except in the day's first. A hundredth of the trades are void.
+asks = {minute: [draw_terms() for _ in range(DEALERS)] for minute in range(1, 1440)}
+best = {minute: min(price / grams for _, price, grams in asks[minute]) for minute in asks}
+trades = sorted((rng.randrange(86_400), f"T-{number}", *draw_terms()) for number in range(TRADES))
+voided = [reference for _, reference, *_ in trades[::100]]
+
+
+def load():
+    for minute, quoted in asks.items():
+        post_asks((f"dealer-{n}", minute * 60, terms) for n, (terms, _, _) in enumerate(quoted))
+    with ThreadPoolExecutor(16) as pool:
+        list(pool.map(lambda body: call("clerk", "/trades", body), [
+            dict(terms, reference=reference, direction="buy", at=stamp(at))
+            for at, reference, terms, _, _ in trades
+        ]))
+    for reference in voided:
+        call("clerk", f"/trades/{reference}/void", {"reason": "mistyped"})
+
+
+def total(gains):
+    half = len(gains) // 2
+    return total(gains[:half]) + total(gains[half:]) if half else sum(gains)
+
+
+def check(status, tolerance):
+    counts = dict(better=0, equal=0, worse=0, no_rate=0, no_quote=0)
+    gains, not_compared, out = [], [], []
+    for index, (at, reference, _, paid, grams) in enumerate(trades):
+        if index % 100 == 0:
+            continue
+        if at // 60 not in best:
+            counts["no_quote"] += 1
+            not_compared.append(reference)
+            continue
+        worth = best[at // 60] * grams
+        gains.append(worth - paid)
+        counts["better" if paid < worth else "worse" if paid > worth else "equal"] += 1
+        if abs(worth - paid) * 10_000 > worth * tolerance:
+            out.append((-abs(worth - paid), at, reference))
+
+    day = call("supervisor", f"{DAY}?tolerance={tolerance}")
+    assert (day["status"], day["counts"], day["gain"]) == (status, counts, shown(total(gains)))
+    exceptions = not_compared + [reference for _, _, reference in sorted(out)]
+    assert [report["trade"]["reference"] for report in day["exceptions"]] == exceptions
+    assert [report["trade"]["reference"] for report in day["voided"]] == voided
+    return day
+
+
+def gram_at(price):
+    return dict(price=price, currency="AED", weight=1, unit="gram", purity={"karat": 24})
+
+
+def sign(version, ask):
+    """Signs while a feed keeps posting the ask."""
+    with ThreadPoolExecutor(1) as pool:
+        body = {"version": version, "note": "\N{COIN}" * 500}
+        signing = pool.submit(call, "supervisor", f"{DAY}/signoffs", body)
+        waits = []
+        while not waits or not signing.done():
+            time.sleep(0.1)
+            began = time.monotonic()
+            post_asks([ask])
+            waits.append(time.monotonic() - began)
+        print(f"{max(waits):.2f} s  the feed's longest wait")
+        return signing.result()
+
+
+def race(version, ask):
+    """The sign-off is refused, unless it was saved before the ask was."""
+    with ThreadPoolExecutor(1) as pool:
+        signing = pool.submit(call, "supervisor", f"{DAY}/signoffs", {"version": version}, 409)
+        time.sleep(0.1)
+        post_asks([ask])
+        reply = signing.result()
+    if reply.get("error") != "stale_version":
+        market = call("clerk", f"/best?at={stamp(ask[1]).replace('+', '%2B')}")["ask"]["best"]
+        times = [datetime.fromisoformat(row["receipt"]["at"]) for row in (reply, market["quote"])]
+        assert times == sorted(times), times
+
+
+def restart(server):
+    server.kill()
+    server.wait()
+    return start_server()
+
+
+server = start_server()
+try:
+    load()
+    server = restart(server)
+    version = check("open", 0)["version"]
+
+    # Neither ask changes the results. The second is late, so the write has to find that out.
+    signoffs = [sign(version, ("dear", at, gram_at(900))) for at in (86_400, 3600)]
+    server = restart(server)
+    day = check("signed", 10)
+    assert (day["version"], day["signoffs"], day["changes"]) == (version, signoffs, [])
+
+    # This one does change them, and is posted once the sign-off has begun.
+    minute = trades[-1][0] // 60
+    race(version, ("cheap", minute * 60, gram_at(290)))
+    best[minute] = 290
+    day = check("changed", 10)
+    changed = [name for at, name, *_ in trades if at // 60 == minute and name not in voided]
+    assert [change["reference"] for change in day["changes"]] == changed
+
+    days = call("supervisor", "/days?from=2024-01-01&to=2024-04-02")["days"]
+    assert len(days) == 92
+    assert days[4] == {name: day[name] for name in ("date", "status", "counts", "gain")}
+finally:
+    server.kill()

@@ -1,6 +1,8 @@
 // These tests run the real server. Their times are UTC, in January 2027.
 import server/scenarios { Reply }
 import ./client { clerk, gram_at, is_refused, post_quotes, sign, supervisor, version_of, void }
+import ./day_model { Day, Ledger, Line, Recorded, TradePost }
+import ./model { QuotePost, RatePost, World }
 import ./main { Restart, restart, with_server }
 import ./judging
 
@@ -401,6 +403,108 @@ test "a list has 1 to 92 days" {
       ("from=2027-02-30&to=2027-03-05", "from"),
     ] {
       expect is_refused(supervisor().get("/days?{query}"), field)
+    }
+  })
+}
+
+// ## Against the model
+
+type Step =
+  | quote(QuotePost)
+  | rate(RatePost)
+  | trade(TradePost)
+  | void(u8)
+  | sign(day: Day, reads_ago: u8)
+  | restart(Restart)
+
+// What a supervisor has read of a day, and has signed.
+data Desk { reads: List<(Text, List<Line>)> = [], signed: List<List<Line>> = [] }
+
+fn take_step(edit ledger: Ledger, edit desks: [Desk], step: Step) {
+  match step {
+    :quote(post) => {
+      client.send([(post.side, post.quote(:edges))], [])
+      ledger.world.quotes.push(post)
+    }
+    :rate(post) => {
+      client.send([], [post.rate(:edges)])
+      ledger.world.rates.push(post)
+    }
+    :trade(post) => {
+      reference = "T{post.letter}-{ledger.trades.size}"
+      made = ledger.world.trade(post.direction, post.deal, post.at)
+      expect client.record(reference, made).status() == 201
+      ledger.trades.push(Recorded { reference, post })
+    }
+    :void(choice) => {
+      if ledger.trades.is_empty() { return }
+      edit trade = ledger.trades[Int(choice) % ledger.trades.size]
+      expect void(trade.reference).status() == if trade.is_void { 409 } else { 201 }
+      trade.is_void = true
+    }
+    :sign(day, reads_ago) => {
+      edit desk = desks[Int(day)]
+      (version, results) = desk.reads[max(desk.reads.size - 1 - Int(reads_ago) % 4, 0)]
+      is_present = results == ledger.results(day)
+      expect sign(day.date(), version).status() == if is_present { 201 } else { 409 }
+      if is_present { desk.signed.push(results) }
+    }
+    :restart(how) => restart(how)
+  }
+}
+
+fn expect_day(ledger: Ledger, edit desk: Desk, day: Day, tolerance: Int) {
+  check = supervisor().get("/days/{day.date()}?tolerance={tolerance}")
+  results = ledger.results(day)
+  expect counts(check) == day_model.counts(results)
+  expect check.text_at("gain") == day_model.gain(results)
+  expect references(check, "exceptions") == ledger.exceptions(day, tolerance)
+  expect references(check, "voided")
+    == results.filter(line => line.verdict == "void").map(line => line.reference)
+  expect standing(check) == day_model.standing(desk.signed, results)
+
+  expect check.int_at("signoffs.size") == desk.signed.size
+  for index, signed in desk.signed {
+    expect counts(check, "signoffs.{index}.counts") == day_model.counts(signed)
+    expect check.text_at("signoffs.{index}.gain") == day_model.gain(signed)
+  }
+
+  listed = supervisor().get("/days?from=2027-01-15&to=2027-01-17")
+  for name in ["date", "status", "counts", "gain"] {
+    expect listed.json_at("days.{Int(day)}.{name}") == check.json_at(name)
+  }
+
+  // Two versions are the same just when their results are.
+  version = check.text_at("version")
+  for (earlier, then) in desk.reads { expect (earlier == version) == (then == results) }
+  desk.reads.push((version, results))
+}
+
+// The model's prices are far apart, and often by just this many quarters of the best.
+type Quarters = Int where 0 <= it <= 4
+
+test "each day's check agrees with the model after every step" (
+  quotes: List<QuotePost>,
+  rates: List<RatePost>,
+  trades: List<TradePost>,
+  steps: List<Step>,
+  quarters: Quarters,
+) {
+  set_time_limit(120s)
+  with_server(() => {
+    var ledger = Ledger { world: World { pace: :edges, quotes, rates } }, desks = [Desk {}, Desk {}]
+    client.send(
+      quotes.map(post => (post.side, post.quote(:edges))),
+      rates.map(post => post.rate(:edges)),
+    )
+    for post in trades { take_step(edit ledger, edit desks, :trade(post)) }
+
+    for done in 0..=steps.size {
+      for day in Day.all {
+        expect_day(ledger, edit desks[Int(day)], day, quarters * 2500)
+      }
+
+      if done < steps.size { take_step(edit ledger, edit desks, steps[done]) }
     }
   })
 }

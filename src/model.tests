@@ -124,12 +124,13 @@ pub fn lowest(prices: [Ratio]) -> Ratio? {
 
 // ## The same rows, as the program takes them
 
-// The microseconds straddle the start of 1970, where a moment changes its sign.
+// The microseconds straddle the start of 1970, where a moment changes its sign. The edges
+// straddle a midnight in Dubai.
 pub fn Pace.moment(self, tick: Int) -> Moment {
   match self {
     :seconds => second(tick)
     :microseconds => second(0) + (tick - 5) * 1us
-    :edges => second(1_800_000_000 + tick / 3) + (tick % 3 - 1) * 1us
+    :edges => second(1_800_043_198 + tick / 3) + (tick % 3 - 1) * 1us
   }
 }
 

@@ -1,4 +1,5 @@
 // These tests run the real server. Their times are UTC, in January 2027.
+import tasks
 import server/scenarios { Reply }
 import ./client { clerk, gram_at, is_refused, post_quotes, sign, supervisor, version_of, void }
 import ./day_model { Day, Ledger, Line, Recorded, TradePost }
@@ -506,5 +507,89 @@ test "each day's check agrees with the model after every step" (
 
       if done < steps.size { take_step(edit ledger, edit desks, steps[done]) }
     }
+  })
+}
+
+// ## At once, and when things fail
+
+// The 5th has A and B, which are each 100.00 worse than noor's ask.
+fn trade_on_the_fifth() {
+  post_ask("noor", gram_at("300"), "05T00:00:00", "06T00:00:00")
+  buy("A", "30100", "05T06:00:00")
+  buy("B", "30100", "05T07:00:00")
+}
+
+fn moment_at(reply: Reply, field: Str) -> Moment {
+  time.parse(reply.text_at(field)) else panic("that field is a time")
+}
+
+fn read_and_sign(by: scenarios.TestClient) -> (Text, Reply) {
+  check = by.get("/days/2027-01-05")
+  (check.text_at("gain"), sign("2027-01-05", check.text_at("version"), by: by))
+}
+
+test "while a feed, a clerk and two supervisors act at once, nobody signs what they didn't read" {
+  set_time_limit(120s)
+  with_server(() => {
+    trade_on_the_fifth()
+    (sara, huda, _, _) = simulate(
+      only: [],
+      () => tasks.all(
+        () => read_and_sign(supervisor()),
+        () => read_and_sign(client.other_supervisor()),
+        () => post_zahras_ask("299"),
+        () => void("B"),
+      ),
+    )
+
+    fifth = check_of("05")
+    saved =
+      List.filled_by(fifth.int_at("signoffs.size"), index => fifth.json_at("signoffs.{index}"))
+    expect saved.size == [sara, huda].count(((_, reply)) => reply.status() == 201)
+    late_at = moment_at(supervisor().get("/trades/A"), "market.best.quote.receipt.at")
+    void_at = moment_at(fifth, "voided.0.void.receipt.at")
+    for (gain, reply) in [sara, huda] {
+      if reply.status() == 409 { continue }
+      expect reply.text_at("gain") == gain and saved.has(reply.body)
+
+      // If it was signed after a post, it has that post in it.
+      signed_at = moment_at(reply, "receipt.at")
+      has_void = reply.int_at("counts.worse") == 1
+      has_late = gain == if has_void { "-200.00" } else { "-300.00" }
+      expect has_void or signed_at <= void_at
+      expect has_late or signed_at <= late_at
+    }
+
+    if saved.is_empty() { return }
+    latest = "signoffs.{saved.size - 1}"
+    is_current =
+      ["counts", "gain"].all(name => fifth.json_at("{latest}.{name}") == fifth.json_at(name))
+    expect fifth.text_at("status") == if is_current { "signed" } else { "changed" }
+  })
+}
+
+fn send_with_key(part: Int, version: Str) -> Reply {
+  if part == 0 {
+    return void("C", by: clerk().with_header("idempotency-key", "void"))
+  }
+
+  sign("2027-01-05", version, "{part}", supervisor().with_header("idempotency-key", "sign-{part}"))
+}
+
+test "whatever fails, a void and a sign-off are kept, and a retry doesn't sign twice" {
+  set_time_limit(120s)
+  with_server(() => {
+    trade_on_the_fifth()
+    buy("C", "30100", "06T06:00:00")
+    version = version_of("2027-01-05")
+    replies = simulate(() => tasks.map_index(3, part => send_with_key(part, version)))
+    for part, reply in replies {
+      if reply.end is not :status(201) { expect send_with_key(part, version).status() == 201 }
+    }
+
+    fifth = check_of("05")
+    notes = List.filled_by(fifth.int_at("signoffs.size"), at => fifth.text_at("signoffs.{at}.note"))
+    expect standing(fifth) == ["signed"] and notes.sorted() == ["1", "2"]
+    expect references(check_of("06"), "voided") == ["C"]
   })
 }

@@ -1,5 +1,5 @@
 // Which of a day's trades need a look, and which of those come first.
-import ./fraction { Fraction }
+import ./fraction { Fraction, Ratio }
 import ./judging { Judgment }
 
 // In basis points of the best price.
@@ -9,6 +9,16 @@ pub type Tolerance = Int where 0 <= it <= 10_000
 pub type Concern = not_compared | out(amount: Fraction)
 
 pub fn concern(judgment: Judgment, tolerance: Tolerance) -> Concern? {
+  claim (result is some(:not_compared)) == (judgment.gain is none)
+  claim if judgment.gain is some(gain) and judgment.book.price() is some(best) {
+    allowed = Ratio { top: best.top * tolerance, bottom: best.bottom * 10_000 }
+    (result is some(:out(_))) == allowed.is_below(gain.per_gram.exact().abs())
+  }
+
+  claim if result is some(:out(amount)) {
+    judgment.gain is some(gain) and amount.exact() == gain.total.exact().abs()
+  }
+
   gain = judgment.gain else return :not_compared
   best = judgment.book.best else panic("a trade that has a gain had a best price")
   allowed = best.per_gram.times(Fraction(tolerance, 10_000))

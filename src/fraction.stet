@@ -2,12 +2,19 @@
 //
 // Arithmetic doesn't reduce them, so use `compare` and not `==`, unless both are `reduced`.
 import big { Integer }
-import server/store
 
 pub type Fraction { numerator: Integer, denominator: Integer }
   claim @denominator.value() > 0
 
-pub Fraction is store.Row
+// A sign-off saves its gains, each as a numerator and a denominator.
+pub Fraction is StandIn {
+  fn stand_in(self) -> (Integer, Integer) { (@numerator, @denominator) }
+
+  fn from_stand_in(take parts: (Integer, Integer)) -> Fraction? {
+    if parts.1.negative or parts.1.is_zero() { return none }
+    Fraction { numerator: parts.0, denominator: parts.1 }
+  }
+}
 
 // A fraction as claims see it, in integers that have no limit.
 pub spec data Ratio { top: Int, bottom: Int }
@@ -15,6 +22,12 @@ pub spec data Ratio { top: Int, bottom: Int }
 pub spec fn Ratio.is_below(self, other: Ratio) -> Bool { @top * other.bottom < other.top * @bottom }
 
 pub spec fn Ratio.equals(self, other: Ratio) -> Bool { @top * other.bottom == other.top * @bottom }
+
+pub spec fn Ratio.abs(self) -> Ratio { Ratio { top: @top.abs(), bottom: @bottom } }
+
+pub spec fn Ratio.plus(self, other: Ratio) -> Ratio {
+  Ratio { top: @top * other.bottom + other.top * @bottom, bottom: @bottom * other.bottom }
+}
 
 pub spec fn Ratio.minus(self, other: Ratio) -> Ratio {
   Ratio { top: @top * other.bottom - other.top * @bottom, bottom: @bottom * other.bottom }
@@ -57,20 +70,42 @@ pub fn Fraction.compare(self, other: Fraction) -> Int {
 }
 
 pub fn Fraction.abs(self) -> Fraction {
+  claim result.exact() == @exact().abs()
+
   Fraction { numerator: @numerator.abs(), denominator: @denominator }
 }
 
 pub fn Fraction.plus(self, other: Fraction) -> Fraction {
+  claim result.exact() == @exact().plus(other.exact())
+
   Fraction {
     numerator: @numerator.mul(other.denominator).add(other.numerator.mul(@denominator)),
     denominator: @denominator.mul(other.denominator),
   }
 }
 
+pub spec fn exact_sum(items: [Fraction]) -> Ratio {
+  last = items.last() else return Ratio { top: 0, bottom: 1 }
+  exact_sum(items[..items.size - 1]).plus(last.exact())
+}
+
+proof fn sum_splits(items: [Fraction], at: Int) {
+  require 0 <= at <= items.size
+  claim exact_sum(items) == exact_sum(items[..at]).plus(exact_sum(items[at..]))
+
+  if at < items.size { sum_splits(items[..items.size - 1], at) }
+}
+
 // Adds the two halves, since a running total's denominator grows with every item, which would take
 // time in the square of their number.
 pub fn sum(items: [Fraction]) -> Fraction {
+  claim terminates
+  claim result.exact() == exact_sum(items)
+
   if items.size <= 1 { return items.first() else Fraction(0, 1) }
+  proof sum_splits(items, items.size / 2)
+
+  // allow(deep-input): each call halves the items
   sum(items[..items.size / 2]).plus(sum(items[items.size / 2..]))
 }
 
@@ -105,11 +140,15 @@ pub fn Fraction.over(self, divisor: Fraction) -> Fraction {
 
 // The same value in its lowest terms.
 pub fn Fraction.reduced(self) -> Fraction {
+  claim result.exact().equals(@exact())
+
   factor = @numerator.magnitude.gcd(@denominator.magnitude).to_integer()
   Fraction { numerator: quotient(@numerator, factor), denominator: quotient(@denominator, factor) }
 }
 
 fn quotient(multiple: Integer, factor: Integer) -> Integer {
+  claim result.value() * factor.value() == multiple.value() and factor.value() != 0
+
   division = multiple.div_rem_truncated(factor) else panic("a common factor isn't zero")
   if not division.remainder.is_zero() { panic("a common factor leaves no remainder") }
   division.quotient

@@ -14,6 +14,16 @@ import ./views
 pub type Outcome = void | counted(verdict: Verdict, gain: Fraction?)
 
 fn Outcome.of(void: Void?, judgment: Judgment) -> Outcome {
+  claim (result is :void) == (void is not none)
+  claim if result is :counted(verdict, kept) {
+    verdict == judgment.verdict
+      and if judgment.gain is some(gain) {
+        kept is some(total) and total.exact().equals(gain.total.exact())
+      } else {
+        kept is none
+      }
+  }
+
   if void is not none { return :void }
   :counted(judgment.verdict, judgment.gain.map(gain => gain.total.reduced()))
 }
@@ -68,6 +78,15 @@ pub data Totals { counts: Counts, gain: Text }
 pub Totals is Json
 
 pub fn Results.totals(self) -> Totals {
+  // Each trade is counted once, unless it's void.
+  claim result.counts.better
+      + result.counts.equal
+      + result.counts.worse
+      + result.counts.no_rate
+      + result.counts.no_quote
+      + @outcomes.values().count(outcome => outcome is :void)
+    == @outcomes.size
+
   outcomes = @outcomes.values()
   Totals {
     counts: Counts {

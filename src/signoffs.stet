@@ -14,6 +14,7 @@ pub type SignoffKey = (Date, Int)
 
 // What a sign-off would hold. It's worked out before the write, which every feed has to wait for.
 pub type Draft { date: Date, rows: Int, version: Text, totals: Totals, results: Results }
+  claim @version == @results.version(@date)
 
 pub fn Draft.of(state: State, date: Date) -> Draft {
   results = Results.of(state, date)
@@ -47,6 +48,17 @@ pub fn sign(
   note: Text?,
   received: Receipt,
 ) -> Signoff {
+  claim if fails { identical(state, old state) }
+  claim if succeeds {
+    received.at >= dubai.end(draft.date)
+      and version == result.results.version(draft.date)
+      and (result.receipt, result.note) == (received, note)
+      and any number: Int {
+        is_latest(state, (draft.date, number))
+          and state.signoffs.row((draft.date, number)) == result
+      }
+  }
+
   date = draft.date
   if received.at < dubai.end(date) {
     fail error.conflict("that day hasn't ended", code: "day_not_ended")
@@ -58,19 +70,49 @@ pub fn sign(
   }
 
   signoff = Signoff { receipt: received, note, totals: present.totals, results: present.results }
-  state.signoffs.insert((date, state.signoffs.count_under(date)), signoff)
+  number = if latest(state, date) is some(((_, last), _)) { last + 1 } else { 0 }
+  state.signoffs.insert((date, number), signoff)
   signoff
+}
+
+// There's a sign-off with this key, and none of its date came after it.
+spec fn is_latest(state: State, key: SignoffKey) -> Bool {
+  state.signoffs.row(key) is not none and every other: SignoffKey {
+    if other.0 == key.0 and state.signoffs.row(other) is not none { other.1 <= key.1 }
+  }
+}
+
+fn latest(state: State, date: Date) -> (SignoffKey, Signoff)? {
+  claim if result is some((key, signoff)) {
+    key.0 == date and is_latest(state, key) and state.signoffs.row(key) == signoff
+  } else {
+    every number: Int { state.signoffs.row((date, number)) is none }
+  }
+
+  state.signoffs.all().under(date).reversed().limit(1).to_list().first()
 }
 
 // The results that the date's latest signer read, if it has been signed.
 pub fn last_signed(state: State, date: Date) -> Results? {
-  (_, signoff) = try state.signoffs.all().under(date).reversed().limit(1).to_list().first()
+  claim (result is none) == every number: Int { state.signoffs.row((date, number)) is none }
+  claim every number: Int {
+    if is_latest(state, (date, number)) { result == state.signoffs.row((date, number))?.results }
+  }
+
+  (_, signoff) = try latest(state, date)
   signoff.results
 }
 
 pub type Status = open | signed | changed
 
 pub fn status(signed: Results?, present: Results) -> Status {
+  claim (result == :open) == (signed is none)
+  claim if signed is some(was) {
+    (result == :signed) == every reference: Text {
+      was.outcomes.get(reference) == present.outcomes.get(reference)
+    }
+  }
+
   was = signed else return :open
   if was == present { :signed } else { :changed }
 }
@@ -79,6 +121,22 @@ pub fn status(signed: Results?, present: Results) -> Status {
 pub data Change { reference: Text, was: Outcome?, now: Outcome }
 
 pub fn changes(signed: Results?, present: Results) -> List<Change> {
+  // It has no change that didn't happen, and misses none that did.
+  claim every change in result {
+    signed is some(earlier)
+      and change.was == earlier.outcomes.get(change.reference)
+      and present.outcomes.get(change.reference) == change.now
+      and change.was != change.now
+  }
+
+  claim if signed is some(earlier) {
+    every reference, now in present.outcomes {
+      if earlier.outcomes.get(reference) != now {
+        any change in result { change.reference == reference }
+      }
+    }
+  }
+
   earlier = signed else return []
   var found = List<Change>()
   for reference, now in present.outcomes {

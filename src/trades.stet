@@ -95,6 +95,12 @@ fn void_trade(clerk: Clerk, request: Request, reference: Reference, new: NewVoid
 }
 
 fn save_void(edit state: State, reference: Text, void: Void) {
+  // It's refused only if there's no such trade or it's already void, and is otherwise stored.
+  claim succeeds
+    == (state.trades.row(reference) is not none and (old state).voids.row(reference) is none)
+  claim if succeeds { state.voids.row(reference) == void }
+  claim state.voids.differs_only_at(old state.voids, reference)
+
   if not state.trades.has(reference) { fail error.not_found() }
   if state.voids.has(reference) {
     fail error.conflict("that trade is already void", code: "already_void")

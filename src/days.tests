@@ -484,11 +484,15 @@ fn expect_day(ledger: Ledger, edit desk: Desk, day: Day, tolerance: Int) {
 // The model's prices are far apart, and often by just this many quarters of the best.
 type Quarters = Int where 0 <= it <= 4
 
+// Both days are judged again after every step, so longer lists would only make the test slow.
+type Trades = List<TradePost> where it.size <= 12
+type Steps = List<Step> where it.size <= 24
+
 test "each day's check agrees with the model after every step" (
   quotes: List<QuotePost>,
   rates: List<RatePost>,
-  trades: List<TradePost>,
-  steps: List<Step>,
+  trades: Trades,
+  steps: Steps,
   quarters: Quarters,
 ) {
   set_time_limit(120s)

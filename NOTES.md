@@ -3,23 +3,25 @@
 ## Open questions
 The spec and the tickets are silent on these. Each has the answer that the program gives today.
 
-- **What is `void` in a change's `was` and `now`?** True or false, since that's all that a day's
-  results hold. The reason is in the trade's report, under `voided`.
-- **Can one day's version sign another day?** No, even if both are empty. So a supervisor who
-  mistypes the date doesn't sign a day that they never read.
+- **Does the quote that a struck one replaced come back?** No, since rule 1 says that a replaced
+  quote never sets the best price. So that dealer has no price for the product until its next quote,
+  and striking a withdrawal changes nothing. To restore the earlier price, a feed posts it again
+  with the struck quote's `at`.
 
 ## Rules that must always hold
 1. An expired or replaced quote never sets the best price.
-2. No quote that stands, and that has an exchange rate, is better than the best price.
+2. No quote that stands, isn't struck and has an exchange rate is better than the best price.
 3. Prices are compared exactly. They're rounded only to be shown.
 4. A trade is never judged against a quote or an exchange rate that's timestamped after it.
-5. A quote, a rate, a trade, a void or a sign-off that was accepted is never lost or altered.
+5. A quote, a rate, a trade, a void, a sign-off or a strike that was accepted is never lost or
+   altered.
 6. No two trades have the same reference.
 7. Only feeds post quotes and rates, only clerks record or void trades, and only supervisors see
-   how trades compared or sign a day off.
+   how trades compared, sign a day off or strike a quote.
 8. A day is `signed` only while its results are exactly those that its latest signer read.
    Otherwise every trade that differs is in `changes`.
 9. Every trade is in exactly one day, where it's either counted once or listed as void.
+10. A struck quote never sets a best price or decides a verdict.
 
 ## Other rules
 - A quote replaces the same dealer's last on that side with the same `product`. So a dealer who
@@ -34,9 +36,12 @@ The spec and the tickets are silent on these. Each has the answer that the progr
 - Any feed may post for any dealer or currency, and so replace or withdraw another feed's quotes.
 - Any number of quotes may stand at once, but a history is built for hundreds on a side.
 - Clerks aren't told a verdict, but may read the prices from which one can be worked out.
+- Any quote can be struck, even one that has expired, was replaced or is in a signed day. Of several
+  with the same dealer, side, product and `at`, only the last can be, and it has replaced the rest.
+- A strike is listed only in the day of its quote's `at`, even if it changes a later day's results.
 - A mistyped trade is voided, and entered again under a new reference. Any clerk may void any trade.
 - Of two quotes or rates with the same timestamp, the one that arrived later replaces the other.
-- A replaced quote doesn't come back when its replacement expires or has no rate.
+- A replaced quote doesn't come back when its replacement expires, has no rate or is struck.
 - A quote or a rate with exactly a trade's timestamp counts for that trade.
 - Of equal prices, the best is the one quoted first, and then the first by dealer and product.
 - An interval opens with its first best price, which may be from a quote made before it, and closes
@@ -53,5 +58,6 @@ The spec and the tickets are silent on these. Each has the answer that the progr
 - A reference is up to 64 letters, digits, dashes or underscores, and is stored in capitals.
 - A reason or a note is kept as it was sent, and its length is counted in Unicode characters.
 - A day that hasn't ended, or hasn't begun, can be checked like any other.
-- Supervisors save nothing but sign-offs, and feeds read nothing. The server won't start if two
-  roles share a name or a token.
+- One day's version can't sign another day, even if both are empty.
+- Supervisors save nothing but sign-offs and strikes, and feeds read nothing. The server won't start
+  if two roles share a name or a token.

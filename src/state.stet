@@ -1,5 +1,5 @@
-// The stored data, and the rules that every change follows. Quotes, rates, trades, voids and
-// sign-offs are only ever added.
+// The stored data, and the rules that every change follows. Quotes, rates, trades, voids,
+// sign-offs and strikes are only ever added.
 import server/saved_state { Tx }
 import server/store { InMemory, OnDisk, Table }
 import ./access
@@ -58,6 +58,14 @@ pub TradeIndexes is store.Indexes<Text, Trade> {
   fn add_keys(edit self, _reference: Text, trade: Trade) { @time.add(trade.at) }
 }
 
+// A supervisor's word that a quote shouldn't count. `number` is how many were struck before it.
+pub data Strike { number: Int, reason: Text, receipt: Receipt }
+pub data StrikeIndexes { time: store.Index<Moment> }  // by the quote's timestamp
+
+pub StrikeIndexes is store.Indexes<QuoteKey, Strike> {
+  fn add_keys(edit self, key: QuoteKey, _strike: Strike) { @time.add(key.3) }
+}
+
 pub data Listed {}
 
 pub type State {
@@ -66,6 +74,9 @@ pub type State {
   pub trades: Table<Text, Trade, OnDisk, TradeIndexes> = Table(),  // by reference
   pub voids: Table<Text, Void, OnDisk> = Table(),                  // by the trade's reference
   pub signoffs: Table<SignoffKey, Signoff, OnDisk> = Table(),
+
+  // By the quote's key. They're in memory, since they're few and a history looks up every quote.
+  pub readonly strikes: Table<QuoteKey, Strike, InMemory, StrikeIndexes> = Table(),
 
   // Every series that has a quote, and every currency that has a rate.
   pub readonly series: Table<SeriesKey, Span, InMemory, SeriesIndexes> = Table(),
@@ -147,6 +158,7 @@ pub spec fn State.extends(self, before: State) -> Bool {
   identical(@trades, before.trades)
     and identical(@voids, before.voids)
     and identical(@signoffs, before.signoffs)
+    and identical(@strikes, before.strikes)
     and (every key: SeriesKey {
       if before.series.row(key) is some(was) { @series.row(key) is some(span) and span.covers(was) }
     })
@@ -208,6 +220,12 @@ pub fn State.add_rate(edit self, rate: Rate) {
   @rates.insert(key, RateRow { aed_per_unit: rate.aed_per_unit, receipt: rate.receipt })
 }
 
+pub fn State.add_strike(edit self, key: QuoteKey, reason: Str, receipt: Receipt) -> Strike {
+  strike = Strike { number: @strikes.size(), reason, receipt }
+  @strikes.insert(key, strike)
+  strike
+}
+
 fn is_within(inner: Span?, outer: Span?) -> Bool {
   span = inner else return true
   outer is some(listed) and listed.covers(span)
@@ -215,13 +233,15 @@ fn is_within(inner: Span?, outer: Span?) -> Bool {
 
 pub State is saved_state.Stored {
   fn rules(before: State, after: State, edit tx: Tx) {
-    State { quotes, rates, trades, voids, signoffs, series, currencies, last_number: _ } = after
+    State { quotes, rates, trades, voids, signoffs, strikes, series, currencies, last_number: _ } =
+      after
 
     only_added = quotes.all_old_rows(before.quotes, _ => false)
       and rates.all_old_rows(before.rates, _ => false)
       and trades.all_old_rows(before.trades, _ => false)
       and voids.all_old_rows(before.voids, _ => false)
       and signoffs.all_old_rows(before.signoffs, _ => false)
+      and strikes.all_old_rows(before.strikes, _ => false)
       and series.all_changes(before.series, (_, was, span) => is_within(was, span))
       and currencies.all_old_rows(before.currencies, _ => false)
     kept_only_added = tx.keeps_rule("nothing that was accepted is altered or removed", only_added)
@@ -248,7 +268,8 @@ pub State is saved_state.Stored {
 
     is_supervisor = tx.role == access.supervisor_role
     by_supervisor = signoffs.all_changes(before.signoffs, (_, _, _) => is_supervisor)
-    tx.guard_rule("only a supervisor signs a day off", by_supervisor)
+      and strikes.all_changes(before.strikes, (_, _, _) => is_supervisor)
+    tx.guard_rule("only a supervisor signs a day off or strikes a quote", by_supervisor)
 
     if not tx.skips_proof {
       proved require if before.is_valid() { after.is_valid() }

@@ -16,14 +16,22 @@ fn signoff(note: Str) -> Signoff {
   Signoff { receipt: samples.receipt(), note, totals: signed.totals(), results: signed }
 }
 
+fn strike(edit state: State, number: Int) {
+  _ = state.add_strike(quote_key(number), "slipped decimal point", samples.receipt())
+}
+
+fn quote_key(number: Int) -> QuoteKey { ("ask", "noor", "gold", start, number) }
+
 const day = time.date(start)
 
-// Returns whether the rules let someone in this role make the edit, to a State with one of each
-// row.
+// Returns whether the rules let someone in this role make the edit, to a State with each kind of
+// row. Its first quote is struck, and its second, which is row 3, isn't.
 fn is_allowed(role: Int, make_edit: fn(edit State)) -> Bool {
   var before = State {}
   add_quote(edit before)
   add_rate(edit before)
+  add_quote(edit before)
+  strike(edit before, 1)
   before.trades.insert("T-1", samples.trade(:buy, 300, 0))
   before.voids.insert("T-1", void("mistyped"))
   before.signoffs.insert((day, 0), signoff("checked"))
@@ -56,6 +64,13 @@ test "a sign-off is never altered or removed" {
   role = access.supervisor_role
   expect not is_allowed(role, state => state.signoffs.remove((day, 0)))
   expect not is_allowed(role, state => state.signoffs.put((day, 0), signoff("not checked")))
+}
+
+test "a strike is never altered or removed" {
+  role = access.supervisor_role
+  reworded = Strike { number: 0, reason: "stale", receipt: samples.receipt() }
+  expect not is_allowed(role, state => state.strikes.remove(quote_key(1)))
+  expect not is_allowed(role, state => state.strikes.put(quote_key(1), reworded))
 }
 
 test "every series and currency is listed" {
@@ -104,4 +119,9 @@ test "only a supervisor signs a day off" {
   role = each(0..=3)
   allowed = is_allowed(role, state => state.signoffs.insert((day, 1), signoff("checked")))
   expect allowed == (role == access.supervisor_role)
+}
+
+test "only a supervisor strikes a quote" {
+  role = each(0..=3)
+  expect is_allowed(role, state => strike(edit state, 3)) == (role == access.supervisor_role)
 }

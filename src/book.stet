@@ -92,6 +92,19 @@ pub proof fn contents_decide(one: Book, other: Book) {
 
 pub fn Book.new(side: Side, now: Moment) -> Book { Book { side, now } }
 
+pub fn Book.withdraw(edit self, series: Series) {
+  claim @side == old @side and @now == old @now and identical(@rates, old @rates)
+  claim every other: Series {
+    @quotes.get(other) == if other == series { none } else { (old @quotes).get(other) }
+  }
+
+  _ = @quotes.swap_remove(series)
+  _ = @unpriced.swap_remove(series)
+  if @best is some(best) and best.quote.series() == series {
+    @best = find_best(@side, @quotes, @rates)
+  }
+}
+
 // The quote replaces the last of its series, even if it has itself already expired.
 pub fn Book.add_quote(edit self, quote: Quote) {
   require quote.at <= @now
@@ -108,12 +121,7 @@ pub fn Book.add_quote(edit self, quote: Quote) {
   }
 
   series = quote.series()
-  _ = @quotes.swap_remove(series)
-  _ = @unpriced.swap_remove(series)
-  if @best is some(best) and best.quote.series() == series {
-    @best = find_best(@side, @quotes, @rates)
-  }
-
+  @withdraw(series)
   if quote.expires <= @now { return }
   @quotes[series] = quote
   @next_expiry = min(@next_expiry else quote.expires, quote.expires)

@@ -10,9 +10,11 @@ fn asks(
   to: Int,
   step: Int,
   now: Int = 1000,
+  struck: [Quote] = [],
 ) -> List<Text> {
   var state = State()
   for sample in quotes { state.add_quote(:ask, sample) }
+  for sample in struck { samples.add_struck(edit state, :ask, sample) }
   for sample in rates { state.add_rate(sample) }
   intervals = Intervals { from: second(from), to: second(to), step: step * 1s }
   candles(state, :ask, intervals, second(now)).map(candle => {
@@ -51,6 +53,14 @@ test "a price that lasted no time at all isn't a high or a low" {
     quote("a", 301, 5, 99),
   ]
   expect asks(quotes, [], 0, 10, 10) == ["300 301 300 301"]
+}
+
+test "a struck quote is left out, and the quote that it replaced doesn't come back" {
+  quotes = [quote("a", 300, 0, 99), quote("b", 302, 0, 99), quote("a", 301, 20, 99)]
+  struck = [quote("a", 30, 5, 15)]
+  expect asks(quotes, [], 0, 30, 10, struck: struck)
+    == ["300 302 300 302", "302 302 302 302", "301 301 301 301"]
+  expect asks(quotes, [], 5, 20, 15, struck: struck) == ["302 302 302 302"]
 }
 
 test "the history stops at the present" {

@@ -57,6 +57,15 @@ test "a later rate converts neither the trade nor a quote" {
   expect summary(state, trade(:buy, 75, 16, "USD")) == "worse -20.00"
 }
 
+test "a struck quote decides no verdict, and nor does the quote that it replaced" {
+  var state = market_day()
+  samples.add_struck(edit state, :ask, quote("b", 30, 10, 20))
+  samples.add_struck(edit state, :bid, quote("a", 2990, 15, 17))
+  expect summary(state, trade(:buy, 301, 15)) == "equal 0.00"
+  expect summary(state, trade(:sell, 299, 14)) == "equal 0.00"
+  expect summary(state, trade(:sell, 299, each(15, 17))) == "no_quote"
+}
+
 test "the verdict and the gain are the model's" (
   world: World,
   direction: Direction,

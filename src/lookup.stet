@@ -99,18 +99,16 @@ fn series_of_length(state: State, side: Side, length: Length, moment: Moment) ->
   ending.filter(series => state.series.get(series) is some(span) and span.has(moment))
 }
 
-// The series' last quote up to and including `moment`, even if that has expired.
-fn latest_quote(state: State, series: SeriesKey, moment: Moment) -> Quote? {
-  claim if result is some(quote) {
-    quote.series() == (series.1, series.2) and any key: QuoteKey {
-      key.0 == series.0 and state.is_last_quote(key, moment) and state.stored_quote(key) == quote
-    }
+// The series' last quote up to and including `moment`, even if that has expired or is struck.
+pub fn latest_quote(state: State, series: SeriesKey, moment: Moment) -> (QuoteKey, Quote)? {
+  claim if result is some((key, quote)) {
+    (key.0, key.1, key.2) == series
+      and state.is_last_quote(key, moment)
+      and state.stored_quote(key) == quote
   }
 
   claim every key: QuoteKey {
-    if (key.0, key.1, key.2) == series and state.is_last_quote(key, moment) {
-      result == state.stored_quote(key)
-    }
+    if (key.0, key.1, key.2) == series and state.is_last_quote(key, moment) { result?.0 == key }
   }
 
   (side, dealer, product) = series
@@ -126,7 +124,7 @@ fn latest_quote(state: State, series: SeriesKey, moment: Moment) -> Quote? {
 
   (key, row) = try rows.reversed().limit(1).to_list().first()
   prove state.is_last_quote(key, moment) and state.stored_quote(key) == row.quote(key)
-  row.quote(key)
+  (key, row.quote(key))
 }
 
 // The currency's last rate up to and including `moment`.
@@ -154,12 +152,13 @@ fn latest_rate(state: State, currency: Str, moment: Moment) -> Rate? {
   row.rate(key)
 }
 
-// The book has nothing but its side's last quotes, and the last rates.
+// The book has nothing but its side's last quotes that aren't struck, and the last rates.
 pub spec fn has_only_latest(book: Book, state: State) -> Bool {
   (every _, quote in book.quotes {
     any key: QuoteKey {
       key.0 == book.side.name
         and state.is_last_quote(key, book.now)
+        and not state.is_struck(key)
         and state.stored_quote(key) == quote
     }
   })
@@ -173,6 +172,7 @@ pub spec fn has_only_latest(book: Book, state: State) -> Bool {
 pub spec fn has_standing_quote(book: Book, state: State, key: QuoteKey) -> Bool {
   if key.0 == book.side.name
       and state.is_last_quote(key, book.now)
+      and not state.is_struck(key)
       and state.stored_quote(key) is some(quote)
       and book.now < quote.expires {
     book.quotes.get(quote.series()) == quote
@@ -226,7 +226,8 @@ pub fn book_at(state: State, side: Side, moment: Moment) -> Book {
       if listed[..done].has((key.0, key.1, key.2)) { has_standing_quote(book, state, key) }
     }
 
-    if latest_quote(state, series, moment) is some(quote) { book.add_quote(quote) }
+    (key, quote) = latest_quote(state, series, moment) else continue
+    if not state.strikes.has(key) { book.add_quote(quote) }
   }
 
   book

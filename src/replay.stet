@@ -155,7 +155,9 @@ spec fn awaits_quotes(book: Book, walk: QuoteWalk, state: State) -> Bool {
     and (every series, quote in book.quotes {
       any key: QuoteKey {
         key.0 == book.side.name
-          and ((state.is_last_quote(key, book.now) and state.stored_quote(key) == quote)
+          and ((state.is_last_quote(key, book.now)
+              and not state.is_struck(key)
+              and state.stored_quote(key) == quote)
             or ((key.1, key.2) == series and key.3 == book.now and walk.has_left(state, key)))
       }
     })
@@ -184,7 +186,9 @@ fn add_quotes(edit book: Book, edit walk: QuoteWalk, state: State) {
       awaits_quotes(book, walk, state)
     }
 
-    book.add_quote(row.quote(key))
+    // A struck quote still replaces the one before it.
+    quote = row.quote(key)
+    if state.strikes.has(key) { book.withdraw(quote.series()) } else { book.add_quote(quote) }
     walk.step(state)
   }
 }

@@ -1,8 +1,9 @@
 // Short ways to write quotes, rates and trades, for the tests that need no server. Times are in
 // seconds.
 import ./gold { Amount, Terms }
-import ./market { Direction, Quote, Rate, Receipt, Trade }
+import ./market { Direction, Quote, Rate, Receipt, Side, Trade }
 import ./money { Currency, ExchangeRate }
+import ./state { State }
 
 pub fn second(count: Int) -> Moment { Moment.epoch() + count * 1s }
 
@@ -35,4 +36,10 @@ pub fn rate(currency: Str, aed_per_unit: ExchangeRate, at: Int) -> Rate {
 
 pub fn trade(direction: Direction, price: Amount, at: Int, currency: Currency = "AED") -> Trade {
   Trade { direction, terms: pure_gram(price, currency), at: second(at), receipt: receipt() }
+}
+
+pub fn add_struck(edit state: State, side: Side, bad: Quote) {
+  state.add_quote(side, bad)
+  key = (side.name, bad.dealer, bad.product, bad.at, state.last_number)
+  _ = state.add_strike(key, "slipped decimal point", receipt())
 }

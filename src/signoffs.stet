@@ -36,8 +36,9 @@ fn rows_that_matter(state: State, date: Date) -> Int {
   })
 
   rates = state.rates.all_by(it => it.time).before(end).count()
+  strikes = state.strikes.all_by(it => it.time).before(end).count()
   trades = state.trades.all_by(it => it.time).from(dubai.start(date)).before(end).count()
-  quotes + rates + trades + state.voids.size()
+  quotes + rates + strikes + trades + state.voids.size()
 }
 
 // The draft may be from an earlier state.

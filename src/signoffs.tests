@@ -49,7 +49,23 @@ test "a post for a later day doesn't make a write judge the day again" {
   var state = traded_day()
   draft = Draft.of(state, day)
   post(edit state, each(Post.bid, :ask, :rate, :trade), second(midnight))
+  samples.add_struck(edit state, :ask, quote("c", 29, midnight, 2 * midnight))
   expect rows_that_matter(state, day) == draft.rows
+}
+
+test "a strike that comes between a draft and its write is taken into account" {
+  var state = traded_day()
+  at = each(second(-24 * 3600), second(0), second(midnight) - 1us)
+  state.add_quote(:ask, market.Quote { ..quote("c", 29, 0, midnight), at })
+  draft = Draft.of(state, day)
+  _ = state.add_strike(("ask", "c", "gold", at, state.last_number), "mistyped", receipt())
+  expect sign(edit state, draft, draft.version, none, receipt()) fails error.Error {
+    status: 409,
+    ..,
+  }
+
+  present = Results.of(state, day)
+  expect sign(edit state, draft, present.version(day), none, receipt()).results == present
 }
 
 test "a day can be signed from the microsecond at which it ends" {

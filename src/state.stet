@@ -113,7 +113,8 @@ pub spec fn State.stored_rate(self, key: RateKey) -> Rate? {
   Rate { currency: key.0, aed_per_unit: row.aed_per_unit, at: key.1, receipt: row.receipt }
 }
 
-// The stored quote had been made by `moment`, and nothing had replaced it. It may have expired.
+// The stored quote had been made by `moment`, and nothing had replaced it. It may have expired or
+// been struck, and a struck quote replaces others as any does.
 pub spec fn State.is_last_quote(self, key: QuoteKey, moment: Moment) -> Bool {
   @quotes.row(key) is not none and key.3 <= moment and every other: QuoteKey {
     is_rival = (other.0, other.1, other.2) == (key.0, key.1, key.2)
@@ -122,6 +123,8 @@ pub spec fn State.is_last_quote(self, key: QuoteKey, moment: Moment) -> Bool {
     }
   }
 }
+
+pub spec fn State.is_struck(self, key: QuoteKey) -> Bool { @strikes.row(key) is not none }
 
 pub spec fn State.is_last_rate(self, key: RateKey, moment: Moment) -> Bool {
   @rates.row(key) is not none and key.1 <= moment and every other: RateKey {

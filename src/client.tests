@@ -60,6 +60,20 @@ pub fn void(reference: Str, reason: Str = "mistyped", by: TestClient = clerk()) 
   by.post("/trades/{reference}/void", json.object().put("reason", reason).finish())
 }
 
+data SentStrike is Json { dealer: Text, side: Text, at: Text, product: Text?, reason: Text }
+
+pub fn strike(
+  dealer: Str,
+  side: Str,
+  at: Str,
+  product: Str? = none,
+  reason: Str = "slipped decimal point",
+  by: TestClient = supervisor(),
+) -> Reply {
+  body = SentStrike { dealer, side, at, product, reason }
+  by.post("/strikes", json.encode(body))
+}
+
 pub fn version_of(date: Str) -> Text { supervisor().get("/days/{date}").text_at("version") }
 
 pub fn sign(date: Str, version: Str, note: Text? = none, by: TestClient = supervisor()) -> Reply {

@@ -13,6 +13,7 @@ import ./days
 import ./feeds
 import ./prices
 import ./state { database }
+import ./strikes
 import ./trades
 
 fn add_routes(edit router: http.Router<Text>) {
@@ -20,6 +21,7 @@ fn add_routes(edit router: http.Router<Text>) {
   prices.add_routes(edit router)
   trades.add_routes(edit router)
   days.add_routes(edit router)
+  strikes.add_routes(edit router)
   router.health("/healthz", () => true)
 }
 

@@ -262,6 +262,7 @@ test "no route takes a time that it would have to move" {
     expect is_refused(post_quotes([old_ask.replace(late, odd)]), "quotes[0].expires")
     expect is_refused(post_rates([rate("USD", "4", "08:00:00").replace(early, odd)]), "rates[0].at")
     expect is_refused(clerk().post("/trades", bought.replace(early, odd)), "at")
+    expect is_refused(client.strike("noor", "ask", odd), "at")
     expect is_refused(clerk().get("/best?at={odd}"), "at")
     for path in ["/history", "/trades"] {
       expect is_refused(supervisor().get("{path}?from={odd}&to={late}"), "from")
@@ -358,6 +359,8 @@ test "a void that's sent again with its key gets the first reply" {
 
 test "each role can use only its own routes" {
   with_server(() => {
+    strike = `{"dealer":"noor","side":"ask","at":"2027-03-01T08:00:00Z","reason":"mistyped"}`
+
     // The statuses are for a feed, a clerk and a supervisor.
     for (method, path, body, statuses) in [
       ("POST", "/quotes", `{"quotes":[]}`, [201, 403, 403]),
@@ -369,6 +372,7 @@ test "each role can use only its own routes" {
       ("GET", "/days/2027-03-01", "", [403, 403, 200]),
       ("GET", "/days?from=2027-03-01&to=2027-03-02", "", [403, 403, 200]),
       ("POST", "/days/2027-03-01/signoffs", `{"version":"old"}`, [403, 403, 409]),
+      ("POST", "/strikes", strike, [403, 403, 404]),
       ("GET", "/best", "", [403, 200, 200]),
       ("GET", "/history?{morning()}", "", [403, 200, 200]),
     ] {
@@ -568,6 +572,8 @@ fn set_up(name: Str) -> Customer {
   _ = buy(name, "300", "08:10:00")
   _ = buy("{name}-void", "30", "08:10:00")
   _ = void("{name}-void")
+  _ = post_quotes([quote("zahra", "ask", gram_at("30"), "08:00:00", "08:30:00")])
+  _ = client.strike("zahra", "ask", today("08:00:00"), "gold", name)
   _ = supervisor().get("/days/2027-03-01")
   _ = supervisor().get("/days?from=2027-02-28&to=2027-03-02")
   _ = client.sign("2027-02-28", client.version_of("2027-02-28"), name)
@@ -580,7 +586,7 @@ fn set_up(name: Str) -> Customer {
     refused: [
       (feed(), "/* except /quotes /rates /healthz"),
       (clerk(), "GET /* except /best /history /healthz"),
-      (supervisor(), "POST PUT PATCH DELETE /* except /days/:date/signoffs"),
+      (supervisor(), "POST PUT PATCH DELETE /* except /days/:date/signoffs /strikes"),
     ],
   }
 }
@@ -594,11 +600,12 @@ fn morning_reads() -> List<Text> {
   ["/best?at={today("08:10:00")}", "/history?{morning()}", "/trades?{morning()}&verdict=worse"]
 }
 
-// The search for leaks can't make up a rate or a sign-off, so each outsider sends them.
+// The search for leaks can't make up a rate, a sign-off or a strike, so each outsider sends them.
 fn try_posting(outsiders: [scenarios.TestClient]) {
   for outsider in outsiders {
     _ = outsider.post("/rates", `{"rates":[` + rate("USD", "4", "08:00:00") + "]}")
     _ = client.sign("2027-03-01", "a guess", by: outsider)
+    _ = client.strike("noor", "ask", today("08:00:00"), by: outsider)
   }
 }
 

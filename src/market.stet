@@ -95,6 +95,10 @@ pub table Direction | side: Side {
 
 pub data Trade { direction: Direction, terms: Terms, at: Moment, receipt: Receipt }
 
+// Why a trade was voided, or a quote was struck.
+pub type Reason = Text
+  where it.char_count() <= 500 and not it.is_blank(), "must be 1 to 500 characters, not all blank"
+
 // A clerk's word that a trade shouldn't count.
 pub data Void { reason: Text, receipt: Receipt }
 pub Void is Json

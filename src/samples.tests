@@ -41,5 +41,5 @@ pub fn trade(direction: Direction, price: Amount, at: Int, currency: Currency = 
 pub fn add_struck(edit state: State, side: Side, bad: Quote) {
   state.add_quote(side, bad)
   key = (side.name, bad.dealer, bad.product, bad.at, state.last_number)
-  _ = state.add_strike(key, "slipped decimal point", receipt())
+  state.add_strike(key, "slipped decimal point", receipt())
 }

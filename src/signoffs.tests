@@ -58,7 +58,7 @@ test "a strike that comes between a draft and its write is taken into account" {
   at = each(second(-24 * 3600), second(0), second(midnight) - 1us)
   state.add_quote(:ask, market.Quote { ..quote("c", 29, 0, midnight), at })
   draft = Draft.of(state, day)
-  _ = state.add_strike(("ask", "c", "gold", at, state.last_number), "mistyped", receipt())
+  state.add_strike(("ask", "c", "gold", at, state.last_number), "mistyped", receipt())
   expect sign(edit state, draft, draft.version, none, receipt()) fails error.Error {
     status: 409,
     ..,

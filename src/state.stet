@@ -223,10 +223,8 @@ pub fn State.add_rate(edit self, rate: Rate) {
   @rates.insert(key, RateRow { aed_per_unit: rate.aed_per_unit, receipt: rate.receipt })
 }
 
-pub fn State.add_strike(edit self, key: QuoteKey, reason: Str, receipt: Receipt) -> Strike {
-  strike = Strike { number: @strikes.size(), reason, receipt }
-  @strikes.insert(key, strike)
-  strike
+pub fn State.add_strike(edit self, key: QuoteKey, reason: Str, receipt: Receipt) {
+  @strikes.insert(key, Strike { number: @strikes.size(), reason, receipt })
 }
 
 fn is_within(inner: Span?, outer: Span?) -> Bool {

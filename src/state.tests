@@ -17,7 +17,7 @@ fn signoff(note: Str) -> Signoff {
 }
 
 fn strike(edit state: State, number: Int) {
-  _ = state.add_strike(quote_key(number), "slipped decimal point", samples.receipt())
+  state.add_strike(quote_key(number), "slipped decimal point", samples.receipt())
 }
 
 fn quote_key(number: Int) -> QuoteKey { ("ask", "noor", "gold", start, number) }

@@ -7,7 +7,7 @@ import server/verbs { Verbs }
 import ./access { Clerk, Supervisor }
 import ./gold { Terms }
 import ./judging { Judgment, Verdict }
-import ./market { Direction, Rate, Receipt, Trade, Void }
+import ./market { Direction, Rate, Reason, Receipt, Trade, Void }
 import ./state { State, database, receipt }
 import ./times { SentTime }
 import ./views { BookView }
@@ -77,9 +77,6 @@ fn save_trade(edit state: State, reference: Text, new: NewTrade, received: Recei
   state.trades.insert(reference, trade)
   trade
 }
-
-type Reason = Text
-  where it.char_count() <= 500 and not it.is_blank(), "must be 1 to 500 characters, not all blank"
 
 data NewVoid is Json { reason: Reason }
 data Voided is Json { reference: Text, void: Void }

@@ -5,12 +5,12 @@ import ./book { Book, Offer }
 import ./fraction { Fraction }
 import ./gold { Terms }
 import ./history { Candle, Ohlc }
-import ./market { Rate, Receipt }
+import ./market { Quote, Rate, Receipt }
 
 pub fn per_gram(price: Fraction) -> Text { price.rounded_text(4) }
 pub fn dirhams(amount: Fraction) -> Text { amount.rounded_text(2) }
 
-data QuoteView {
+pub data QuoteView {
   dealer: Text,
   product: Text,
   terms: Flat<Terms>,
@@ -19,14 +19,18 @@ data QuoteView {
   receipt: Receipt,
 }
 
+pub fn QuoteView.of(quote: Quote) -> QuoteView {
+  Quote { dealer, product, terms, at, expires, receipt } = quote
+  QuoteView { dealer, product, terms: Flat(terms), at, expires, receipt }
+}
+
 data OfferView { aed_per_gram: Text, quote: QuoteView, rate: Rate? }
 OfferView is Json { writes_null = true }
 
 fn OfferView.of(offer: Offer) -> OfferView {
-  market.Quote { dealer, product, terms, at, expires, receipt } = offer.quote
   OfferView {
     aed_per_gram: per_gram(offer.per_gram),
-    quote: QuoteView { dealer, product, terms: Flat(terms), at, expires, receipt },
+    quote: QuoteView.of(offer.quote),
     rate: offer.rate,
   }
 }

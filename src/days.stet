@@ -11,6 +11,7 @@ import ./market { Receipt }
 import ./results { Outcome, Results, Totals }
 import ./signoffs { Change, Draft, Signoff, Status }
 import ./state { State, database, receipt }
+import ./strikes { StrikeView }
 import ./times
 import ./trades { Report }
 import ./views
@@ -70,6 +71,7 @@ data Check is Json {
   totals: Flat<Totals>,
   exceptions: List<Report>,
   voided: List<Report>,
+  strikes: List<StrikeView>,
   signoffs: List<SignoffView>,
   changes: List<ChangeView>,
 }
@@ -94,6 +96,7 @@ fn Check.of(state: State, date: Date, tolerance: Tolerance) -> Check {
     totals: Flat(results.totals()),
     exceptions: flagged.map(((_, report)) => report),
     voided,
+    strikes: strikes.of_day(state, date).map(key => StrikeView.of(state, key)),
     signoffs: state.signoffs.all().under(date).map(row => SignoffView.of(row.value())),
     changes: signoffs.changes(signed, results).map(change => ChangeView.of(change)),
   }

@@ -1,7 +1,9 @@
 // These tests run the real server. Their times are UTC, in January 2027.
 import tasks
 import server/scenarios { Reply }
-import ./client { clerk, gram_at, is_refused, post_quotes, sign, supervisor, version_of, void }
+import ./client {
+  clerk, gram_at, is_refused, post_quotes, sign, strike, supervisor, version_of, void,
+}
 import ./day_model { Day, Ledger, Line, Recorded, TradePost }
 import ./model { QuotePost, RatePost, World }
 import ./main { Restart, restart, with_server }
@@ -12,10 +14,14 @@ with scenarios
 // A time such as "05T06:00:00".
 fn january(at: Str) -> Text { "2027-01-{at}Z" }
 
-fn post_ask(dealer: Str, terms: Str, at: Str, expires: Str) {
+fn post_quote(dealer: Str, side: Str, terms: Str, at: Str, expires: Str) {
   times = `"at":"` + january(at) + `","expires":"` + january(expires) + `"`
-  ask = `{"dealer":"` + dealer + `","side":"ask",` + terms + "," + times + "}"
-  expect post_quotes([ask]).status() == 201
+  quote = `{"dealer":"` + dealer + `","side":"` + side + `",` + terms + "," + times + "}"
+  expect post_quotes([quote]).status() == 201
+}
+
+fn post_ask(dealer: Str, terms: Str, at: Str, expires: Str) {
+  post_quote(dealer, "ask", terms, at, expires)
 }
 
 fn grams_for(weight: Int, price: Str, currency: Str = "AED") -> Text {
@@ -40,6 +46,13 @@ fn references(reply: Reply, list: Str) -> List<Text> {
   )
 }
 
+// The dealer and the side of each strike.
+fn struck(check: Reply) -> List<Text> {
+  List.filled_by(check.int_at("strikes.size"), index => {
+    ["quote.dealer", "side"].map(name => check.text_at("strikes.{index}.{name}")).join(" ")
+  })
+}
+
 // The numbers that are better, equal, worse, no_rate and no_quote.
 fn counts(reply: Reply, field: Str = "counts") -> List<Int> {
   judging.Verdict.all.map(verdict => reply.int_at("{field}.{verdict.name}"))
@@ -62,7 +75,7 @@ fn outcome(check: Reply, field: Str) -> Text {
   "{check.text_at("{field}.verdict")} {check.json_at("{field}.gain").trim_chars(`"`)}"
 }
 
-// ## The ticket's cases, each of which follows on from those before it
+// ## The tickets' cases, each of which follows on from those before it
 
 fn case_1() {
   post_ask("noor", gram_at("300"), "04T00:00:00", "06T00:00:00")
@@ -178,7 +191,98 @@ fn case_8() {
   for caller in [supervisor(), client.feed()] { expect void("B", by: caller).status() == 403 }
 }
 
-test "the ticket's cases" {
+fn best_on_the_second() -> Reply { clerk().get("/best?at={january("02T07:00:00")}") }
+
+fn strike_zahras_ask(
+  product: Str? = none,
+  at: Str = "2027-01-02T10:30:00+04:00",
+  reason: Str = "slipped decimal point",
+  by: scenarios.TestClient = supervisor(),
+) -> Reply {
+  strike("zahra", "ask", at, product, reason, by)
+}
+
+fn sign_a_day_with_a_bad_ask() {
+  post_ask("noor", gram_at("300"), "02T06:00:00", "02T08:00:00")
+  post_ask("zahra", gram_at("30"), "02T06:30:00", "02T07:30:00")
+  post_quote("zahra", "bid", gram_at("298"), "02T06:30:00", "02T07:30:00")
+  buy("G", "30010", "02T07:00:00")
+  report = supervisor().get("/trades/G")
+  expect report.text_at("verdict") == "worse" and report.text_at("gain") == "-27010.00"
+  expect sign("2027-01-02", version_of("2027-01-02")).status() == 201
+}
+
+fn strike_case_1() {
+  reply = strike_zahras_ask()
+  expect reply.status() == 201 and reply.json_at("quote.price") == "30.000000"
+
+  best = best_on_the_second()
+  for (side, dealer, price) in [("ask", "noor", "300.0000"), ("bid", "zahra", "298.0000")] {
+    expect best.text_at("{side}.best.quote.dealer") == dealer
+    expect best.text_at("{side}.best.aed_per_gram") == price
+  }
+
+  history = clerk().get("/history?from={january("02T06:00:00")}&to={january("02T08:00:00")}")
+  for name in ["open", "high", "low", "close"] {
+    expect history.text_at("intervals.0.ask.prices.{name}") == "300.0000"
+  }
+}
+
+fn strike_case_2() {
+  second = check_of("02")
+  expect standing(second) == ["changed", "G: worse -27010.00 to worse -10.00"]
+  expect second.text_at("gain") == "-10.00" and references(second, "exceptions") == []
+  expect struck(second) == ["zahra ask"] and second.text_at("signoffs.0.gain") == "-27010.00"
+  restart(:killed)
+  expect check_of("02").body == second.body
+}
+
+fn strike_case_3() {
+  expect strike_zahras_ask().status() == 409
+  expect strike_zahras_ask(product: "bar").status() == 404
+  expect strike_zahras_ask(at: "2027-01-02T10:30:00.000001+04:00").status() == 404
+  expect strike_zahras_ask(reason: " ").status() == 400
+  for caller in [clerk(), client.feed()] { expect strike_zahras_ask(by: caller).status() == 403 }
+}
+
+fn strike_case_4() {
+  post_ask("zahra", gram_at("299"), "02T06:30:00", "02T07:30:00")
+  expect best_on_the_second().text_at("ask.best.aed_per_gram") == "299.0000"
+  expect supervisor().get("/trades/G").text_at("gain") == "-110.00"
+  expect check_of("02").json_at("strikes.0.quote.price") == "30.000000"
+  expect sign("2027-01-02", version_of("2027-01-02")).status() == 201
+}
+
+fn strike_case_5() {
+  version = version_of("2027-01-02")
+  post_ask("souk", gram_at("70", "GBP"), "02T06:00:00", "02T08:00:00")
+  expect best_on_the_second().json_at("ask.missing_rates") == `["GBP"]`
+  expect strike("souk", "ask", january("02T06:00:00")).status() == 201
+  expect best_on_the_second().json_at("ask.missing_rates") == "[]"
+
+  second = check_of("02")
+  expect standing(second) == ["signed"] and second.text_at("version") == version
+  expect struck(second) == ["zahra ask", "souk ask"]
+}
+
+fn strike_case_6() {
+  expect record("H", "sell", grams_for(100, "29800"), "02T07:00:00").status() == 201
+  expect supervisor().get("/trades/H").text_at("verdict") == "equal"
+
+  retrying = supervisor().with_header("idempotency-key", "zahras-bid")
+  first = strike("zahra", "bid", january("02T06:30:00"), by: retrying)
+  again = strike("zahra", "bid", january("02T06:30:00"), by: retrying)
+  expect first.status() == 201 and again.status() == 201 and again.body == first.body
+
+  expect best_on_the_second().json_at("bid.best") == "null"
+  expect supervisor().get("/trades/H").text_at("verdict") == "no_quote"
+  second = check_of("02")
+  expect references(second, "exceptions") == ["H", "G"]
+  expect struck(second) == ["zahra ask", "souk ask", "zahra bid"]
+  expect second.json_at("strikes.2") == first.body and struck(check_of("05")) == []
+}
+
+test "the tickets' cases" {
   with_server(() => {
     case_1()
     case_2()
@@ -188,6 +292,14 @@ test "the ticket's cases" {
     case_6()
     case_7()
     case_8()
+
+    sign_a_day_with_a_bad_ask()
+    strike_case_1()
+    strike_case_2()
+    strike_case_3()
+    strike_case_4()
+    strike_case_5()
+    strike_case_6()
   })
 }
 
@@ -387,6 +499,38 @@ test "a day whose results go back to those of an earlier sign-off is changed" {
 
     post_zahras_ask("300")
     expect standing(check_of("05")) == ["changed", "A: worse -100.00 to equal 0.00"]
+  })
+}
+
+test "a strike is listed in its quote's day, in the order of striking, across restarts" {
+  with_server(() => {
+    for (dealer, at) in [
+      ("last", "05T19:59:59.999999"),
+      ("early", "04T19:59:59.999999"),
+      ("first", "04T20:00:00"),
+      ("late", "05T20:00:00"),
+      ("between", "05T06:00:00"),
+    ] {
+      post_ask(dealer, gram_at("30"), at, "07T00:00:00")
+      expect strike(dealer, "ask", january(at)).status() == 201
+      restart(:killed)
+    }
+
+    expect struck(check_of("04")) == ["early ask"]
+    expect struck(check_of("05")) == ["last ask", "first ask", "between ask"]
+    expect struck(check_of("06")) == ["late ask"]
+  })
+}
+
+test "a strike changes a later day in which its quote stood" {
+  with_server(() => {
+    post_ask("noor", gram_at("30"), "04T06:00:00", "06T00:00:00")
+    buy("A", "30000", "05T06:00:00")
+    for date in ["2027-01-04", "2027-01-05"] { _ = sign(date, version_of(date)) }
+    _ = strike("noor", "ask", january("04T06:00:00"))
+    expect standing(check_of("04")) == ["signed"] and struck(check_of("04")) == ["noor ask"]
+    expect standing(check_of("05")) == ["changed", "A: worse -27000.00 to no_quote null"]
+    expect struck(check_of("05")) == []
   })
 }
 

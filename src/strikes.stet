@@ -1,9 +1,11 @@
-// The route with which a supervisor strikes out a bad quote.
+// The route with which a supervisor strikes out a bad quote, and the list of a day's strikes.
 import error
 import json { Json }
+import time { Date }
 import server/http { Created, Reply, Request, Response }
 import server/verbs { Verbs }
 import ./access { Supervisor }
+import ./dubai
 import ./lookup
 import ./market { Code, Reason, Receipt, Side }
 import ./state { QuoteKey, State, database, receipt }
@@ -22,7 +24,7 @@ data NewStrike is Json {
 
 pub data StrikeView is Json { side: Text, quote: QuoteView, reason: Text, receipt: Receipt }
 
-fn StrikeView.of(state: State, key: QuoteKey) -> StrikeView {
+pub fn StrikeView.of(state: State, key: QuoteKey) -> StrikeView {
   strike = state.strikes.get(key) else panic("the key is a strike's")
   row = state.quotes.get(key) else panic("a struck quote is stored")
   StrikeView {
@@ -50,4 +52,10 @@ fn save_strike(edit state: State, new: NewStrike, received: Receipt) -> QuoteKey
 
   state.add_strike(key, new.reason, received)
   key
+}
+
+// The day's quotes that are struck, in the order that they were struck.
+pub fn of_day(state: State, date: Date) -> List<QuoteKey> {
+  rows = state.strikes.all_by(it => it.time).from(dubai.start(date)).before(dubai.end(date))
+  rows.to_list().sorted_by(((_, strike)) => strike.number).map(((key, _)) => key)
 }

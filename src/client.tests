@@ -4,6 +4,7 @@ import json { Json }
 import server/scenarios { Reply, TestClient, as_user }
 import ./gold { Terms }
 import ./market { Direction, Quote, Rate, Side, Trade }
+import ./model { Pace, QuotePost, RatePost }
 
 pub const token_settings: [Str] = [
   "FEED_TOKENS=wire:token-of-wire-for-tests,tape:token-of-tape-for-tests",
@@ -110,6 +111,25 @@ pub fn send(quotes: [(Side, Quote)], rates: [Rate]) {
   })
 
   expect post_quotes(sent_quotes).status() == 201 and post_rates(sent_rates).status() == 201
+}
+
+pub fn strike_post(post: QuotePost, pace: Pace) -> Reply {
+  Quote { dealer, product, at, .. } = post.quote(pace)
+  strike(dealer, post.side.name, "{at}", product)
+}
+
+// A quote that's to be struck ends its batch, since a later one might match the strike too.
+pub fn send_posts(quotes: [QuotePost], rates: [RatePost], pace: Pace) {
+  var batch = List<(Side, Quote)>()
+  for post in quotes {
+    batch.push((post.side, post.quote(pace)))
+    if not post.is_struck() { continue }
+    send(batch, [])
+    batch.clear()
+    expect strike_post(post, pace).status() == 201
+  }
+
+  send(batch, rates.map(post => post.rate(pace)))
 }
 
 pub fn record(reference: Str, made: Trade) -> Reply {

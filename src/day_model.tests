@@ -1,7 +1,7 @@
 // A slow and obvious version of a day's check, built on the model of the market. With the pace
 // `edges`, tick 7 is midnight in Dubai.
 import ./market { Direction }
-import ./model { Deal, Few, Ratio, Tick, World }
+import ./model { Deal, Few, QuotePost, Ratio, Tick, World }
 
 pub type Day = first | second
 
@@ -17,7 +17,25 @@ pub data Line { reference: Text, verdict: Text, gain: Int? = none }
 
 pub fn dirhams(gain: Int) -> Text { Ratio { top: gain, bottom: 72 }.shown(2) }
 
-pub data Ledger { world: World, trades: List<Recorded> = [] }
+// `struck` is in the order that they were struck.
+pub data Ledger { world: World, trades: List<Recorded> = [], struck: List<QuotePost> = [] }
+
+// Strikes the last to arrive of the quotes that match. Returns false if that's already struck.
+pub fn Ledger.strike(edit self, named: QuotePost) -> Bool {
+  index = @world.quotes.find_last_where(quote => {
+    (quote.side, quote.dealer, quote.is_bar, quote.at)
+      == (named.side, named.dealer, named.is_bar, named.at)
+  }) else panic("the quote was posted")
+
+  if @world.quotes[index].is_struck() { return false }
+  @world.quotes[index].fate = model.struck_fate
+  @struck.push(@world.quotes[index])
+  true
+}
+
+pub fn Ledger.strikes_of(self, day: Day) -> List<QuotePost> {
+  @struck.filter(quote => (quote.at < 7) == (day == :first))
+}
 
 fn Ledger.trades_of(self, day: Day) -> List<Recorded> {
   @trades

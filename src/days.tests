@@ -559,6 +559,7 @@ type Step =
   | rate(RatePost)
   | trade(TradePost)
   | void(u8)
+  | strike(u8)
   | sign(day: Day, reads_ago: u8)
   | restart(Restart)
 
@@ -568,8 +569,9 @@ data Desk { reads: List<(Text, List<Line>)> = [], signed: List<List<Line>> = [] 
 fn take_step(edit ledger: Ledger, edit desks: [Desk], step: Step) {
   match step {
     :quote(post) => {
-      client.send([(post.side, post.quote(:edges))], [])
+      client.send_posts([post], [], :edges)
       ledger.world.quotes.push(post)
+      if post.is_struck() { ledger.struck.push(post) }
     }
     :rate(post) => {
       client.send([], [post.rate(:edges)])
@@ -586,6 +588,12 @@ fn take_step(edit ledger: Ledger, edit desks: [Desk], step: Step) {
       edit trade = ledger.trades[Int(choice) % ledger.trades.size]
       expect void(trade.reference).status() == if trade.is_void { 409 } else { 201 }
       trade.is_void = true
+    }
+    :strike(choice) => {
+      if ledger.world.quotes.is_empty() { return }
+      named = ledger.world.quotes[Int(choice) % ledger.world.quotes.size]
+      status = if ledger.strike(named) { 201 } else { 409 }
+      expect client.strike_post(named, :edges).status() == status
     }
     :sign(day, reads_ago) => {
       edit desk = desks[Int(day)]
@@ -607,6 +615,14 @@ fn expect_day(ledger: Ledger, edit desk: Desk, day: Day, tolerance: Int) {
   expect references(check, "voided")
     == results.filter(line => line.verdict == "void").map(line => line.reference)
   expect standing(check) == day_model.standing(desk.signed, results)
+
+  strikes = ledger.strikes_of(day)
+  expect struck(check) == strikes.map(post => "{post.dealer.name} {post.side.name}")
+  for index, post in strikes {
+    sent = post.quote(:edges)
+    shown = ["product", "at", "expires"].map(name => check.text_at("strikes.{index}.quote.{name}"))
+    expect shown == [sent.product, "{sent.at}", "{sent.expires}"]
+  }
 
   expect check.int_at("signoffs.size") == desk.signed.size
   for index, signed in desk.signed {
@@ -642,10 +658,8 @@ test "each day's check agrees with the model after every step" (
   set_time_limit(120s)
   with_server(() => {
     var ledger = Ledger { world: World { pace: :edges, quotes, rates } }, desks = [Desk {}, Desk {}]
-    client.send(
-      quotes.map(post => (post.side, post.quote(:edges))),
-      rates.map(post => post.rate(:edges)),
-    )
+    client.send_posts(quotes, rates, :edges)
+    ledger.struck = quotes.filter(post => post.is_struck())
     for post in trades { take_step(edit ledger, edit desks, :trade(post)) }
 
     for done in 0..=steps.size {

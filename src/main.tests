@@ -502,12 +502,11 @@ test "the server agrees with the model, after a restart partway through the post
   deal: Deal,
 ) {
   set_time_limit(120s)
-  quotes = world.quotes.map(post => (post.side, post.quote(world.pace)))
-  rates = world.rates.map(post => post.rate(world.pace))
+  World { pace, quotes, rates } = world
   with_server(() => {
-    client.send(quotes[..quotes.size / 2], rates[..rates.size / 2])
+    client.send_posts(quotes[..quotes.size / 2], rates[..rates.size / 2], pace)
     restart(how)
-    client.send(quotes[quotes.size / 2..], rates[rates.size / 2..])
+    client.send_posts(quotes[quotes.size / 2..], rates[rates.size / 2..], pace)
     for at in 0..=model.last_tick { expect_best(world, at) }
     expect_history(world, from)
     expect_gain(world, direction, deal, from)

@@ -20,7 +20,21 @@ pub type Lot = gram | kilogram | three_grams | half_pure
 
 pub data Deal { price: Few, money: Money, lot: Lot }
 
-pub data QuotePost { side: Side, dealer: Name, is_bar: Bool, deal: Deal, at: Tick, lasts: Tick }
+pub data QuotePost {
+  side: Side,
+  dealer: Name,
+  is_bar: Bool,
+  deal: Deal,
+  at: Tick,
+  lasts: Tick,
+  fate: Few,
+}
+
+// Only one fate in four is to be struck, so that most quotes still compete.
+pub const struck_fate = 2
+
+pub fn QuotePost.is_struck(self) -> Bool { @fate == struck_fate }
+
 pub data RatePost { is_euro: Bool, halves: Few, at: Tick }
 
 // How far apart the ticks are. With `edges`, they're whole seconds and a microsecond on either
@@ -82,7 +96,7 @@ fn World.standing(self, side: Side, at: Int) -> List<QuotePost> {
       if is_rival and is_later and other.at <= at { stands = false }
     }
 
-    if stands { found.push(quote) }
+    if stands and not quote.is_struck() { found.push(quote) }
   }
 
   found
@@ -182,7 +196,15 @@ pub fn World.trade(self, direction: Direction, deal: Deal, at: Int) -> Trade {
 
 pub fn World.saved(self) -> state.State {
   var saved = state.State()
-  for post in @quotes { saved.add_quote(post.side, post.quote(@pace)) }
+  for post in @quotes {
+    quote = post.quote(@pace)
+    if post.is_struck() {
+      samples.add_struck(edit saved, post.side, quote)
+    } else {
+      saved.add_quote(post.side, quote)
+    }
+  }
+
   for post in @rates { saved.add_rate(post.rate(@pace)) }
   saved
 }

@@ -730,6 +730,31 @@ test "while a feed, a clerk and two supervisors act at once, nobody signs what t
   })
 }
 
+test "a sign-off that races a strike has it in its results, unless it was saved first" {
+  set_time_limit(120s)
+  with_server(() => {
+    trade_on_the_fifth()
+    post_zahras_ask("30")
+    ((gain, signed), struck_out) = simulate(
+      only: [],
+      () => tasks.all(
+        () => read_and_sign(client.other_supervisor()),
+        () => strike("zahra", "ask", january("05T06:00:00")),
+      ),
+    )
+
+    status = check_of("05").text_at("status")
+    if signed.status() == 409 {
+      expect gain == "-27200.00" and status == "open"
+    } else if gain == "-200.00" {
+      expect status == "signed"
+    } else {
+      expect status == "changed"
+      expect moment_at(signed, "receipt.at") <= moment_at(struck_out, "receipt.at")
+    }
+  })
+}
+
 fn send_with_key(part: Int, version: Str) -> Reply {
   if part == 0 {
     return void("C", by: clerk().with_header("idempotency-key", "void"))

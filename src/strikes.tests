@@ -1,4 +1,5 @@
 // These tests run the real server.
+import tasks
 import server/scenarios
 import ./client { clerk, gram_at, is_refused, post_quotes, quote, strike, supervisor, today }
 import ./main { Restart, restart, with_server }
@@ -110,5 +111,57 @@ test "a quote that's posted again counts, and a retry of the first strike doesn'
     expect best_ask("08:00:00") == "30.0000"
     expect strike("noor", "ask", today("08:00:00")).status() == 201
     expect best_ask("08:00:00") == "none"
+  })
+}
+
+// ## At once, and when things fail
+
+fn listed() -> List<Text> {
+  check = supervisor().get("/days/2027-03-01")
+  List.filled_by(check.int_at("strikes.size"), index => check.json_at("strikes.{index}"))
+}
+
+test "while two supervisors strike and a feed corrects the quote, no quote is struck twice" {
+  set_time_limit(120s)
+  with_server(() => {
+    post_ask("noor", "30", "08:00:00")
+    (sara, huda, _) = simulate(
+      only: [],
+      () => tasks.all(
+        () => strike("noor", "ask", today("08:00:00")),
+        () => strike("noor", "ask", today("08:00:00"), by: client.other_supervisor()),
+        () => post_ask("noor", "300", "08:00:00"),
+      ),
+    )
+
+    accepted = [sara, huda].filter(reply => reply.status() != 409)
+    expect listed().sorted() == accepted.map(reply => reply.body).sorted()
+
+    prices = accepted.map(reply => reply.json_at("quote.price"))
+    expect prices.size >= 1 and Set.of(prices).size == prices.size
+    expect best_ask("08:00:00") == if prices.has("300.000000") { "none" } else { "300.0000" }
+  })
+}
+
+fn strike_with_key(dealer: Str) -> scenarios.Reply {
+  strike(dealer, "ask", today("08:00:00"), by: supervisor().with_header("idempotency-key", dealer))
+}
+
+test "whatever fails, a strike is kept as it was first answered, and a retry gets 201" {
+  set_time_limit(120s)
+  with_server(() => {
+    dealers: List<Text> = ["souk", "zahra"]
+    post_ask("noor", "300", "08:00:00")
+    for dealer in dealers { post_ask(dealer, "30", "08:00:00") }
+    replies = simulate(() => tasks.map_index(2, index => strike_with_key(dealers[index])))
+
+    var answers = List<Text>()
+    for index, reply in replies {
+      answer = if reply.end is :status(201) { reply } else { strike_with_key(dealers[index]) }
+      expect answer.status() == 201
+      answers.push(answer.body)
+    }
+
+    expect listed().sorted() == answers.sorted() and best_ask("08:00:00") == "300.0000"
   })
 }

@@ -46,7 +46,7 @@ def call(role, path, body=None, or_status=None):
     text = reply.read()
     connection.close()
     assert reply.status in (201 if body else 200, or_status), (path, reply.status, text[:500])
-    if role == "supervisor":
+    if path.startswith("/days"):
         print(f"{time.monotonic() - began:.2f} s  {path}")
     return json.loads(text)
 
@@ -153,6 +153,18 @@ def race(version, ask):
         assert times == sorted(times), times
 
 
+def strike_the_best():
+    """Strikes each minute's best ask, in no order, with the longest reason."""
+    strikes = []
+    for minute in rng.sample(list(asks), len(asks)):
+        prices = sorted((price / grams, n) for n, (_, price, grams) in enumerate(asks[minute]))
+        quote = dict(dealer=f"dealer-{prices[0][1]}", side="ask", at=stamp(minute * 60))
+        strikes.append(call("supervisor", "/strikes", dict(quote, reason="\N{COIN}" * 500)))
+        if best[minute] == prices[0][0]:
+            best[minute] = prices[1][0]
+    return strikes
+
+
 def restart(server):
     server.kill()
     server.wait()
@@ -178,6 +190,11 @@ try:
     day = check("changed", 10)
     changed = [name for at, name, *_ in trades if at // 60 == minute and name not in voided]
     assert [change["reference"] for change in day["changes"]] == changed
+
+    strikes = strike_the_best()
+    server = restart(server)
+    day = check("changed", 10)
+    assert day["strikes"] == strikes
 
     days = call("supervisor", "/days?from=2024-01-01&to=2024-04-02")["days"]
     assert len(days) == 92

@@ -1,8 +1,8 @@
 #!/usr/bin/env python3
 """Runs the built server on a day of quotes, sent in the largest batches and out of order.
 
-It kills the server, and then checks the largest history and page of trades against Python's own
-fractions. Pass a number of days to time a longer history.
+It strikes some, kills the server, and then checks the largest history and page of trades against
+Python's own fractions. Pass a number of days to time a longer history.
 """
 import http.client
 import json
@@ -84,6 +84,7 @@ quotes = {
     for side in ("bid", "ask")
 }
 trades = [(second, rng.choice(["buy", "sell"]), *draw_terms()) for second in range(0, 50_000, 50)]
+struck = {side: set(rng.sample(range(80_000), 1000)) for side in quotes}
 
 
 def in_dirhams(terms, price, second):
@@ -92,7 +93,8 @@ def in_dirhams(terms, price, second):
 
 def best(side, second):
     latest = {quotes[side][at][0]: at for at in range(max(second - 60, 0), second + 1)}
-    standing = [quotes[side][at] for at in latest.values() if second < at + quotes[side][at][1]]
+    counted = [at for at in latest.values() if at not in struck[side]]
+    standing = [quotes[side][at] for at in counted if second < at + quotes[side][at][1]]
     prices = [in_dirhams(terms, price, second) for _, _, terms, price in standing]
     return (max if side == "bid" else min)(prices, default=None)
 
@@ -126,6 +128,10 @@ def load():
     for second, direction, terms, _ in trades:
         trade = dict(terms, reference=f"T-{second}", direction=direction, at=stamp(second))
         call("clerk", "/trades", trade)
+    for side in struck:
+        for at in struck[side]:
+            quote = dict(dealer=f"dealer-{quotes[side][at][0]}", side=side, at=stamp(at))
+            call("supervisor", "/strikes", dict(quote, reason="mistyped"))
 
 
 def check_history():

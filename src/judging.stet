@@ -3,7 +3,7 @@ import ./book { Book, Offer }
 import ./fraction { Fraction, Ratio }
 import ./lookup
 import ./market { Direction, Rate, Side, Trade }
-import ./state { State }
+import ./state { QuoteKey, State }
 
 // The first three say how the firm did. `no_rate` means that the trade's own currency had no rate
 // yet, and `no_quote` that there was no best price.
@@ -57,6 +57,13 @@ pub fn judge(state: State, trade: Trade) -> Judgment {
   claim if result.book.best is some(best) {
     best.quote.at <= trade.at < best.quote.expires
       and if best.rate is some(rate) { rate.at <= trade.at }
+  }
+
+  // Nor is it judged by a quote that's struck.
+  claim if result.book.best is some(best) {
+    any key: QuoteKey {
+      state.stored_quote(key) == best.quote and not state.is_struck(key)
+    }
   }
 
   claim result.verdict == right_verdict(

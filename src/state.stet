@@ -142,11 +142,17 @@ pub spec fn State.lists(self, key: QuoteKey) -> Bool {
     and row.expires <= span.until
 }
 
-// Every row can be found through the lists, and has a lower number than the next row will.
+// Every row can be found through the lists, and has a lower number than the next row will. Every
+// strike is of a stored quote.
 pub spec fn State.is_valid(self) -> Bool {
   (every key: QuoteKey {
     if @quotes.row(key) is not none { @lists(key) and key.4 <= @last_number }
   })
+    and (every key: QuoteKey {
+      if @strikes.row(key) is some(strike) {
+        @quotes.row(key) is not none and strike.number < @strikes.size()
+      }
+    })
     and every key: RateKey {
       if @rates.row(key) is not none {
         @currencies.row(key.0) is not none and key.2 <= @last_number
@@ -189,9 +195,12 @@ pub fn State.add_quote(edit self, side: Side, quote: Quote) {
   claim @quotes.differs_only_at(old @quotes, key_of(side, quote, @last_number))
     and identical(@rates, old @rates)
 
-  // It replaces any of its series that have the same timestamp.
+  // It replaces any of its series that have the same timestamp, and no earlier strike applies to
+  // it.
   claim if (old self).is_valid() {
-    @is_valid() and @is_last_quote(key_of(side, quote, @last_number), quote.at)
+    @is_valid()
+      and @is_last_quote(key_of(side, quote, @last_number), quote.at)
+      and not @is_struck(key_of(side, quote, @last_number))
   }
 
   series: SeriesKey = (side.name, quote.dealer, quote.product)

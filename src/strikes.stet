@@ -42,7 +42,36 @@ fn strike_quote(supervisor: Supervisor, request: Request, new: NewStrike) -> Res
   })
 }
 
+// The key is of the last to arrive of the quotes that match.
+spec fn NewStrike.means(self, state: State, key: QuoteKey) -> Bool {
+  (key.0, key.1, key.2, key.3) == (@side.name, @dealer, @product, @at.moment)
+    and state.is_last_quote(key, key.3)
+}
+
 fn save_strike(edit state: State, new: NewStrike, received: Receipt) -> QuoteKey {
+  // It's refused only for a time in the future, or if no quote is meant or that's already struck.
+  claim succeeds
+    == (new.at.moment <= received.at + 5m
+      and any key: QuoteKey { new.means(old state, key) and not (old state).is_struck(key) })
+
+  // Otherwise it's stored as it was sent, and no other quote is struck.
+  claim if fails { identical(state, old state) }
+  claim if succeeds {
+    new.means(state, result)
+      and state.strikes.differs_only_at(old state.strikes, result)
+      and state.strikes.row(result) is some(strike)
+      and (strike.reason, strike.receipt) == (new.reason, received)
+  }
+
+  // It's numbered after every earlier strike.
+  claim if succeeds and (old state).is_valid() {
+    state.is_valid() and every key: QuoteKey {
+      if (old state).strikes.row(key) is some(earlier) {
+        state.strikes.row(result) is some(strike) and earlier.number < strike.number
+      }
+    }
+  }
+
   at = times.not_in_future("at", new.at, received.at)
   (key, _) = error.found(lookup.latest_quote(state, (new.side.name, new.dealer, new.product), at))
   if key.3 != at { fail error.not_found() }
@@ -56,6 +85,16 @@ fn save_strike(edit state: State, new: NewStrike, received: Receipt) -> QuoteKey
 
 // The day's quotes that are struck, in the order that they were struck.
 pub fn of_day(state: State, date: Date) -> List<QuoteKey> {
+  claim every key: QuoteKey {
+    result.has(key) == (state.is_struck(key) and dubai.start(date) <= key.3 < dubai.end(date))
+  }
+
+  claim every index in 1..result.size {
+    state.strikes.row(result[index - 1]) is some(earlier)
+      and state.strikes.row(result[index]) is some(later)
+      and earlier.number <= later.number
+  }
+
   rows = state.strikes.all_by(it => it.time).from(dubai.start(date)).before(dubai.end(date))
   rows.to_list().sorted_by(((_, strike)) => strike.number).map(((key, _)) => key)
 }

@@ -1,6 +1,6 @@
 # Gold Quote History
 
-An HTTP service for a gold trader's back office. Feeds post dealers' expiring quotes, in any currency, weight and purity. The service converts them to dirhams (AED) per gram of pure gold, gives the best price on each side at any moment or over any interval, and shows how each of the firm's trades compared. A supervisor checks each day's trades and signs the day off. [NOTES.md](NOTES.md) has its rules, and the choices that the spec left open.
+An HTTP service for a gold trader's back office. Feeds post dealers' expiring quotes, in any currency, weight and purity. The service converts them to dirhams (AED) per gram of pure gold, gives the best price on each side at any moment or over any interval, and shows how each of the firm's trades compared. A supervisor checks each day's trades, strikes out any bad quote and signs the day off. [NOTES.md](NOTES.md) has its rules, and the choices that the spec left open.
 
 ## Running it
 
@@ -32,7 +32,12 @@ The last says that the trade was `worse`: the firm paid 313.0909 a gram when the
     curl 127.0.0.1:8080/days/2027-01-05/signoffs -H "Authorization: Bearer $SUPERVISOR" --json '
       {"version": "the version that the check gave", "note": "T-1 was urgent"}'
 
-Data from before there were sign-offs opens with every day `open`. Back it up first, since an older build refuses it afterwards.
+If noor's ask was a mistake, strike it out:
+
+    curl 127.0.0.1:8080/strikes -H "Authorization: Bearer $SUPERVISOR" --json '
+      {"dealer": "noor", "side": "ask", "at": "2027-01-05T10:00:00+04:00", "reason": "stale price"}'
+
+Data from before there were sign-offs opens with every day `open`, and data from before strikes with none. Back it up first, since an older build refuses it afterwards.
 
 ## The API
 
@@ -48,6 +53,7 @@ Data from before there were sign-offs opens with every day `open`. Back it up fi
 | `GET /days/:date?tolerance=` | supervisor | The check of that date in Dubai (UTC+4) |
 | `POST /days/:date/signoffs` | supervisor | Signs off the check's `version`, with an optional `note` of up to 500 characters. It gets 409 if the day hasn't ended, or its results aren't that version's |
 | `GET /days?from=&to=` | supervisor | The `date`, `status`, `counts` and `gain` of each of 1 to 92 days |
+| `POST /strikes` | supervisor | Strikes out the last quote to arrive with that `dealer`, `side`, `product` and `at`, for a `reason` like a void's. It gets 404 if there's none, and 409 if that one is already struck |
 | `GET /healthz` | anyone | 200 while the server is up |
 
 - **Quotes.** A dealer buys at its `bid` and sells at its `ask`. A quote stands from `at` until just before `expires`, or until the dealer's next on that side with the same `product`, which defaults to `gold`. To withdraw one, send another that expires at its own `at`.
@@ -55,6 +61,7 @@ Data from before there were sign-offs opens with every day `open`. Back it up fi
 - **Times** are RFC 3339 with any offset, and replies use UTC. In a URL, write `+` as `%2B`. A period includes `from` but not `to`.
 - **Verdicts.** A purchase is compared with the best ask, and a sale with the best bid, and is `better`, `equal` or `worse`. It's `no_rate` if its own currency had no rate yet, and `no_quote` if there was no best price. `gain` is in dirhams, and is negative for a loss.
 - **Voids.** A void trade keeps its reference, and is listed and judged as before. A report's `void` is null, or has the `reason` and a `receipt`, whose `sender` and `at` say who and when.
+- **Strikes.** A strike has its `side`, the `quote`, the `reason` and a `receipt`, and can't be undone. The quote is left out of every best price, history, verdict and day, past or present, and out of `missing_rates`. The quote that it replaced doesn't come back, but one that's posted afterwards counts, even with the same `at`. A check's `strikes` are those whose quote's `at` is in that day, in the order that they were struck. That list isn't part of the day's results.
 - **A check** has the reports of the day's void trades in `voided`. For the rest, it has the `counts` of each verdict, the `gain`, which is added exactly and rounded once, and the `exceptions`. Those are the `no_rate` and `no_quote` trades, and then any whose price is out either way by more than `tolerance` basis points of the best, with the largest gain or loss first. `tolerance` is 0 to 10,000, and defaults to 10. Otherwise trades go by time and reference.
 - **Sign-offs.** A day's results are which trades it has, which are void, and the verdict and exact gain of the others. `version` stands for them. `signoffs` has each one's `receipt`, `note`, `counts` and `gain`, oldest first. `status` is `open` until the first, and then `signed` or `changed`, as the results are the latest one's or not. `changes` has the `reference` of each trade that differs, with what it `was` (null if it's new) and is `now`: `void` (true or false), `verdict` and `gain`. Signing locks nothing.
 - **`missing_rates`** lists the currencies of quotes that stood, but were left out for want of a rate.
@@ -65,33 +72,36 @@ A best price or a verdict reads one quote for each dealer and product that was i
 
 A check, a sign-off and a list each judge every trade of their days. With 20 dealers, a day of 500 trades took 0.1 s, 92 such days 7 s, and a day of 50,000 up to 12 s. Other posts don't wait for that, unless one that could bear on the day arrives while it's being signed. The day is then judged again while they wait, for a minute at most.
 
+Strikes are kept in memory. 50,000 with the longest reasons took about 140 MB, and a check that listed them all took 1.4 s.
+
 A request is stopped after ten minutes. One that reads for over ten seconds can also get a 503 if the store compacts its files meanwhile, which is likeliest after a feed has caught up. So try it again, or read a long period in parts.
 
 ## What's proved and what's tested
 
 Proved, taking the store's word for what its tables do:
 - **Prices.** Converting a price to dirhams per pure gram, and comparing two prices, is exact. Rounding gives the nearest value, with a half going away from zero.
-- **The best price** at a moment comes from a stored quote on that side that's timestamped no later, and has neither expired nor been replaced. It's at its currency's latest rate up to that moment. No other such quote is better, or wins a tie with it by time, dealer and product. `missing_rates` has just the currencies of those that have no rate.
+- **The best price** at a moment comes from a stored quote on that side that's timestamped no later, and hasn't expired or been replaced or struck. It's at its currency's latest rate up to that moment. No other such quote is better, or wins a tie with it by time, dealer and product. `missing_rates` has just the currencies of those that have no rate.
 - **A trade's verdict** follows from its exact price and that best price at its own moment. A trade has a gain just when it's `better`, `equal` or `worse`. The gain per gram is the exact difference, and the total is the difference between what was paid and what the trade's pure gold was worth at the best price.
 - **A history** agrees with that best price at every microsecond up to the present. An interval's open, high, low and close are its first, highest, lowest and last, `high_at` and `low_at` are when those were first reached, and `missing_rates` has just the currencies that were missing at some time in it. This holds if walks.stet, reading the time indexes, gives each later quote and rate once, in order, which is only tested.
 - **Saving.** Once a request has been read, each of its quotes or rates, or its trade, is put in the store as it was sent. The program itself refuses one only for its times, or for a reference that's taken. A new quote or rate replaces an older one of its series or currency that has the same timestamp.
 - **A void** is stored as it was sent, and the program itself refuses one only if the trade is unknown or already void.
+- **A strike** is stored as it was sent, against the last quote to arrive that matches it, and no other. The program itself refuses one only for a time in the future, or if none matches or that one is already struck. It never applies to a quote that's posted afterwards. A day's list has just the struck quotes whose `at` is in it, in the order that they were struck.
 - **Days.** Each moment is within the bounds of just one day, which is its date in UTC+4. Each trade in a day's results is counted once, unless it's void. Adding gains is exact. A trade that was compared is out just when its price differs from the best by more than the tolerance. Finding the day's trades is only tested.
 - **A sign-off** is saved only once its day has ended, and only with results whose version is the one that was sent. It's then the day's latest. A day that has one is `signed` just when every trade's void, verdict and gain are as the latest holds them. `changes` has every trade of the day that differs, and no other.
-- **Stored rows.** No route alters or removes a quote, a rate, a trade, a void or a sign-off. The proofs above rely on every rate's currency being listed, on every quote's series being listed for the quote's whole life, and on rows being numbered as they arrive. A new store starts that way and every route keeps it so, but nothing checks it of the files at startup.
+- **Stored rows.** No route alters or removes a quote, a rate, a trade, a void, a sign-off or a strike. The proofs above rely on every rate's currency being listed, on every quote's series being listed for the quote's whole life, on every strike's quote being stored, and on rows being numbered as they arrive. A new store starts that way and every route keeps it so, but nothing checks it of the files at startup.
 
 These proofs run from a request's values to the reply's, and don't cover a handler's few lines that pass them on.
 
 Checked on every call:
-- Only a feed saves a quote or a rate, only a clerk a trade or a void, and only a supervisor a sign-off.
+- Only a feed saves a quote or a rate, only a clerk a trade or a void, and only a supervisor a sign-off or a strike.
 - Putting a gain in its lowest terms doesn't change its value.
 
 Only tested:
 - The time indexes and the code that reads them, since the prover can't see into an index on disk. Their rows are compared with a sorted list.
 - Reading requests and writing replies, including a rounded number's digits, and which trades are on a page. The whole server is compared with a slow model, at whole seconds and a microsecond on either side, and test/run.py checks the built server against Python's fractions.
-- Which trades a day has, which count each goes in, which gains are added, and the order of exceptions and changes. Checks are compared with a slow model through posts, voids, sign-offs and restarts, and test/days.py checks a busy day against Python's fractions.
+- Which trades a day has, which count each goes in, which gains are added, and the order of exceptions and changes. Checks are compared with a slow model through posts, voids, strikes, sign-offs and restarts, and test/days.py checks a busy day against Python's fractions.
 - That two versions are the same just when their dates and results are. A version is a SHA-256 hash, and relies on equal gains having the same lowest terms, as `status` and `changes` do.
-- That a sign-off is accepted when it should be, and is refused if a post changes the day just before it's saved.
+- That a sign-off is accepted when it should be, and is refused if a post or a strike changes the day just before it's saved.
 - The grams in each unit, and that a reference's capitals make no difference.
 - Who may read what. Tests try every route to see that it's closed to the wrong roles, that a feed learns nothing of another's posts, and that a clerk isn't told a verdict. A clerk who knows a trade can still work one out from `/best`.
 - That a time is read as the instant that was written, or else refused. The proofs about what came before a trade rely on that.
@@ -107,4 +117,4 @@ Only tested:
 | walks, replay, history | Reading rows in time order, moving a book through them, and open, high, low and close |
 | judging | A trade's verdict and gain |
 | dubai, results, exceptions, signoffs | A day's bounds, its results and totals, the trades that need a look, and what was signed and has changed |
-| main, access, feeds, prices, trades, days, times, views | The server, its callers and its routes |
+| main, access, feeds, prices, trades, days, strikes, times, views | The server, its callers and its routes |

@@ -732,14 +732,23 @@ test "while a feed, a clerk and two supervisors act at once, nobody signs what t
 
 test "a sign-off that races a strike has it in its results, unless it was saved first" {
   set_time_limit(120s)
+
+  // Without a head start, the strike always lands between the reading and the signing.
+  (signer_waits, striker_waits) = each((1s, 0s), (0s, 0s), (0s, 1ms), (0s, 10ms), (0s, 1s))
   with_server(() => {
     trade_on_the_fifth()
     post_zahras_ask("30")
     ((gain, signed), struck_out) = simulate(
       only: [],
       () => tasks.all(
-        () => read_and_sign(client.other_supervisor()),
-        () => strike("zahra", "ask", january("05T06:00:00")),
+        () => {
+          _ = Timer.sleep(signer_waits)
+          read_and_sign(client.other_supervisor())
+        },
+        () => {
+          _ = Timer.sleep(striker_waits)
+          strike("zahra", "ask", january("05T06:00:00"))
+        },
       ),
     )
 

@@ -78,19 +78,23 @@ A request is stopped after ten minutes. One that reads for over ten seconds can 
 
 ## What's proved and what's tested
 
-Proved, taking the store's word for what its tables do:
+The proofs start once a request has been read, and stop before its reply is put together. They take the store's word for what its tables do.
+
+Proved:
 - **Prices.** Converting a price to dirhams per pure gram, and comparing two prices, is exact. Rounding gives the nearest value, with a half going away from zero.
 - **The best price** at a moment comes from a stored quote on that side that's timestamped no later, and hasn't expired or been replaced or struck. It's at its currency's latest rate up to that moment. No other such quote is better, or wins a tie with it by time, dealer and product. `missing_rates` has just the currencies of those that have no rate.
 - **A trade's verdict** follows from its exact price and that best price at its own moment. A trade has a gain just when it's `better`, `equal` or `worse`. The gain per gram is the exact difference, and the total is the difference between what was paid and what the trade's pure gold was worth at the best price.
-- **A history** agrees with that best price at every microsecond up to the present. An interval's open, high, low and close are its first, highest, lowest and last, `high_at` and `low_at` are when those were first reached, and `missing_rates` has just the currencies that were missing at some time in it. This holds if walks.stet, reading the time indexes, gives each later quote and rate once, in order, which is only tested.
-- **Saving.** Once a request has been read, each of its quotes or rates, or its trade, is put in the store as it was sent. The program itself refuses one only for its times, or for a reference that's taken. A new quote or rate replaces an older one of its series or currency that has the same timestamp.
+- **A history** agrees with that best price at every microsecond up to the present. An interval's open, high, low and close are its first, highest, lowest and last, `high_at` and `low_at` are when those were first reached, and `missing_rates` has just the currencies that were missing at some time in it. This relies on the period's quotes and rates being read from disk once each and in order, which is only tested.
+- **Saving.** A quote, a rate or a trade is stored as it was sent. The program itself refuses a well-formed one only for its times, or for a reference that's taken. A quote replaces any that arrived earlier with the same dealer, side, product and timestamp, and a rate any with the same currency and timestamp.
 - **A void** is stored as it was sent, and the program itself refuses one only if the trade is unknown or already void.
 - **A strike** is stored as it was sent, against the last quote to arrive that matches it, and no other. The program itself refuses one only for a time in the future, or if none matches or that one is already struck. It never applies to a quote that's posted afterwards. A day's list has just the struck quotes whose `at` is in it, in the order that they were struck.
-- **Days.** Each moment is within the bounds of just one day, which is its date in UTC+4. Each trade in a day's results is counted once, unless it's void. Adding gains is exact. A trade that was compared is out just when its price differs from the best by more than the tolerance. Finding the day's trades is only tested.
-- **A sign-off** is saved only once its day has ended, and only with results whose version is the one that was sent. It's then the day's latest. A day that has one is `signed` just when every trade's void, verdict and gain are as the latest holds them. `changes` has every trade of the day that differs, and no other.
-- **Stored rows.** No route alters or removes a quote, a rate, a trade, a void, a sign-off or a strike. The proofs above rely on every rate's currency being listed, on every quote's series being listed for the quote's whole life, on every strike's quote being stored, and on rows being numbered as they arrive. A new store starts that way and every route keeps it so, but nothing checks it of the files at startup.
+- **Days.** Each moment is in just one day, which is its date in UTC+4. A day's counts add up to the number of trades in its results that aren't void. Adding gains is exact. A compared trade is beyond the tolerance just when its price differs from the best by more than that many basis points.
+- **A sign-off** is saved only once its day has ended, and holds results that have the version that was sent. It's then the day's latest. A day that has one is `signed` just when its results are the latest sign-off's, and `changes` has just those of its trades that differ.
+- **Stored rows.** No route alters or removes a quote, a rate, a trade, a void, a sign-off or a strike.
 
-These proofs run from a request's values to the reply's, and don't cover a handler's few lines that pass them on.
+The proofs about days and sign-offs take a day's results as given. Gathering them from the stored trades and voids is only tested, and so is refusing a version that's out of date.
+
+The proofs also rely on the stored data being consistent: every currency and every dealer's product is listed for as long as it's in use, every strike has its quote, and rows are numbered as they arrive. It's proved that a new store starts that way and that every route keeps it so, but nothing checks the files at startup.
 
 Checked on every call:
 - Only a feed saves a quote or a rate, only a clerk a trade or a void, and only a supervisor a sign-off or a strike.
@@ -98,10 +102,10 @@ Checked on every call:
 
 Only tested:
 - The time indexes and the code that reads them, since the prover can't see into an index on disk. Their rows are compared with a sorted list.
-- Reading requests and writing replies, including a rounded number's digits, and which trades are on a page. The whole server is compared with a slow model, at whole seconds and a microsecond on either side, and test/run.py checks the built server against Python's fractions.
-- Which trades a day has, which count each goes in, which gains are added, and the order of exceptions and changes. Checks are compared with a slow model through posts, voids, strikes, sign-offs and restarts, and test/days.py checks a busy day against Python's fractions.
+- Reading requests and putting replies together, including which value goes in which field, a rounded number's digits, and which trades are on a page. The whole server is compared with a slow model, at whole seconds and a microsecond on either side, and test/run.py checks the built server against Python's fractions.
+- A day's results: which trades it has, which of them are void, and that each is given its own verdict and gain. Also which count a trade goes in, which gains are added, which trades `exceptions` and `voided` list, the order of those and of `changes`, and the totals that a sign-off keeps. Checks are compared with a slow model through posts, voids, strikes, sign-offs and restarts, and test/days.py checks a busy day against Python's fractions.
 - That two versions are the same just when their dates and results are. A version is a SHA-256 hash, and relies on equal gains having the same lowest terms, as `status` and `changes` do.
-- That a sign-off is accepted when it should be, and is refused if a post or a strike changes the day just before it's saved.
+- That a sign-off is accepted with the day's present version and refused with any other, even if a post or a strike changes the day just before it's saved.
 - The grams in each unit, and that a reference's capitals make no difference.
 - Who may read what. Tests try every route to see that it's closed to the wrong roles, that a feed learns nothing of another's posts, and that a clerk isn't told a verdict. A clerk who knows a trade can still work one out from `/best`.
 - That a time is read as the instant that was written, or else refused. The proofs about what came before a trade rely on that.

@@ -1,12 +1,7 @@
 # Notes
 
 ## Open questions
-The spec and the tickets are silent on these. Each has the answer that the program gives today.
-
-- **Does the quote that a struck one replaced come back?** No, since rule 1 says that a replaced
-  quote never sets the best price. So that dealer has no price for the product until its next quote,
-  and striking a withdrawal changes nothing. To restore the earlier price, a feed posts it again
-  with the struck quote's `at`.
+None.
 
 ## Rules that must always hold
 1. An expired or replaced quote never sets the best price.
@@ -41,7 +36,9 @@ The spec and the tickets are silent on these. Each has the answer that the progr
 - A strike is listed only in the day of its quote's `at`, even if it changes a later day's results.
 - A mistyped trade is voided, and entered again under a new reference. Any clerk may void any trade.
 - Of two quotes or rates with the same timestamp, the one that arrived later replaces the other.
-- A replaced quote doesn't come back when its replacement expires, has no rate or is struck.
+- A replaced quote doesn't come back when its replacement expires, has no rate or is struck, so
+  striking a withdrawal changes nothing. To restore the earlier price, a feed posts it again with
+  the struck quote's `at`.
 - A quote or a rate with exactly a trade's timestamp counts for that trade.
 - Of equal prices, the best is the one quoted first, and then the first by dealer and product.
 - An interval opens with its first best price, which may be from a quote made before it, and closes

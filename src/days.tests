@@ -282,6 +282,70 @@ fn strike_case_6() {
   expect second.json_at("strikes.2") == first.body and struck(check_of("05")) == []
 }
 
+// These are on 30 December 2026.
+fn thirtieth(body: Str) -> Text { body.replace("2027-03-01", "2026-12-30") }
+
+fn post_on_the_thirtieth(dealer: Str, side: Str, terms: Str, at: Str, expires: Str) {
+  expect post_quotes([thirtieth(client.quote(dealer, side, terms, at, expires))]).status() == 201
+}
+
+fn deal_on_the_thirtieth(reference: Str, direction: Str, price: Str, at: Str) {
+  trade = client.trade(reference, direction, grams_for(100, price), at)
+  expect clerk().post("/trades", thirtieth(trade)).status() == 201
+}
+
+fn post_francs(aed_per_unit: Str) {
+  expect client.post_rates([thirtieth(client.rate("CHF", aed_per_unit, "06:00:00"))]).status()
+    == 201
+}
+
+fn check_the_thirtieth(query: Str = "") -> Reply { supervisor().get("/days/2026-12-30{query}") }
+
+fn widest_exceptions() -> List<Text> {
+  references(check_the_thirtieth("?tolerance=10000"), "exceptions")
+}
+
+fn missing_rate_case_1() {
+  post_on_the_thirtieth("noor", "ask", gram_at("305"), "06:00:00", "12:00:00")
+  post_on_the_thirtieth("noor", "bid", gram_at("300"), "06:00:00", "12:00:00")
+  post_on_the_thirtieth("souk", "ask", gram_at("60", "CHF"), "06:00:00", "08:00:00")
+  deal_on_the_thirtieth("J", "buy", "30500", "07:00:00")
+  deal_on_the_thirtieth("K", "buy", "31000", "09:00:00")
+  deal_on_the_thirtieth("L", "sell", "30000", "07:00:00")
+  deal_on_the_thirtieth("M", "buy", "30600", "07:30:00")
+  deal_on_the_thirtieth("N", "buy", "30500", "13:00:00")
+
+  day = check_the_thirtieth()
+  expect counts(day) == [0, 2, 2, 0, 1] and day.text_at("gain") == "-600.00"
+  expect references(day, "exceptions") == ["N", "K", "M", "J"]
+  expect day.json_at("exceptions.3.market.missing_rates") == `["CHF"]`
+  expect widest_exceptions() == ["N", "M", "J"]
+}
+
+fn missing_rate_case_2() {
+  version = version_of("2026-12-30")
+  expect sign("2026-12-30", version).status() == 201
+  post_francs("6")
+  same = check_the_thirtieth()
+  expect same.text_at("status") == "signed" and same.text_at("version") == version
+  expect references(same, "exceptions") == ["N", "K", "M"]
+
+  post_francs("5")
+  changed = check_the_thirtieth()
+  expect changed.text_at("status") == "changed" and changed.text_at("gain") == "-1600.00"
+  expect references(changed, "exceptions") == ["N", "M", "J", "K"]
+}
+
+fn missing_rate_case_3() {
+  post_on_the_thirtieth("zahra", "ask", gram_at("50", "JPY"), "08:30:00", "10:00:00")
+  for reference in ["P", "Q"] { deal_on_the_thirtieth(reference, "buy", "30500", "09:00:00") }
+  expect widest_exceptions() == ["N", "K", "P", "Q"]
+  expect void("Q").status() == 201
+  expect widest_exceptions() == ["N", "K", "P"]
+  expect strike("zahra", "ask", "2026-12-30T08:30:00Z").status() == 201
+  expect widest_exceptions() == ["N"]
+}
+
 test "the tickets' cases" {
   with_server(() => {
     case_1()
@@ -300,6 +364,10 @@ test "the tickets' cases" {
     strike_case_4()
     strike_case_5()
     strike_case_6()
+
+    missing_rate_case_1()
+    missing_rate_case_2()
+    missing_rate_case_3()
   })
 }
 

@@ -1,7 +1,7 @@
 // A slow and obvious version of a day's check, built on the model of the market. With the pace
 // `edges`, tick 7 is midnight in Dubai.
-import ./market { Direction }
-import ./model { Deal, Few, QuotePost, Ratio, Tick, World }
+import ./market { Direction, Side }
+import ./model { Deal, Few, Money, QuotePost, Ratio, Tick, World }
 
 pub type Day = first | second
 
@@ -58,20 +58,23 @@ fn Ledger.line(self, trade: Recorded) -> Line {
 
 pub fn Ledger.results(self, day: Day) -> List<Line> { @trades_of(day).map(trade => @line(trade)) }
 
-fn Ledger.is_out(self, post: TradePost, tolerance: Int) -> Bool {
+// It was compared, but its price is beyond the tolerance or a quote on its side had no rate.
+fn Ledger.is_in_doubt(self, post: TradePost, tolerance: Int) -> Bool {
+  side: Side = if post.direction == :buy { :ask } else { :bid }
   price = @world.per_gram(post.deal, post.at) else return false
-  best = @world.best(if post.direction == :buy { :ask } else { :bid }, post.at) else return false
+  best = @world.best(side, post.at) else return false
+  if Money.all.any(currency => @world.lacks_rate(side, post.at, currency)) { return true }
   gap = price.minus(best)
   gap.top.abs() * best.bottom * 10_000 > tolerance * best.top * gap.bottom
 }
 
 pub fn Ledger.exceptions(self, day: Day, tolerance: Int) -> List<Text> {
   not_compared = @results(day).filter(line => line.verdict.starts_with("no_"))
-  out = @trades_of(day)
-    .filter(trade => not trade.is_void and @is_out(trade.post, tolerance))
+  in_doubt = @trades_of(day)
+    .filter(trade => not trade.is_void and @is_in_doubt(trade.post, tolerance))
     .map(trade => @line(trade))
     .sorted_by(line => -(line.gain else panic("it was compared")).abs())
-  (not_compared + out).map(line => line.reference)
+  (not_compared + in_doubt).map(line => line.reference)
 }
 
 // The numbers that are better, equal, worse, no_rate and no_quote.

@@ -1,6 +1,7 @@
 // Which of a day's trades need a look, and which of those come first.
 import ./fraction { Fraction, Ratio }
 import ./judging { Judgment }
+import ./market
 
 // In basis points of the best price.
 pub type Tolerance = Int where 0 <= it <= 10_000
@@ -12,7 +13,16 @@ pub fn concern(judgment: Judgment, tolerance: Tolerance) -> Concern? {
   claim (result is some(:not_compared)) == (judgment.gain is none)
   claim if judgment.gain is some(gain) and judgment.book.price() is some(best) {
     allowed = Ratio { top: best.top * tolerance, bottom: best.bottom * 10_000 }
-    (result is some(:out(_))) == allowed.is_below(gain.per_gram.exact().abs())
+    (result is some(:out(_)))
+      == (allowed.is_below(gain.per_gram.exact().abs())
+        or any currency: Text { judgment.book.lacks_rate(currency) })
+  }
+
+  // A trade passes without a look only if it was compared with every quote that stood.
+  claim if result is none {
+    every _, quote in judgment.book.quotes {
+      market.exact_price(quote.terms, judgment.book.rates.get(quote.terms.currency)) is not none
+    }
   }
 
   claim if result is some(:out(amount)) {

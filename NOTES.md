@@ -17,6 +17,8 @@ None.
    Otherwise every trade that differs is in `changes`.
 9. Every trade is in exactly one day, where it's either counted once or listed as void.
 10. A struck quote never sets a best price or decides a verdict.
+11. A trade that's judged while a quote on its side is left out for want of a rate is always an
+    exception, unless it's void.
 
 ## Other rules
 - A quote replaces the same dealer's last on that side with the same `product`. So a dealer who
@@ -54,6 +56,8 @@ None.
 - A dealer or a product is up to 64 lower-case letters, digits, dashes, underscores or dots.
 - A reference is up to 64 letters, digits, dashes or underscores, and is stored in capitals.
 - A reason or a note is kept as it was sent, and its length is counted in Unicode characters.
+- A day's exceptions aren't part of its results. So a late rate or a strike can change them while
+  the day stays `signed`.
 - A day that hasn't ended, or hasn't begun, can be checked like any other.
 - One day's version can't sign another day, even if both are empty.
 - Supervisors save nothing but sign-offs and strikes, and feeds read nothing. The server won't start

@@ -62,7 +62,7 @@ Data from before there were sign-offs opens with every day `open`, and data from
 - **Verdicts.** A purchase is compared with the best ask, and a sale with the best bid, and is `better`, `equal` or `worse`. It's `no_rate` if its own currency had no rate yet, and `no_quote` if there was no best price. `gain` is in dirhams, and is negative for a loss.
 - **Voids.** A void trade keeps its reference, and is listed and judged as before. A report's `void` is null, or has the `reason` and a `receipt`, whose `sender` and `at` say who and when.
 - **Strikes.** A strike has its `side`, the `quote`, the `reason` and a `receipt`, and can't be undone. The quote is left out of every best price, history, verdict and day, past or present, and out of `missing_rates`. The quote that it replaced doesn't come back, but one that's posted afterwards counts, even with the same `at`. A check's `strikes` are those whose quote's `at` is in that day, in the order that they were struck. That list isn't part of the day's results.
-- **A check** has the reports of the day's void trades in `voided`. For the rest, it has the `counts` of each verdict, the `gain`, which is added exactly and rounded once, and the `exceptions`. Those are the `no_rate` and `no_quote` trades, and then any whose price is out either way by more than `tolerance` basis points of the best, with the largest gain or loss first. `tolerance` is 0 to 10,000, and defaults to 10. Otherwise trades go by time and reference.
+- **A check** has the reports of the day's void trades in `voided`. For the rest, it has the `counts` of each verdict, the `gain`, which is added exactly and rounded once, and the `exceptions`. Those are the `no_rate` and `no_quote` trades, and then any whose report has `missing_rates`, or whose price is out either way by more than `tolerance` basis points of the best, with the largest gain or loss first. `tolerance` is 0 to 10,000, and defaults to 10. Otherwise trades go by time and reference.
 - **Sign-offs.** A day's results are which trades it has, which are void, and the verdict and exact gain of the others. `version` stands for them. `signoffs` has each one's `receipt`, `note`, `counts` and `gain`, oldest first. `status` is `open` until the first, and then `signed` or `changed`, as the results are the latest one's or not. `changes` has the `reference` of each trade that differs, with what it `was` (null if it's new) and is `now`: `void` (true or false), `verdict` and `gain`. Signing locks nothing.
 - **`missing_rates`** lists the currencies of quotes that stood, but were left out for want of a rate.
 - **Retries.** Send an `Idempotency-Key` header with a POST, and a repeat within a day gets the first reply and saves nothing.
@@ -88,7 +88,7 @@ Proved:
 - **Saving.** A quote, a rate or a trade is stored as it was sent. The program itself refuses a well-formed one only for its times, or for a reference that's taken. A quote replaces any that arrived earlier with the same dealer, side, product and timestamp, and a rate any with the same currency and timestamp.
 - **A void** is stored as it was sent, and the program itself refuses one only if the trade is unknown or already void.
 - **A strike** is stored as it was sent, against the last quote to arrive that matches it, and no other. The program itself refuses one only for a time in the future, or if none matches or that one is already struck. It never applies to a quote that's posted afterwards. A day's list has just the struck quotes whose `at` is in it, in the order that they were struck.
-- **Days.** Each moment is in just one day, which is its date in UTC+4. A day's counts add up to the number of trades in its results that aren't void. Adding gains is exact. A compared trade is beyond the tolerance just when its price differs from the best by more than that many basis points.
+- **Days.** Each moment is in just one day, which is its date in UTC+4. A day's counts add up to the number of trades in its results that aren't void. Adding gains is exact. A compared trade needs a look just when its price differs from the best by more than the tolerance, or a quote on its side was left out for want of a rate.
 - **A sign-off** is saved only once its day has ended, and holds results that have the version that was sent. It's then the day's latest. A day that has one is `signed` just when its results are the latest sign-off's, and `changes` has just those of its trades that differ.
 - **Stored rows.** No route alters or removes a quote, a rate, a trade, a void, a sign-off or a strike.
 

@@ -6,14 +6,15 @@ import ./market
 // In basis points of the best price.
 pub type Tolerance = Int where 0 <= it <= 10_000
 
-// A trade couldn't be compared, or its price was so far out that it gained or lost `amount`.
-pub type Concern = not_compared | out(amount: Fraction)
+// A trade couldn't be compared. Or it gained or lost `amount`, and either its price was too far out
+// or a quote that might have been better had no rate.
+pub type Concern = not_compared | in_doubt(amount: Fraction)
 
 pub fn concern(judgment: Judgment, tolerance: Tolerance) -> Concern? {
   claim (result is some(:not_compared)) == (judgment.gain is none)
   claim if judgment.gain is some(gain) and judgment.book.price() is some(best) {
     allowed = Ratio { top: best.top * tolerance, bottom: best.bottom * 10_000 }
-    (result is some(:out(_)))
+    (result is some(:in_doubt(_)))
       == (allowed.is_below(gain.per_gram.exact().abs())
         or any currency: Text { judgment.book.lacks_rate(currency) })
   }
@@ -25,20 +26,23 @@ pub fn concern(judgment: Judgment, tolerance: Tolerance) -> Concern? {
     }
   }
 
-  claim if result is some(:out(amount)) {
+  claim if result is some(:in_doubt(amount)) {
     judgment.gain is some(gain) and amount.exact() == gain.total.exact().abs()
   }
 
   gain = judgment.gain else return :not_compared
   best = judgment.book.best else panic("a trade that has a gain had a best price")
   allowed = best.per_gram.times(Fraction(tolerance, 10_000))
-  if gain.per_gram.abs().compare(allowed) > 0 { :out(gain.total.abs()) } else { none }
+  is_out = gain.per_gram.abs().compare(allowed) > 0
+  missing = judgment.book.missing_rates()
+  prove if missing.size > 0 { judgment.book.lacks_rate(missing[0]) }
+  if is_out or missing.size > 0 { :in_doubt(gain.total.abs()) } else { none }
 }
 
 pub fn Concern.comes_before(self, other: Concern) -> Bool {
   match (self, other) {
     (_, :not_compared) => false
-    (:not_compared, :out(_)) => true
-    (:out(amount), :out(other_amount)) => amount.compare(other_amount) > 0
+    (:not_compared, :in_doubt(_)) => true
+    (:in_doubt(amount), :in_doubt(other_amount)) => amount.compare(other_amount) > 0
   }
 }

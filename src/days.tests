@@ -346,6 +346,33 @@ fn missing_rate_case_3() {
   expect widest_exceptions() == ["N"]
 }
 
+// These are on 29 December 2026.
+fn post_bar(price: Str, at: Str, expires: Str) {
+  bar = client.quote("noor", "ask", gram_at(price) + `,"product":"bar1"`, at, "23:59:59")
+  dated = bar.replace(client.today("23:59:59"), expires).replace("2027-03-01", "2026-12-29")
+  expect post_quotes([dated]).status() == 201
+}
+
+fn bar_asks(clocks: [Str]) -> List<Text> {
+  clocks.map(clock => {
+    best = clerk().get("/best?at=2026-12-29T{clock}Z")
+    if best.json_at("ask.best") == "null" { "none" } else { best.text_at("ask.best.aed_per_gram") }
+  })
+}
+
+fn withdrawal_case() {
+  post_bar("290", "06:00:00", "2027-12-29T06:00:00Z")
+  post_bar("290", "07:00:00", "2026-12-29T07:00:00Z")
+  expect bar_asks(["06:59:59.999999", "07:00:00"]) == ["290.0000", "none"]
+  post_bar("280", "06:30:00", "2027-12-29T06:30:00Z")
+  expect bar_asks(["06:45:00", "07:00:00"]) == ["280.0000", "none"]
+  post_bar("295", "07:00:00", "2026-12-29T09:00:00Z")
+  expect bar_asks(["08:00:00", "09:00:00"]) == ["295.0000", "none"]
+  restart(:killed)
+  expect bar_asks(["06:00:00", "06:45:00", "08:00:00", "09:00:00"])
+    == ["290.0000", "280.0000", "295.0000", "none"]
+}
+
 test "the tickets' cases" {
   with_server(() => {
     case_1()
@@ -368,6 +395,7 @@ test "the tickets' cases" {
     missing_rate_case_1()
     missing_rate_case_2()
     missing_rate_case_3()
+    withdrawal_case()
   })
 }
 

@@ -536,6 +536,19 @@ fn main_without_idle() -> u8 {
   0
 }
 
+test "a bar that was withdrawn isn't read, though it hasn't expired" {
+  scenarios.run(main_without_idle, settings: client.token_settings, () => {
+    _ = post_quotes([
+      quote("idle", "ask", gram_at("300"), "06:00:00", "23:00:00"),
+      quote("idle", "ask", gram_at("300"), "07:00:00", "07:00:00"),
+    ])
+
+    kill()
+    start(["IDLE=1"])
+    expect best_at("06:59:59").status() == 503 and best_at("07:00:00").status() == 200
+  })
+}
+
 // Rows are never removed, so any that a lookup reads needlessly would slow it for good.
 test "no lookup reads a series that hadn't begun, or whose quotes had all expired" (
   first: QuotePost,

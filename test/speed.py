@@ -1,0 +1,131 @@
+#!/usr/bin/env python3
+"""Checks that rows which barely bear on an answer don't slow it, on the built server.
+
+Each case loads a plain input into one server and a harder one into another. The harder may take
+twice as long. Pass `full` for the sizes that users reported, and then the names of any cases.
+"""
+import http.client
+import json
+import os
+import random
+import subprocess
+import sys
+import time
+from concurrent.futures import ThreadPoolExecutor
+from datetime import datetime, timedelta, timezone
+
+IS_FULL = sys.argv[1:2] == ["full"]
+HOUR, DAY = 3600, 86_400
+START = datetime(2024, 1, 1, tzinfo=timezone(timedelta(hours=4)))
+TOKENS = {role: f"token-of-the-{role}-for-tests" for role in ("feed", "clerk", "supervisor")}
+rng = random.Random(1)
+
+
+def stamp(second):
+    return (START + timedelta(seconds=second)).astimezone(timezone.utc).strftime("%FT%TZ")
+
+
+def date(day):
+    return (START + timedelta(days=day)).strftime("%F")
+
+
+class Server:
+    def __init__(self, data, offset):
+        self.port = int(os.environ["PORT"]) + offset
+        settings = {f"{role.upper()}_TOKENS": f"{role}:{token}" for role, token in TOKENS.items()}
+        settings |= {"DATA": data, "PORT": str(self.port)}
+        with open(f"{data}.log", "a") as log:
+            self.process = subprocess.Popen(
+                [os.environ["PROGRAM"]], env=os.environ | settings, stdout=subprocess.PIPE, stderr=log
+            )
+        assert self.process.stdout.readline().startswith(b"ready"), "the server didn't start"
+
+    def __enter__(self):
+        return self
+
+    def __exit__(self, *_):
+        self.process.kill()
+        self.process.wait()
+
+    def call(self, role, path, body=None):
+        connection = http.client.HTTPConnection("127.0.0.1", self.port, timeout=600)
+        headers = {"authorization": f"Bearer {TOKENS[role]}", "content-type": "application/json"}
+        connection.request("POST" if body else "GET", path, body and json.dumps(body), headers)
+        reply = connection.getresponse()
+        text = reply.read()
+        connection.close()
+        assert reply.status == (201 if body else 200), (path, reply.status, text[:500])
+        return json.loads(text)
+
+    def post(self, name, rows):
+        for first in range(0, len(rows), 1000):
+            self.call("feed", f"/{name}", {name: rows[first : first + 1000]})
+
+    def record(self, trades):
+        with ThreadPoolExecutor(16) as pool:
+            list(pool.map(lambda trade: self.call("clerk", "/trades", trade), trades))
+
+
+def compare(plain, harder, path, body=None):
+    """Returns both replies. The servers take turns, and each one's least time counts."""
+    times, replies = ([], []), [None, None]
+    for _ in range(2 if IS_FULL else 7):
+        for index, server in enumerate([plain, harder]):
+            began = time.monotonic()
+            replies[index] = server.call("supervisor", path, body)
+            times[index].append(time.monotonic() - began)
+    quick, slow = map(min, times)
+    print(f"{quick:.2f} s and {slow:.2f} s  {path}")
+    assert slow <= 2 * quick + 0.02, "the harder input took over twice as long"
+    return replies
+
+
+def compare_days(plain, harder, days):
+    """Lists the days, and checks and signs the last. Both servers have to give the same results."""
+    last = f"/days/{date(days[-1])}"
+    lists = compare(plain, harder, f"/days?from={date(days[0])}&to={date(days[-1] + 1)}")
+    checks = compare(plain, harder, last)
+    assert lists[0] == lists[1] and checks[0]["version"] == checks[1]["version"]
+    assert checks[0]["counts"]["better"] + checks[0]["counts"]["worse"] > 400
+    compare(plain, harder, f"{last}/signoffs", {"version": checks[0]["version"]})
+
+
+def gram_at(price):
+    return dict(price=f"{price:.2f}", currency="AED", weight=1, unit="gram", purity={"karat": 24})
+
+
+def quote(terms, dealer, product, side, at, lasts):
+    times = dict(at=stamp(at), expires=stamp(at + lasts))
+    return dict(terms, dealer=f"dealer-{dealer}", product=product, side=side, **times)
+
+
+def buys(days):
+    return [
+        dict(gram_at(rng.uniform(310, 315)), reference=f"T-{day}-{number}", direction="buy")
+        | dict(at=stamp(day * DAY + rng.randrange(DAY)))
+        for day in days
+        for number in range(500)
+    ]
+
+
+def withdrawn_bars(plain, harder):
+    """200 bars a day are each withdrawn after an hour. They'd expire in two hours, or in a year."""
+    days = range(83, 90) if IS_FULL else range(8, 10)
+    bars = [(at, gram_at(rng.uniform(310, 315))) for at in range(0, days.stop * DAY, 432)]
+    trades = buys(days)
+    for server, lasts in [(plain, 2 * HOUR), (harder, 365 * DAY)]:
+        server.post("quotes", [
+            quote(terms, number % 20, f"bar{number}", "ask", *times)
+            for number, (at, terms) in enumerate(bars)
+            for times in [(at, lasts), (at + HOUR, 0)]
+        ])
+        server.record(trades)
+    compare_days(plain, harder, days)
+
+
+for case in [withdrawn_bars]:
+    name = case.__name__
+    if name in sys.argv[2:] or not sys.argv[2:]:
+        print(name)
+        with Server(f"{name}-plain", 0) as plain, Server(f"{name}-harder", 1) as harder:
+            case(plain, harder)

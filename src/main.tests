@@ -550,22 +550,30 @@ test "a bar that was withdrawn isn't read, though it hasn't expired" {
 }
 
 // Rows are never removed, so any that a lookup reads needlessly would slow it for good.
-test "no lookup reads a series that hadn't begun, or whose quotes had all expired" (
+test "no lookup reads a series that hadn't begun, or that had no quote left to stand" (
   first: QuotePost,
   others: List<QuotePost>,
 ) {
   set_time_limit(120s)
-  pace = model.Pace.microseconds
-  posts =
-    ([first] + others).map(post => Quote { ..post.quote(pace), dealer: "idle", product: "bar" })
+  (pace, side) = (model.Pace.microseconds, first.side)
+  posts = ([first] + others).map(post => QuotePost { ..post, side, dealer: :a, is_bar: true })
+  world = World { pace, quotes: posts, rates: [] }
   scenarios.run(main_without_idle, settings: client.token_settings, () => {
-    client.send(posts.map(post => (first.side, copy post)), [])
+    for post in posts {
+      quote = Quote { ..post.quote(pace), dealer: "idle" }
+      client.send([(side, quote)], [])
+      if post.is_struck() {
+        expect client.strike("idle", side.name, "{quote.at}", "bar").status() == 201
+      }
+    }
+
     kill()
     start(["IDLE=1"])
     for tick in -1..=2 * model.last_tick {
+      is_between = posts.any(post => post.at <= tick) and posts.any(post => tick < post.at)
+      if is_between or not world.standing(side, tick).is_empty() { continue }
       at = pace.moment(tick)
-      if posts.any(post => post.at <= at) and posts.any(post => at < post.expires) { continue }
-      direction = if first.side == :ask { Direction.buy } else { :sell }
+      direction = if side == :ask { Direction.buy } else { :sell }
       _ = client.record("T{tick}", Trade { ..samples.trade(direction, 300, 0), at })
       for path in ["/best?at={at}", "/trades/T{tick}"] {
         expect supervisor().get(path).status() == 200

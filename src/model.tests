@@ -85,7 +85,7 @@ pub fn World.per_gram(self, deal: Deal, at: Int) -> Ratio? {
   }
 }
 
-fn World.standing(self, side: Side, at: Int) -> List<QuotePost> {
+pub fn World.standing(self, side: Side, at: Int) -> List<QuotePost> {
   var found = List<QuotePost>()
   for index, quote in @quotes {
     var stands = quote.side == side and quote.at <= at < quote.at + quote.lasts

@@ -30,7 +30,7 @@ proof fn spans_end_at(moment: Moment, key: EndKey) {
   prove own.covers(key) == (key.2 == moment)
 }
 
-// The series is on this side, had begun by `moment`, and its quotes hadn't all expired.
+// The series is on this side, had begun by `moment`, and its last quote hadn't ended.
 spec fn is_in_use(state: State, series: SeriesKey, side: Side, moment: Moment) -> Bool {
   series.0 == side.name and state.series.row(series) is some(span) and span.has(moment)
 }

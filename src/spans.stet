@@ -4,19 +4,48 @@
 // The time between the first Moment and the last. `forever` is only about 30 years.
 const all_time = (1 << 60) * 1us
 
-// From the timestamp of a series' first quote, until just before the last of their expiries. One
-// that was listed before spans were kept has these defaults, which cover all time.
+// A quote's timestamp and its row's number. It's replaced by any of its series with a later place.
+pub type Place = (Moment, Int)
+
+// From the timestamp of a series' first quote, until just before its last quote ends. That has
+// replaced all of the others, however long they were to last.
+//
+// Older data has these defaults, which cover all time. A span that doesn't know its last quote
+// can only widen.
 pub data Span {
   from: Moment = Moment.epoch() - all_time,
   until: Moment = Moment.epoch() + all_time,
-}
+  last: Place? = none,
+} where if last is some((at, _)) { at <= until } else { true }
 
 pub fn Span.has(self, moment: Moment) -> Bool { @from <= moment < @until }
 
-pub fn Span.covers(self, other: Span) -> Bool { @from <= other.from and other.until <= @until }
+// The quote can't stand outside the span, since it has ended or been replaced by the span's end.
+pub fn Span.covers(self, quote: Place, ends: Moment) -> Bool {
+  @from <= quote.0 and match @last {
+    some(last) => quote < last or (quote == last and ends <= @until)
+    none => ends <= @until
+  }
+}
 
-pub fn Span.joined(self, other: Span) -> Span {
-  Span { from: min(@from, other.from), until: max(@until, other.until) }
+// It begins no later than `earlier`, and has lost track of no quote that that knew of.
+pub fn Span.follows(self, earlier: Span) -> Bool {
+  @from <= earlier.from and match (earlier.last, @last) {
+    (some(was), some(last)) => was <= last
+    (some(_), none) => false
+    (none, some(_)) => true
+    (none, none) => earlier.until <= @until
+  }
+}
+
+pub fn Span.of(quote: Place, ends: Moment) -> Span {
+  Span { from: quote.0, until: ends, last: quote }
+}
+
+pub fn Span.with_quote(self, quote: Place, ends: Moment) -> Span {
+  from = min(@from, quote.0)
+  last = @last else return Span { ..self, from, until: max(@until, ends) }
+  if quote < last { Span { ..self, from } } else { Span { from, until: ends, last: quote } }
 }
 
 // Spans are indexed by their length, and then by their end. One that has a moment in it ends within

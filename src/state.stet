@@ -7,7 +7,7 @@ import ./gold { Terms }
 import ./market { Quote, Rate, Receipt, Side, Trade, Void }
 import ./money { ExchangeRate }
 import ./signoffs { Signoff, SignoffKey }
-import ./spans { Span }
+import ./spans { Place, Span }
 
 // A side's name, a dealer and a product.
 pub type SeriesKey = (Text, Text, Text)
@@ -25,6 +25,12 @@ pub SeriesIndexes is store.Indexes<SeriesKey, Span> {
 // The series, the timestamp and the row's number.
 pub type QuoteKey = (Text, Text, Text, Moment, Int)
 pub data QuoteRow { terms: Terms, expires: Moment, receipt: Receipt }
+
+fn series_of(key: QuoteKey) -> SeriesKey { (key.0, key.1, key.2) }
+
+fn key_at(series: SeriesKey, place: Place) -> QuoteKey {
+  (series.0, series.1, series.2, place.0, place.1)
+}
 
 pub fn QuoteRow.quote(self, key: QuoteKey) -> Quote {
   (_, dealer, product, at, _) = key
@@ -138,8 +144,15 @@ pub spec fn State.is_last_rate(self, key: RateKey, moment: Moment) -> Bool {
 pub spec fn State.lists(self, key: QuoteKey) -> Bool {
   @quotes.row(key) is some(row)
     and @series.row((key.0, key.1, key.2)) is some(span)
-    and span.from <= key.3
-    and row.expires <= span.until
+    and span.covers((key.3, key.4), if @is_struck(key) { key.3 } else { row.expires })
+    and @has_last_quote((key.0, key.1, key.2))
+}
+
+// If the series' span names a last quote, that's stored.
+pub spec fn State.has_last_quote(self, series: SeriesKey) -> Bool {
+  if @series.row(series)?.last is some((at, number)) {
+    @quotes.row((series.0, series.1, series.2, at, number)) is not none
+  }
 }
 
 // Every row can be found through the lists, and has a lower number than the next row will. Every
@@ -148,6 +161,7 @@ pub spec fn State.is_valid(self) -> Bool {
   (every key: QuoteKey {
     if @quotes.row(key) is not none { @lists(key) and key.4 <= @last_number }
   })
+    and (every series: SeriesKey { @has_last_quote(series) })
     and (every key: QuoteKey {
       if @strikes.row(key) is some(strike) {
         @quotes.row(key) is not none and strike.number < @strikes.size()
@@ -162,20 +176,22 @@ pub spec fn State.is_valid(self) -> Bool {
 
 pub proof fn new_state_is_valid() { claim State {}.is_valid() }
 
-// Every row of `before` is still here, and each new quote's series and rate's currency is listed.
+// Every row of `before` is still here, and each new rate's currency is listed.
 pub spec fn State.extends(self, before: State) -> Bool {
   identical(@trades, before.trades)
     and identical(@voids, before.voids)
     and identical(@signoffs, before.signoffs)
     and identical(@strikes, before.strikes)
     and (every key: SeriesKey {
-      if before.series.row(key) is some(was) { @series.row(key) is some(span) and span.covers(was) }
+      if before.series.row(key) is some(was) {
+        @series.row(key) is some(span) and span.follows(was)
+      }
     })
     and (every key: Text {
       before.currencies.row(key) is none or @currencies.row(key) is not none
     })
     and (every key: QuoteKey {
-      @quotes.row(key) == before.quotes.row(key) or (before.quotes.row(key) is none and @lists(key))
+      @quotes.row(key) == before.quotes.row(key) or before.quotes.row(key) is none
     })
     and every key: RateKey {
       @rates.row(key) == before.rates.row(key)
@@ -203,13 +219,12 @@ pub fn State.add_quote(edit self, side: Side, quote: Quote) {
       and not @is_struck(key_of(side, quote, @last_number))
   }
 
-  series: SeriesKey = (side.name, quote.dealer, quote.product)
-  span = Span { from: quote.at, until: quote.expires }
-  @series.put(series, span.joined(@series.get(series) else span))
-
   @last_number += 1
-  key: QuoteKey = (side.name, quote.dealer, quote.product, quote.at, @last_number)
-  @quotes.insert(key, QuoteRow {
+  series: SeriesKey = (side.name, quote.dealer, quote.product)
+  place: Place = (quote.at, @last_number)
+  span = @series.get(series) else Span.of(place, quote.expires)
+  @series.put(series, span.with_quote(place, quote.expires))
+  @quotes.insert(key_at(series, place), QuoteRow {
     terms: quote.terms,
     expires: quote.expires,
     receipt: quote.receipt,
@@ -234,11 +249,18 @@ pub fn State.add_rate(edit self, rate: Rate) {
 
 pub fn State.add_strike(edit self, key: QuoteKey, reason: Str, receipt: Receipt) {
   @strikes.insert(key, Strike { number: @strikes.size(), reason, receipt })
+  if @series.get(series_of(key)) is some(span) and span.last == (key.3, key.4) {
+    @series.put(series_of(key), Span { ..span, until: key.3 })
+  }
 }
 
-fn is_within(inner: Span?, outer: Span?) -> Bool {
-  span = inner else return true
-  outer is some(listed) and listed.covers(span)
+// When the quote stops standing, unless it's replaced first. One that's struck never stands.
+fn State.end_of(self, key: QuoteKey, row: QuoteRow) -> Moment {
+  if @strikes.has(key) { key.3 } else { row.expires }
+}
+
+fn State.is_listed(self, key: QuoteKey, row: QuoteRow) -> Bool {
+  @series.get(series_of(key)) is some(span) and span.covers((key.3, key.4), @end_of(key, row))
 }
 
 pub State is saved_state.Stored {
@@ -252,19 +274,25 @@ pub State is saved_state.Stored {
       and voids.all_old_rows(before.voids, _ => false)
       and signoffs.all_old_rows(before.signoffs, _ => false)
       and strikes.all_old_rows(before.strikes, _ => false)
-      and series.all_changes(before.series, (_, was, span) => is_within(was, span))
+      and series.all_changes(before.series, (_, was, span) => {
+        earlier = was else return true
+        span is some(later) and later.follows(earlier)
+      })
       and currencies.all_old_rows(before.currencies, _ => false)
     kept_only_added = tx.keeps_rule("nothing that was accepted is altered or removed", only_added)
     proved require kept_only_added
 
     // A search for the best price goes through these lists, and would miss any other row.
     listed = quotes.all_changes(before.quotes, (key, _, row) => {
-      span = row.map(added => Span { from: key.3, until: added.expires })
-      is_within(span, series.get((key.0, key.1, key.2)))
-    }) and rates.all_changes(before.rates, (key, _, _) => currencies.has(key.0))
+      after.is_listed(key, row else return true)
+    })
+      and series.all_changes(before.series, (name, _, span) => {
+        key = key_at(name, span?.last else return true)
+        quotes.get(key) is some(row) and after.is_listed(key, row)
+      })
+      and rates.all_changes(before.rates, (key, _, _) => currencies.has(key.0))
 
-    kept_listed = tx.keeps_rule("every series and currency is listed", listed)
-    proved require kept_listed
+    tx.guard_rule("every series and currency is listed", listed)
 
     is_feed = tx.role == access.feed_role
     by_feed = quotes.all_changes(before.quotes, (_, _, _) => is_feed)
@@ -283,6 +311,7 @@ pub State is saved_state.Stored {
 
     if not tx.skips_proof {
       proved require if before.is_valid() { after.is_valid() }
+      proved require if before.is_valid() { listed }
     }
   }
 }

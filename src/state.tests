@@ -87,8 +87,10 @@ test "every series and currency is listed" {
 test "a series is listed for the whole life of each of its quotes" {
   series: SeriesKey = ("ask", "noor", "gold")
   for (early, late) in [(1us, 0us), (0us, 1us)] {
-    narrower = Span { from: start + early, until: start + 60s - late }
-    expect not is_allowed(access.feed_role, state => state.series.put(series, narrower))
+    for last in [none, some((start, 1)), some((start, 3)), some((start, 9))] {
+      narrower = Span { from: start + early, until: start + 60s - late, last }
+      expect not is_allowed(access.feed_role, state => state.series.put(series, narrower))
+    }
 
     expires = start + 60s + late
     row = QuoteRow { terms: samples.pure_gram(300), expires, receipt: samples.receipt() }

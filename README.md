@@ -37,7 +37,7 @@ If noor's ask was a mistake, strike it out:
     curl 127.0.0.1:8080/strikes -H "Authorization: Bearer $SUPERVISOR" --json '
       {"dealer": "noor", "side": "ask", "at": "2027-01-05T10:00:00+04:00", "reason": "stale price"}'
 
-Data from before there were sign-offs opens with every day `open`, and data from before strikes with none. Back it up first, since an older build refuses it afterwards.
+Data from before there were sign-offs opens with every day `open`, and data from before strikes with none. The first start on older data also notes each product's last quote, which takes a few seconds for 100,000 products. Back it up first, since an older build refuses it afterwards.
 
 ## The API
 
@@ -68,7 +68,7 @@ Data from before there were sign-offs opens with every day `open`, and data from
 - **Retries.** Send an `Idempotency-Key` header with a POST, and a repeat within a day gets the first reply and saves nothing.
 - **Errors** look like `{"error": …, "message": …, "field": "quotes[0].price"}`.
 
-A best price or a verdict reads one quote for each dealer and product that was in use at its moment, which is from its first quote until its last expiry. A history reads every quote in its period. With two quotes a second, a day took 0.6 s and 30 days took 26 s, in under 200 MB of memory. It also slows with the square of the number that stand at once: at worst, 500 took 0.05 s and 8,000 took 10 s.
+A best price or a verdict reads one quote for each dealer and product that was in use at its moment, which is from its first quote until its last one expires, is withdrawn or is struck. A history reads every quote in its period. With two quotes a second, a day took 0.6 s and 30 days took 26 s, in under 200 MB of memory. It also slows with the square of the number that stand at once: at worst, 500 took 0.05 s and 8,000 took 10 s.
 
 A check, a sign-off and a list each judge every trade of their days. With 20 dealers, a day of 500 trades took 0.1 s, 92 such days 7 s, and a day of 50,000 up to 12 s. Other posts don't wait for that, unless one that could bear on the day arrives while it's being signed. The day is then judged again while they wait, for a minute at most.
 
@@ -117,7 +117,7 @@ Only tested:
 |-|-|
 | fraction, money, gold | Exact arithmetic, and the conversion to pure grams |
 | market, book | Quotes, rates and trades, and the best offer among some quotes |
-| state, spans, lookup | The stored rows and their rules, when each series was in use, and what stood at a moment |
+| state, spans, upgrade, lookup | The stored rows and their rules, when each series was in use, bringing older data up to date, and what stood at a moment |
 | walks, replay, history | Reading rows in time order, moving a book through them, and open, high, low and close |
 | judging | A trade's verdict and gain |
 | dubai, results, exceptions, signoffs | A day's bounds, its results and totals, the trades that need a look, and what was signed and has changed |

@@ -15,6 +15,7 @@ import ./prices
 import ./state { database }
 import ./strikes
 import ./trades
+import ./upgrade
 
 fn add_routes(edit router: http.Router<Text>) {
   feeds.add_routes(edit router)
@@ -43,6 +44,7 @@ fn main() {
   // Check the settings first, since opening the data may upgrade it, and that can't be undone.
   http_config.validate(host)
   with saved_state.Store = saved_state_disk.open(database, store_options) {
+    upgrade.end_older_spans()
     cores.each(config.core_count(port), _ => {
       http.serve(
         host,

@@ -9,9 +9,11 @@ import ./client {
   clerk, feed, supervisor, today, trade, gram_at, is_refused, post_quotes, post_rates, quote, rate,
   void,
 }
+import server/rules
 import ./market { Direction, Quote, Side, Trade }
 import ./model { Deal, QuotePost, Tick, World }
 import ./samples
+import ./state
 
 with scenarios
 
@@ -513,12 +515,19 @@ test "the server agrees with the model, after a restart partway through the post
   })
 }
 
-// The server, on a disk where any read of the quotes of the dealer "idle" fails, if IDLE is set.
+// The server, on a disk where any read of the quotes of the dealer "idle" fails, if IDLE is set. If
+// OLDER is, that dealer's bars are saved as they were before a span knew its last quote.
 fn serve_without_idle() {
   (tokens, config) = (access.Tokens.from_env(), http.Config { accepts_quoted_numbers: true })
   var opened = saved_state_disk.open(database)
   if settings.has("IDLE") { opened.fail_reads("idle") }
   with saved_state.Store = edit opened {
+    if settings.has("OLDER") {
+      database.change(rules.no_caller(), (saved, _) => {
+        for side in Side.all { state.list_as_older(edit saved, (side.name, "idle", "bar")) }
+      })
+    }
+
     http.serve(
       "127.0.0.1",
       scenarios.port,
@@ -532,6 +541,7 @@ fn serve_without_idle() {
 }
 
 fn main_without_idle() -> u8 {
+  if not settings.has("IDLE") and not settings.has("OLDER") { return main() }
   serve_without_idle() catch _ { return 1 }
   0
 }
@@ -549,22 +559,78 @@ test "a bar that was withdrawn isn't read, though it hasn't expired" {
   })
 }
 
+// A bar is withdrawn at 07:00, in data that an older build wrote.
+fn with_older_bar(scene: fn()) {
+  scenarios.run(main_without_idle, autostart: false, settings: client.token_settings, () => {
+    start(["OLDER=1"])
+    bar = gram_at("300") + `,"product":"bar"`
+    _ = post_quotes([
+      quote("idle", "ask", bar, "06:00:00", "23:00:00"),
+      quote("idle", "ask", bar, "07:00:00", "07:00:00"),
+    ])
+
+    kill()
+    scene()
+  })
+}
+
+fn expect_the_older_bar() {
+  expect best_at("06:59:59").text_at("ask.best.aed_per_gram") == "300.0000"
+  expect best_at("07:00:00").json_at("ask.best") == "null"
+}
+
+fn expect_the_next_start_to_finish() {
+  restart(:killed)
+  expect_the_older_bar()
+  kill()
+  start(["IDLE=1"])
+  expect best_at("07:00:00").status() == 200
+}
+
+test "older data can be read while the disk is too full to update it" {
+  with_older_bar(() => {
+    scenarios.set_disk_fault(:full)
+    start(["OLDER="])
+    expect_the_older_bar()
+    scenarios.set_disk_fault(:ok)
+    expect_the_next_start_to_finish()
+  })
+}
+
+test "whatever fails while older data is updated, the next start finishes that" {
+  set_time_limit(120s)
+  with_older_bar(() => {
+    simulate(() => start(["OLDER="]))
+    expect_the_next_start_to_finish()
+  })
+}
+
 // Rows are never removed, so any that a lookup reads needlessly would slow it for good.
 test "no lookup reads a series that hadn't begun, or that had no quote left to stand" (
   first: QuotePost,
   others: List<QuotePost>,
+  is_older: Bool,
 ) {
   set_time_limit(120s)
   (pace, side) = (model.Pace.microseconds, first.side)
   posts = ([first] + others).map(post => QuotePost { ..post, side, dealer: :a, is_bar: true })
   world = World { pace, quotes: posts, rates: [] }
-  scenarios.run(main_without_idle, settings: client.token_settings, () => {
+  scenarios.run(main_without_idle, autostart: false, settings: client.token_settings, () => {
+    start(if is_older { ["OLDER=1"] } else { [] })
     for post in posts {
       quote = Quote { ..post.quote(pace), dealer: "idle" }
       client.send([(side, quote)], [])
       if post.is_struck() {
         expect client.strike("idle", side.name, "{quote.at}", "bar").status() == 201
       }
+    }
+
+    kill()
+    start(["OLDER="])
+    for tick in 0..=2 * model.last_tick {
+      best = clerk().get("/best?at={pace.moment(tick)}")
+      is_empty = best.json_at(side.name) == `{"best":null,"missing_rates":[]}`
+      expect is_empty == world.standing(side, tick).is_empty()
     }
 
     kill()

@@ -254,6 +254,16 @@ pub fn State.add_strike(edit self, key: QuoteKey, reason: Str, receipt: Receipt)
   }
 }
 
+// Tells the series' span which of its quotes is the last.
+pub fn State.find_last_quote(edit self, series: SeriesKey) {
+  claim @extends(old self) and if (old self).is_valid() { @is_valid() }
+
+  span = @series.get(series) else return
+  if span.last is not none { return }
+  (key, row) = @quotes.all().under(series).reversed().limit(1).to_list().first() else return
+  @series.put(series, Span { ..span, until: @end_of(key, row), last: (key.3, key.4) })
+}
+
 // When the quote stops standing, unless it's replaced first. One that's struck never stands.
 fn State.end_of(self, key: QuoteKey, row: QuoteRow) -> Moment {
   if @strikes.has(key) { key.3 } else { row.expires }

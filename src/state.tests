@@ -22,6 +22,11 @@ fn strike(edit state: State, number: Int) {
 
 fn quote_key(number: Int) -> QuoteKey { ("ask", "noor", "gold", start, number) }
 
+// Lists a series that has no quotes yet. Its span then grows just as an older build's did.
+pub fn list_as_older(edit state: State, series: SeriesKey) {
+  state.series.insert(series, Span { from: Span {}.until, until: Span {}.from })
+}
+
 const day = time.date(start)
 
 // Returns whether the rules let someone in this role make the edit, to a State with each kind of

@@ -123,7 +123,35 @@ def withdrawn_bars(plain, harder):
     compare_days(plain, harder, days)
 
 
-for case in [withdrawn_bars]:
+def ounce_at(price, currency):
+    purity = {"fineness": 999.9}
+    return dict(price=f"{price:.2f}", currency=currency, weight=1, unit="troy_ounce", purity=purity)
+
+
+def rate(currency, aed_per_unit, at):
+    return dict(currency=currency, aed_per_unit=f"{aed_per_unit:.6f}", at=stamp(at))
+
+
+def unused_currencies(plain, harder):
+    """20 dealers quote in USD. The harder input also has a daily rate for 160 other currencies."""
+    days = range(92 if IS_FULL else 3)
+    quotes = [
+        quote(ounce_at(rng.uniform(2640, 2660), "USD"), dealer, "gold", side, at, 2 * HOUR)
+        for at in range(0, days.stop * DAY, HOUR)
+        for dealer in range(20)
+        for side in ("bid", "ask")
+    ]
+    trades = buys(days)
+    for server in (plain, harder):
+        server.post("rates", [rate("USD", 3.6725, 0)])
+        server.post("quotes", quotes)
+        server.record(trades)
+    others = [f"X{chr(65 + number // 26)}{chr(65 + number % 26)}" for number in range(160)]
+    harder.post("rates", [rate(other, 2, day * DAY) for day in days for other in others])
+    compare_days(plain, harder, days)
+
+
+for case in [withdrawn_bars, unused_currencies]:
     name = case.__name__
     if name in sys.argv[2:] or not sys.argv[2:]:
         print(name)

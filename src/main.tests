@@ -11,7 +11,7 @@ import ./client {
 }
 import server/rules
 import ./market { Direction, Quote, Side, Trade }
-import ./model { Deal, QuotePost, Tick, World }
+import ./model { Deal, QuotePost, RatePost, Tick, World }
 import ./samples
 import ./state
 
@@ -515,12 +515,13 @@ test "the server agrees with the model, after a restart partway through the post
   })
 }
 
-// The server, on a disk where any read of the quotes of the dealer "idle" fails, if IDLE is set. If
-// OLDER is, that dealer's bars are saved as they were before a span knew its last quote.
+// The server, on a disk where any read fails for the dealer or the currency that IDLE names. If
+// OLDER is set, the bars of the dealer "idle" are saved as they were before a span knew its last
+// quote.
 fn serve_without_idle() {
   (tokens, config) = (access.Tokens.from_env(), http.Config { accepts_quoted_numbers: true })
   var opened = saved_state_disk.open(database)
-  if settings.has("IDLE") { opened.fail_reads("idle") }
+  if settings.text("IDLE") is some(name) { opened.fail_reads(name) }
   with saved_state.Store = edit opened {
     if settings.has("OLDER") {
       database.change(rules.no_caller(), (saved, _) => {
@@ -554,7 +555,7 @@ test "a bar that was withdrawn isn't read, though it hasn't expired" {
     ])
 
     kill()
-    start(["IDLE=1"])
+    start(["IDLE=idle"])
     expect best_at("06:59:59").status() == 503 and best_at("07:00:00").status() == 200
   })
 }
@@ -583,7 +584,7 @@ fn expect_the_next_start_to_finish() {
   restart(:killed)
   expect_the_older_bar()
   kill()
-  start(["IDLE=1"])
+  start(["IDLE=idle"])
   expect best_at("07:00:00").status() == 200
 }
 
@@ -634,7 +635,7 @@ test "no lookup reads a series that hadn't begun, or that had no quote left to s
     }
 
     kill()
-    start(["IDLE=1"])
+    start(["IDLE=idle"])
     for tick in -1..=2 * model.last_tick {
       is_between = posts.any(post => post.at <= tick) and posts.any(post => tick < post.at)
       if is_between or not world.standing(side, tick).is_empty() { continue }
@@ -648,6 +649,35 @@ test "no lookup reads a series that hadn't begun, or that had no quote left to s
 
     // This has to read them, so it shows that they can't be read.
     expect clerk().get("/history?from={pace.moment(-1)}&to={today("08:00:00")}").status() == 503
+  })
+}
+
+test "no lookup reads a rate, unless its trade or a quote that stands is in that currency" (
+  world: World,
+  direction: Direction,
+  deal: Deal,
+) {
+  set_time_limit(120s)
+  scenarios.run(main_without_idle, settings: client.token_settings, () => {
+    client.send_posts(
+      world.quotes,
+      world.rates + [RatePost { is_euro: true, halves: 1, at: 0 }],
+      world.pace,
+    )
+    kill()
+    start(["IDLE=EUR"])
+    for tick in 0..=model.last_tick {
+      in_euros = Side.all.filter(side => {
+        world.standing(side, tick).any(post => post.deal.money == :eur)
+      })
+
+      best = supervisor().get("/best?at={world.pace.moment(tick)}")
+      expect best.status() == if in_euros.is_empty() { 200 } else { 503 }
+
+      expect client.record("T{tick}", world.trade(direction, deal, tick)).status() == 201
+      needs_rate = deal.money == :eur or in_euros.has(direction.side)
+      expect supervisor().get("/trades/T{tick}").status() == if needs_rate { 503 } else { 200 }
+    }
   })
 }
 

@@ -82,11 +82,15 @@ pub spec fn Book.is_like(self, other: Book) -> Bool {
     and every currency: Text { @lacks_rate(currency) == other.lacks_rate(currency) }
 }
 
-// It makes no difference in which order the quotes and rates came.
+// It makes no difference in which order the quotes and rates came, or what other rates it has.
 pub proof fn contents_decide(one: Book, other: Book) {
   require one.side == other.side
   require every series: Series { one.quotes.get(series) == other.quotes.get(series) }
-  require every currency: Text { one.rates.get(currency) == other.rates.get(currency) }
+  require every _, quote in one.quotes {
+    currency = quote.terms.currency
+    currency == dirham or one.rates.get(currency) == other.rates.get(currency)
+  }
+
   claim one.is_like(other)
 }
 

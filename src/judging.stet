@@ -51,6 +51,7 @@ pub fn judge(state: State, trade: Trade) -> Judgment {
   claim result.book.side == if trade.direction == :buy { Side.ask } else { Side.bid }
   claim lookup.has_only_latest(result.book, state) and lookup.has_all_latest(result.book, state)
   claim result.rate == result.book.rates.get(trade.terms.currency)
+    and lookup.knows_rate(result.book, state, trade.terms.currency)
 
   // Nothing from after the trade is used, and no quote that had expired.
   claim if result.rate is some(rate) { rate.at <= trade.at }
@@ -101,7 +102,8 @@ pub fn judge(state: State, trade: Trade) -> Judgment {
       and (gain.total.top() < 0) == (result.verdict == :worse)
   }
 
-  book = lookup.book_at(state, trade.direction.side, trade.at)
+  var book = lookup.book_at(state, trade.direction.side, trade.at)
+  lookup.add_latest_rates(edit book, state, [trade.terms.currency])
   rate = book.rates.get(trade.terms.currency)
   per_gram = market.convert(trade.terms, rate)
     else return Judgment { book, rate, per_gram: none, verdict: :no_rate }

@@ -3,6 +3,7 @@
 import server/store { Prefix, SavedKey }
 import ./book { Book }
 import ./market { Quote, Rate, Side }
+import ./money { dirham }
 import ./spans { Length }
 import ./state { EndKey, QuoteKey, RateKey, SeriesKey, State }
 
@@ -183,13 +184,28 @@ pub spec fn has_last_rate(book: Book, state: State, key: RateKey) -> Bool {
   if state.is_last_rate(key, book.now) { book.rates.get(key.0) == state.stored_rate(key) }
 }
 
-// The book misses nothing that's listed, and `State.rules` has every series and currency listed.
+pub spec fn knows_rate(book: Book, state: State, currency: Text) -> Bool {
+  every key: RateKey {
+    if key.0 == currency and state.currencies.row(key.0) is not none {
+      has_last_rate(book, state, key)
+    }
+  }
+}
+
+pub spec fn knows_every_rate(book: Book, state: State) -> Bool {
+  every key: RateKey {
+    if state.currencies.row(key.0) is not none { has_last_rate(book, state, key) }
+  }
+}
+
+// The book misses no quote that's listed, nor any listed rate that one of them needs. `State.rules`
+// has every series and currency listed.
 pub spec fn has_all_latest(book: Book, state: State) -> Bool {
   (every key: QuoteKey {
     if state.lists(key) { has_standing_quote(book, state, key) }
   })
-    and every key: RateKey {
-      if state.currencies.row(key.0) is not none { has_last_rate(book, state, key) }
+    and every _, quote in book.quotes {
+      quote.terms.currency == dirham or knows_rate(book, state, quote.terms.currency)
     }
 }
 
@@ -201,27 +217,17 @@ pub spec fn stood(book: Book, state: State, side: Side, from: Moment, to: Moment
     and has_all_latest(book, state)
 }
 
+// It has only the rates that its quotes need, since a feed may post any number of others.
 pub fn book_at(state: State, side: Side, moment: Moment) -> Book {
   claim result.side == side and result.now == moment
   claim has_only_latest(result, state)
   claim has_all_latest(result, state)
 
   var book = Book(side, moment)
-  currencies = state.currencies.all().keys()
-  for done, currency in currencies {
-    invariant book.side == side and book.now == moment and has_only_latest(book, state)
-    invariant every key: RateKey {
-      if currencies[..done].has(key.0) { has_last_rate(book, state, key) }
-    }
-
-    if latest_rate(state, currency, moment) is some(rate) { book.add_rate(rate) }
-  }
-
-  spec rates = book.rates
   listed = series_in_use(state, side, moment)
   for done, series in listed {
     invariant book.side == side and book.now == moment and has_only_latest(book, state)
-    invariant identical(book.rates, rates)
+    invariant book.rates.is_empty()
     invariant every key: QuoteKey {
       if listed[..done].has((key.0, key.1, key.2)) { has_standing_quote(book, state, key) }
     }
@@ -230,5 +236,34 @@ pub fn book_at(state: State, side: Side, moment: Moment) -> Book {
     if not state.strikes.has(key) { book.add_quote(quote) }
   }
 
+  add_latest_rates(edit book, state, book.missing_rates())
   book
+}
+
+// Gives the book the rates that these currencies had at its moment.
+pub fn add_latest_rates(edit book: Book, state: State, currencies: [Text]) {
+  proved require has_only_latest(book, state)
+  claim book.side == old book.side and book.now == old book.now
+  claim identical(book.quotes, old book.quotes) and has_only_latest(book, state)
+  claim every key: RateKey {
+    if has_last_rate(old book, state, key)
+        or (currencies.has(key.0) and state.currencies.row(key.0) is not none) {
+      has_last_rate(book, state, key)
+    }
+  }
+
+  spec first = book
+  for done, currency in currencies {
+    invariant book.side == first.side and book.now == first.now
+    invariant identical(book.quotes, first.quotes) and has_only_latest(book, state)
+    invariant every key: RateKey {
+      if has_last_rate(first, state, key)
+          or (currencies[..done].has(key.0) and state.currencies.row(key.0) is not none) {
+        has_last_rate(book, state, key)
+      }
+    }
+
+    if book.rates.has(currency) or not state.currencies.has(currency) { continue }
+    if latest_rate(state, currency, book.now) is some(rate) { book.add_rate(rate) }
+  }
 }

@@ -13,6 +13,7 @@ pub spec fn Replay.is_faithful(self) -> Bool { @quotes.is_faithful and @rates.is
 pub spec fn Replay.is_in_step(self, state: State) -> Bool {
   lookup.has_only_latest(@book, state)
     and lookup.has_all_latest(@book, state)
+    and lookup.knows_every_rate(@book, state)
     and @quotes.side == @book.side
     and @quotes.is_after(state, @book.now)
     and @rates.is_after(state, @book.now)
@@ -22,11 +23,10 @@ pub fn Replay.new(state: State, side: Side, from: Moment) -> Replay {
   claim result.book.side == side and result.book.now == from
   claim if result.is_faithful() { result.is_in_step(state) }
 
-  Replay {
-    book: lookup.book_at(state, side, from),
-    quotes: QuoteWalk.after(state, side, from),
-    rates: RateWalk.after(state, from),
-  }
+  // A later quote may be in any currency.
+  var book = lookup.book_at(state, side, from)
+  lookup.add_latest_rates(edit book, state, state.currencies.all().keys())
+  Replay { book, quotes: QuoteWalk.after(state, side, from), rates: RateWalk.after(state, from) }
 }
 
 // Goes to the next moment at which anything may happen, or to `limit` if that's sooner. All that

@@ -373,6 +373,21 @@ fn withdrawal_case() {
     == ["290.0000", "280.0000", "295.0000", "none"]
 }
 
+const whole_thirtieth = "from=2026-12-29T20:00:00Z&to=2026-12-30T20:00:00Z"
+
+fn mistyped_name_case() {
+  for (path, field) in [
+    ("/best?time=2026-12-30T07:00:00Z", "time"),
+    ("/history?{whole_thirtieth}&steps=1800", "steps"),
+    ("/trades?{whole_thirtieth}&verdit=worse", "verdit"),
+    ("/days/2026-12-30?tolerence=0", "tolerence"),
+    ("/days?from=2026-12-30&to=2026-12-31&tolerance=5", "tolerance"),
+  ] {
+    expect is_refused(supervisor().get(path), field)
+    expect client.feed().get(path).status() == 403
+  }
+}
+
 test "the tickets' cases" {
   with_server(() => {
     case_1()
@@ -396,6 +411,7 @@ test "the tickets' cases" {
     missing_rate_case_2()
     missing_rate_case_3()
     withdrawal_case()
+    mistyped_name_case()
   })
 }
 

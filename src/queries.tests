@@ -1,0 +1,63 @@
+// These tests run the real server.
+import server/scenarios { anonymous }
+import ./client { clerk, feed, is_refused, supervisor }
+import ./main { with_server }
+
+with scenarios
+
+const period = "from=2027-03-01T08:00:00Z&to=2027-03-01T09:00:00Z"
+
+// Each route that takes a query, and a good one that has all of its names.
+table Route | path: Str          | query: Str {
+  best      | "/best"            | "at=2027-03-01T08:00:00Z"
+  history   | "/history"         | "{period}&step=600"
+  trades    | "/trades"          | "{period}&verdict=worse&limit=5&cursor="
+  day       | "/days/2027-03-01" | "tolerance=5"
+  days      | "/days"            | "from=2027-03-01&to=2027-03-02"
+}
+
+fn Route.names(self) -> List<Text> { @query.split('&').map(pair => copy pair.cut('=').0) }
+
+test "a route takes its own names, and refuses any other" (route: Route, drawn: Text) {
+  with_server(() => {
+    expect supervisor().get("{route.path}?{route.query}").status() == 200
+    for name in Route.all.flat_map(other => other.names())
+        + [drawn, "date", "at[]", "x".repeat(2000)] {
+      if route.names().has(name) or name.is_empty() { continue }
+      sent = name.percent_encode()
+      for query in ["{sent}=1&{route.query}", "{route.query}&{sent}=", "{route.query}&{sent}"] {
+        expect is_refused(supervisor().get("{route.path}?{query}"), name)
+      }
+    }
+  })
+}
+
+test "a mistyped name is the field, even if the name that was meant is required" {
+  route = each(Route.all)
+  with_server(() => {
+    for name in route.names() {
+      for typo in [name.upper_ascii(), "{name}s", copy name[1..]] {
+        query = "&{route.query}".replace("&{name}=", "&{typo}=")
+        expect is_refused(supervisor().get("{route.path}?{query[1..]}"), typo)
+      }
+    }
+  })
+}
+
+test "a name may be escaped, and an empty pair is no name, but a value needs one" {
+  with_server(() => {
+    expect clerk().get("/best?&%61t=2027-03-01T08:00:00Z&&").text_at("at")
+      == "2027-03-01T08:00:00.000Z"
+    expect clerk().get("/best?").status() == 200
+    for bad in ["=5", "%ff=1", "%zz=1"] { expect clerk().get("/best?{bad}").status() == 400 }
+  })
+}
+
+test "a stranger or the wrong role is refused before a query is read" {
+  route = each(Route.all)
+  with_server(() => {
+    path = "{route.path}?{route.query}&typo=1"
+    expect anonymous().get(path).status() == 401 and feed().get(path).status() == 403
+    if route is not :best | :history { expect clerk().get(path).status() == 403 }
+  })
+}

@@ -2,12 +2,13 @@
 import format { Flat }
 import json { Json }
 import time { Date }
-import server/http { Request, Response }
+import server/http { Later, Request, Response }
 import server/verbs { Verbs }
 import ./access { Supervisor }
 import ./exceptions { Concern, Tolerance }
 import ./judging { Verdict }
 import ./market { Receipt }
+import ./queries
 import ./results { Outcome, Results, Totals }
 import ./signoffs { Change, Draft, Signoff, Status }
 import ./state { State, database, receipt }
@@ -104,7 +105,8 @@ fn Check.of(state: State, date: Date, tolerance: Tolerance) -> Check {
 
 data Wanted is http.Query { tolerance: Tolerance = 10 }
 
-fn show(_: Supervisor, request: Request, date: Str, wanted: Wanted) -> Check {
+fn show(_: Supervisor, request: Request, date: Str, query: Later<Wanted>) -> Check {
+  wanted = queries.read(request, query)
   day = read_date(date)
   database.read(request, state => Check.of(state, day, wanted.tolerance))
 }
@@ -135,7 +137,8 @@ fn Summary.of(state: State, date: Date) -> Summary {
   Summary { date, status, totals: Flat(results.totals()) }
 }
 
-fn list(_: Supervisor, request: Request, period: Period) -> Summaries {
+fn list(_: Supervisor, request: Request, query: Later<Period>) -> Summaries {
+  period = queries.read(request, query)
   count = time.days_between(period.from, period.to)
   if not 1 <= count <= max_days { fail times.invalid("to", "must be 1 to 92 days after from") }
 

@@ -1,10 +1,11 @@
 // The routes that clerks and supervisors read prices from.
 import json { Json }
-import server/http { Request }
+import server/http { Later, Request }
 import server/verbs { Verbs }
 import ./access { Reader }
 import ./history { Intervals }
 import ./lookup
+import ./queries
 import ./state { database }
 import ./times { SentTime }
 import ./views { BookView, CandleView }
@@ -19,7 +20,8 @@ pub fn add_routes(edit router: http.Router<Text>) {
 data When is http.Query { at: SentTime? = none }
 data BestPrices is Json { at: Moment, bid: BookView, ask: BookView }
 
-fn best(_: Reader, request: Request, when: When) -> BestPrices {
+fn best(_: Reader, request: Request, query: Later<When>) -> BestPrices {
+  when = queries.read(request, query)
   now = Clock.now()
   at = if when.at is some(sent) { times.not_in_future("at", sent, now) } else { now }
   database.read(request, state => BestPrices {
@@ -37,7 +39,8 @@ data Period is http.Query { from: SentTime, to: SentTime, step: Seconds? = none 
 data IntervalView { from: Moment, to: Moment, bid: CandleView, ask: CandleView }
 data History is Json { intervals: List<IntervalView> }
 
-fn show_history(_: Reader, request: Request, period: Period) -> History {
+fn show_history(_: Reader, request: Request, query: Later<Period>) -> History {
+  period = queries.read(request, query)
   (from, to) = times.period(period.from, period.to)
   step = if period.step is some(seconds) { Duration.from_seconds(seconds) } else { to - from }
   intervals = Intervals { from, to, step }

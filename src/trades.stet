@@ -2,12 +2,13 @@
 import error
 import format { Flat }
 import json { Json }
-import server/http { Created, Reply, Request, Response }
+import server/http { Created, Later, Reply, Request, Response }
 import server/verbs { Verbs }
 import ./access { Clerk, Supervisor }
 import ./gold { Terms }
 import ./judging { Judgment, Verdict }
 import ./market { Direction, Rate, Reason, Receipt, Trade, Void }
+import ./queries
 import ./state { State, database, receipt }
 import ./times { SentTime }
 import ./views { BookView }
@@ -153,7 +154,8 @@ data Wanted is http.Query {
 data Reports { trades: List<Report>, next: Text? }
 Reports is Json { writes_null = true }
 
-fn list(_: Supervisor, request: Request, wanted: Wanted) -> Reports {
+fn list(_: Supervisor, request: Request, query: Later<Wanted>) -> Reports {
+  wanted = queries.read(request, query)
   (from, to) = times.period(wanted.from, wanted.to)
   database.read(request, state => {
     rows = state.trades.all_by(it => it.time).from(from).before(to)

@@ -375,6 +375,22 @@ fn withdrawal_case() {
 
 const whole_thirtieth = "from=2026-12-29T20:00:00Z&to=2026-12-30T20:00:00Z"
 
+fn page_after(cursor: Str) -> Reply {
+  supervisor().get("/trades?{whole_thirtieth}&limit=2&cursor={cursor}")
+}
+
+fn damaged_cursor_case() {
+  first = supervisor().get("/trades?{whole_thirtieth}&limit=2")
+  next = first.text_at("next")
+  expect references(first, "trades") == ["J", "L"]
+  expect references(page_after(next), "trades") == ["M", "K"]
+  for bad in [next[..next.size - 1], next[..next.size - 4], "zz"] {
+    expect is_refused(page_after(bad), "cursor")
+  }
+
+  expect page_after("").body == first.body
+}
+
 fn mistyped_name_case() {
   for (path, field) in [
     ("/best?time=2026-12-30T07:00:00Z", "time"),
@@ -411,6 +427,7 @@ test "the tickets' cases" {
     missing_rate_case_2()
     missing_rate_case_3()
     withdrawal_case()
+    damaged_cursor_case()
     mistyped_name_case()
   })
 }

@@ -66,7 +66,7 @@ Data from before there were sign-offs opens with every day `open`, and data from
 - **Sign-offs.** A day's results are which trades it has, which are void, and the verdict and exact gain of the others. `version` stands for them. `signoffs` has each one's `receipt`, `note`, `counts` and `gain`, oldest first. `status` is `open` until the first, and then `signed` or `changed`, as the results are the latest one's or not. `changes` has the `reference` of each trade that differs, with what it `was` (null if it's new) and is `now`: `void` (true or false), `verdict` and `gain`. Signing locks nothing.
 - **`missing_rates`** lists the currencies of quotes that stood, but were left out for want of a rate.
 - **Retries.** Send an `Idempotency-Key` header with a POST, and a repeat within a day gets the first reply and saves nothing.
-- **Queries.** A route that takes one refuses a name that it doesn't have, with 400 and that name as the `field`.
+- **Queries.** A route that takes one refuses a name that it doesn't have, with 400 and that name as the `field`. A `cursor` that's cut short or altered gets 400 too, and an empty one means the first page. Damage is found by a short checksum, so a cursor that happens to match it, or was made to, isn't noticed. Nor is the `next` of another period or `verdict`: the list just goes on from that page's last trade.
 - **Errors** look like `{"error": …, "message": …, "field": "quotes[0].price"}`.
 
 A best price or a verdict reads one quote for each dealer and product that was in use at its moment, which is from its first quote until its last one expires, is withdrawn or is struck. It reads a rate only for the currencies of the trade and of the quotes that stood. A history reads every quote in its period. With two quotes a second, a day took 0.6 s and 30 days took 26 s, in under 200 MB of memory. It also slows with the square of the number that stand at once: at worst, 500 took 0.05 s and 8,000 took 10 s.

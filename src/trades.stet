@@ -154,10 +154,21 @@ data Wanted is http.Query {
 data Reports { trades: List<Report>, next: Text? }
 Reports is Json { writes_null = true }
 
+// The store begins again at the first row if it can't read a cursor. A page's `next` never does
+// that among all of the trades, since it comes after one of them, and none is removed.
+fn is_cursor(state: State, cursor: Str) -> Bool {
+  cursor.is_empty() or first_after(state, cursor) != first_after(state, "")
+}
+
+fn first_after(state: State, cursor: Str) -> List<Text> {
+  state.trades.all_by(it => it.time).page<Text>(cursor, 1, (reference, _) => reference).items
+}
+
 fn list(_: Supervisor, request: Request, query: Later<Wanted>) -> Reports {
   wanted = queries.read(request, query)
   (from, to) = times.period(wanted.from, wanted.to)
   database.read(request, state => {
+    if not is_cursor(state, wanted.cursor) { fail times.invalid("cursor", "isn't a page's next") }
     rows = state.trades.all_by(it => it.time).from(from).before(to)
     page = rows.page(wanted.cursor, wanted.limit, (reference, trade) => {
       judgment = judging.judge(state, trade)

@@ -13,6 +13,7 @@ import sys
 import time
 from concurrent.futures import ThreadPoolExecutor
 from datetime import datetime, timedelta, timezone
+from fractions import Fraction
 
 IS_FULL = sys.argv[1:2] == ["full"]
 HOUR, DAY = 3600, 86_400
@@ -151,7 +152,54 @@ def unused_currencies(plain, harder):
     compare_days(plain, harder, days)
 
 
-for case in [withdrawn_bars, unused_currencies]:
+def moving_rate(plain, harder):
+    """200 quotes stand on each side, and EUR moves each second. In the harder input, one is in EUR."""
+    seconds = 30 * DAY if IS_FULL else DAY // 2
+    euro_rates = [rng.randrange(4_000_000, 4_010_001) for _ in range(seconds)]
+    in_dollars = {
+        (side, hour): [("USD", middle + rng.randrange(10)) for _ in range(200)]
+        for side, middle in [("bid", 2641), ("ask", 2650)]
+        for hour in range(seconds // HOUR)
+    }
+    mixed = {key: [("EUR", 2430)] + prices[1:] for key, prices in in_dollars.items()}
+    for server, books in [(plain, in_dollars), (harder, mixed)]:
+        post_rates(server, euro_rates)
+        post_books(server, books)
+    histories = compare(plain, harder, f"/history?from={stamp(0)}&to={stamp(seconds)}&step={HOUR}")
+    for history, books in zip(histories, [in_dollars, mixed]):
+        check_history(history, books, euro_rates)
+
+
+def post_rates(server, euro_rates):
+    server.post("rates", [rate("USD", 3.6725, 0)])
+    server.post("rates", [rate("EUR", millionths / 1e6, at) for at, millionths in enumerate(euro_rates)])
+
+
+def post_books(server, books):
+    """`books` has the currency and the price of each product, for each side and hour."""
+    server.post("quotes", [
+        quote(ounce_at(price, currency), number % 20, f"p{number}", side, hour * HOUR, 2 * HOUR)
+        for (side, hour), prices in books.items()
+        for number, (currency, price) in enumerate(prices)
+    ])
+
+
+def check_history(history, books, euro_rates):
+    for (side, hour), prices in books.items():
+        best = max if side == "bid" else min
+        dollars = [price * 3_672_500 for currency, price in prices if currency == "USD"]
+        euros = [price for currency, price in prices if currency == "EUR"]
+        rates = euro_rates[hour * HOUR : (hour + 1) * HOUR]
+        expected = {}
+        for name, at_rate in dict(open=rates[0], high=max(rates), low=min(rates), close=rates[-1]).items():
+            millionths = best(dollars + [price * at_rate for price in euros])
+            units = (millionths / (Fraction("31.1034768") * Fraction("0.9999")) + 50) // 100
+            expected[name] = f"{units // 10_000}.{units % 10_000:04}"
+        found = history["intervals"][hour][side]["prices"]
+        assert {name: found[name] for name in expected} == expected, (side, hour, found)
+
+
+for case in [withdrawn_bars, unused_currencies, moving_rate]:
     name = case.__name__
     if name in sys.argv[2:] or not sys.argv[2:]:
         print(name)

@@ -170,6 +170,33 @@ def moving_rate(plain, harder):
         check_history(history, books, euro_rates)
 
 
+def any_moving_rate(plain, harder):
+    """However the quotes are shared among EUR, USD and GBP, which has no rate, EUR's moves are cheap."""
+    mixes = [
+        (in_euros, counts)
+        for in_euros in (2300, 2430, 2600)
+        for counts in [(1, 199, 0), (100, 100, 0), (200, 0, 0), (1, 0, 199)]
+    ]
+    hours = 4  # for each mix
+    euro_rates = [rng.randrange(4_000_000, 4_010_001) for _ in range(len(mixes) * hours * HOUR)]
+    mixed = {}
+    for number, (in_euros, counts) in enumerate(mixes):
+        usual = zip(counts, [("EUR", in_euros), ("USD", 2650), ("GBP", 2000)])
+        prices = [price for count, price in usual for _ in range(count)]
+        for hour in range(number * hours, (number + 1) * hours):
+            for side in ("bid", "ask"):
+                drawn = [(currency, price + rng.randrange(10)) for currency, price in prices]
+                mixed[side, hour] = rng.sample(drawn, len(drawn))
+    in_dollars = {key: [("USD", price) for _, price in prices] for key, prices in mixed.items()}
+    for server, books in [(plain, in_dollars), (harder, mixed)]:
+        post_rates(server, euro_rates)
+        post_books(server, books)
+    for first in range(0, len(euro_rates), hours * HOUR):
+        compare(plain, harder, f"/history?from={stamp(first)}&to={stamp(first + hours * HOUR)}")
+    whole = f"/history?from={stamp(0)}&to={stamp(len(euro_rates))}&step={HOUR}"
+    check_history(harder.call("clerk", whole), mixed, euro_rates)
+
+
 def post_rates(server, euro_rates):
     server.post("rates", [rate("USD", 3.6725, 0)])
     server.post("rates", [rate("EUR", millionths / 1e6, at) for at, millionths in enumerate(euro_rates)])
@@ -199,7 +226,7 @@ def check_history(history, books, euro_rates):
         assert {name: found[name] for name in expected} == expected, (side, hour, found)
 
 
-for case in [withdrawn_bars, unused_currencies, moving_rate]:
+for case in [withdrawn_bars, unused_currencies, moving_rate, any_moving_rate]:
     name = case.__name__
     if name in sys.argv[2:] or not sys.argv[2:]:
         print(name)

@@ -117,7 +117,7 @@ Only tested:
 | In src/ | |
 |-|-|
 | fraction, money, gold | Exact arithmetic, and the conversion to pure grams |
-| market, book | Quotes, rates and trades, and the best offer among some quotes |
+| market, leaders, book | Quotes, rates and trades, the best quote in each currency, and the best offer among them |
 | state, spans, upgrade, lookup | The stored rows and their rules, when each series was in use, bringing older data up to date, and what stood at a moment |
 | walks, replay, history | Reading rows in time order, moving a book through them, and open, high, low and close |
 | judging | A trade's verdict and gain |

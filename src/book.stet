@@ -1,9 +1,10 @@
 // The quotes that stand on one side at one moment, and the best of them. A Book only moves forward
 // in time, and is told of quotes and rates in the order of their timestamps.
 //
-// A history passes every quote through a Book, so it keeps its best offer up to date, and only
-// looks at all of its quotes when that offer goes or a rate changes.
+// A history passes every quote through a Book, so it keeps its best offer up to date. That's one
+// of the currencies' leaders, so it only looks at a currency's other quotes when its leader goes.
 import ./fraction { Fraction, Ratio }
+import ./leaders { Leaders }
 import ./market { Quote, Rate, Series, Side }
 import ./money { dirham }
 
@@ -22,8 +23,10 @@ pub type Book {
   // No quote expires before this. It's early if the quote that set it has been replaced.
   pub readonly next_expiry: Moment? = none,
 
-  // The currency of each quote that can't be compared, for want of a rate.
-  unpriced: Map<Series, Text> = Map(),
+  leading: Leaders = Map(),
+
+  // The currencies whose quotes can't be compared, for want of a rate.
+  unpriced: Set<Text> = Set(),
 }
   claim every series, quote in @quotes {
     series == quote.series() and quote.at <= @now < quote.expires
@@ -32,8 +35,10 @@ pub type Book {
   claim if @next_expiry is some(next) { @now < next }
   claim every _, rate in @rates { rate.at <= @now }
   claim is_best(@best, @side, @quotes, @rates)
-  claim every series: Series {
-    @unpriced.get(series) == missing_rate(@quotes.get(series), @rates)
+  claim are_right(@leading, @side, @quotes)
+  claim every currency: Text {
+    @unpriced.has(currency)
+      == (@leading.has(currency) and currency != dirham and not @rates.has(currency))
   }
 
 // The offer is one of the quotes at its currency's rate, and no quote that has a price beats it
@@ -102,10 +107,15 @@ pub fn Book.withdraw(edit self, series: Series) {
     @quotes.get(other) == if other == series { none } else { (old @quotes).get(other) }
   }
 
-  _ = @quotes.swap_remove(series)
-  _ = @unpriced.swap_remove(series)
+  gone = @quotes.swap_remove(series) else return
+  currency = gone.terms.currency
+  if @leading.get(currency)?.quote == gone {
+    leaders.choose(edit @leading, @side, @quotes, currency)
+    if not @leading.has(currency) { _ = @unpriced.swap_remove(currency) }
+  }
+
   if @best is some(best) and best.quote.series() == series {
-    @best = find_best(@side, @quotes, @rates)
+    @best = find_best(@side, @leading, @rates)
   }
 }
 
@@ -129,7 +139,8 @@ pub fn Book.add_quote(edit self, quote: Quote) {
   if quote.expires <= @now { return }
   @quotes[series] = quote
   @next_expiry = min(@next_expiry else quote.expires, quote.expires)
-  if not consider(edit @best, @side, quote, @rates) { @unpriced[series] = quote.terms.currency }
+  if not leaders.challenge(edit @leading, @side, quote) { return }
+  if not consider(edit @best, @side, quote, @rates) { _ = @unpriced.add(quote.terms.currency) }
 }
 
 pub fn Book.add_rate(edit self, rate: Rate) {
@@ -141,9 +152,12 @@ pub fn Book.add_rate(edit self, rate: Rate) {
   }
 
   @rates[rate.currency] = rate
-  @unpriced.retain((_, currency) => currency != rate.currency)
-  if @quotes.any((_, quote) => quote.terms.currency == rate.currency) {
-    @best = find_best(@side, @quotes, @rates)
+  _ = @unpriced.swap_remove(rate.currency)
+  leader = @leading.get(rate.currency) else return
+  if @best is some(best) and best.quote.terms.currency == rate.currency {
+    @best = find_best(@side, @leading, @rates)
+  } else {
+    _ = consider(edit @best, @side, leader.quote, @rates)
   }
 }
 
@@ -162,40 +176,62 @@ pub fn Book.advance(edit self, to: Moment) {
   @now = to
   if to < (@next_expiry else return) { return }
   @quotes.retain((_, quote) => quote.expires > to)
-  @unpriced.retain((series, _) => @quotes.has(series))
+  for currency in @leading.keys() {
+    if @leading.get(currency) is some(leader) and leader.quote.expires <= to {
+      leaders.choose(edit @leading, @side, @quotes, currency)
+    }
+  }
+
+  @unpriced.retain(currency => @leading.has(currency))
   @next_expiry = @quotes.map((_, quote) => quote.expires).min()
-  if @best is some(best) and best.quote.expires <= to { @best = find_best(@side, @quotes, @rates) }
+  if @best is some(best) and best.quote.expires <= to { @best = find_best(@side, @leading, @rates) }
 }
 
 // The currencies of the quotes that stand, but can't be compared for want of a rate.
 pub fn Book.missing_rates(self) -> List<Text> {
   claim every currency: Text { result.has(currency) == @lacks_rate(currency) }
 
-  var currencies = List<Text>()
-  for _, currency in @unpriced {
-    invariant every found in currencies { @lacks_rate(found) }
-
-    currencies.push_unique(currency)
-  }
-
-  currencies.sorted()
+  @unpriced.keys().sorted()
 }
 
-fn find_best(side: Side, quotes: Map<Series, Quote>, rates: Map<Text, Rate>) -> Offer? {
-  proved require every series, quote in quotes { series == quote.series() }
-  claim is_best(result, side, quotes, rates)
+spec fn are_right(leading: Leaders, side: Side, quotes: Map<Series, Quote>) -> Bool {
+  every currency: Text { leaders.is_right_for(leading, side, quotes, currency) }
+}
+
+// An offer that holds off a currency's leader holds off all of its quotes.
+proof fn holds_off_follower(
+  best: Offer?,
+  side: Side,
+  leader: Quote,
+  quote: Quote,
+  rates: Map<Text, Rate>,
+) {
+  require leader.terms.currency == quote.terms.currency and leaders.leads(side, leader, quote, 1)
+  require holds_off(best, side, leader, rates)
+  claim holds_off(best, side, quote, rates)
+
+  rate = market.exact_rate(quote.terms, rates.get(quote.terms.currency)) else return
+  leaders.leads_at_any_rate(side, leader, quote, rate)
+}
+
+fn find_best(side: Side, leading: Leaders, rates: Map<Text, Rate>) -> Offer? {
+  claim if result is some(offer) {
+    offer.is_priced_by(rates) and any _, leader in leading { leader.quote == offer.quote }
+  }
+
+  claim every _, leader in leading { holds_off(result, side, leader.quote, rates) }
 
   var best: Offer? = none
-  for _, quote in quotes {
+  for _, leader in leading {
     invariant if best is some(offer) {
-      quotes.get(offer.quote.series()) == offer.quote and offer.is_priced_by(rates)
+      offer.is_priced_by(rates) and any _, seen in leading { seen.quote == offer.quote }
     }
 
-    invariant every series, seen in quotes {
-      _rest.has(series) or holds_off(best, side, seen, rates)
+    invariant every currency, seen in leading {
+      _rest.has(currency) or holds_off(best, side, seen.quote, rates)
     }
 
-    _ = consider(edit best, side, quote, rates)
+    _ = consider(edit best, side, leader.quote, rates)
   }
 
   best

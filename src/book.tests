@@ -51,6 +51,26 @@ test "a foreign quote waits for a rate, and then follows it" {
   expect book.leader() == "a 300.0"
 }
 
+test "a currency's next best quote takes over, whether or not it has a rate yet" {
+  quotes = [
+    quote("a", 300, 0, 99),
+    quote("b", 70, 0, 20, "USD"),
+    quote("c", 72, 0, 99, "USD"),
+    quote("d", 74, 0, 30, "USD"),
+  ]
+
+  var book = book_of(:ask, quotes)
+  book.advance(second(20))
+  expect book.leader() == "a 300.0" and book.missing_rates() == ["USD"]
+  book.add_rate(rate("USD", 5, 20))
+  book.withdraw(("c", "gold"))
+  expect book.leader() == "a 300.0"
+  book.add_rate(rate("USD", 4, 20))
+  expect book.leader() == "d 296.0"
+  book.advance(second(30))
+  expect book.leader() == "a 300.0"
+}
+
 test "prices that are shown alike are still told apart" {
   near = Quote {
     ..quote("b", 900.000001, 0, 99),

@@ -267,3 +267,14 @@ pub fn add_latest_rates(edit book: Book, state: State, currencies: [Text]) {
     if latest_rate(state, currency, book.now) is some(rate) { book.add_rate(rate) }
   }
 }
+
+// Counts every row that could bear on a price before `end`, without reading them. Rows are only
+// ever added, so those prices stay the same for as long as this does.
+pub fn rows_before(state: State, end: Moment) -> Int {
+  quotes = Side.all.sum(side => {
+    state.quotes.all_by(it => it.time).under(side.name).before((side.name, end)).count()
+  })
+
+  rates = state.rates.all_by(it => it.time).before(end).count()
+  quotes + rates + state.strikes.all_by(it => it.time).before(end).count()
+}

@@ -180,6 +180,18 @@ test "a clerk reads a period's prices whole, or in steps" {
   })
 }
 
+test "a history that races a late batch has it on both sides, or on neither" {
+  with_server(() => {
+    both = ["bid", "ask"].map(side => quote("noor", side, gram_at("300"), "08:00:00", "08:30:00"))
+    (history, _) = simulate(
+      only: [],
+      () => tasks.all(() => clerk().get("/history?{morning()}"), () => post_quotes(both)),
+    )
+
+    expect history.json_at("intervals.0.bid") == history.json_at("intervals.0.ask")
+  })
+}
+
 test "any period can be read, unless it's backwards or has too many steps" {
   with_server(() => {
     all_time = "from=0000-01-01T00:00:00Z&to=9999-12-31T23:59:59Z"

@@ -46,9 +46,17 @@ fn show_history(_: Reader, request: Request, query: Later<Period>) -> History {
   intervals = Intervals { from, to, step }
   if intervals.count() > max_intervals { fail times.invalid("step", "gives over 10,000 intervals") }
 
+  // Each side has its own read, since the store may cut a long one short to compact its files. If a
+  // late post comes between them, the bids are read again, so that both sides have it.
   now = Clock.now()
+  end = min(to, now + 1us)
+  (rows, earlier_bids) = database.read(request, state => {
+    (lookup.rows_before(state, end), history.candles(state, :bid, intervals, now))
+  })
+
   database.read(request, state => {
-    bids = history.candles(state, :bid, intervals, now)
+    is_current = rows == lookup.rows_before(state, end)
+    bids = if is_current { earlier_bids } else { history.candles(state, :bid, intervals, now) }
     asks = history.candles(state, :ask, intervals, now)
     History {
       intervals: List.filled_by(intervals.count(), index => IntervalView {

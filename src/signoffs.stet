@@ -3,7 +3,8 @@
 import error
 import time { Date }
 import ./dubai
-import ./market { Receipt, Side }
+import ./lookup
+import ./market { Receipt }
 import ./results { Outcome, Results, Totals }
 import ./state { State }
 
@@ -31,14 +32,8 @@ pub fn Draft.of(state: State, date: Date) -> Draft {
 // added, so the results stay the same for as long as this does.
 fn rows_that_matter(state: State, date: Date) -> Int {
   end = dubai.end(date)
-  quotes = Side.all.sum(side => {
-    state.quotes.all_by(it => it.time).under(side.name).before((side.name, end)).count()
-  })
-
-  rates = state.rates.all_by(it => it.time).before(end).count()
-  strikes = state.strikes.all_by(it => it.time).before(end).count()
   trades = state.trades.all_by(it => it.time).from(dubai.start(date)).before(end).count()
-  quotes + rates + strikes + trades + state.voids.size()
+  lookup.rows_before(state, end) + trades + state.voids.size()
 }
 
 // The draft may be from an earlier state.

@@ -97,6 +97,17 @@ pub proof fn contents_decide(one: Book, other: Book) {
   }
 
   claim one.is_like(other)
+
+  prove every series, quote in one.quotes {
+    currency = quote.terms.currency
+    other.quotes.get(series) == quote
+      and missing_rate(quote, one.rates) == missing_rate(quote, other.rates)
+      and market.exact_price(quote.terms, one.rates.get(currency))
+        == market.exact_price(quote.terms, other.rates.get(currency))
+  }
+
+  prove every series, quote in other.quotes { one.quotes.get(series) == quote }
+  prove one.price() == other.price()
 }
 
 pub fn Book.new(side: Side, now: Moment) -> Book { Book { side, now } }
@@ -116,6 +127,7 @@ pub fn Book.withdraw(edit self, series: Series) {
 
   if @best is some(best) and best.quote.series() == series {
     @best = find_best(@side, @leading, @rates)
+    proof leaders_decide(@best, @side, @leading, @quotes, @rates)
   }
 }
 
@@ -139,7 +151,12 @@ pub fn Book.add_quote(edit self, quote: Quote) {
   if quote.expires <= @now { return }
   @quotes[series] = quote
   @next_expiry = min(@next_expiry else quote.expires, quote.expires)
-  if not leaders.challenge(edit @leading, @side, quote) { return }
+  if not leaders.challenge(edit @leading, @side, quote) {
+    spec leader = @leading.get(quote.terms.currency)?.quote else quote
+    proof holds_off_follower(@best, @side, leader, quote, @rates)
+    return
+  }
+
   if not consider(edit @best, @side, quote, @rates) { _ = @unpriced.add(quote.terms.currency) }
 }
 
@@ -151,14 +168,24 @@ pub fn Book.add_rate(edit self, rate: Rate) {
       == if currency == rate.currency { some(rate) } else { (old @rates).get(currency) }
   }
 
+  spec (earlier_best, earlier_rates) = (@best, @rates)
   @rates[rate.currency] = rate
   _ = @unpriced.swap_remove(rate.currency)
   leader = @leading.get(rate.currency) else return
   if @best is some(best) and best.quote.terms.currency == rate.currency {
     @best = find_best(@side, @leading, @rates)
   } else {
+    prove every currency, other in @leading {
+      currency == rate.currency or holds_off(@best, @side, other.quote, @rates)
+    } by {
+      prove leaders.is_right_for(@leading, @side, @quotes, currency)
+      prove holds_off(earlier_best, @side, other.quote, earlier_rates)
+    }
+
     _ = consider(edit @best, @side, leader.quote, @rates)
   }
+
+  proof leaders_decide(@best, @side, @leading, @quotes, @rates)
 }
 
 pub fn Book.advance(edit self, to: Moment) {
@@ -176,15 +203,13 @@ pub fn Book.advance(edit self, to: Moment) {
   @now = to
   if to < (@next_expiry else return) { return }
   @quotes.retain((_, quote) => quote.expires > to)
-  for currency in @leading.keys() {
-    if @leading.get(currency) is some(leader) and leader.quote.expires <= to {
-      leaders.choose(edit @leading, @side, @quotes, currency)
-    }
-  }
-
+  leaders.replace_expired(edit @leading, @side, @quotes, to)
   @unpriced.retain(currency => @leading.has(currency))
   @next_expiry = @quotes.map((_, quote) => quote.expires).min()
-  if @best is some(best) and best.quote.expires <= to { @best = find_best(@side, @leading, @rates) }
+  if @best is some(best) and best.quote.expires <= to {
+    @best = find_best(@side, @leading, @rates)
+    proof leaders_decide(@best, @side, @leading, @quotes, @rates)
+  }
 }
 
 // The currencies of the quotes that stand, but can't be compared for want of a rate.
@@ -212,6 +237,24 @@ proof fn holds_off_follower(
 
   rate = market.exact_rate(quote.terms, rates.get(quote.terms.currency)) else return
   leaders.leads_at_any_rate(side, leader, quote, rate)
+}
+
+// The best of the leaders is the best of all the quotes.
+proof fn leaders_decide(
+  best: Offer?,
+  side: Side,
+  leading: Leaders,
+  quotes: Map<Series, Quote>,
+  rates: Map<Text, Rate>,
+) {
+  require are_right(leading, side, quotes)
+  require every _, leader in leading { holds_off(best, side, leader.quote, rates) }
+  claim every _, quote in quotes { holds_off(best, side, quote, rates) } by {
+    prove leaders.is_right_for(leading, side, quotes, quote.terms.currency)
+    if leading.get(quote.terms.currency) is some(leader) {
+      holds_off_follower(best, side, leader.quote, quote, rates)
+    }
+  }
 }
 
 fn find_best(side: Side, leading: Leaders, rates: Map<Text, Rate>) -> Offer? {

@@ -1,6 +1,7 @@
 // The best quote in each currency. A currency's quotes rank the same at any rate, so no other quote
 // can be the best of a book, however the rates move.
 import ./fraction { Fraction, Ratio }
+import ./gold { Terms }
 import ./market { Quote, Series, Side }
 import ./money { ExchangeRate }
 
@@ -19,6 +20,33 @@ pub spec fn leads(side: Side, quote: Quote, other: Quote, rate: ExchangeRate) ->
 
 pub proof fn leads_at_any_rate(side: Side, quote: Quote, other: Quote, rate: ExchangeRate) {
   claim leads(side, quote, other, rate) == leads(side, quote, other, 1)
+
+  rate_keeps_order(quote.terms, other.terms, rate)
+  rate_keeps_order(other.terms, quote.terms, rate)
+}
+
+proof fn rate_keeps_order(one: Terms, other: Terms, rate: ExchangeRate) {
+  claim one.exact_per_gram(rate).is_below(other.exact_per_gram(rate))
+    == one.exact_per_gram(1).is_below(other.exact_per_gram(1))
+
+  (low, high) = (one.exact_per_gram(rate), other.exact_per_gram(rate))
+  scaling_keeps_order(one.exact_per_gram(1), other.exact_per_gram(1), low, high, rate.units)
+}
+
+proof fn scaling_keeps_order(
+  one: Ratio,
+  other: Ratio,
+  scaled: Ratio,
+  other_scaled: Ratio,
+  units: Int,
+) {
+  require units > 0 and scaled.bottom == one.bottom and other_scaled.bottom == other.bottom
+  require scaled.top * 1_000_000_000_000 == one.top * units
+  require other_scaled.top * 1_000_000_000_000 == other.top * units
+  claim scaled.is_below(other_scaled) == one.is_below(other)
+
+  prove (scaled.top * other.bottom - other_scaled.top * one.bottom) * 1_000_000_000_000
+    == (one.top * other.bottom - other.top * one.bottom) * units
 }
 
 spec fn Leader.is_among(self, quotes: Map<Series, Quote>, currency: Text) -> Bool {
@@ -88,5 +116,33 @@ pub fn choose(edit leaders: Leaders, side: Side, quotes: Map<Series, Quote>, cur
     }
 
     if quote.terms.currency == currency { _ = challenge(edit leaders, side, quote) }
+  }
+}
+
+// `quotes` has just lost those that expire by `now`.
+pub fn replace_expired(edit leaders: Leaders, side: Side, quotes: Map<Series, Quote>, now: Moment) {
+  proved require every series, quote in quotes { series == quote.series() }
+  proved require every currency: Text {
+    (leaders.get(currency) is some(leader) and leader.quote.expires <= now)
+      or is_right_for(leaders, side, quotes, currency)
+  }
+
+  claim every currency: Text { is_right_for(leaders, side, quotes, currency) }
+  claim every currency, _ in leaders { (old leaders).has(currency) }
+
+  spec first = leaders
+  currencies = leaders.keys()
+  for done, currency in currencies {
+    invariant every other, _ in leaders { first.has(other) }
+    invariant every other: Text {
+      is_right_for(leaders, side, quotes, other)
+        or (currencies[done..].has(other)
+          and leaders.get(other) is some(leader)
+          and leader.quote.expires <= now)
+    }
+
+    if leaders.get(currency) is some(leader) and leader.quote.expires <= now {
+      choose(edit leaders, side, quotes, currency)
+    }
   }
 }

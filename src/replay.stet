@@ -96,6 +96,12 @@ proof fn nothing_changes(earlier: Book, later: Book, state: State) {
 
   prove every series, quote in earlier.quotes { later.quotes.get(series) == quote }
 
+  prove every key: RateKey {
+    state.is_last_rate(key, earlier.now) == state.is_last_rate(key, later.now)
+  }
+
+  prove every series, quote in later.quotes { earlier.quotes.get(series) == quote }
+
   book.contents_decide(later, earlier)
 }
 

@@ -45,6 +45,7 @@ pub fn sign(
   received: Receipt,
 ) -> Signoff {
   claim if fails { identical(state, old state) }
+  claim state.adds_only_signoffs(old state)
   claim if succeeds {
     received.at >= dubai.end(draft.date)
       and version == result.results.version(draft.date)

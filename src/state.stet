@@ -155,11 +155,13 @@ pub spec fn State.has_last_quote(self, series: SeriesKey) -> Bool {
   }
 }
 
-// Every row can be found through the lists, and has a lower number than the next row will. Every
-// strike is of a stored quote.
+// Every row can be found through the lists, and has a lower number than the next row will. No quote
+// expires before its timestamp, and every strike is of a stored quote.
 pub spec fn State.is_valid(self) -> Bool {
   (every key: QuoteKey {
-    if @quotes.row(key) is not none { @lists(key) and key.4 <= @last_number }
+    if @quotes.row(key) is some(row) {
+      @lists(key) and key.3 <= row.expires and key.4 <= @last_number
+    }
   })
     and (every series: SeriesKey { @has_last_quote(series) })
     and (every key: QuoteKey {
@@ -199,11 +201,18 @@ pub spec fn State.extends(self, before: State) -> Bool {
     }
 }
 
+pub spec fn State.adds_only_signoffs(self, before: State) -> Bool {
+  identical(self, State { ..before, signoffs: @signoffs }) and every key: SignoffKey {
+    before.signoffs.row(key) is none or identical(@signoffs.row(key), before.signoffs.row(key))
+  }
+}
+
 pub spec fn key_of(side: Side, quote: Quote, number: Int) -> QuoteKey {
   (side.name, quote.dealer, quote.product, quote.at, number)
 }
 
 pub fn State.add_quote(edit self, side: Side, quote: Quote) {
+  require quote.at <= quote.expires
   claim @extends(old self) and @last_number == old @last_number + 1
 
   // It's saved as it was given, on its own side, and nothing else is.

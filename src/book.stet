@@ -250,7 +250,6 @@ proof fn leaders_decide(
   require are_right(leading, side, quotes)
   require every _, leader in leading { holds_off(best, side, leader.quote, rates) }
   claim every _, quote in quotes { holds_off(best, side, quote, rates) } by {
-    prove leaders.is_right_for(leading, side, quotes, quote.terms.currency)
     if leading.get(quote.terms.currency) is some(leader) {
       holds_off_follower(best, side, leader.quote, quote, rates)
     }
@@ -265,17 +264,7 @@ fn find_best(side: Side, leading: Leaders, rates: Map<Text, Rate>) -> Offer? {
   claim every _, leader in leading { holds_off(result, side, leader.quote, rates) }
 
   var best: Offer? = none
-  for _, leader in leading {
-    invariant if best is some(offer) {
-      offer.is_priced_by(rates) and any _, seen in leading { seen.quote == offer.quote }
-    }
-
-    invariant every currency, seen in leading {
-      _rest.has(currency) or holds_off(best, side, seen.quote, rates)
-    }
-
-    _ = consider(edit best, side, leader.quote, rates)
-  }
+  for _, leader in leading { _ = consider(edit best, side, leader.quote, rates) }
 
   best
 }

@@ -44,9 +44,6 @@ proof fn scaling_keeps_order(
   require scaled.top * 1_000_000_000_000 == one.top * units
   require other_scaled.top * 1_000_000_000_000 == other.top * units
   claim scaled.is_below(other_scaled) == one.is_below(other)
-
-  prove (scaled.top * other.bottom - other_scaled.top * one.bottom) * 1_000_000_000_000
-    == (one.top * other.bottom - other.top * one.bottom) * units
 }
 
 spec fn Leader.is_among(self, quotes: Map<Series, Quote>, currency: Text) -> Bool {

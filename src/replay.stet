@@ -88,6 +88,7 @@ proof fn nothing_changes(earlier: Book, later: Book, state: State) {
 
   claim later.is_like(earlier)
 
+  // The same quotes are the last at both moments, and so are the same rates.
   prove every key: QuoteKey {
     if key.0 == later.side.name {
       state.is_last_quote(key, earlier.now) == state.is_last_quote(key, later.now)

@@ -1,10 +1,10 @@
 // The quotes that stand on one side at one moment, and the best of them. A Book only moves forward
 // in time, and is told of quotes and rates in the order of their timestamps.
 //
-// A history passes every quote through a Book, so it keeps its best offer up to date. That's one
-// of the currencies' leaders, so it only looks at a currency's other quotes when its leader goes.
+// A history passes every quote through a Book, so it keeps its best offer up to date. When that
+// offer goes or its rate changes, it looks at just the best quote in each currency.
 import ./fraction { Fraction, Ratio }
-import ./leaders { Leaders }
+import ./leaders { Leaders, leads, leads_at_any_rate }
 import ./market { Quote, Rate, Series, Side }
 import ./money { dirham }
 
@@ -23,9 +23,9 @@ pub type Book {
   // No quote expires before this. It's early if the quote that set it has been replaced.
   pub readonly next_expiry: Moment? = none,
 
-  leading: Leaders = Map(),
+  leaders: Leaders = Leaders(),
 
-  // The currencies whose quotes can't be compared, for want of a rate.
+  // The currencies of the quotes that can't be compared, for want of a rate.
   unpriced: Set<Text> = Set(),
 }
   claim every series, quote in @quotes {
@@ -35,10 +35,9 @@ pub type Book {
   claim if @next_expiry is some(next) { @now < next }
   claim every _, rate in @rates { rate.at <= @now }
   claim is_best(@best, @side, @quotes, @rates)
-  claim are_right(@leading, @side, @quotes)
+  claim @leaders.fit(@side, @quotes)
   claim every currency: Text {
-    @unpriced.has(currency)
-      == (@leading.has(currency) and currency != dirham and not @rates.has(currency))
+    @unpriced.has(currency) == any _, quote in @quotes { missing_rate(quote, @rates) == currency }
   }
 
 // The offer is one of the quotes at its currency's rate, and no quote that has a price beats it
@@ -49,9 +48,13 @@ pub spec fn is_best(
   quotes: Map<Series, Quote>,
   rates: Map<Text, Rate>,
 ) -> Bool {
-  (if best is some(offer) {
+  is_among(best, quotes, rates) and every _, quote in quotes { holds_off(best, side, quote, rates) }
+}
+
+pub spec fn is_among(best: Offer?, quotes: Map<Series, Quote>, rates: Map<Text, Rate>) -> Bool {
+  if best is some(offer) {
     quotes.get(offer.quote.series()) == offer.quote and offer.is_priced_by(rates)
-  }) and every _, quote in quotes { holds_off(best, side, quote, rates) }
+  }
 }
 
 pub spec fn Offer.is_priced_by(self, rates: Map<Text, Rate>) -> Bool {
@@ -119,15 +122,14 @@ pub fn Book.withdraw(edit self, series: Series) {
   }
 
   gone = @quotes.swap_remove(series) else return
+  @leaders.withdraw(gone)
   currency = gone.terms.currency
-  if @leading.get(currency)?.quote == gone {
-    leaders.choose(edit @leading, @side, @quotes, currency)
-    if not @leading.has(currency) { _ = @unpriced.swap_remove(currency) }
+  if @unpriced.has(currency) and not has_currency(@quotes, currency) {
+    _ = @unpriced.swap_remove(currency)
   }
 
   if @best is some(best) and best.quote.series() == series {
-    @best = find_best(@side, @leading, @rates)
-    proof leaders_decide(@best, @side, @leading, @quotes, @rates)
+    @best = find_best(edit @leaders, @side, @quotes, @rates)
   }
 }
 
@@ -149,14 +151,11 @@ pub fn Book.add_quote(edit self, quote: Quote) {
   series = quote.series()
   @withdraw(series)
   if quote.expires <= @now { return }
+  prove every _, leader in @leaders.known { leader.quote.series() != series }
   @quotes[series] = quote
   @next_expiry = min(@next_expiry else quote.expires, quote.expires)
-  if not leaders.challenge(edit @leading, @side, quote) {
-    spec leader = @leading.get(quote.terms.currency)?.quote else quote
-    proof holds_off_follower(@best, @side, leader, quote, @rates)
-    return
-  }
-
+  prove every currency, leader in @leaders.known { leader.is_among(@quotes, currency) }
+  @leaders.add(@side, quote)
   if not consider(edit @best, @side, quote, @rates) { _ = @unpriced.add(quote.terms.currency) }
 }
 
@@ -168,24 +167,13 @@ pub fn Book.add_rate(edit self, rate: Rate) {
       == if currency == rate.currency { some(rate) } else { (old @rates).get(currency) }
   }
 
-  spec (earlier_best, earlier_rates) = (@best, @rates)
   @rates[rate.currency] = rate
   _ = @unpriced.swap_remove(rate.currency)
-  leader = @leading.get(rate.currency) else return
   if @best is some(best) and best.quote.terms.currency == rate.currency {
-    @best = find_best(@side, @leading, @rates)
+    @best = find_best(edit @leaders, @side, @quotes, @rates)
   } else {
-    prove every currency, other in @leading {
-      currency == rate.currency or holds_off(@best, @side, other.quote, @rates)
-    } by {
-      prove leaders.is_right_for(@leading, @side, @quotes, currency)
-      prove holds_off(earlier_best, @side, other.quote, earlier_rates)
-    }
-
-    _ = consider(edit @best, @side, leader.quote, @rates)
+    consider_currency(edit @best, edit @leaders, @side, @quotes, @rates, rate.currency)
   }
-
-  proof leaders_decide(@best, @side, @leading, @quotes, @rates)
 }
 
 pub fn Book.advance(edit self, to: Moment) {
@@ -203,12 +191,11 @@ pub fn Book.advance(edit self, to: Moment) {
   @now = to
   if to < (@next_expiry else return) { return }
   @quotes.retain((_, quote) => quote.expires > to)
-  leaders.replace_expired(edit @leading, @side, @quotes, to)
-  @unpriced.retain(currency => @leading.has(currency))
+  @leaders.advance(to)
+  @unpriced.retain(currency => has_currency(@quotes, currency))
   @next_expiry = @quotes.map((_, quote) => quote.expires).min()
   if @best is some(best) and best.quote.expires <= to {
-    @best = find_best(@side, @leading, @rates)
-    proof leaders_decide(@best, @side, @leading, @quotes, @rates)
+    @best = find_best(edit @leaders, @side, @quotes, @rates)
   }
 }
 
@@ -219,8 +206,59 @@ pub fn Book.missing_rates(self) -> List<Text> {
   @unpriced.keys().sorted()
 }
 
-spec fn are_right(leading: Leaders, side: Side, quotes: Map<Series, Quote>) -> Bool {
-  every currency: Text { leaders.is_right_for(leading, side, quotes, currency) }
+fn has_currency(quotes: Map<Series, Quote>, currency: Str) -> Bool {
+  quotes.any((_, quote) => quote.terms.currency == currency)
+}
+
+fn find_best(
+  edit leaders: Leaders,
+  side: Side,
+  quotes: Map<Series, Quote>,
+  rates: Map<Text, Rate>,
+) -> Offer? {
+  proved require leaders.fit(side, quotes)
+  claim leaders.fit(side, quotes) and is_best(result, side, quotes, rates)
+
+  var best: Offer? = none
+  currencies = leaders.currencies.keys()
+  for done, currency in currencies {
+    invariant leaders.fit(side, quotes) and is_among(best, quotes, rates)
+    invariant every _, quote in quotes {
+      currencies[done..].has(quote.terms.currency) or holds_off(best, side, quote, rates)
+    }
+
+    consider_currency(edit best, edit leaders, side, quotes, rates, currency)
+  }
+
+  best
+}
+
+// Considers all of the currency's quotes, by looking at just its leader.
+fn consider_currency(
+  edit best: Offer?,
+  edit leaders: Leaders,
+  side: Side,
+  quotes: Map<Series, Quote>,
+  rates: Map<Text, Rate>,
+  currency: Text,
+) {
+  proved require leaders.fit(side, quotes) and is_among(best, quotes, rates)
+  claim leaders.fit(side, quotes) and is_among(best, quotes, rates)
+  claim every _, quote in quotes {
+    if quote.terms.currency == currency or holds_off(old best, side, quote, rates) {
+      holds_off(best, side, quote, rates)
+    }
+  }
+
+  if currency != dirham and not rates.has(currency) { return }
+  leaders.find(side, quotes, currency)
+  leader = leaders.known.get(currency) else return
+  _ = consider(edit best, side, leader.quote, rates)
+  prove every _, quote in quotes {
+    if quote.terms.currency == currency { holds_off(best, side, quote, rates) }
+  } by {
+    holds_off_follower(best, side, leader.quote, quote, rates)
+  }
 }
 
 // An offer that holds off a currency's leader holds off all of its quotes.
@@ -231,42 +269,12 @@ proof fn holds_off_follower(
   quote: Quote,
   rates: Map<Text, Rate>,
 ) {
-  require leader.terms.currency == quote.terms.currency and leaders.leads(side, leader, quote, 1)
+  require leader.terms.currency == quote.terms.currency and leads(side, leader, quote, 1)
   require holds_off(best, side, leader, rates)
   claim holds_off(best, side, quote, rates)
 
   rate = market.exact_rate(quote.terms, rates.get(quote.terms.currency)) else return
-  leaders.leads_at_any_rate(side, leader, quote, rate)
-}
-
-// The best of the leaders is the best of all the quotes.
-proof fn leaders_decide(
-  best: Offer?,
-  side: Side,
-  leading: Leaders,
-  quotes: Map<Series, Quote>,
-  rates: Map<Text, Rate>,
-) {
-  require are_right(leading, side, quotes)
-  require every _, leader in leading { holds_off(best, side, leader.quote, rates) }
-  claim every _, quote in quotes { holds_off(best, side, quote, rates) } by {
-    if leading.get(quote.terms.currency) is some(leader) {
-      holds_off_follower(best, side, leader.quote, quote, rates)
-    }
-  }
-}
-
-fn find_best(side: Side, leading: Leaders, rates: Map<Text, Rate>) -> Offer? {
-  claim if result is some(offer) {
-    offer.is_priced_by(rates) and any _, leader in leading { leader.quote == offer.quote }
-  }
-
-  claim every _, leader in leading { holds_off(result, side, leader.quote, rates) }
-
-  var best: Offer? = none
-  for _, leader in leading { _ = consider(edit best, side, leader.quote, rates) }
-
-  best
+  leads_at_any_rate(side, leader, quote, rate)
 }
 
 // Makes the quote the best offer if it beats the one so far. Returns false if it has no rate.

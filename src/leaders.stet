@@ -8,8 +8,16 @@ import ./money { ExchangeRate }
 // `per_gram` is in the quote's own currency.
 pub data Leader { quote: Quote, per_gram: Fraction }
 
-// By currency.
-pub type Leaders = Map<Text, Leader>
+// A leader is only looked for once it's needed. Where a currency's prices are equal or keep
+// worsening, each quote that's replaced is its leader, and yet none of them may be the best.
+pub type Leaders {
+  // Each that has a quote, and maybe some that no longer do.
+  pub readonly currencies: Set<Text> = Set(),
+
+  pub readonly known: Map<Text, Leader> = Map(),  // by currency
+}
+
+pub fn Leaders.new() -> Leaders { Leaders {} }
 
 // At this rate, `other` doesn't beat `quote` or win a tie with it.
 pub spec fn leads(side: Side, quote: Quote, other: Quote, rate: ExchangeRate) -> Bool {
@@ -46,100 +54,101 @@ proof fn scaling_keeps_order(
   claim scaled.is_below(other_scaled) == one.is_below(other)
 }
 
-spec fn Leader.is_among(self, quotes: Map<Series, Quote>, currency: Text) -> Bool {
+pub spec fn Leader.is_among(self, quotes: Map<Series, Quote>, currency: Text) -> Bool {
   quotes.get(@quote.series()) == @quote and @quote.terms.currency == currency and @is_priced()
 }
 
 spec fn Leader.is_priced(self) -> Bool { @per_gram.exact() == @quote.terms.exact_per_gram(1) }
 
-pub spec fn is_led(leaders: Leaders, side: Side, quote: Quote) -> Bool {
-  leaders.get(quote.terms.currency) is some(leader) and leads(side, leader.quote, quote, 1)
-}
-
-// The currency has a leader just when it has quotes, and that's the best of them.
-pub spec fn is_right_for(
-  leaders: Leaders,
-  side: Side,
-  quotes: Map<Series, Quote>,
-  currency: Text,
-) -> Bool {
-  (if leaders.get(currency) is some(leader) { leader.is_among(quotes, currency) })
-    and every _, quote in quotes {
-      if quote.terms.currency == currency { is_led(leaders, side, quote) }
+// Each known leader is the best of its currency's quotes, and no currency is left out.
+pub spec fn Leaders.fit(self, side: Side, quotes: Map<Series, Quote>) -> Bool {
+  (every currency, leader in @known { leader.is_among(quotes, currency) })
+    and every series, quote in quotes {
+      series == quote.series()
+        and @currencies.has(quote.terms.currency)
+        and if @known.get(quote.terms.currency) is some(leader) {
+          leads(side, leader.quote, quote, 1)
+        }
     }
 }
 
-// Makes the quote its currency's leader if it beats the one so far, and returns whether it did.
-pub fn challenge(edit leaders: Leaders, side: Side, quote: Quote) -> Bool {
-  proved require if leaders.get(quote.terms.currency) is some(leader) { leader.is_priced() }
+// It's `was` or `quote`, and it leads that quote and all that `was` led.
+pub spec fn Leader.takes_in(self, side: Side, was: Leader, quote: Quote) -> Bool {
+  (self == was or (@quote == quote and @is_priced()))
+    and leads(side, @quote, quote, 1)
+    and every other: Quote {
+      if leads(side, was.quote, other, 1) { leads(side, @quote, other, 1) }
+    }
+}
+
+pub fn Leaders.add(edit self, side: Side, quote: Quote) {
+  proved require every _, leader in @known { leader.is_priced() }
   claim every currency: Text {
-    if result and currency == quote.terms.currency {
-      leaders.get(currency) is some(leader) and leader.quote == quote and leader.is_priced()
+    @currencies.has(currency)
+      == ((old @currencies).has(currency) or currency == quote.terms.currency)
+  }
+
+  claim every currency: Text {
+    if currency == quote.terms.currency and (old @known).get(currency) is some(was) {
+      @known.get(currency) is some(leader) and leader.takes_in(side, was, quote)
     } else {
-      leaders.get(currency) == (old leaders).get(currency)
+      @known.get(currency) == (old @known).get(currency)
     }
   }
 
-  claim is_led(leaders, side, quote)
-  claim every other: Quote {
-    if is_led(old leaders, side, other) { is_led(leaders, side, other) }
+  if not @currencies.has(quote.terms.currency) { _ = @currencies.add(quote.terms.currency) }
+  leader = @known.get(quote.terms.currency) else return
+  if successor(side, leader, quote) is some(next) { @known[quote.terms.currency] = next }
+}
+
+pub fn Leaders.withdraw(edit self, quote: Quote) {
+  if @known.get(quote.terms.currency)?.quote == quote {
+    _ = @known.swap_remove(quote.terms.currency)
   }
+}
+
+pub fn Leaders.advance(edit self, to: Moment) {
+  @known.retain((_, leader) => leader.quote.expires > to)
+}
+
+// Makes the currency's leader known, if it has any quotes.
+pub fn Leaders.find(edit self, side: Side, quotes: Map<Series, Quote>, currency: Text) {
+  proved require @fit(side, quotes)
+  claim @fit(side, quotes)
+  claim every _, quote in quotes { quote.terms.currency != currency or @known.has(currency) }
+
+  if @known.has(currency) or not @currencies.has(currency) { return }
+  var found: Leader? = none
+  for _, quote in quotes {
+    invariant if found is some(leader) { leader.is_among(quotes, currency) }
+    invariant every series, seen in quotes {
+      _rest.has(series)
+        or seen.terms.currency != currency
+        or (found is some(leader) and leads(side, leader.quote, seen, 1))
+    }
+
+    if quote.terms.currency != currency { continue }
+    if found is some(leader) {
+      if successor(side, leader, quote) is some(next) { found = next }
+    } else {
+      found = Leader { quote, per_gram: quote.terms.per_gram(1) }
+    }
+  }
+
+  if found is some(leader) {
+    @known[currency] = leader
+  } else {
+    _ = @currencies.swap_remove(currency)
+  }
+}
+
+// The quote as its currency's leader, if it beats this one.
+fn successor(side: Side, leader: Leader, quote: Quote) -> Leader? {
+  proved require leader.is_priced()
+  claim (result else leader).takes_in(side, leader, quote)
 
   per_gram = quote.terms.per_gram(1)
-  if leaders.get(quote.terms.currency) is some(leader) {
-    order = side.compare(per_gram, leader.per_gram)
-    if order < 0 or (order == 0 and not quote.comes_before(leader.quote)) { return false }
-  }
-
-  leaders[quote.terms.currency] = Leader { quote, per_gram }
-  true
-}
-
-// Finds the currency's leader afresh, as when the last one has gone.
-pub fn choose(edit leaders: Leaders, side: Side, quotes: Map<Series, Quote>, currency: Text) {
-  proved require every series, quote in quotes { series == quote.series() }
-  claim is_right_for(leaders, side, quotes, currency)
-  claim every other: Text {
-    other == currency or leaders.get(other) == (old leaders).get(other)
-  }
-
-  spec first = leaders
-  _ = leaders.swap_remove(currency)
-  for _, quote in quotes {
-    invariant every other: Text { other == currency or leaders.get(other) == first.get(other) }
-    invariant if leaders.get(currency) is some(leader) { leader.is_among(quotes, currency) }
-    invariant every series, seen in quotes {
-      _rest.has(series) or seen.terms.currency != currency or is_led(leaders, side, seen)
-    }
-
-    if quote.terms.currency == currency { _ = challenge(edit leaders, side, quote) }
-  }
-}
-
-// `quotes` has just lost those that expire by `now`.
-pub fn replace_expired(edit leaders: Leaders, side: Side, quotes: Map<Series, Quote>, now: Moment) {
-  proved require every series, quote in quotes { series == quote.series() }
-  proved require every currency: Text {
-    (leaders.get(currency) is some(leader) and leader.quote.expires <= now)
-      or is_right_for(leaders, side, quotes, currency)
-  }
-
-  claim every currency: Text { is_right_for(leaders, side, quotes, currency) }
-  claim every currency, _ in leaders { (old leaders).has(currency) }
-
-  spec first = leaders
-  currencies = leaders.keys()
-  for done, currency in currencies {
-    invariant every other, _ in leaders { first.has(other) }
-    invariant every other: Text {
-      is_right_for(leaders, side, quotes, other)
-        or (currencies[done..].has(other)
-          and leaders.get(other) is some(leader)
-          and leader.quote.expires <= now)
-    }
-
-    if leaders.get(currency) is some(leader) and leader.quote.expires <= now {
-      choose(edit leaders, side, quotes, currency)
-    }
-  }
+  order = side.compare(per_gram, leader.per_gram)
+  if order < 0 or (order == 0 and not quote.comes_before(leader.quote)) { return none }
+  Leader { quote, per_gram }
 }

@@ -35,10 +35,9 @@ class Server:
         self.port = int(os.environ["PORT"]) + offset
         settings = {f"{role.upper()}_TOKENS": f"{role}:{token}" for role, token in TOKENS.items()}
         settings |= {"DATA": data, "PORT": str(self.port)}
+        command, env = [os.environ["PROGRAM"]], os.environ | settings
         with open(f"{data}.log", "a") as log:
-            self.process = subprocess.Popen(
-                [os.environ["PROGRAM"]], env=os.environ | settings, stdout=subprocess.PIPE, stderr=log
-            )
+            self.process = subprocess.Popen(command, env=env, stdout=subprocess.PIPE, stderr=log)
         assert self.process.stdout.readline().startswith(b"ready"), "the server didn't start"
 
     def __enter__(self):
@@ -153,7 +152,7 @@ def unused_currencies(plain, harder):
 
 
 def moving_rate(plain, harder):
-    """200 quotes stand on each side, and EUR moves each second. In the harder input, one is in EUR."""
+    """200 quotes stand on each side, and EUR moves each second. One of them may be in EUR."""
     seconds = 30 * DAY if IS_FULL else DAY // 2
     euro_rates = [rng.randrange(4_000_000, 4_010_001) for _ in range(seconds)]
     in_dollars = {
@@ -171,7 +170,7 @@ def moving_rate(plain, harder):
 
 
 def any_moving_rate(plain, harder):
-    """However the quotes are shared among EUR, USD and GBP, which has no rate, EUR's moves are cheap."""
+    """The same, however the quotes are shared among EUR, USD and GBP, which has no rate."""
     mixes = [
         (in_euros, counts)
         for in_euros in (2300, 2430, 2600)
@@ -197,9 +196,21 @@ def any_moving_rate(plain, harder):
     check_history(harder.call("clerk", whole), mixed, euro_rates)
 
 
+def equal_prices(plain, harder):
+    """300 asks in USD are replaced in turn, and none is the best. Their prices may be equal."""
+    for server, spread in [(plain, 10), (harder, 0)]:
+        server.post("rates", [rate("USD", 3.6725, 0)])
+        server.post("quotes", [quote(gram_at(300), "best", "gold", "ask", 0, DAY)] + [
+            quote(ounce_at(2650 + rng.uniform(0, spread), "USD"), at % 300, "gold", "ask", at, 600)
+            for at in range(DAY)
+        ])
+    histories = compare(plain, harder, f"/history?from={stamp(0)}&to={stamp(DAY)}")
+    assert histories[0] == histories[1]
+
+
 def post_rates(server, euro_rates):
     server.post("rates", [rate("USD", 3.6725, 0)])
-    server.post("rates", [rate("EUR", millionths / 1e6, at) for at, millionths in enumerate(euro_rates)])
+    server.post("rates", [rate("EUR", units / 1e6, at) for at, units in enumerate(euro_rates)])
 
 
 def post_books(server, books):
@@ -218,7 +229,8 @@ def check_history(history, books, euro_rates):
         euros = [price for currency, price in prices if currency == "EUR"]
         rates = euro_rates[hour * HOUR : (hour + 1) * HOUR]
         expected = {}
-        for name, at_rate in dict(open=rates[0], high=max(rates), low=min(rates), close=rates[-1]).items():
+        deciding = dict(open=rates[0], high=max(rates), low=min(rates), close=rates[-1])
+        for name, at_rate in deciding.items():
             millionths = best(dollars + [price * at_rate for price in euros])
             units = (millionths / (Fraction("31.1034768") * Fraction("0.9999")) + 50) // 100
             expected[name] = f"{units // 10_000}.{units % 10_000:04}"
@@ -226,7 +238,7 @@ def check_history(history, books, euro_rates):
         assert {name: found[name] for name in expected} == expected, (side, hour, found)
 
 
-for case in [withdrawn_bars, unused_currencies, moving_rate, any_moving_rate]:
+for case in [withdrawn_bars, unused_currencies, moving_rate, any_moving_rate, equal_prices]:
     name = case.__name__
     if name in sys.argv[2:] or not sys.argv[2:]:
         print(name)

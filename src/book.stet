@@ -222,7 +222,6 @@ fn find_best(
   var best: Offer? = none
   currencies = leaders.currencies.keys()
   for done, currency in currencies {
-    invariant leaders.fit(side, quotes) and is_among(best, quotes, rates)
     invariant every _, quote in quotes {
       currencies[done..].has(quote.terms.currency) or holds_off(best, side, quote, rates)
     }

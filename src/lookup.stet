@@ -254,7 +254,6 @@ pub fn add_latest_rates(edit book: Book, state: State, currencies: [Text]) {
 
   spec first = book
   for done, currency in currencies {
-    invariant book.side == first.side and book.now == first.now
     invariant identical(book.quotes, first.quotes) and has_only_latest(book, state)
     invariant every key: RateKey {
       if has_last_rate(first, state, key)

@@ -37,7 +37,7 @@ If noor's ask was a mistake, strike it out:
     curl 127.0.0.1:8080/strikes -H "Authorization: Bearer $SUPERVISOR" --json '
       {"dealer": "noor", "side": "ask", "at": "2027-01-05T10:00:00+04:00", "reason": "stale price"}'
 
-Data from before there were sign-offs opens with every day `open`, and data from before strikes with none. The first start on older data also notes each product's last quote, which takes a few seconds for 100,000 products. Back it up first, since an older build refuses it afterwards.
+Data from before there were sign-offs opens with every day `open`, and data from before strikes with none. The first start on older data also notes each product's last quote, which took 1.5 s for 100,000 products. If it can't save that, as on a full disk, it gives the same answers more slowly, and the next start tries again. Back it up first, since an older build refuses it afterwards.
 
 ## The API
 
@@ -69,13 +69,13 @@ Data from before there were sign-offs opens with every day `open`, and data from
 - **Queries.** A route that takes one refuses a name that it doesn't have, with 400 and that name as the `field`. A `cursor` that's cut short or altered gets 400 too, and an empty one means the first page. Damage is found by a short checksum, so a cursor that happens to match it, or was made to, isn't noticed. Nor is the `next` of another period or `verdict`: the list just goes on from that page's last trade.
 - **Errors** look like `{"error": …, "message": …, "field": "quotes[0].price"}`.
 
-A best price or a verdict reads one quote for each dealer and product that was in use at its moment, which is from its first quote until its last one expires, is withdrawn or is struck. It reads a rate only for the currencies of the trade and of the quotes that stood. A history reads every quote in its period. With two quotes a second, a day took 0.6 s and 30 days took 26 s, in under 200 MB of memory. It also slows with the square of the number that stand at once: at worst, 500 took 0.05 s and 8,000 took 10 s.
+A best price or a verdict reads one quote for each dealer and product that was in use at its moment, which is from its first quote until its last one expires, is withdrawn or is struck. It reads a rate only for the currencies of the trade and of the quotes that stood. A history reads every quote and rate in its period. With two quotes a second, a day took 0.6 s and 30 days took 26 s, in under 200 MB of memory. With a rate every second and 200 quotes on a side, a day took about 0.4 s and 30 days 15 to 20 s, whichever of the quotes were in that currency. It also slows with the square of the number that stand at once: at worst, 500 took 0.05 s and 8,000 took 10 s.
 
 A check, a sign-off and a list each judge every trade of their days. With 20 dealers, a day of 500 trades took 0.1 s, 92 such days 7 s, and a day of 50,000 up to 12 s. Other posts don't wait for that, unless one that could bear on the day arrives while it's being signed. The day is then judged again while they wait, for a minute at most.
 
 Strikes are kept in memory. 50,000 with the longest reasons took about 140 MB, and a check that listed them all took 1.4 s.
 
-A request is stopped after ten minutes. One that reads for over ten seconds can also get a 503 if the store compacts its files meanwhile, which is likeliest after a feed has caught up. So try it again, or read a long period in parts.
+A request is stopped after ten minutes. One that reads for over ten seconds can also get a 503 if the store compacts its files meanwhile, which is likeliest after a feed has caught up. The ten seconds are for each side of a history, and for each day of a list. So try it again, or read a long period in parts.
 
 ## What's proved and what's tested
 
@@ -85,7 +85,7 @@ Proved:
 - **Prices.** Converting a price to dirhams per pure gram, and comparing two prices, is exact. Rounding gives the nearest value, with a half going away from zero.
 - **The best price** at a moment comes from a stored quote on that side that's timestamped no later, and hasn't expired or been replaced or struck. It's at its currency's latest rate up to that moment. No other such quote is better, or wins a tie with it by time, dealer and product. `missing_rates` has just the currencies of those that have no rate.
 - **A trade's verdict** follows from its exact price and that best price at its own moment. A trade has a gain just when it's `better`, `equal` or `worse`. The gain per gram is the exact difference, and the total is the difference between what was paid and what the trade's pure gold was worth at the best price.
-- **A history** agrees with that best price at every microsecond up to the present. An interval's open, high, low and close are its first, highest, lowest and last, `high_at` and `low_at` are when those were first reached, and `missing_rates` has just the currencies that were missing at some time in it. This relies on the period's quotes and rates being read from disk once each and in order, which is only tested.
+- **A history** agrees with that best price at every microsecond up to the present. An interval's open, high, low and close are its first, highest, lowest and last, `high_at` and `low_at` are when those were first reached, and `missing_rates` has just the currencies that were missing at some time in it. This relies on the period's quotes and rates being read from disk once each and in order, which is only tested, as is both sides' being from the same stored rows.
 - **Saving.** A quote, a rate or a trade is stored as it was sent. The program itself refuses a well-formed one only for its times, or for a reference that's taken. A quote replaces any that arrived earlier with the same dealer, side, product and timestamp, and a rate any with the same currency and timestamp.
 - **A void** is stored as it was sent, and the program itself refuses one only if the trade is unknown or already void.
 - **A strike** is stored as it was sent, against the last quote to arrive that matches it, and no other. The program itself refuses one only for a time in the future, or if none matches or that one is already struck. It never applies to a quote that's posted afterwards. A day's list has just the struck quotes whose `at` is in it, in the order that they were struck.
@@ -95,7 +95,7 @@ Proved:
 
 The proofs about days and sign-offs take a day's results as given. Gathering them from the stored trades and voids is only tested, and so is refusing a version that's out of date.
 
-The proofs also rely on the stored data being consistent: every currency and every dealer's product is listed for as long as it's in use, every strike has its quote, and rows are numbered as they arrive. It's proved that a new store starts that way and that every route keeps it so, but nothing checks the files at startup.
+The proofs also rely on the stored data being consistent: every currency and every dealer's product is listed for as long as it's in use, every strike has its quote, no quote expires before its timestamp, and rows are numbered as they arrive. It's proved that a new store starts that way, and that every route and the update of older data keep it so, but nothing checks the files at startup.
 
 Checked on every call:
 - Only a feed saves a quote or a rate, only a clerk a trade or a void, and only a supervisor a sign-off or a strike.
@@ -107,6 +107,8 @@ Only tested:
 - A day's results: which trades it has, which of them are void, and that each is given its own verdict and gain. Also which count a trade goes in, which gains are added, which trades `exceptions` and `voided` list, the order of those and of `changes`, and the totals that a sign-off keeps. Checks are compared with a slow model through posts, voids, strikes, sign-offs and restarts, and test/days.py checks a busy day against Python's fractions.
 - That two versions are the same just when their dates and results are. A version is a SHA-256 hash, and relies on equal gains having the same lowest terms, as `status` and `changes` do.
 - That a sign-off is accepted with the day's present version and refused with any other, even if a post or a strike changes the day just before it's saved.
+- That an unknown name in a query, or a damaged cursor, is refused.
+- Speed. Tests see that a lookup reads no product that's finished and no rate that it doesn't need, and test/speed.py times each hard input against a plain one. slow/compaction.py, which the gate doesn't run, reads a month's history while the store compacts.
 - The grams in each unit, and that a reference's capitals make no difference.
 - Who may read what. Tests try every route to see that it's closed to the wrong roles, that a feed learns nothing of another's posts, and that a clerk isn't told a verdict. A clerk who knows a trade can still work one out from `/best`.
 - That a time is read as the instant that was written, or else refused. The proofs about what came before a trade rely on that.

@@ -123,6 +123,7 @@ pub fn Book.withdraw(edit self, series: Series) {
 
   gone = @quotes.swap_remove(series) else return
   @leaders.withdraw(gone)
+  prove @leaders.fit(@side, @quotes)
   currency = gone.terms.currency
   if @unpriced.has(currency) and not has_currency(@quotes, currency) {
     _ = @unpriced.swap_remove(currency)
@@ -192,6 +193,8 @@ pub fn Book.advance(edit self, to: Moment) {
   if to < (@next_expiry else return) { return }
   @quotes.retain((_, quote) => quote.expires > to)
   @leaders.advance(to)
+  prove every currency, leader in @leaders.known { leader.is_among(@quotes, currency) }
+  prove @leaders.fit(@side, @quotes)
   @unpriced.retain(currency => has_currency(@quotes, currency))
   @next_expiry = @quotes.map((_, quote) => quote.expires).min()
   if @best is some(best) and best.quote.expires <= to {

@@ -108,6 +108,16 @@ pub fn Leaders.withdraw(edit self, quote: Quote) {
 }
 
 pub fn Leaders.advance(edit self, to: Moment) {
+  claim identical(@currencies, old @currencies)
+  claim every currency: Text {
+    @known.get(currency)
+      == if (old @known).get(currency) is some(leader) and leader.quote.expires > to {
+        some(leader)
+      } else {
+        none
+      }
+  }
+
   @known.retain((_, leader) => leader.quote.expires > to)
 }
 

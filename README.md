@@ -71,7 +71,7 @@ Data from before there were sign-offs opens with every day `open`, and data from
 
 A best price or a verdict reads one quote for each dealer and product that was in use at its moment, which is from its first quote until its last one expires, is withdrawn or is struck. It reads a rate only for the currencies of the trade and of the quotes that stood. A history reads every quote and rate in its period. With two quotes a second, a day took 0.6 s and 30 days took 26 s, in under 200 MB of memory. With a rate every second and 200 quotes on a side, a day took about 0.4 s and 30 days 15 to 20 s, whichever of the quotes were in that currency. It also slows with the square of the number that stand at once: at worst, 500 took 0.05 s and 8,000 took 10 s.
 
-A check, a sign-off and a list each judge every trade of their days. With 20 dealers, a day of 500 trades took 0.1 s, 92 such days 7 s, and a day of 50,000 up to 12 s. Other posts don't wait for that, unless one that could bear on the day arrives while it's being signed. The day is then judged again while they wait, for a minute at most.
+A check, a sign-off and a list each judge every trade of their days. With 20 dealers, a day of 500 trades took 0.1 s, 92 such days 7 s, and a day of 50,000 up to 12 s. Just after such a day is signed, checks can be far slower for a while: one took five minutes. Other posts don't wait for that, unless one that could bear on the day arrives while it's being signed. The day is then judged again while they wait, for a minute at most.
 
 Strikes are kept in memory. 50,000 with the longest reasons took about 140 MB, and a check that listed them all took 1.4 s.
 

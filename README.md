@@ -56,20 +56,20 @@ Data from before there were sign-offs opens with every day `open`, and data from
 | `POST /strikes` | supervisor | Strikes out the last quote to arrive with that `dealer`, `side`, `product` and `at`, for a `reason` like a void's. It gets 404 if there's none, and 409 if that one is already struck |
 | `GET /healthz` | anyone | 200 while the server is up |
 
-- **Quotes.** A dealer buys at its `bid` and sells at its `ask`. A quote stands from `at` until just before `expires`, or until the dealer's next on that side with the same `product`, which defaults to `gold`. To withdraw one, send another that expires at its own `at`.
+- **Quotes.** A dealer buys at its `bid` and sells at its `ask`. A quote stands from `at` until just before `expires`, or until the dealer's next on that side with the same `product`, which defaults to `gold`. So a dealer who quotes several things at once, such as kilobars and ten-tola bars, needs a `product` for each. To withdraw a quote, send another that expires at its own `at`.
 - **Prices.** `price` is for the whole `weight`, in a quote or a trade. `unit` is `gram`, `kilogram`, `troy_ounce` or `tola`, and `purity` is a `fineness` in parts per thousand or a whole `karat`. A number may be sent in quotes.
 - **Times** are RFC 3339 with any offset, and replies use UTC. In a URL, write `+` as `%2B`. A period includes `from` but not `to`.
 - **Verdicts.** A purchase is compared with the best ask, and a sale with the best bid, and is `better`, `equal` or `worse`. It's `no_rate` if its own currency had no rate yet, and `no_quote` if there was no best price. `gain` is in dirhams, and is negative for a loss.
-- **Voids.** A void trade keeps its reference, and is listed and judged as before. A report's `void` is null, or has the `reason` and a `receipt`, whose `sender` and `at` say who and when.
-- **Strikes.** A strike has its `side`, the `quote`, the `reason` and a `receipt`, and can't be undone. The quote is left out of every best price, history, verdict and day, past or present, and out of `missing_rates`. The quote that it replaced doesn't come back, but one that's posted afterwards counts, even with the same `at`. A check's `strikes` are those whose quote's `at` is in that day, in the order that they were struck. That list isn't part of the day's results.
-- **A check** has the reports of the day's void trades in `voided`. For the rest, it has the `counts` of each verdict, the `gain`, which is added exactly and rounded once, and the `exceptions`. Those are the `no_rate` and `no_quote` trades, and then any whose report has `missing_rates`, or whose price is out either way by more than `tolerance` basis points of the best, with the largest gain or loss first. `tolerance` is 0 to 10,000, and defaults to 10. Otherwise trades go by time and reference.
-- **Sign-offs.** A day's results are which trades it has, which are void, and the verdict and exact gain of the others. `version` stands for them. `signoffs` has each one's `receipt`, `note`, `counts` and `gain`, oldest first. `status` is `open` until the first, and then `signed` or `changed`, as the results are the latest one's or not. `changes` has the `reference` of each trade that differs, with what it `was` (null if it's new) and is `now`: `void` (true or false), `verdict` and `gain`. Signing locks nothing.
+- **Voids.** A void trade keeps its reference, and is listed and judged as before. So a mistyped trade is voided, and then entered again under a new reference. A report's `void` is null, or has the `reason` and a `receipt`, whose `sender` and `at` say who and when.
+- **Strikes.** A strike has its `side`, the `quote`, the `reason` and a `receipt`, and can't be undone. The quote is left out of every best price, history, verdict and day, past or present, and out of `missing_rates`. The quote that it replaced doesn't come back, so a strike can flatter a trade, which is then compared with the other dealers alone. A quote that's posted afterwards counts, even with the same `at`, and that's how a feed restores the earlier price. If such a correction arrives before the strike, it's the correction that is struck, and the feed has to post it again. A check's `strikes` are those whose quote's `at` is in that day, in the order that they were struck, even if they change a later day's results.
+- **A check** has the reports of the day's void trades in `voided`. For the rest, it has the `counts` of each verdict, the `gain`, which is added exactly and rounded once, and the `exceptions`. Those are the `no_rate` and `no_quote` trades, and then any whose report has `missing_rates`, or whose price is out either way by more than `tolerance` basis points of the best, with the largest gain or loss first. `tolerance` is 0 to 10,000, and defaults to 10. It's only on the price per gram, so a large trade can lose a lot without being an exception. Otherwise trades go by time and reference.
+- **Sign-offs.** A day's results are which trades it has, which are void, and the verdict and exact gain of the others. `version` stands for them. Its `exceptions` and `strikes` aren't part of them, and can change while the day stays `signed`. `signoffs` has each one's `receipt`, `note`, `counts` and `gain`, oldest first. `status` is `open` until the first, and then `signed` or `changed`, as the results are the latest one's or not. `changes` has the `reference` of each trade that differs, with what it `was` (null if it's new) and is `now`: `void` (true or false), `verdict` and `gain`. Signing locks nothing.
 - **`missing_rates`** lists the currencies of quotes that stood, but were left out for want of a rate.
 - **Retries.** Send an `Idempotency-Key` header with a POST, and a repeat within a day gets the first reply and saves nothing.
 - **Queries.** A route that takes one refuses a name that it doesn't have, with 400 and that name as the `field`. A `cursor` that's cut short or altered gets 400 too, and an empty one means the first page. Damage is found by a short checksum, so a cursor that happens to match it, or was made to, isn't noticed. Nor is the `next` of another period or `verdict`: the list just goes on from that page's last trade.
 - **Errors** look like `{"error": …, "message": …, "field": "quotes[0].price"}`.
 
-A best price or a verdict reads one quote for each dealer and product that was in use at its moment, which is from its first quote until its last one expires, is withdrawn or is struck. It reads a rate only for the currencies of the trade and of the quotes that stood. A history reads every quote and rate in its period. With two quotes a second, a day took 0.6 s and 30 days took 26 s, in under 200 MB of memory. With a rate every second and 200 quotes on a side, a day took about 0.4 s and 30 days 15 to 20 s, whichever of the quotes were in that currency. It also slows with the square of the number that stand at once: at worst, 500 took 0.05 s and 8,000 took 10 s.
+A best price or a verdict reads one quote for each dealer and product that was in use at its moment, which is from its first quote until its last one expires, is withdrawn or is struck. It reads a rate only for the currencies of the trade and of the quotes that stood. A history reads every quote and rate in its period. With two quotes a second, a day took 0.6 s and 30 days took 26 s, in under 200 MB of memory. With a rate every second and 200 quotes on a side, a day took about 0.4 s and 30 days 15 to 20 s, whichever of the quotes were in that currency. Any number of quotes may stand at once, but a history is built for hundreds on a side, and slows with the square of their number: at worst, 500 took 0.05 s and 8,000 took 10 s.
 
 A check, a sign-off and a list each judge every trade of their days. With 20 dealers, a day of 500 trades took 0.1 s, 92 such days 7 s, and a day of 50,000 up to 12 s. Just after such a day is signed, checks can be far slower for a while: one took five minutes. Other posts don't wait for that, unless one that could bear on the day arrives while it's being signed. The day is then judged again while they wait, for a minute at most.
 

@@ -1,4 +1,7 @@
-// Helpers for the tests that run the whole server. Its clock starts at 09:00 UTC on 2027-03-01.
+// The callers and their requests, for the tests that run the whole server.
+//
+// A helper takes a time either whole, as "2027-01-05T06:00:00Z", or as just "08:15:00" if it's
+// today. The server's clock starts at 09:00 UTC on 2027-03-01.
 import format { Flat }
 import json { Json }
 import server/scenarios { Reply, TestClient, as_user }
@@ -23,39 +26,67 @@ pub fn other_feed() -> TestClient { holder("tape") }
 pub fn other_clerk() -> TestClient { holder("zaid") }
 pub fn other_supervisor() -> TestClient { holder("huda") }
 
-// A time on the day of the tests, such as "08:15:00".
 pub fn today(clock: Str) -> Text { "2027-03-01T{clock}Z" }
 
+pub fn whole_time(at: Str) -> Text {
+  if at.has('T') { at } else { today(at) }
+}
+
+// ## The JSON that's sent. Numbers are written as text, so that a test can send a bad one.
+
+// The fields of a price for this many grams of pure gold.
+pub fn grams_for(weight: Int, price: Str, currency: Str = "AED") -> Text {
+  cost = `"price":` + price + `,"currency":` + json.quote(currency)
+  cost + `,"weight":` + "{weight}" + `,"unit":"gram","purity":{"karat":24}`
+}
+
+pub fn gram_at(price: Str, currency: Str = "AED") -> Text { grams_for(1, price, currency) }
+
+fn text_field(name: Str, value: Str) -> Text { "{json.quote(name)}:{json.quote(value)}" }
+fn time_field(name: Str, at: Str) -> Text { text_field(name, whole_time(at)) }
+fn object_of(fields: [Text]) -> Text { "\{" + fields.join(",") + "}" }
+
 pub fn rate(currency: Str, aed_per_unit: Str, at: Str) -> Text {
-  `{"currency":"` + currency + `","aed_per_unit":` + aed_per_unit + `,"at":"` + today(at) + `"}`
+  object_of([
+    text_field("currency", currency),
+    `"aed_per_unit":` + aed_per_unit,
+    time_field("at", at),
+  ])
 }
 
-pub fn post_rates(rates: [Text]) -> Reply {
-  feed().post("/rates", `{"rates":[` + rates.join(",") + "]}")
-}
-
-// The fields of a price for one gram of pure gold.
-pub fn gram_at(price: Str, currency: Str = "AED") -> Text {
-  `"price":`
-    + price
-    + `,"currency":"`
-    + currency
-    + `","weight":1,"unit":"gram","purity":{"karat":24}`
-}
-
-pub fn quote(dealer: Str, side: Str, terms: Str, at: Str, expires: Str) -> Text {
-  times = `"at":"` + today(at) + `","expires":"` + today(expires) + `"`
-  `{"dealer":"` + dealer + `","side":"` + side + `",` + terms + "," + times + "}"
-}
-
-pub fn post_quotes(quotes: [Text]) -> Reply {
-  feed().post("/quotes", `{"quotes":[` + quotes.join(",") + "]}")
+pub fn quote(
+  dealer: Str,
+  side: Str,
+  terms: Str,
+  at: Str,
+  expires: Str,
+  product: Str? = none,
+) -> Text {
+  var fields: List<Text> = [text_field("dealer", dealer), text_field("side", side), terms]
+  if product is some(name) { fields.push(text_field("product", name)) }
+  object_of(fields + [time_field("at", at), time_field("expires", expires)])
 }
 
 pub fn trade(reference: Str, direction: Str, terms: Str, at: Str) -> Text {
-  names = `"reference":"` + reference + `","direction":"` + direction + `"`
-  `{` + names + "," + terms + `,"at":"` + today(at) + `"}`
+  object_of([
+    text_field("reference", reference),
+    text_field("direction", direction),
+    terms,
+    time_field("at", at),
+  ])
 }
+
+// ## Requests whose reply is for the test to check
+
+pub fn post_rates(rates: [Text], by: TestClient = feed()) -> Reply {
+  by.post("/rates", `{"rates":[` + rates.join(",") + "]}")
+}
+
+pub fn post_quotes(quotes: [Text], by: TestClient = feed()) -> Reply {
+  by.post("/quotes", `{"quotes":[` + quotes.join(",") + "]}")
+}
+
+pub fn post_trade(body: Str, by: TestClient = clerk()) -> Reply { by.post("/trades", body) }
 
 pub fn void(reference: Str, reason: Str = "mistyped", by: TestClient = clerk()) -> Reply {
   by.post("/trades/{reference}/void", json.object().put("reason", reason).finish())
@@ -71,7 +102,7 @@ pub fn strike(
   reason: Str = "slipped decimal point",
   by: TestClient = supervisor(),
 ) -> Reply {
-  body = SentStrike { dealer, side, at, product, reason }
+  body = SentStrike { dealer, side, at: whole_time(at), product, reason }
   by.post("/strikes", json.encode(body))
 }
 
@@ -83,6 +114,28 @@ pub fn sign(date: Str, version: Str, note: Text? = none, by: TestClient = superv
 
 pub fn is_refused(reply: Reply, field: Str) -> Bool {
   reply.status() == 400 and reply.text_at("field") == field
+}
+
+// ## Requests that have to be accepted
+
+pub fn post_rate(currency: Str, aed_per_unit: Str, at: Str) {
+  expect post_rates([rate(currency, aed_per_unit, at)]).status() == 201
+}
+
+pub fn post_ask(dealer: Str, terms: Str, at: Str, expires: Str, product: Str? = none) {
+  expect post_quotes([quote(dealer, "ask", terms, at, expires, product)]).status() == 201
+}
+
+pub fn post_bid(dealer: Str, terms: Str, at: Str, expires: Str) {
+  expect post_quotes([quote(dealer, "bid", terms, at, expires)]).status() == 201
+}
+
+pub fn buy(reference: Str, terms: Str, at: Str) {
+  expect post_trade(trade(reference, "buy", terms, at)).status() == 201
+}
+
+pub fn sell(reference: Str, terms: Str, at: Str) {
+  expect post_trade(trade(reference, "sell", terms, at)).status() == 201
 }
 
 // ## Sending the program's own values
@@ -134,5 +187,5 @@ pub fn send_posts(quotes: [QuotePost], rates: [RatePost], pace: Pace) {
 
 pub fn record(reference: Str, made: Trade) -> Reply {
   Trade { direction, terms, at, .. } = made
-  clerk().post("/trades", json.encode(SentTrade { reference, direction, terms: Flat(terms), at }))
+  post_trade(json.encode(SentTrade { reference, direction, terms: Flat(terms), at }))
 }

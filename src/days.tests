@@ -1,8 +1,9 @@
-// These tests run the real server. Their times are UTC, in January 2027.
+// These tests run the real server.
 import tasks
 import server/scenarios { Reply }
 import ./client {
-  clerk, gram_at, is_refused, post_quotes, sign, strike, supervisor, version_of, void,
+  buy, clerk, gram_at, grams_for, is_refused, post_ask, post_bid, post_rate, post_trade, sell, sign,
+  strike, supervisor, version_of, void,
 }
 import ./day_model { Day, Ledger, Line, Recorded, TradePost }
 import ./model { QuotePost, RatePost, World }
@@ -10,32 +11,6 @@ import ./main { Restart, restart, with_server }
 import ./judging
 
 with scenarios
-
-// A time such as "05T06:00:00".
-fn january(at: Str) -> Text { "2027-01-{at}Z" }
-
-fn post_quote(dealer: Str, side: Str, terms: Str, at: Str, expires: Str) {
-  times = `"at":"` + january(at) + `","expires":"` + january(expires) + `"`
-  quote = `{"dealer":"` + dealer + `","side":"` + side + `",` + terms + "," + times + "}"
-  expect post_quotes([quote]).status() == 201
-}
-
-fn post_ask(dealer: Str, terms: Str, at: Str, expires: Str) {
-  post_quote(dealer, "ask", terms, at, expires)
-}
-
-fn grams_for(weight: Int, price: Str, currency: Str = "AED") -> Text {
-  gram_at(price, currency).replace(`"weight":1`, `"weight":` + "{weight}")
-}
-
-fn record(reference: Str, direction: Str, terms: Str, at: Str) -> Reply {
-  trade = client.trade(reference, direction, terms, "00:00:00")
-  clerk().post("/trades", trade.replace(client.today("00:00:00"), january(at)))
-}
-
-fn buy(reference: Str, price: Str, at: Str, grams: Int = 100) {
-  expect record(reference, "buy", grams_for(grams, price), at).status() == 201
-}
 
 fn check_of(day: Str, query: Str = "") -> Reply { supervisor().get("/days/2027-01-{day}{query}") }
 
@@ -78,12 +53,12 @@ fn outcome(check: Reply, field: Str) -> Text {
 // ## The tickets' cases, each of which follows on from those before it
 
 fn case_1() {
-  post_ask("noor", gram_at("300"), "04T00:00:00", "06T00:00:00")
-  buy("A", "30030", "04T20:00:00")
-  buy("B", "30030.000001", "05T06:00:00")
-  buy("C", "29900", "05T07:00:00")
-  expect record("D", "sell", grams_for(100, "30000"), "05T08:00:00").status() == 201
-  buy("E", "30000", "05T20:00:00")
+  post_ask("noor", gram_at("300"), "2027-01-04T00:00:00Z", "2027-01-06T00:00:00Z")
+  buy("A", grams_for(100, "30030"), "2027-01-04T20:00:00Z")
+  buy("B", grams_for(100, "30030.000001"), "2027-01-05T06:00:00Z")
+  buy("C", grams_for(100, "29900"), "2027-01-05T07:00:00Z")
+  sell("D", grams_for(100, "30000"), "2027-01-05T08:00:00Z")
+  buy("E", grams_for(100, "30000"), "2027-01-05T20:00:00Z")
 
   fifth = check_of("05")
   expect standing(fifth) == ["open"]
@@ -96,7 +71,7 @@ fn case_1() {
 
 fn case_2() {
   for reference in ["R1", "R2", "R3"] {
-    buy(reference, "300.004", "04T06:00:00", grams: 1)
+    buy(reference, gram_at("300.004"), "2027-01-04T06:00:00Z")
     expect supervisor().get("/trades/{reference}").text_at("gain") == "0.00"
   }
 
@@ -115,12 +90,13 @@ fn case_3() {
   expect report.text_at("verdict") == "better" and report.text_at("void.reason") == "mistyped"
   expect fifth.json_at("voided.0") == report.body
   expect void("C").status() == 409
-  expect record("C", "buy", gram_at("300"), "05T07:00:00").status() == 409
+  expect post_trade(client.trade("C", "buy", gram_at("300"), "2027-01-05T07:00:00Z")).status()
+    == 409
   expect void("Z").status() == 404 and void("A", " ").status() == 400
 }
 
 fn post_zahras_ask(price: Str) {
-  post_ask("zahra", gram_at(price), "05T06:00:00", "05T06:01:00")
+  post_ask("zahra", gram_at(price), "2027-01-05T06:00:00Z", "2027-01-05T06:01:00Z")
 }
 
 fn case_4() {
@@ -157,7 +133,7 @@ fn case_6() {
 
 fn case_7() {
   expect void("A").status() == 201
-  buy("F", "30000", "05T09:00:00")
+  buy("F", grams_for(100, "30000"), "2027-01-05T09:00:00Z")
   expect standing(check_of("05")) == ["changed", "A: worse -30.00 to void", "F: null to equal 0.00"]
 
   listed = supervisor().get("/days?from=2027-01-04&to=2027-01-07")
@@ -191,7 +167,7 @@ fn case_8() {
   for caller in [supervisor(), client.feed()] { expect void("B", by: caller).status() == 403 }
 }
 
-fn best_on_the_second() -> Reply { clerk().get("/best?at={january("02T07:00:00")}") }
+fn best_on_the_second() -> Reply { clerk().get("/best?at=2027-01-02T07:00:00Z") }
 
 fn strike_zahras_ask(
   product: Str? = none,
@@ -203,10 +179,10 @@ fn strike_zahras_ask(
 }
 
 fn sign_a_day_with_a_bad_ask() {
-  post_ask("noor", gram_at("300"), "02T06:00:00", "02T08:00:00")
-  post_ask("zahra", gram_at("30"), "02T06:30:00", "02T07:30:00")
-  post_quote("zahra", "bid", gram_at("298"), "02T06:30:00", "02T07:30:00")
-  buy("G", "30010", "02T07:00:00")
+  post_ask("noor", gram_at("300"), "2027-01-02T06:00:00Z", "2027-01-02T08:00:00Z")
+  post_ask("zahra", gram_at("30"), "2027-01-02T06:30:00Z", "2027-01-02T07:30:00Z")
+  post_bid("zahra", gram_at("298"), "2027-01-02T06:30:00Z", "2027-01-02T07:30:00Z")
+  buy("G", grams_for(100, "30010"), "2027-01-02T07:00:00Z")
   report = supervisor().get("/trades/G")
   expect report.text_at("verdict") == "worse" and report.text_at("gain") == "-27010.00"
   expect sign("2027-01-02", version_of("2027-01-02")).status() == 201
@@ -222,7 +198,7 @@ fn strike_case_1() {
     expect best.text_at("{side}.best.aed_per_gram") == price
   }
 
-  history = clerk().get("/history?from={january("02T06:00:00")}&to={january("02T08:00:00")}")
+  history = clerk().get("/history?from=2027-01-02T06:00:00Z&to=2027-01-02T08:00:00Z")
   for name in ["open", "high", "low", "close"] {
     expect history.text_at("intervals.0.ask.prices.{name}") == "300.0000"
   }
@@ -246,7 +222,7 @@ fn strike_case_3() {
 }
 
 fn strike_case_4() {
-  post_ask("zahra", gram_at("299"), "02T06:30:00", "02T07:30:00")
+  post_ask("zahra", gram_at("299"), "2027-01-02T06:30:00Z", "2027-01-02T07:30:00Z")
   expect best_on_the_second().text_at("ask.best.aed_per_gram") == "299.0000"
   expect supervisor().get("/trades/G").text_at("gain") == "-110.00"
   expect check_of("02").json_at("strikes.0.quote.price") == "30.000000"
@@ -255,9 +231,9 @@ fn strike_case_4() {
 
 fn strike_case_5() {
   version = version_of("2027-01-02")
-  post_ask("souk", gram_at("70", "GBP"), "02T06:00:00", "02T08:00:00")
+  post_ask("souk", gram_at("70", "GBP"), "2027-01-02T06:00:00Z", "2027-01-02T08:00:00Z")
   expect best_on_the_second().json_at("ask.missing_rates") == `["GBP"]`
-  expect strike("souk", "ask", january("02T06:00:00")).status() == 201
+  expect strike("souk", "ask", "2027-01-02T06:00:00Z").status() == 201
   expect best_on_the_second().json_at("ask.missing_rates") == "[]"
 
   second = check_of("02")
@@ -266,12 +242,12 @@ fn strike_case_5() {
 }
 
 fn strike_case_6() {
-  expect record("H", "sell", grams_for(100, "29800"), "02T07:00:00").status() == 201
+  sell("H", grams_for(100, "29800"), "2027-01-02T07:00:00Z")
   expect supervisor().get("/trades/H").text_at("verdict") == "equal"
 
   retrying = supervisor().with_header("idempotency-key", "zahras-bid")
-  first = strike("zahra", "bid", january("02T06:30:00"), by: retrying)
-  again = strike("zahra", "bid", january("02T06:30:00"), by: retrying)
+  first = strike("zahra", "bid", "2027-01-02T06:30:00Z", by: retrying)
+  again = strike("zahra", "bid", "2027-01-02T06:30:00Z", by: retrying)
   expect first.status() == 201 and again.status() == 201 and again.body == first.body
 
   expect best_on_the_second().json_at("bid.best") == "null"
@@ -282,23 +258,6 @@ fn strike_case_6() {
   expect second.json_at("strikes.2") == first.body and struck(check_of("05")) == []
 }
 
-// These are on 30 December 2026.
-fn thirtieth(body: Str) -> Text { body.replace("2027-03-01", "2026-12-30") }
-
-fn post_on_the_thirtieth(dealer: Str, side: Str, terms: Str, at: Str, expires: Str) {
-  expect post_quotes([thirtieth(client.quote(dealer, side, terms, at, expires))]).status() == 201
-}
-
-fn deal_on_the_thirtieth(reference: Str, direction: Str, price: Str, at: Str) {
-  trade = client.trade(reference, direction, grams_for(100, price), at)
-  expect clerk().post("/trades", thirtieth(trade)).status() == 201
-}
-
-fn post_francs(aed_per_unit: Str) {
-  expect client.post_rates([thirtieth(client.rate("CHF", aed_per_unit, "06:00:00"))]).status()
-    == 201
-}
-
 fn check_the_thirtieth(query: Str = "") -> Reply { supervisor().get("/days/2026-12-30{query}") }
 
 fn widest_exceptions() -> List<Text> {
@@ -306,14 +265,14 @@ fn widest_exceptions() -> List<Text> {
 }
 
 fn missing_rate_case_1() {
-  post_on_the_thirtieth("noor", "ask", gram_at("305"), "06:00:00", "12:00:00")
-  post_on_the_thirtieth("noor", "bid", gram_at("300"), "06:00:00", "12:00:00")
-  post_on_the_thirtieth("souk", "ask", gram_at("60", "CHF"), "06:00:00", "08:00:00")
-  deal_on_the_thirtieth("J", "buy", "30500", "07:00:00")
-  deal_on_the_thirtieth("K", "buy", "31000", "09:00:00")
-  deal_on_the_thirtieth("L", "sell", "30000", "07:00:00")
-  deal_on_the_thirtieth("M", "buy", "30600", "07:30:00")
-  deal_on_the_thirtieth("N", "buy", "30500", "13:00:00")
+  post_ask("noor", gram_at("305"), "2026-12-30T06:00:00Z", "2026-12-30T12:00:00Z")
+  post_bid("noor", gram_at("300"), "2026-12-30T06:00:00Z", "2026-12-30T12:00:00Z")
+  post_ask("souk", gram_at("60", "CHF"), "2026-12-30T06:00:00Z", "2026-12-30T08:00:00Z")
+  buy("J", grams_for(100, "30500"), "2026-12-30T07:00:00Z")
+  buy("K", grams_for(100, "31000"), "2026-12-30T09:00:00Z")
+  sell("L", grams_for(100, "30000"), "2026-12-30T07:00:00Z")
+  buy("M", grams_for(100, "30600"), "2026-12-30T07:30:00Z")
+  buy("N", grams_for(100, "30500"), "2026-12-30T13:00:00Z")
 
   day = check_the_thirtieth()
   expect counts(day) == [0, 2, 2, 0, 1] and day.text_at("gain") == "-600.00"
@@ -325,32 +284,28 @@ fn missing_rate_case_1() {
 fn missing_rate_case_2() {
   version = version_of("2026-12-30")
   expect sign("2026-12-30", version).status() == 201
-  post_francs("6")
+  post_rate("CHF", "6", "2026-12-30T06:00:00Z")
   same = check_the_thirtieth()
   expect same.text_at("status") == "signed" and same.text_at("version") == version
   expect references(same, "exceptions") == ["N", "K", "M"]
 
-  post_francs("5")
+  post_rate("CHF", "5", "2026-12-30T06:00:00Z")
   changed = check_the_thirtieth()
   expect changed.text_at("status") == "changed" and changed.text_at("gain") == "-1600.00"
   expect references(changed, "exceptions") == ["N", "M", "J", "K"]
 }
 
 fn missing_rate_case_3() {
-  post_on_the_thirtieth("zahra", "ask", gram_at("50", "JPY"), "08:30:00", "10:00:00")
-  for reference in ["P", "Q"] { deal_on_the_thirtieth(reference, "buy", "30500", "09:00:00") }
+  post_ask("zahra", gram_at("50", "JPY"), "2026-12-30T08:30:00Z", "2026-12-30T10:00:00Z")
+  for reference in ["P", "Q"] {
+    buy(reference, grams_for(100, "30500"), "2026-12-30T09:00:00Z")
+  }
+
   expect widest_exceptions() == ["N", "K", "P", "Q"]
   expect void("Q").status() == 201
   expect widest_exceptions() == ["N", "K", "P"]
   expect strike("zahra", "ask", "2026-12-30T08:30:00Z").status() == 201
   expect widest_exceptions() == ["N"]
-}
-
-// These are on 29 December 2026.
-fn post_bar(price: Str, at: Str, expires: Str) {
-  bar = client.quote("noor", "ask", gram_at(price) + `,"product":"bar1"`, at, "23:59:59")
-  dated = bar.replace(client.today("23:59:59"), expires).replace("2027-03-01", "2026-12-29")
-  expect post_quotes([dated]).status() == 201
 }
 
 fn bar_asks(clocks: [Str]) -> List<Text> {
@@ -361,12 +316,12 @@ fn bar_asks(clocks: [Str]) -> List<Text> {
 }
 
 fn withdrawal_case() {
-  post_bar("290", "06:00:00", "2027-12-29T06:00:00Z")
-  post_bar("290", "07:00:00", "2026-12-29T07:00:00Z")
+  post_ask("noor", gram_at("290"), "2026-12-29T06:00:00Z", "2027-12-29T06:00:00Z", "bar1")
+  post_ask("noor", gram_at("290"), "2026-12-29T07:00:00Z", "2026-12-29T07:00:00Z", "bar1")
   expect bar_asks(["06:59:59.999999", "07:00:00"]) == ["290.0000", "none"]
-  post_bar("280", "06:30:00", "2027-12-29T06:30:00Z")
+  post_ask("noor", gram_at("280"), "2026-12-29T06:30:00Z", "2027-12-29T06:30:00Z", "bar1")
   expect bar_asks(["06:45:00", "07:00:00"]) == ["280.0000", "none"]
-  post_bar("295", "07:00:00", "2026-12-29T09:00:00Z")
+  post_ask("noor", gram_at("295"), "2026-12-29T07:00:00Z", "2026-12-29T09:00:00Z", "bar1")
   expect bar_asks(["08:00:00", "09:00:00"]) == ["295.0000", "none"]
   restart(:killed)
   expect bar_asks(["06:00:00", "06:45:00", "08:00:00", "09:00:00"])
@@ -437,13 +392,13 @@ test "the tickets' cases" {
 test "a day runs from midnight in Dubai until just before the next" {
   with_server(() => {
     for (reference, at) in [
-      ("LAST", "05T19:59:59.999999"),
-      ("EARLY", "04T19:59:59.999999"),
-      ("LATE", "05T20:00:00"),
-      ("FIRST-B", "04T20:00:00"),
-      ("FIRST-A", "04T20:00:00"),
+      ("LAST", "2027-01-05T19:59:59.999999Z"),
+      ("EARLY", "2027-01-04T19:59:59.999999Z"),
+      ("LATE", "2027-01-05T20:00:00Z"),
+      ("FIRST-B", "2027-01-04T20:00:00Z"),
+      ("FIRST-A", "2027-01-04T20:00:00Z"),
     ] {
-      buy(reference, "30000", at)
+      buy(reference, grams_for(100, "30000"), at)
       _ = void(reference)
     }
 
@@ -468,9 +423,8 @@ test "any date can be checked, and nothing else" {
 
 test "the earliest trade that can be recorded is in a day" {
   with_server(() => {
-    trade = client.trade("A", "buy", gram_at("300"), "00:00:00")
     for (at, status) in [("0000-01-01T00:00:00+04:01", 400), ("0000-01-01T00:00:00Z", 201)] {
-      expect clerk().post("/trades", trade.replace(client.today("00:00:00"), at)).status() == status
+      expect post_trade(client.trade("A", "buy", gram_at("300"), at)).status() == status
     }
 
     expect counts(supervisor().get("/days/0000-01-01")) == [0, 0, 0, 0, 1]
@@ -479,25 +433,25 @@ test "the earliest trade that can be recorded is in a day" {
 
 test "exceptions go by the size of their exact gain or loss, after those that weren't compared" {
   with_server(() => {
-    post_ask("noor", gram_at("300"), "05T06:00:00", "05T12:00:00")
-    buy("FAR-BUT-SMALL", "330", "05T06:00:00", grams: 1)
-    buy("TIE-B", "30100", "05T07:00:00")
-    buy("TIE-A", "29900", "05T07:00:00")
-    buy("TIE-EARLY", "30100", "05T06:30:00")
-    buy("A-HAIR-MORE", "30100.000001", "05T08:00:00")
-    buy("LARGE-BUT-NEAR", "3003000", "05T08:00:00", grams: 10_000)
-    buy("JUST-WITHIN", "29970", "05T08:00:00")
-    buy("JUST-OUT", "29969.999999", "05T08:00:00")
-    buy("QUOTE-1", "30000", "05T05:00:00")
-    _ = record("RATE", "buy", gram_at("80", "USD"), "05T09:00:00")
-    buy("QUOTE-2", "30000", "05T13:00:00")
+    post_ask("noor", gram_at("300"), "2027-01-05T06:00:00Z", "2027-01-05T12:00:00Z")
+    buy("FAR-BUT-SMALL", gram_at("330"), "2027-01-05T06:00:00Z")
+    buy("TIE-B", grams_for(100, "30100"), "2027-01-05T07:00:00Z")
+    buy("TIE-A", grams_for(100, "29900"), "2027-01-05T07:00:00Z")
+    buy("TIE-EARLY", grams_for(100, "30100"), "2027-01-05T06:30:00Z")
+    buy("A-HAIR-MORE", grams_for(100, "30100.000001"), "2027-01-05T08:00:00Z")
+    buy("LARGE-BUT-NEAR", grams_for(10_000, "3003000"), "2027-01-05T08:00:00Z")
+    buy("JUST-WITHIN", grams_for(100, "29970"), "2027-01-05T08:00:00Z")
+    buy("JUST-OUT", grams_for(100, "29969.999999"), "2027-01-05T08:00:00Z")
+    buy("QUOTE-1", grams_for(100, "30000"), "2027-01-05T05:00:00Z")
+    buy("RATE", gram_at("80", "USD"), "2027-01-05T09:00:00Z")
+    buy("QUOTE-2", grams_for(100, "30000"), "2027-01-05T13:00:00Z")
 
     not_compared: List<Text> = ["QUOTE-1", "RATE", "QUOTE-2"]
     expect references(check_of("05"), "exceptions")
       == not_compared + ["A-HAIR-MORE", "TIE-EARLY", "TIE-A", "TIE-B", "JUST-OUT", "FAR-BUT-SMALL"]
 
-    buy("DOUBLE", "60000", "05T08:00:00")
-    buy("OVER-DOUBLE", "60000.000001", "05T08:00:00")
+    buy("DOUBLE", grams_for(100, "60000"), "2027-01-05T08:00:00Z")
+    buy("OVER-DOUBLE", grams_for(100, "60000.000001"), "2027-01-05T08:00:00Z")
     expect references(check_of("05", "?tolerance=10000"), "exceptions")
       == not_compared + ["OVER-DOUBLE"]
   })
@@ -514,7 +468,7 @@ test "a tolerance is a whole number from 0 to 10,000" {
 test "sign-offs are kept oldest first, with who, when, the note and the totals as signed" {
   with_server(() => {
     first = sign("2027-01-05", version_of("2027-01-05"))
-    buy("A", "30000", "05T06:00:00")
+    buy("A", grams_for(100, "30000"), "2027-01-05T06:00:00Z")
     note = "خ".repeat(500)
     second = sign("2027-01-05", version_of("2027-01-05"), note, client.other_supervisor())
     _ = sign("2027-01-06", version_of("2027-01-06"))
@@ -559,17 +513,17 @@ test "a day can't be signed until midnight in Dubai" {
 
 test "a version outlasts whatever leaves the results alone" {
   with_server(() => {
-    post_ask("noor", gram_at("300"), "05T00:00:00", "06T00:00:00")
-    buy("A", "30100", "05T06:00:00")
-    buy("VOID", "30100", "05T09:00:00")
+    post_ask("noor", gram_at("300"), "2027-01-05T00:00:00Z", "2027-01-06T00:00:00Z")
+    buy("A", grams_for(100, "30100"), "2027-01-05T06:00:00Z")
+    buy("VOID", grams_for(100, "30100"), "2027-01-05T09:00:00Z")
     _ = void("VOID")
     version = check_of("05", "?tolerance=0").text_at("version")
 
     // The same best price in other terms, another price for the void trade, and another day's trade
-    post_ask("noor", grams_for(7, "2100"), "05T05:00:00", "06T00:00:00")
-    post_ask("zahra", gram_at("310"), "05T08:00:00", "06T00:00:00")
-    post_ask("noor", gram_at("305"), "05T08:00:00", "06T00:00:00")
-    buy("B", "30100", "06T06:00:00")
+    post_ask("noor", grams_for(7, "2100"), "2027-01-05T05:00:00Z", "2027-01-06T00:00:00Z")
+    post_ask("zahra", gram_at("310"), "2027-01-05T08:00:00Z", "2027-01-06T00:00:00Z")
+    post_ask("noor", gram_at("305"), "2027-01-05T08:00:00Z", "2027-01-06T00:00:00Z")
+    buy("B", grams_for(100, "30100"), "2027-01-06T06:00:00Z")
     restart(each(Restart.all))
     expect check_of("05", "?tolerance=10000").text_at("version") == version
     expect sign("2027-01-05", version).status() == 201
@@ -581,7 +535,7 @@ test "a sign-off that's sent again with its key gets the first reply, even if th
     (retrying, version) =
       (supervisor().with_header("idempotency-key", "5"), version_of("2027-01-05"))
     first = sign("2027-01-05", version, by: retrying)
-    buy("A", "30000", "05T06:00:00")
+    buy("A", grams_for(100, "30000"), "2027-01-05T06:00:00Z")
     again = sign("2027-01-05", version, by: retrying)
     expect again.status() == 201 and again.body == first.body
     expect check_of("05").int_at("signoffs.size") == 1
@@ -590,12 +544,12 @@ test "a sign-off that's sent again with its key gets the first reply, even if th
 
 test "changes that cancel out in the totals still change the day" {
   with_server(() => {
-    post_ask("noor", gram_at("300"), "05T00:00:00", "06T00:00:00")
-    buy("Z", "30100", "05T06:00:00")
+    post_ask("noor", gram_at("300"), "2027-01-05T00:00:00Z", "2027-01-06T00:00:00Z")
+    buy("Z", grams_for(100, "30100"), "2027-01-05T06:00:00Z")
     _ = sign("2027-01-05", version_of("2027-01-05"))
     _ = void("Z")
-    buy("A", "30100", "05T07:00:00")
-    buy("M", "1", "05T05:00:00")
+    buy("A", grams_for(100, "30100"), "2027-01-05T07:00:00Z")
+    buy("M", grams_for(100, "1"), "2027-01-05T05:00:00Z")
     _ = void("M")
 
     fifth = check_of("05")
@@ -608,11 +562,10 @@ test "changes that cancel out in the totals still change the day" {
 
 test "a late rate from an earlier day changes a verdict that has no gain" {
   with_server(() => {
-    _ = record("A", "buy", gram_at("80", "USD"), "05T06:00:00")
+    buy("A", gram_at("80", "USD"), "2027-01-05T06:00:00Z")
     version = version_of("2027-01-05")
     _ = sign("2027-01-05", version)
-    rate = client.rate("USD", "4", "00:00:00")
-    _ = client.post_rates([rate.replace(client.today("00:00:00"), january("01T00:00:00"))])
+    post_rate("USD", "4", "2027-01-01T00:00:00Z")
     expect standing(check_of("05")) == ["changed", "A: no_rate null to no_quote null"]
     expect sign("2027-01-05", version).status() == 409
   })
@@ -620,7 +573,7 @@ test "a late rate from an earlier day changes a verdict that has no gain" {
 
 test "a day whose results go back to those of an earlier sign-off is changed" {
   with_server(() => {
-    buy("A", "30000", "05T06:00:00")
+    buy("A", grams_for(100, "30000"), "2027-01-05T06:00:00Z")
     for price in ["300", "299"] {
       post_zahras_ask(price)
       expect sign("2027-01-05", version_of("2027-01-05")).status() == 201
@@ -634,14 +587,14 @@ test "a day whose results go back to those of an earlier sign-off is changed" {
 test "a strike is listed in its quote's day, in the order of striking, across restarts" {
   with_server(() => {
     for (dealer, at) in [
-      ("last", "05T19:59:59.999999"),
-      ("early", "04T19:59:59.999999"),
-      ("first", "04T20:00:00"),
-      ("late", "05T20:00:00"),
-      ("between", "05T06:00:00"),
+      ("last", "2027-01-05T19:59:59.999999Z"),
+      ("early", "2027-01-04T19:59:59.999999Z"),
+      ("first", "2027-01-04T20:00:00Z"),
+      ("late", "2027-01-05T20:00:00Z"),
+      ("between", "2027-01-05T06:00:00Z"),
     ] {
-      post_ask(dealer, gram_at("30"), at, "07T00:00:00")
-      expect strike(dealer, "ask", january(at)).status() == 201
+      post_ask(dealer, gram_at("30"), at, "2027-01-07T00:00:00Z")
+      expect strike(dealer, "ask", at).status() == 201
       restart(:killed)
     }
 
@@ -653,10 +606,10 @@ test "a strike is listed in its quote's day, in the order of striking, across re
 
 test "a strike changes a later day in which its quote stood" {
   with_server(() => {
-    post_ask("noor", gram_at("30"), "04T06:00:00", "06T00:00:00")
-    buy("A", "30000", "05T06:00:00")
+    post_ask("noor", gram_at("30"), "2027-01-04T06:00:00Z", "2027-01-06T00:00:00Z")
+    buy("A", grams_for(100, "30000"), "2027-01-05T06:00:00Z")
     for date in ["2027-01-04", "2027-01-05"] { _ = sign(date, version_of(date)) }
-    _ = strike("noor", "ask", january("04T06:00:00"))
+    _ = strike("noor", "ask", "2027-01-04T06:00:00Z")
     expect standing(check_of("04")) == ["signed"] and struck(check_of("04")) == ["noor ask"]
     expect standing(check_of("05")) == ["changed", "A: worse -27000.00 to no_quote null"]
     expect struck(check_of("05")) == []
@@ -805,9 +758,9 @@ test "each day's check agrees with the model after every step" (
 
 // The 5th has A and B, which are each 100.00 worse than noor's ask.
 fn trade_on_the_fifth() {
-  post_ask("noor", gram_at("300"), "05T00:00:00", "06T00:00:00")
-  buy("A", "30100", "05T06:00:00")
-  buy("B", "30100", "05T07:00:00")
+  post_ask("noor", gram_at("300"), "2027-01-05T00:00:00Z", "2027-01-06T00:00:00Z")
+  buy("A", grams_for(100, "30100"), "2027-01-05T06:00:00Z")
+  buy("B", grams_for(100, "30100"), "2027-01-05T07:00:00Z")
 }
 
 fn moment_at(reply: Reply, field: Str) -> Moment {
@@ -876,7 +829,7 @@ test "a sign-off that races a strike has it in its results, unless it was saved 
         },
         () => {
           _ = Timer.sleep(striker_waits)
-          strike("zahra", "ask", january("05T06:00:00"))
+          strike("zahra", "ask", "2027-01-05T06:00:00Z")
         },
       ),
     )
@@ -905,7 +858,7 @@ test "whatever fails, a void and a sign-off are kept, and a retry doesn't sign t
   set_time_limit(120s)
   with_server(() => {
     trade_on_the_fifth()
-    buy("C", "30100", "06T06:00:00")
+    buy("C", grams_for(100, "30100"), "2027-01-06T06:00:00Z")
     version = version_of("2027-01-05")
     replies = simulate(() => tasks.map_index(3, part => send_with_key(part, version)))
     for part, reply in replies {

@@ -7,7 +7,7 @@ import server/scenarios { Reply, anonymous, kill, start }
 import server/two_worlds
 import ./client {
   clerk, feed, supervisor, today, trade, gram_at, is_refused, post_quotes, post_rates, quote, rate,
-  void,
+  void, buy, grams_for, post_ask, post_rate, post_trade,
 }
 import server/rules
 import ./market { Direction, Quote, Side, Trade }
@@ -73,7 +73,7 @@ test "the best prices are converted from each dealer's terms, and survive a cras
     ounce =
       `"price":2650,"currency":"USD","weight":1,"unit":"troy_ounce","purity":{"fineness":999.9}`
     tolas = `"price":36400,"currency":"AED","weight":10,"unit":"tola","purity":{"fineness":999}`
-    _ = post_rates([rate("USD", "3.6725", "07:00:00")])
+    post_rate("USD", "3.6725", "07:00:00")
     _ = post_quotes([
       quote("noor", "ask", ounce, "08:00:00", "10:00:00"),
       quote("souk", "ask", gram_at("313"), "08:00:00", "10:00:00"),
@@ -99,13 +99,13 @@ test "the best prices are converted from each dealer's terms, and survive a cras
 
 test "a quote is replaced by timestamp, and by order of arrival only in a tie" {
   with_server(() => {
-    _ = post_quotes([quote("noor", "ask", gram_at("305"), "08:05:00", "08:06:00")])
-    _ = post_quotes([quote("noor", "ask", gram_at("300"), "08:00:00", "08:30:00")])
+    post_ask("noor", gram_at("305"), "08:05:00", "08:06:00")
+    post_ask("noor", gram_at("300"), "08:00:00", "08:30:00")
     expect best_at("08:04:59").text_at("ask.best.aed_per_gram") == "300.0000"
     expect best_at("08:05:00").text_at("ask.best.aed_per_gram") == "305.0000"
     expect best_at("08:06:00").json_at("ask.best") == "null"
 
-    _ = post_quotes([quote("noor", "ask", gram_at("306"), "08:05:00", "08:06:00")])
+    post_ask("noor", gram_at("306"), "08:05:00", "08:06:00")
     expect best_at("08:05:00").text_at("ask.best.aed_per_gram") == "306.0000"
   })
 }
@@ -123,9 +123,8 @@ pub fn restart(how: Restart) {
 }
 
 fn post_pair(price: Str, aed_per_unit: Str) {
-  expect post_quotes([quote("noor", "ask", gram_at(price, "USD"), "08:00:00", "08:30:00")]).status()
-    == 201
-  expect post_rates([rate("USD", aed_per_unit, "08:00:00")]).status() == 201
+  post_ask("noor", gram_at(price, "USD"), "08:00:00", "08:30:00")
+  post_rate("USD", aed_per_unit, "08:00:00")
 }
 
 test "a quote or a rate from after a restart replaces one from before it with its timestamp" {
@@ -148,7 +147,8 @@ test "a quote or a rate from after a restart replaces one from before it with it
 test "a batch with a bad quote saves nothing" {
   with_server(() => {
     good = quote("noor", "ask", gram_at("300"), "08:00:00", "08:30:00")
-    expect post_quotes([good, good.replace("08:30", "07:00")]).status() == 400
+    bad = quote("noor", "ask", gram_at("300"), "08:00:00", "07:00:00")
+    expect post_quotes([good, bad]).status() == 400
     expect best_at("08:10:00").json_at("ask.best") == "null"
   })
 }
@@ -203,31 +203,32 @@ test "any period can be read, unless it's backwards or has too many steps" {
   })
 }
 
-fn buy(reference: Str, price: Str, at: Str) -> Reply {
-  clerk().post("/trades", trade(reference, "buy", gram_at(price), at))
-}
-
 test "a trade is recorded once, however its reference is written" {
   with_server(() => {
-    expect buy("t-1", "300", "08:00:00").text_at("reference") == "T-1"
-    expect buy("T-1", "301", "08:05:00").text_at("error") == "reference_taken"
-    expect is_refused(buy("T-1 ", "300", "08:00:00"), "reference")
-    expect is_refused(buy("T-2", "300", "12:00:00"), "at")
+    expect post_trade(trade("t-1", "buy", gram_at("300"), "08:00:00")).text_at("reference") == "T-1"
+    expect post_trade(trade("T-1", "buy", gram_at("301"), "08:05:00")).text_at("error")
+      == "reference_taken"
+    expect is_refused(post_trade(trade("T-1 ", "buy", gram_at("300"), "08:00:00")), "reference")
+    expect is_refused(post_trade(trade("T-2", "buy", gram_at("300"), "12:00:00")), "at")
   })
 }
 
 test "when two requests record the same trade at once, only one succeeds" {
   with_server(() => {
-    statuses =
-      simulate(only: [], () => tasks.map_index(2, _ => buy("T-1", "300", "08:00:00").status()))
+    statuses = simulate(
+      only: [],
+      () => tasks.map_index(
+        2,
+        _ => post_trade(trade("T-1", "buy", gram_at("300"), "08:00:00")).status(),
+      ),
+    )
     expect statuses.sorted() == [201, 409]
   })
 }
 
 test "a supervisor sees how a trade compared, with quotes that arrived after it" {
   with_server(() => {
-    terms = gram_at("8200", "USD").replace(`"weight":1`, `"weight":100`)
-    _ = clerk().post("/trades", trade("T-1", "buy", terms, "08:10:00"))
+    buy("T-1", grams_for(100, "8200", "USD"), "08:10:00")
     expect supervisor().get("/trades/T-1").text_at("verdict") == "no_rate"
     _ = post_rates([rate("USD", "3.6725", "08:00:00"), rate("USD", "3", "08:10:00.000001")])
     expect supervisor().get("/trades/T-1").text_at("verdict") == "no_quote"
@@ -252,10 +253,8 @@ test "a trade isn't judged by a later quote whose time can't be told from its ow
   )
 
   with_server(() => {
-    ask = quote("noor", "ask", gram_at("290"), "08:00:00", "08:30:00")
-    bought = trade("T-1", "buy", gram_at("300"), "08:00:00")
-    posted = post_quotes([ask.replace(today("08:00:00"), quoted)])
-    recorded = clerk().post("/trades", bought.replace(today("08:00:00"), made))
+    posted = post_quotes([quote("noor", "ask", gram_at("290"), quoted, "08:30:00")])
+    recorded = post_trade(trade("T-1", "buy", gram_at("300"), made))
     expect not supervisor().get("/trades/T-1").contains("noor")
     expect is_refused(posted, "quotes[0].at") != is_refused(recorded, "at")
   })
@@ -268,19 +267,16 @@ test "no route takes a time that it would have to move" {
     "2016-12-31T23:59:60Z",
   )
   with_server(() => {
-    (early, late) = (today("08:00:00"), today("09:00:00"))
-    ask = quote("noor", "ask", gram_at("300"), "08:00:00", "09:00:00")
-    old_ask = ask.replace(early, "2016-01-01T00:00:00Z")
-    bought = trade("T-1", "buy", gram_at("300"), "08:00:00")
-    expect is_refused(post_quotes([ask.replace(early, odd)]), "quotes[0].at")
-    expect is_refused(post_quotes([old_ask.replace(late, odd)]), "quotes[0].expires")
-    expect is_refused(post_rates([rate("USD", "4", "08:00:00").replace(early, odd)]), "rates[0].at")
-    expect is_refused(clerk().post("/trades", bought.replace(early, odd)), "at")
+    (early, late, terms) = ("2016-01-01T00:00:00Z", today("09:00:00"), gram_at("300"))
+    expect is_refused(post_quotes([quote("noor", "ask", terms, odd, late)]), "quotes[0].at")
+    expect is_refused(post_quotes([quote("noor", "ask", terms, early, odd)]), "quotes[0].expires")
+    expect is_refused(post_rates([rate("USD", "4", odd)]), "rates[0].at")
+    expect is_refused(post_trade(trade("T-1", "buy", terms, odd)), "at")
     expect is_refused(client.strike("noor", "ask", odd), "at")
     expect is_refused(clerk().get("/best?at={odd}"), "at")
     for path in ["/history", "/trades"] {
       expect is_refused(supervisor().get("{path}?from={odd}&to={late}"), "from")
-      expect is_refused(supervisor().get("{path}?from=2016-01-01T00:00:00Z&to={odd}"), "to")
+      expect is_refused(supervisor().get("{path}?from={early}&to={odd}"), "to")
     }
   })
 }
@@ -294,7 +290,7 @@ fn references(page: Reply) -> List<Text> {
 
 test "a period's trades are listed in time order, by page and by verdict" {
   with_server(() => {
-    _ = post_quotes([quote("noor", "ask", gram_at("300"), "07:00:00", "10:00:00")])
+    post_ask("noor", gram_at("300"), "07:00:00", "10:00:00")
     for (reference, price, at) in [
       ("A", "301", "08:30:00"),
       ("B", "299", "08:30:00"),
@@ -302,7 +298,7 @@ test "a period's trades are listed in time order, by page and by verdict" {
       ("EARLY", "301", "07:59:59"),
       ("LATE", "301", "09:00:00"),
     ] {
-      _ = buy(reference, price, at)
+      buy(reference, gram_at(price), at)
     }
 
     first = supervisor().get("/trades?{morning()}&limit=2")
@@ -315,15 +311,15 @@ test "a period's trades are listed in time order, by page and by verdict" {
 
 test "a void trade keeps its reference, and is listed and judged as before" {
   with_server(() => {
-    _ = post_quotes([quote("noor", "ask", gram_at("300"), "07:00:00", "10:00:00")])
-    _ = buy("C", "299", "08:00:00")
+    post_ask("noor", gram_at("300"), "07:00:00", "10:00:00")
+    buy("C", gram_at("299"), "08:00:00")
     before = supervisor().get("/trades/C")
     expect before.json_at("void") == "null"
 
     voided = void("c", by: client.other_clerk())
     expect voided.status() == 201 and voided.text_at("reference") == "C"
     expect void("C", "another reason").status() == 409
-      and buy("C", "300", "08:00:00").status() == 409
+      and post_trade(trade("C", "buy", gram_at("300"), "08:00:00")).status() == 409
     restart(each(Restart.all))
 
     report = supervisor().get("/trades/C")
@@ -338,7 +334,7 @@ test "a void trade keeps its reference, and is listed and judged as before" {
 
 test "a void needs a trade, and a reason of 1 to 500 characters" {
   with_server(() => {
-    _ = buy("A", "300", "08:00:00")
+    buy("A", gram_at("300"), "08:00:00")
     expect void("Z").status() == 404
     for bad in ["", " ", "\t\n\u{a0}", "x".repeat(501)] {
       expect is_refused(void("A", bad), "reason")
@@ -351,7 +347,7 @@ test "a void needs a trade, and a reason of 1 to 500 characters" {
 
 test "when two clerks void a trade at once, only one succeeds, and that void is kept" {
   with_server(() => {
-    _ = buy("A", "300", "08:00:00")
+    buy("A", gram_at("300"), "08:00:00")
     clerks = [clerk(), client.other_clerk()]
     replies =
       simulate(only: [], () => tasks.map_index(2, index => void("A", "{index}", clerks[index])))
@@ -363,7 +359,7 @@ test "when two clerks void a trade at once, only one succeeds, and that void is 
 
 test "a void that's sent again with its key gets the first reply" {
   with_server(() => {
-    _ = buy("A", "300", "08:00:00")
+    buy("A", gram_at("300"), "08:00:00")
     retrying = clerk().with_header("idempotency-key", "void-a")
     first = void("A", by: retrying)
     again = void("A", by: retrying)
@@ -413,17 +409,13 @@ test "the server won't start if two roles share a name or a token" {
 
 // A rate, a quote and a trade. The trade can only be judged equal if all three were saved.
 fn send_part(part: Int) -> Reply {
-  (caller, path, body) = match part {
-    0 => (feed(), "/rates", `{"rates":[` + rate("USD", "4", "08:00:00") + "]}")
-    1 => (
-      feed(),
-      "/quotes",
-      `{"quotes":[` + quote("noor", "ask", gram_at("75", "USD"), "08:00:00", "08:30:00") + "]}",
-    )
-    else => (clerk(), "/trades", trade("T-1", "buy", gram_at("300"), "08:10:00"))
+  caller = if part < 2 { feed() } else { clerk() }
+  by = caller.with_header("idempotency-key", "part-{part}")
+  match part {
+    0 => post_rates([rate("USD", "4", "08:00:00")], by)
+    1 => post_quotes([quote("noor", "ask", gram_at("75", "USD"), "08:00:00", "08:30:00")], by)
+    else => post_trade(trade("T-1", "buy", gram_at("300"), "08:10:00"), by)
   }
-
-  caller.with_header("idempotency-key", "part-{part}").post(path, body)
 }
 
 test "whatever fails, what was accepted is kept, and a retry doesn't record a trade twice" {
@@ -442,7 +434,7 @@ test "whatever fails, what was accepted is kept, and a retry doesn't record a tr
 test "a feed's retry doesn't bring back a quote that was replaced in the same instant" {
   with_server(() => {
     _ = send_part(1)
-    _ = post_quotes([quote("noor", "ask", gram_at("305"), "08:00:00", "08:30:00")])
+    post_ask("noor", gram_at("305"), "08:00:00", "08:30:00")
     expect send_part(1).status() == 201
     expect best_at("08:10:00").text_at("ask.best.aed_per_gram") == "305.0000"
   })
@@ -576,12 +568,8 @@ test "a bar that was withdrawn isn't read, though it hasn't expired" {
 fn with_older_bar(scene: fn()) {
   scenarios.run(main_without_idle, autostart: false, settings: client.token_settings, () => {
     start(["OLDER=1"])
-    bar = gram_at("300") + `,"product":"bar"`
-    _ = post_quotes([
-      quote("idle", "ask", bar, "06:00:00", "23:00:00"),
-      quote("idle", "ask", bar, "07:00:00", "07:00:00"),
-    ])
-
+    post_ask("idle", gram_at("300"), "06:00:00", "23:00:00", "bar")
+    post_ask("idle", gram_at("300"), "07:00:00", "07:00:00", "bar")
     kill()
     scene()
   })
@@ -697,11 +685,11 @@ test "no lookup reads a rate, unless its trade or a quote that stands is in that
 fn set_up(name: Str) -> Customer {
   _ = post_rates([rate("USD", "4", "08:00:00")])
   _ = post_quotes([quote("noor", "ask", gram_at("75", "USD"), "08:00:00", "08:30:00")])
-  _ = buy(name, "300", "08:10:00")
-  _ = buy("{name}-void", "30", "08:10:00")
+  _ = post_trade(trade(name, "buy", gram_at("300"), "08:10:00"))
+  _ = post_trade(trade("{name}-void", "buy", gram_at("30"), "08:10:00"))
   _ = void("{name}-void")
   _ = post_quotes([quote("zahra", "ask", gram_at("30"), "08:00:00", "08:30:00")])
-  _ = client.strike("zahra", "ask", today("08:00:00"), "gold", name)
+  _ = client.strike("zahra", "ask", "08:00:00", "gold", name)
   _ = supervisor().get("/days/2027-03-01")
   _ = supervisor().get("/days?from=2027-02-28&to=2027-03-02")
   _ = client.sign("2027-02-28", client.version_of("2027-02-28"), name)
@@ -731,22 +719,22 @@ fn morning_reads() -> List<Text> {
 // The search for leaks can't make up a rate, a sign-off or a strike, so each outsider sends them.
 fn try_posting(outsiders: [scenarios.TestClient]) {
   for outsider in outsiders {
-    _ = outsider.post("/rates", `{"rates":[` + rate("USD", "4", "08:00:00") + "]}")
+    _ = post_rates([rate("USD", "4", "08:00:00")], by: outsider)
     _ = client.sign("2027-03-01", "a guess", by: outsider)
-    _ = client.strike("noor", "ask", today("08:00:00"), by: outsider)
+    _ = client.strike("noor", "ask", "08:00:00", by: outsider)
   }
 }
 
 test "only a supervisor can tell whether a trade was better or worse" {
   set_time_limit(120s)
   two_worlds.run(with_server, worlds => {
-    _ = post_quotes([quote("noor", "ask", gram_at("300"), "08:00:00", "08:30:00")])
+    post_ask("noor", gram_at("300"), "08:00:00", "08:30:00")
     outsiders = [client.other_clerk(), feed(), anonymous()]
     _ = worlds.secretly_either(
       owner: supervisor(),
       outsiders,
-      () => buy("T-1", "299", "08:10:00"),
-      () => buy("T-1", "301", "08:10:00"),
+      () => post_trade(trade("T-1", "buy", gram_at("299"), "08:10:00")),
+      () => post_trade(trade("T-1", "buy", gram_at("301"), "08:10:00")),
     )
     try_posting(outsiders)
     worlds.also_get(morning_reads() + ["/trades/T-1"])

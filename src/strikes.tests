@@ -1,14 +1,10 @@
 // These tests run the real server.
 import tasks
 import server/scenarios
-import ./client { clerk, gram_at, is_refused, post_quotes, quote, strike, supervisor, today }
+import ./client { clerk, gram_at, is_refused, post_ask, strike, supervisor, today }
 import ./main { Restart, restart, with_server }
 
 with scenarios
-
-fn post_ask(dealer: Str, price: Str, at: Str, expires: Str = "08:30:00") {
-  expect post_quotes([quote(dealer, "ask", gram_at(price), at, expires)]).status() == 201
-}
 
 fn best_ask(at: Str) -> Text {
   best = clerk().get("/best?at={today(at)}")
@@ -17,11 +13,11 @@ fn best_ask(at: Str) -> Text {
 
 test "a strike shows its quote as the best price did, and outlasts a restart" {
   with_server(() => {
-    post_ask("noor", "300", "08:00:00", "10:00:00")
-    post_ask("zahra", "30", "08:00:00", "10:00:00")
+    post_ask("noor", gram_at("300"), "08:00:00", "10:00:00")
+    post_ask("zahra", gram_at("30"), "08:00:00", "10:00:00")
     shown = clerk().get("/best").json_at("ask.best.quote")
 
-    struck = strike("zahra", "ask", today("08:00:00"), by: client.other_supervisor())
+    struck = strike("zahra", "ask", "08:00:00", by: client.other_supervisor())
     expect struck.status() == 201 and struck.json_at("quote") == shown
     expect struck.text_at("side") == "ask" and struck.text_at("reason") == "slipped decimal point"
     expect struck.text_at("receipt.sender") == "huda"
@@ -29,14 +25,13 @@ test "a strike shows its quote as the best price did, and outlasts a restart" {
 
     restart(each(Restart.all))
     expect clerk().get("/best").text_at("ask.best.quote.dealer") == "noor"
-    expect strike("zahra", "ask", today("08:00:00")).text_at("error") == "already_struck"
+    expect strike("zahra", "ask", "08:00:00").text_at("error") == "already_struck"
   })
 }
 
 test "a strike has to name its quote's dealer, side, product and instant" {
   with_server(() => {
-    bar = quote("noor", "ask", gram_at("300") + `,"product":"bar"`, "08:00:00", "08:30:00")
-    _ = post_quotes([bar])
+    post_ask("noor", gram_at("300"), "08:00:00", "08:30:00", "bar")
     for (dealer, side, product, at) in [
       ("noo", "ask", "bar", "08:00:00"),
       ("noor", "bid", "bar", "08:00:00"),
@@ -44,18 +39,18 @@ test "a strike has to name its quote's dealer, side, product and instant" {
       ("noor", "ask", "bar", "07:59:59.999999"),
       ("noor", "ask", "bar", "08:00:00.000001"),
     ] {
-      expect strike(dealer, side, today(at), product).status() == 404
+      expect strike(dealer, side, at, product).status() == 404
     }
 
     expect best_ask("08:00:00") == "300.0000"
-    expect strike("noor", "ask", today("08:00:00"), "bar").status() == 201
+    expect strike("noor", "ask", "08:00:00", "bar").status() == 201
     expect best_ask("08:00:00") == "none"
   })
 }
 
 test "a bad strike is refused, and saves nothing" {
   with_server(() => {
-    post_ask("noor", "300", "08:00:00")
+    post_ask("noor", gram_at("300"), "08:00:00", "08:30:00")
     good =
       `{"dealer":"noor","side":"ask","product":"gold","at":"2027-03-01T08:00:00Z","reason":"r"}`
     for (was, bad, field) in [
@@ -73,7 +68,7 @@ test "a bad strike is refused, and saves nothing" {
       expect is_refused(supervisor().post("/strikes", good.replace(was, bad)), field)
     }
 
-    (at, longest) = (today("08:00:00"), "خ".repeat(500))
+    (at, longest) = ("08:00:00", "خ".repeat(500))
     expect is_refused(strike("noor", "ask", at, reason: longest + "x"), "reason")
     expect strike("noor", "ask", at, reason: longest).text_at("reason") == longest
   })
@@ -81,19 +76,19 @@ test "a bad strike is refused, and saves nothing" {
 
 test "of several quotes that match, the last is struck, and the others stay replaced" {
   with_server(() => {
-    for price in ["300", "30", "30"] { post_ask("noor", price, "08:00:00") }
-    post_ask("noor", "305", "08:10:00")
-    expect strike("noor", "ask", today("08:00:00")).json_at("quote.price") == "30.000000"
-    expect strike("noor", "ask", today("08:00:00")).status() == 409
+    for price in ["300", "30", "30"] { post_ask("noor", gram_at(price), "08:00:00", "08:30:00") }
+    post_ask("noor", gram_at("305"), "08:10:00", "08:30:00")
+    expect strike("noor", "ask", "08:00:00").json_at("quote.price") == "30.000000"
+    expect strike("noor", "ask", "08:00:00").status() == 409
     expect best_ask("08:05:00") == "none" and best_ask("08:10:00") == "305.0000"
   })
 }
 
 test "striking a withdrawal doesn't bring back the quote that it withdrew" {
   with_server(() => {
-    post_ask("noor", "300", "08:00:00")
-    post_ask("noor", "300", "08:10:00", "08:10:00")
-    expect strike("noor", "ask", today("08:10:00")).status() == 201
+    post_ask("noor", gram_at("300"), "08:00:00", "08:30:00")
+    post_ask("noor", gram_at("300"), "08:10:00", "08:10:00")
+    expect strike("noor", "ask", "08:10:00").status() == 201
     expect best_ask("08:05:00") == "300.0000" and best_ask("08:10:00") == "none"
   })
 }
@@ -101,15 +96,15 @@ test "striking a withdrawal doesn't bring back the quote that it withdrew" {
 test "a quote that's posted again counts, and a retry of the first strike doesn't strike it" {
   with_server(() => {
     retrying = supervisor().with_header("idempotency-key", "noor")
-    post_ask("noor", "30", "08:00:00")
-    first = strike("noor", "ask", today("08:00:00"), by: retrying)
+    post_ask("noor", gram_at("30"), "08:00:00", "08:30:00")
+    first = strike("noor", "ask", "08:00:00", by: retrying)
     restart(each(Restart.all))
-    post_ask("noor", "30", "08:00:00")
+    post_ask("noor", gram_at("30"), "08:00:00", "08:30:00")
 
-    again = strike("noor", "ask", today("08:00:00"), by: retrying)
+    again = strike("noor", "ask", "08:00:00", by: retrying)
     expect again.status() == 201 and again.body == first.body
     expect best_ask("08:00:00") == "30.0000"
-    expect strike("noor", "ask", today("08:00:00")).status() == 201
+    expect strike("noor", "ask", "08:00:00").status() == 201
     expect best_ask("08:00:00") == "none"
   })
 }
@@ -124,13 +119,13 @@ fn listed() -> List<Text> {
 test "while two supervisors strike and a feed corrects the quote, no quote is struck twice" {
   set_time_limit(120s)
   with_server(() => {
-    post_ask("noor", "30", "08:00:00")
+    post_ask("noor", gram_at("30"), "08:00:00", "08:30:00")
     (sara, huda, _) = simulate(
       only: [],
       () => tasks.all(
-        () => strike("noor", "ask", today("08:00:00")),
-        () => strike("noor", "ask", today("08:00:00"), by: client.other_supervisor()),
-        () => post_ask("noor", "300", "08:00:00"),
+        () => strike("noor", "ask", "08:00:00"),
+        () => strike("noor", "ask", "08:00:00", by: client.other_supervisor()),
+        () => post_ask("noor", gram_at("300"), "08:00:00", "08:30:00"),
       ),
     )
 
@@ -144,15 +139,15 @@ test "while two supervisors strike and a feed corrects the quote, no quote is st
 }
 
 fn strike_with_key(dealer: Str) -> scenarios.Reply {
-  strike(dealer, "ask", today("08:00:00"), by: supervisor().with_header("idempotency-key", dealer))
+  strike(dealer, "ask", "08:00:00", by: supervisor().with_header("idempotency-key", dealer))
 }
 
 test "whatever fails, a strike is kept as it was first answered, and a retry gets 201" {
   set_time_limit(120s)
   with_server(() => {
     dealers: List<Text> = ["souk", "zahra"]
-    post_ask("noor", "300", "08:00:00")
-    for dealer in dealers { post_ask(dealer, "30", "08:00:00") }
+    post_ask("noor", gram_at("300"), "08:00:00", "08:30:00")
+    for dealer in dealers { post_ask(dealer, gram_at("30"), "08:00:00", "08:30:00") }
     replies = simulate(() => tasks.map_index(2, index => strike_with_key(dealers[index])))
 
     var answers = List<Text>()

@@ -1,14 +1,10 @@
 // These tests run the real server.
 import server/scenarios
-import ./client { clerk, gram_at, is_refused, supervisor, today, trade }
+import ./client { buy, gram_at, is_refused, supervisor, today }
 import ./main { with_server }
 import ./model { Few }
 
 with scenarios
-
-fn buy(reference: Str, at: Str) {
-  expect clerk().post("/trades", trade(reference, "buy", gram_at("300"), at)).status() == 201
-}
 
 fn page(
   cursor: Str,
@@ -45,7 +41,10 @@ test "each trade is on one page, and a damaged cursor gives no other page" (
 ) {
   set_time_limit(120s)
   with_server(() => {
-    for index, (length, minute) in trades { buy("{index}".repeat(length), "08:0{minute}:00") }
+    for index, (length, minute) in trades {
+      buy("{index}".repeat(length), gram_at("300"), "08:0{minute}:00")
+    }
+
     expect noise.is_empty() or is_refused(page(noise), "cursor")
 
     var reply = page("", limit), listed = references(reply)
@@ -68,12 +67,12 @@ test "each trade is on one page, and a damaged cursor gives no other page" (
 test "a cursor stays good when earlier trades arrive, and in another period" {
   with_server(() => {
     for (reference, at) in [("B", "08:10:00"), ("C", "08:20:00"), ("D", "08:30:00")] {
-      buy(reference, at)
+      buy(reference, gram_at("300"), at)
     }
 
     cursor = copy page("").text_at("next")
-    buy("A", "08:05:00")
-    buy("BB", "08:10:00")
+    buy("A", gram_at("300"), "08:05:00")
+    buy("BB", gram_at("300"), "08:10:00")
     expect references(page(cursor, 9)) == ["BB", "C", "D"]
     expect references(page(cursor, 9, from: "08:25:00")) == ["D"]
     expect references(page(cursor, 9, to: "08:07:00")) == []

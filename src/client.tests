@@ -106,14 +106,13 @@ pub fn strike(
   by.post("/strikes", json.encode(body))
 }
 
-pub fn version_of(date: Str) -> Text { supervisor().get("/days/{date}").text_at("version") }
-
-pub fn sign(date: Str, version: Str, note: Text? = none, by: TestClient = supervisor()) -> Reply {
+pub fn post_signoff(
+  date: Str,
+  version: Str,
+  note: Text? = none,
+  by: TestClient = supervisor(),
+) -> Reply {
   by.post("/days/{date}/signoffs", json.object().put("version", version).put("note", note).finish())
-}
-
-pub fn is_refused(reply: Reply, field: Str) -> Bool {
-  reply.status() == 400 and reply.text_at("field") == field
 }
 
 // ## Requests that have to be accepted

@@ -2,53 +2,17 @@
 import tasks
 import server/scenarios { Reply }
 import ./client {
-  buy, clerk, gram_at, grams_for, is_refused, post_ask, post_bid, post_rate, post_trade, sell, sign,
-  strike, supervisor, version_of, void,
+  buy, clerk, gram_at, grams_for, post_ask, post_bid, post_rate, post_trade, sell, post_signoff,
+  strike, supervisor, void,
 }
 import ./day_model { Day, Ledger, Line, Recorded, TradePost }
 import ./model { QuotePost, RatePost, World }
 import ./main { Restart, restart, with_server }
-import ./judging
+import ./replies {
+  best_ask, best_at, check_of, counts, is_refused, references, standing, struck, version_of,
+}
 
 with scenarios
-
-fn check_of(day: Str, query: Str = "") -> Reply { supervisor().get("/days/2027-01-{day}{query}") }
-
-fn references(reply: Reply, list: Str) -> List<Text> {
-  List.filled_by(
-    reply.int_at("{list}.size"),
-    index => reply.text_at("{list}.{index}.trade.reference"),
-  )
-}
-
-// The dealer and the side of each strike.
-fn struck(check: Reply) -> List<Text> {
-  List.filled_by(check.int_at("strikes.size"), index => {
-    ["quote.dealer", "side"].map(name => check.text_at("strikes.{index}.{name}")).join(" ")
-  })
-}
-
-// The numbers that are better, equal, worse, no_rate and no_quote.
-fn counts(reply: Reply, field: Str = "counts") -> List<Int> {
-  judging.Verdict.all.map(verdict => reply.int_at("{field}.{verdict.name}"))
-}
-
-// The status, and then each change as its reference, what it was and what it is now.
-fn standing(check: Reply) -> List<Text> {
-  changes = List.filled_by(check.int_at("changes.size"), index => {
-    (was, now) = (outcome(check, "changes.{index}.was"), outcome(check, "changes.{index}.now"))
-    "{check.text_at("changes.{index}.reference")}: {was} to {now}"
-  })
-
-  [check.text_at("status")] + changes
-}
-
-fn outcome(check: Reply, field: Str) -> Text {
-  if check.json_at(field) == "null" { return "null" }
-  if check.json_at(field) == `{"void":true,"verdict":null,"gain":null}` { return "void" }
-  expect check.json_at("{field}.void") == "false"
-  "{check.text_at("{field}.verdict")} {check.json_at("{field}.gain").trim_chars(`"`)}"
-}
 
 // ## The tickets' cases, each of which follows on from those before it
 
@@ -60,13 +24,13 @@ fn case_1() {
   sell("D", grams_for(100, "30000"), "2027-01-05T08:00:00Z")
   buy("E", grams_for(100, "30000"), "2027-01-05T20:00:00Z")
 
-  fifth = check_of("05")
+  fifth = check_of("2027-01-05")
   expect standing(fifth) == ["open"]
   expect counts(fifth) == [1, 0, 2, 0, 1] and fifth.text_at("gain") == "40.00"
   expect references(fifth, "exceptions") == ["D", "C", "B"]
-  expect references(check_of("05", "?tolerance=0"), "exceptions") == ["D", "C", "B", "A"]
-  expect references(check_of("05", "?tolerance=34"), "exceptions") == ["D"]
-  expect counts(check_of("06")) == [0, 1, 0, 0, 0]
+  expect references(check_of("2027-01-05", "?tolerance=0"), "exceptions") == ["D", "C", "B", "A"]
+  expect references(check_of("2027-01-05", "?tolerance=34"), "exceptions") == ["D"]
+  expect counts(check_of("2027-01-06")) == [0, 1, 0, 0, 0]
 }
 
 fn case_2() {
@@ -75,14 +39,14 @@ fn case_2() {
     expect supervisor().get("/trades/{reference}").text_at("gain") == "0.00"
   }
 
-  fourth = check_of("04")
+  fourth = check_of("2027-01-04")
   expect counts(fourth) == [0, 0, 3, 0, 0] and fourth.text_at("gain") == "-0.01"
   expect references(fourth, "exceptions") == []
 }
 
 fn case_3() {
   expect void("c").status() == 201
-  fifth = check_of("05")
+  fifth = check_of("2027-01-05")
   expect counts(fifth) == [0, 0, 2, 0, 1] and fifth.text_at("gain") == "-60.00"
   expect references(fifth, "exceptions") == ["D", "B"] and references(fifth, "voided") == ["C"]
 
@@ -102,39 +66,41 @@ fn post_zahras_ask(price: Str) {
 fn case_4() {
   version = version_of("2027-01-05")
   post_zahras_ask("301")
-  expect sign("2027-01-05", version).status() == 201
+  expect post_signoff("2027-01-05", version).status() == 201
 
-  fifth = check_of("05")
+  fifth = check_of("2027-01-05")
   expect standing(fifth) == ["signed"]
   expect fifth.int_at("signoffs.size") == 1 and fifth.text_at("signoffs.0.gain") == "-60.00"
   restart(:killed)
-  expect check_of("05").body == fifth.body
+  expect check_of("2027-01-05").body == fifth.body
 }
 
 fn case_5() {
   old_version = version_of("2027-01-05")
   post_zahras_ask("299")
-  fifth = check_of("05")
+  fifth = check_of("2027-01-05")
   expect standing(fifth) == ["changed", "B: worse -30.00 to worse -130.00"]
   expect fifth.text_at("gain") == "-160.00" and fifth.text_at("signoffs.0.gain") == "-60.00"
 
-  expect sign("2027-01-05", old_version).status() == 409
-  expect check_of("05").body == fifth.body
-  expect sign("2027-01-05", fifth.text_at("version")).status() == 201
-  expect standing(check_of("05")) == ["signed"] and check_of("05").int_at("signoffs.size") == 2
+  expect post_signoff("2027-01-05", old_version).status() == 409
+  expect check_of("2027-01-05").body == fifth.body
+  expect post_signoff("2027-01-05", fifth.text_at("version")).status() == 201
+  expect standing(check_of("2027-01-05")) == ["signed"]
+    and check_of("2027-01-05").int_at("signoffs.size") == 2
 }
 
 fn case_6() {
   post_zahras_ask("298.999999")
-  expect standing(check_of("05")) == ["changed", "B: worse -130.00 to worse -130.00"]
+  expect standing(check_of("2027-01-05")) == ["changed", "B: worse -130.00 to worse -130.00"]
   post_zahras_ask("299")
-  expect standing(check_of("05")) == ["signed"]
+  expect standing(check_of("2027-01-05")) == ["signed"]
 }
 
 fn case_7() {
   expect void("A").status() == 201
   buy("F", grams_for(100, "30000"), "2027-01-05T09:00:00Z")
-  expect standing(check_of("05")) == ["changed", "A: worse -30.00 to void", "F: null to equal 0.00"]
+  expect standing(check_of("2027-01-05"))
+    == ["changed", "A: worse -30.00 to void", "F: null to equal 0.00"]
 
   listed = supervisor().get("/days?from=2027-01-04&to=2027-01-07")
   days = List.filled_by(listed.int_at("days.size"), index => {
@@ -157,17 +123,15 @@ fn case_8() {
     expect supervisor().get(path).status() == 400
   }
 
-  expect sign("2027-03-01", version_of("2027-03-01")).status() == 409
+  expect post_signoff("2027-03-01", version_of("2027-03-01")).status() == 409
   for caller in [clerk(), client.feed()] {
     expect caller.get("/days/2027-01-05").status() == 403
     expect caller.get("/days?from=2027-01-04&to=2027-01-07").status() == 403
-    expect sign("2027-01-05", version_of("2027-01-05"), by: caller).status() == 403
+    expect post_signoff("2027-01-05", version_of("2027-01-05"), by: caller).status() == 403
   }
 
   for caller in [supervisor(), client.feed()] { expect void("B", by: caller).status() == 403 }
 }
-
-fn best_on_the_second() -> Reply { clerk().get("/best?at=2027-01-02T07:00:00Z") }
 
 fn strike_zahras_ask(
   product: Str? = none,
@@ -185,14 +149,14 @@ fn sign_a_day_with_a_bad_ask() {
   buy("G", grams_for(100, "30010"), "2027-01-02T07:00:00Z")
   report = supervisor().get("/trades/G")
   expect report.text_at("verdict") == "worse" and report.text_at("gain") == "-27010.00"
-  expect sign("2027-01-02", version_of("2027-01-02")).status() == 201
+  expect post_signoff("2027-01-02", version_of("2027-01-02")).status() == 201
 }
 
 fn strike_case_1() {
   reply = strike_zahras_ask()
   expect reply.status() == 201 and reply.json_at("quote.price") == "30.000000"
 
-  best = best_on_the_second()
+  best = best_at("2027-01-02T07:00:00Z")
   for (side, dealer, price) in [("ask", "noor", "300.0000"), ("bid", "zahra", "298.0000")] {
     expect best.text_at("{side}.best.quote.dealer") == dealer
     expect best.text_at("{side}.best.aed_per_gram") == price
@@ -205,12 +169,12 @@ fn strike_case_1() {
 }
 
 fn strike_case_2() {
-  second = check_of("02")
+  second = check_of("2027-01-02")
   expect standing(second) == ["changed", "G: worse -27010.00 to worse -10.00"]
   expect second.text_at("gain") == "-10.00" and references(second, "exceptions") == []
   expect struck(second) == ["zahra ask"] and second.text_at("signoffs.0.gain") == "-27010.00"
   restart(:killed)
-  expect check_of("02").body == second.body
+  expect check_of("2027-01-02").body == second.body
 }
 
 fn strike_case_3() {
@@ -223,20 +187,20 @@ fn strike_case_3() {
 
 fn strike_case_4() {
   post_ask("zahra", gram_at("299"), "2027-01-02T06:30:00Z", "2027-01-02T07:30:00Z")
-  expect best_on_the_second().text_at("ask.best.aed_per_gram") == "299.0000"
+  expect best_at("2027-01-02T07:00:00Z").text_at("ask.best.aed_per_gram") == "299.0000"
   expect supervisor().get("/trades/G").text_at("gain") == "-110.00"
-  expect check_of("02").json_at("strikes.0.quote.price") == "30.000000"
-  expect sign("2027-01-02", version_of("2027-01-02")).status() == 201
+  expect check_of("2027-01-02").json_at("strikes.0.quote.price") == "30.000000"
+  expect post_signoff("2027-01-02", version_of("2027-01-02")).status() == 201
 }
 
 fn strike_case_5() {
   version = version_of("2027-01-02")
   post_ask("souk", gram_at("70", "GBP"), "2027-01-02T06:00:00Z", "2027-01-02T08:00:00Z")
-  expect best_on_the_second().json_at("ask.missing_rates") == `["GBP"]`
+  expect best_at("2027-01-02T07:00:00Z").json_at("ask.missing_rates") == `["GBP"]`
   expect strike("souk", "ask", "2027-01-02T06:00:00Z").status() == 201
-  expect best_on_the_second().json_at("ask.missing_rates") == "[]"
+  expect best_at("2027-01-02T07:00:00Z").json_at("ask.missing_rates") == "[]"
 
-  second = check_of("02")
+  second = check_of("2027-01-02")
   expect standing(second) == ["signed"] and second.text_at("version") == version
   expect struck(second) == ["zahra ask", "souk ask"]
 }
@@ -250,18 +214,16 @@ fn strike_case_6() {
   again = strike("zahra", "bid", "2027-01-02T06:30:00Z", by: retrying)
   expect first.status() == 201 and again.status() == 201 and again.body == first.body
 
-  expect best_on_the_second().json_at("bid.best") == "null"
+  expect best_at("2027-01-02T07:00:00Z").json_at("bid.best") == "null"
   expect supervisor().get("/trades/H").text_at("verdict") == "no_quote"
-  second = check_of("02")
+  second = check_of("2027-01-02")
   expect references(second, "exceptions") == ["H", "G"]
   expect struck(second) == ["zahra ask", "souk ask", "zahra bid"]
-  expect second.json_at("strikes.2") == first.body and struck(check_of("05")) == []
+  expect second.json_at("strikes.2") == first.body and struck(check_of("2027-01-05")) == []
 }
 
-fn check_the_thirtieth(query: Str = "") -> Reply { supervisor().get("/days/2026-12-30{query}") }
-
 fn widest_exceptions() -> List<Text> {
-  references(check_the_thirtieth("?tolerance=10000"), "exceptions")
+  references(check_of("2026-12-30", "?tolerance=10000"), "exceptions")
 }
 
 fn missing_rate_case_1() {
@@ -274,7 +236,7 @@ fn missing_rate_case_1() {
   buy("M", grams_for(100, "30600"), "2026-12-30T07:30:00Z")
   buy("N", grams_for(100, "30500"), "2026-12-30T13:00:00Z")
 
-  day = check_the_thirtieth()
+  day = check_of("2026-12-30")
   expect counts(day) == [0, 2, 2, 0, 1] and day.text_at("gain") == "-600.00"
   expect references(day, "exceptions") == ["N", "K", "M", "J"]
   expect day.json_at("exceptions.3.market.missing_rates") == `["CHF"]`
@@ -283,14 +245,14 @@ fn missing_rate_case_1() {
 
 fn missing_rate_case_2() {
   version = version_of("2026-12-30")
-  expect sign("2026-12-30", version).status() == 201
+  expect post_signoff("2026-12-30", version).status() == 201
   post_rate("CHF", "6", "2026-12-30T06:00:00Z")
-  same = check_the_thirtieth()
+  same = check_of("2026-12-30")
   expect same.text_at("status") == "signed" and same.text_at("version") == version
   expect references(same, "exceptions") == ["N", "K", "M"]
 
   post_rate("CHF", "5", "2026-12-30T06:00:00Z")
-  changed = check_the_thirtieth()
+  changed = check_of("2026-12-30")
   expect changed.text_at("status") == "changed" and changed.text_at("gain") == "-1600.00"
   expect references(changed, "exceptions") == ["N", "M", "J", "K"]
 }
@@ -308,24 +270,22 @@ fn missing_rate_case_3() {
   expect widest_exceptions() == ["N"]
 }
 
-fn bar_asks(clocks: [Str]) -> List<Text> {
-  clocks.map(clock => {
-    best = clerk().get("/best?at=2026-12-29T{clock}Z")
-    if best.json_at("ask.best") == "null" { "none" } else { best.text_at("ask.best.aed_per_gram") }
-  })
-}
-
 fn withdrawal_case() {
   post_ask("noor", gram_at("290"), "2026-12-29T06:00:00Z", "2027-12-29T06:00:00Z", "bar1")
   post_ask("noor", gram_at("290"), "2026-12-29T07:00:00Z", "2026-12-29T07:00:00Z", "bar1")
-  expect bar_asks(["06:59:59.999999", "07:00:00"]) == ["290.0000", "none"]
+  expect best_ask("2026-12-29T06:59:59.999999Z") == "290.0000"
+  expect best_ask("2026-12-29T07:00:00Z") == "none"
   post_ask("noor", gram_at("280"), "2026-12-29T06:30:00Z", "2027-12-29T06:30:00Z", "bar1")
-  expect bar_asks(["06:45:00", "07:00:00"]) == ["280.0000", "none"]
+  expect best_ask("2026-12-29T06:45:00Z") == "280.0000"
+  expect best_ask("2026-12-29T07:00:00Z") == "none"
   post_ask("noor", gram_at("295"), "2026-12-29T07:00:00Z", "2026-12-29T09:00:00Z", "bar1")
-  expect bar_asks(["08:00:00", "09:00:00"]) == ["295.0000", "none"]
+  expect best_ask("2026-12-29T08:00:00Z") == "295.0000"
+  expect best_ask("2026-12-29T09:00:00Z") == "none"
   restart(:killed)
-  expect bar_asks(["06:00:00", "06:45:00", "08:00:00", "09:00:00"])
-    == ["290.0000", "280.0000", "295.0000", "none"]
+  expect best_ask("2026-12-29T06:00:00Z") == "290.0000"
+  expect best_ask("2026-12-29T06:45:00Z") == "280.0000"
+  expect best_ask("2026-12-29T08:00:00Z") == "295.0000"
+  expect best_ask("2026-12-29T09:00:00Z") == "none"
 }
 
 const whole_thirtieth = "from=2026-12-29T20:00:00Z&to=2026-12-30T20:00:00Z"
@@ -402,21 +362,21 @@ test "a day runs from midnight in Dubai until just before the next" {
       _ = void(reference)
     }
 
-    expect references(check_of("04"), "voided") == ["EARLY"]
-    expect references(check_of("05"), "voided") == ["FIRST-A", "FIRST-B", "LAST"]
-    expect references(check_of("06"), "voided") == ["LATE"]
+    expect references(check_of("2027-01-04"), "voided") == ["EARLY"]
+    expect references(check_of("2027-01-05"), "voided") == ["FIRST-A", "FIRST-B", "LAST"]
+    expect references(check_of("2027-01-06"), "voided") == ["LATE"]
   })
 }
 
 test "any date can be checked, and nothing else" {
   with_server(() => {
     for date in ["0000-01-01", "2024-02-29", "9999-12-31"] {
-      empty = supervisor().get("/days/{date}")
+      empty = check_of(date)
       expect counts(empty) == [0, 0, 0, 0, 0] and empty.text_at("gain") == "0.00"
     }
 
     for bad in ["2027-02-30", "2027-1-5", "20270105", "2027-01-05T00:00:00Z", "today"] {
-      expect is_refused(supervisor().get("/days/{bad}"), "date")
+      expect is_refused(check_of(bad), "date")
     }
   })
 }
@@ -427,7 +387,7 @@ test "the earliest trade that can be recorded is in a day" {
       expect post_trade(client.trade("A", "buy", gram_at("300"), at)).status() == status
     }
 
-    expect counts(supervisor().get("/days/0000-01-01")) == [0, 0, 0, 0, 1]
+    expect counts(check_of("0000-01-01")) == [0, 0, 0, 0, 1]
   })
 }
 
@@ -447,12 +407,12 @@ test "exceptions go by the size of their exact gain or loss, after those that we
     buy("QUOTE-2", grams_for(100, "30000"), "2027-01-05T13:00:00Z")
 
     not_compared: List<Text> = ["QUOTE-1", "RATE", "QUOTE-2"]
-    expect references(check_of("05"), "exceptions")
+    expect references(check_of("2027-01-05"), "exceptions")
       == not_compared + ["A-HAIR-MORE", "TIE-EARLY", "TIE-A", "TIE-B", "JUST-OUT", "FAR-BUT-SMALL"]
 
     buy("DOUBLE", grams_for(100, "60000"), "2027-01-05T08:00:00Z")
     buy("OVER-DOUBLE", grams_for(100, "60000.000001"), "2027-01-05T08:00:00Z")
-    expect references(check_of("05", "?tolerance=10000"), "exceptions")
+    expect references(check_of("2027-01-05", "?tolerance=10000"), "exceptions")
       == not_compared + ["OVER-DOUBLE"]
   })
 }
@@ -460,22 +420,22 @@ test "exceptions go by the size of their exact gain or loss, after those that we
 test "a tolerance is a whole number from 0 to 10,000" {
   with_server(() => {
     for bad in ["-1", "1.5", "10001", "", "ten"] {
-      expect is_refused(check_of("05", "?tolerance={bad}"), "tolerance")
+      expect is_refused(check_of("2027-01-05", "?tolerance={bad}"), "tolerance")
     }
   })
 }
 
 test "sign-offs are kept oldest first, with who, when, the note and the totals as signed" {
   with_server(() => {
-    first = sign("2027-01-05", version_of("2027-01-05"))
+    first = post_signoff("2027-01-05", version_of("2027-01-05"))
     buy("A", grams_for(100, "30000"), "2027-01-05T06:00:00Z")
     note = "خ".repeat(500)
-    second = sign("2027-01-05", version_of("2027-01-05"), note, client.other_supervisor())
-    _ = sign("2027-01-06", version_of("2027-01-06"))
+    second = post_signoff("2027-01-05", version_of("2027-01-05"), note, client.other_supervisor())
+    _ = post_signoff("2027-01-06", version_of("2027-01-06"))
     restart(each(Restart.all))
-    third = sign("2027-01-05", version_of("2027-01-05"), "")
+    third = post_signoff("2027-01-05", version_of("2027-01-05"), "")
 
-    fifth = check_of("05")
+    fifth = check_of("2027-01-05")
     expect fifth.json_at("signoffs") == "[{first.body},{second.body},{third.body}]"
     expect first.text_at("receipt.sender") == "sara" and first.json_at("note") == "null"
     expect first.text_at("receipt.at").starts_with("2027-03-01T09:00")
@@ -487,14 +447,14 @@ test "sign-offs are kept oldest first, with who, when, the note and the totals a
 test "a sign-off needs a date, that date's version, and a note of up to 500 characters" {
   with_server(() => {
     version = version_of("2027-01-05")
-    expect is_refused(sign("2027-02-30", version), "date")
-    expect is_refused(sign("2027-01-05", version, "x".repeat(501)), "note")
+    expect is_refused(post_signoff("2027-02-30", version), "date")
+    expect is_refused(post_signoff("2027-01-05", version, "x".repeat(501)), "note")
     expect is_refused(supervisor().post("/days/2027-01-05/signoffs", `{"note":"ok"}`), "version")
     for wrong in ["", "nonsense", version_of("2027-01-04")] {
-      expect sign("2027-01-05", wrong).status() == 409
+      expect post_signoff("2027-01-05", wrong).status() == 409
     }
 
-    expect check_of("05").json_at("signoffs") == "[]"
+    expect check_of("2027-01-05").json_at("signoffs") == "[]"
     with_no_note = json.object().put("version", version).finish()
     expect supervisor().post("/days/2027-01-05/signoffs", with_no_note).status() == 201
   })
@@ -504,10 +464,10 @@ test "a day can't be signed until midnight in Dubai" {
   with_server(() => {
     version = version_of("2027-03-01")
     scenarios.wait(10h + 59m)
-    expect sign("2027-03-01", version).text_at("error") == "day_not_ended"
+    expect post_signoff("2027-03-01", version).text_at("error") == "day_not_ended"
     scenarios.wait(1m)
-    expect sign("2027-03-01", version).status() == 201
-    expect sign("2027-03-02", version_of("2027-03-02")).status() == 409
+    expect post_signoff("2027-03-01", version).status() == 201
+    expect post_signoff("2027-03-02", version_of("2027-03-02")).status() == 409
   })
 }
 
@@ -517,7 +477,7 @@ test "a version outlasts whatever leaves the results alone" {
     buy("A", grams_for(100, "30100"), "2027-01-05T06:00:00Z")
     buy("VOID", grams_for(100, "30100"), "2027-01-05T09:00:00Z")
     _ = void("VOID")
-    version = check_of("05", "?tolerance=0").text_at("version")
+    version = check_of("2027-01-05", "?tolerance=0").text_at("version")
 
     // The same best price in other terms, another price for the void trade, and another day's trade
     post_ask("noor", grams_for(7, "2100"), "2027-01-05T05:00:00Z", "2027-01-06T00:00:00Z")
@@ -525,8 +485,8 @@ test "a version outlasts whatever leaves the results alone" {
     post_ask("noor", gram_at("305"), "2027-01-05T08:00:00Z", "2027-01-06T00:00:00Z")
     buy("B", grams_for(100, "30100"), "2027-01-06T06:00:00Z")
     restart(each(Restart.all))
-    expect check_of("05", "?tolerance=10000").text_at("version") == version
-    expect sign("2027-01-05", version).status() == 201
+    expect check_of("2027-01-05", "?tolerance=10000").text_at("version") == version
+    expect post_signoff("2027-01-05", version).status() == 201
   })
 }
 
@@ -534,11 +494,11 @@ test "a sign-off that's sent again with its key gets the first reply, even if th
   with_server(() => {
     (retrying, version) =
       (supervisor().with_header("idempotency-key", "5"), version_of("2027-01-05"))
-    first = sign("2027-01-05", version, by: retrying)
+    first = post_signoff("2027-01-05", version, by: retrying)
     buy("A", grams_for(100, "30000"), "2027-01-05T06:00:00Z")
-    again = sign("2027-01-05", version, by: retrying)
+    again = post_signoff("2027-01-05", version, by: retrying)
     expect again.status() == 201 and again.body == first.body
-    expect check_of("05").int_at("signoffs.size") == 1
+    expect check_of("2027-01-05").int_at("signoffs.size") == 1
   })
 }
 
@@ -546,13 +506,13 @@ test "changes that cancel out in the totals still change the day" {
   with_server(() => {
     post_ask("noor", gram_at("300"), "2027-01-05T00:00:00Z", "2027-01-06T00:00:00Z")
     buy("Z", grams_for(100, "30100"), "2027-01-05T06:00:00Z")
-    _ = sign("2027-01-05", version_of("2027-01-05"))
+    _ = post_signoff("2027-01-05", version_of("2027-01-05"))
     _ = void("Z")
     buy("A", grams_for(100, "30100"), "2027-01-05T07:00:00Z")
     buy("M", grams_for(100, "1"), "2027-01-05T05:00:00Z")
     _ = void("M")
 
-    fifth = check_of("05")
+    fifth = check_of("2027-01-05")
     expect counts(fifth) == counts(fifth, "signoffs.0.counts")
     expect fifth.text_at("gain") == fifth.text_at("signoffs.0.gain")
     expect standing(fifth)
@@ -564,10 +524,10 @@ test "a late rate from an earlier day changes a verdict that has no gain" {
   with_server(() => {
     buy("A", gram_at("80", "USD"), "2027-01-05T06:00:00Z")
     version = version_of("2027-01-05")
-    _ = sign("2027-01-05", version)
+    _ = post_signoff("2027-01-05", version)
     post_rate("USD", "4", "2027-01-01T00:00:00Z")
-    expect standing(check_of("05")) == ["changed", "A: no_rate null to no_quote null"]
-    expect sign("2027-01-05", version).status() == 409
+    expect standing(check_of("2027-01-05")) == ["changed", "A: no_rate null to no_quote null"]
+    expect post_signoff("2027-01-05", version).status() == 409
   })
 }
 
@@ -576,11 +536,11 @@ test "a day whose results go back to those of an earlier sign-off is changed" {
     buy("A", grams_for(100, "30000"), "2027-01-05T06:00:00Z")
     for price in ["300", "299"] {
       post_zahras_ask(price)
-      expect sign("2027-01-05", version_of("2027-01-05")).status() == 201
+      expect post_signoff("2027-01-05", version_of("2027-01-05")).status() == 201
     }
 
     post_zahras_ask("300")
-    expect standing(check_of("05")) == ["changed", "A: worse -100.00 to equal 0.00"]
+    expect standing(check_of("2027-01-05")) == ["changed", "A: worse -100.00 to equal 0.00"]
   })
 }
 
@@ -598,9 +558,9 @@ test "a strike is listed in its quote's day, in the order of striking, across re
       restart(:killed)
     }
 
-    expect struck(check_of("04")) == ["early ask"]
-    expect struck(check_of("05")) == ["last ask", "first ask", "between ask"]
-    expect struck(check_of("06")) == ["late ask"]
+    expect struck(check_of("2027-01-04")) == ["early ask"]
+    expect struck(check_of("2027-01-05")) == ["last ask", "first ask", "between ask"]
+    expect struck(check_of("2027-01-06")) == ["late ask"]
   })
 }
 
@@ -608,17 +568,18 @@ test "a strike changes a later day in which its quote stood" {
   with_server(() => {
     post_ask("noor", gram_at("30"), "2027-01-04T06:00:00Z", "2027-01-06T00:00:00Z")
     buy("A", grams_for(100, "30000"), "2027-01-05T06:00:00Z")
-    for date in ["2027-01-04", "2027-01-05"] { _ = sign(date, version_of(date)) }
+    for date in ["2027-01-04", "2027-01-05"] { _ = post_signoff(date, version_of(date)) }
     _ = strike("noor", "ask", "2027-01-04T06:00:00Z")
-    expect standing(check_of("04")) == ["signed"] and struck(check_of("04")) == ["noor ask"]
-    expect standing(check_of("05")) == ["changed", "A: worse -27000.00 to no_quote null"]
-    expect struck(check_of("05")) == []
+    expect standing(check_of("2027-01-04")) == ["signed"]
+      and struck(check_of("2027-01-04")) == ["noor ask"]
+    expect standing(check_of("2027-01-05")) == ["changed", "A: worse -27000.00 to no_quote null"]
+    expect struck(check_of("2027-01-05")) == []
   })
 }
 
 test "a list has 1 to 92 days" {
   with_server(() => {
-    _ = sign("2027-01-01", version_of("2027-01-01"))
+    _ = post_signoff("2027-01-01", version_of("2027-01-01"))
     longest = supervisor().get("/days?from=2027-01-01&to=2027-04-03")
     expect longest.int_at("days.size") == 92 and longest.text_at("days.91.date") == "2027-04-02"
     expect longest.text_at("days.0.status") == "signed"
@@ -681,7 +642,7 @@ fn take_step(edit ledger: Ledger, edit desks: [Desk], step: Step) {
       edit desk = desks[Int(day)]
       (version, results) = desk.reads[max(desk.reads.size - 1 - Int(reads_ago) % 4, 0)]
       is_present = results == ledger.results(day)
-      expect sign(day.date(), version).status() == if is_present { 201 } else { 409 }
+      expect post_signoff(day.date(), version).status() == if is_present { 201 } else { 409 }
       if is_present { desk.signed.push(results) }
     }
     :restart(how) => restart(how)
@@ -689,7 +650,7 @@ fn take_step(edit ledger: Ledger, edit desks: [Desk], step: Step) {
 }
 
 fn expect_day(ledger: Ledger, edit desk: Desk, day: Day, tolerance: Int) {
-  check = supervisor().get("/days/{day.date()}?tolerance={tolerance}")
+  check = check_of(day.date(), "?tolerance={tolerance}")
   results = ledger.results(day)
   expect counts(check) == day_model.counts(results)
   expect check.text_at("gain") == day_model.gain(results)
@@ -769,7 +730,7 @@ fn moment_at(reply: Reply, field: Str) -> Moment {
 
 fn read_and_sign(by: scenarios.TestClient) -> (Text, Reply) {
   check = by.get("/days/2027-01-05")
-  (check.text_at("gain"), sign("2027-01-05", check.text_at("version"), by: by))
+  (check.text_at("gain"), post_signoff("2027-01-05", check.text_at("version"), by: by))
 }
 
 test "while a feed, a clerk and two supervisors act at once, nobody signs what they didn't read" {
@@ -786,7 +747,7 @@ test "while a feed, a clerk and two supervisors act at once, nobody signs what t
       ),
     )
 
-    fifth = check_of("05")
+    fifth = check_of("2027-01-05")
     saved =
       List.filled_by(fifth.int_at("signoffs.size"), index => fifth.json_at("signoffs.{index}"))
     expect saved.size == [sara, huda].count(((_, reply)) => reply.status() == 201)
@@ -834,7 +795,7 @@ test "a sign-off that races a strike has it in its results, unless it was saved 
       ),
     )
 
-    status = check_of("05").text_at("status")
+    status = check_of("2027-01-05").text_at("status")
     if signed.status() == 409 {
       expect gain == "-27200.00" and status == "open"
     } else if gain == "-200.00" {
@@ -851,7 +812,12 @@ fn send_with_key(part: Int, version: Str) -> Reply {
     return void("C", by: clerk().with_header("idempotency-key", "void"))
   }
 
-  sign("2027-01-05", version, "{part}", supervisor().with_header("idempotency-key", "sign-{part}"))
+  post_signoff(
+    "2027-01-05",
+    version,
+    "{part}",
+    supervisor().with_header("idempotency-key", "sign-{part}"),
+  )
 }
 
 test "whatever fails, a void and a sign-off are kept, and a retry doesn't sign twice" {
@@ -865,9 +831,9 @@ test "whatever fails, a void and a sign-off are kept, and a retry doesn't sign t
       if reply.end is not :status(201) { expect send_with_key(part, version).status() == 201 }
     }
 
-    fifth = check_of("05")
+    fifth = check_of("2027-01-05")
     notes = List.filled_by(fifth.int_at("signoffs.size"), at => fifth.text_at("signoffs.{at}.note"))
     expect standing(fifth) == ["signed"] and notes.sorted() == ["1", "2"]
-    expect references(check_of("06"), "voided") == ["C"]
+    expect references(check_of("2027-01-06"), "voided") == ["C"]
   })
 }

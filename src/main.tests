@@ -6,12 +6,13 @@ import server/request_search
 import server/scenarios { Reply, anonymous, kill, start }
 import server/two_worlds
 import ./client {
-  clerk, feed, supervisor, today, trade, gram_at, is_refused, post_quotes, post_rates, quote, rate,
-  void, buy, grams_for, post_ask, post_rate, post_trade,
+  clerk, feed, supervisor, today, trade, gram_at, post_quotes, post_rates, quote, rate, void, buy,
+  grams_for, post_ask, post_rate, post_trade,
 }
 import server/rules
 import ./market { Direction, Quote, Side, Trade }
 import ./model { Deal, QuotePost, RatePost, Tick, World }
+import ./replies { best_ask, best_at, is_refused, morning, references }
 import ./samples
 import ./state
 
@@ -66,8 +67,6 @@ test "a feed posts quotes, and a bad one is refused" {
   })
 }
 
-fn best_at(clock: Str) -> Reply { clerk().get("/best?at={today(clock)}") }
-
 test "the best prices are converted from each dealer's terms, and survive a crash" {
   with_server(() => {
     ounce =
@@ -91,7 +90,7 @@ test "the best prices are converted from each dealer's terms, and survive a cras
     expect best.text_at("bid.best.aed_per_gram") == "312.3890"
     expect best.json_at("bid.best.rate") == "null"
     expect best.json_at("bid.missing_rates") == `["EUR"]`
-    expect best_at("07:59:59.999999").json_at("ask.best") == "null"
+    expect best_ask("07:59:59.999999") == "none"
     expect clerk().get("/best?at=2027-03-01T12:00:00%2B04:00").json_at("ask") == best.json_at("ask")
     expect is_refused(best_at("12:00:00"), "at")
   })
@@ -101,12 +100,12 @@ test "a quote is replaced by timestamp, and by order of arrival only in a tie" {
   with_server(() => {
     post_ask("noor", gram_at("305"), "08:05:00", "08:06:00")
     post_ask("noor", gram_at("300"), "08:00:00", "08:30:00")
-    expect best_at("08:04:59").text_at("ask.best.aed_per_gram") == "300.0000"
-    expect best_at("08:05:00").text_at("ask.best.aed_per_gram") == "305.0000"
-    expect best_at("08:06:00").json_at("ask.best") == "null"
+    expect best_ask("08:04:59") == "300.0000"
+    expect best_ask("08:05:00") == "305.0000"
+    expect best_ask("08:06:00") == "none"
 
     post_ask("noor", gram_at("306"), "08:05:00", "08:06:00")
-    expect best_at("08:05:00").text_at("ask.best.aed_per_gram") == "306.0000"
+    expect best_ask("08:05:00") == "306.0000"
   })
 }
 
@@ -134,7 +133,7 @@ test "a quote or a rate from after a restart replaces one from before it with it
     post_pair("80", "3")
     restart(each(Restart.all))
     post_pair("75", "4")
-    expect best_at("08:00:00").text_at("ask.best.aed_per_gram") == "300.0000"
+    expect best_ask("08:00:00") == "300.0000"
     for from in ["07:00:00", "08:10:00"] {
       history = clerk().get("/history?from={today(from)}&to={today("09:00:00")}")
       for name in ["high", "low"] {
@@ -149,11 +148,9 @@ test "a batch with a bad quote saves nothing" {
     good = quote("noor", "ask", gram_at("300"), "08:00:00", "08:30:00")
     bad = quote("noor", "ask", gram_at("300"), "08:00:00", "07:00:00")
     expect post_quotes([good, bad]).status() == 400
-    expect best_at("08:10:00").json_at("ask.best") == "null"
+    expect best_ask("08:10:00") == "none"
   })
 }
-
-fn morning() -> Text { "from={today("08:00:00")}&to={today("09:00:00")}" }
 
 test "a clerk reads a period's prices whole, or in steps" {
   with_server(() => {
@@ -279,13 +276,6 @@ test "no route takes a time that it would have to move" {
       expect is_refused(supervisor().get("{path}?from={early}&to={odd}"), "to")
     }
   })
-}
-
-fn references(page: Reply) -> List<Text> {
-  List.filled_by(
-    page.int_at("trades.size"),
-    index => page.text_at("trades.{index}.trade.reference"),
-  )
 }
 
 test "a period's trades are listed in time order, by page and by verdict" {
@@ -436,7 +426,7 @@ test "a feed's retry doesn't bring back a quote that was replaced in the same in
     _ = send_part(1)
     post_ask("noor", gram_at("305"), "08:00:00", "08:30:00")
     expect send_part(1).status() == 201
-    expect best_at("08:10:00").text_at("ask.best.aed_per_gram") == "305.0000"
+    expect best_ask("08:10:00") == "305.0000"
   })
 }
 
@@ -576,8 +566,8 @@ fn with_older_bar(scene: fn()) {
 }
 
 fn expect_the_older_bar() {
-  expect best_at("06:59:59").text_at("ask.best.aed_per_gram") == "300.0000"
-  expect best_at("07:00:00").json_at("ask.best") == "null"
+  expect best_ask("06:59:59") == "300.0000"
+  expect best_ask("07:00:00") == "none"
 }
 
 fn expect_the_next_start_to_finish() {
@@ -692,7 +682,7 @@ fn set_up(name: Str) -> Customer {
   _ = client.strike("zahra", "ask", "08:00:00", "gold", name)
   _ = supervisor().get("/days/2027-03-01")
   _ = supervisor().get("/days?from=2027-02-28&to=2027-03-02")
-  _ = client.sign("2027-02-28", client.version_of("2027-02-28"), name)
+  _ = client.post_signoff("2027-02-28", replies.version_of("2027-02-28"), name)
   for path in ["/trades/{name}", "/trades?{morning()}", "/history?{morning()}&step=600"] {
     _ = supervisor().get(path)
   }
@@ -720,7 +710,7 @@ fn morning_reads() -> List<Text> {
 fn try_posting(outsiders: [scenarios.TestClient]) {
   for outsider in outsiders {
     _ = post_rates([rate("USD", "4", "08:00:00")], by: outsider)
-    _ = client.sign("2027-03-01", "a guess", by: outsider)
+    _ = client.post_signoff("2027-03-01", "a guess", by: outsider)
     _ = client.strike("noor", "ask", "08:00:00", by: outsider)
   }
 }

@@ -1,15 +1,11 @@
 // These tests run the real server.
 import tasks
 import server/scenarios
-import ./client { clerk, gram_at, is_refused, post_ask, strike, supervisor, today }
+import ./client { clerk, gram_at, post_ask, strike, supervisor }
 import ./main { Restart, restart, with_server }
+import ./replies { best_ask, is_refused }
 
 with scenarios
-
-fn best_ask(at: Str) -> Text {
-  best = clerk().get("/best?at={today(at)}")
-  if best.json_at("ask.best") == "null" { "none" } else { best.text_at("ask.best.aed_per_gram") }
-}
 
 test "a strike shows its quote as the best price did, and outlasts a restart" {
   with_server(() => {

@@ -1,8 +1,9 @@
 // These tests run the real server.
 import server/scenarios
-import ./client { buy, gram_at, is_refused, supervisor, today }
+import ./client { buy, gram_at, supervisor, today }
 import ./main { with_server }
 import ./model { Few }
+import ./replies { is_refused, references }
 
 with scenarios
 
@@ -14,10 +15,6 @@ fn page(
 ) -> scenarios.Reply {
   period = "from={today(from)}&to={today(to)}"
   supervisor().get("/trades?{period}&limit={limit}&cursor={cursor.percent_encode()}")
-}
-
-fn references(reply: scenarios.Reply) -> List<Text> {
-  List.filled_by(reply.int_at("trades.size"), at => reply.text_at("trades.{at}.trade.reference"))
 }
 
 // Each way to cut the cursor short, to lose or alter one of its characters, or to add to it.

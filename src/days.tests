@@ -7,7 +7,7 @@ import ./client {
 }
 import ./day_model { Day, Ledger, Line, Recorded, TradePost }
 import ./model { QuotePost, RatePost, World }
-import ./main { Restart, restart, with_server }
+import ./scenes { Restart, restart, with_server }
 import ./replies {
   best_ask, best_at, check_of, counts, is_refused, references, standing, struck, version_of,
 }

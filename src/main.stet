@@ -2,6 +2,7 @@
 // against it. NOTES.md lists the rules that must always hold.
 
 import cores
+import net
 import settings
 import system
 import server/config
@@ -12,7 +13,7 @@ import ./access
 import ./days
 import ./feeds
 import ./prices
-import ./state { database }
+import ./state { State, database }
 import ./strikes
 import ./trades
 import ./upgrade
@@ -26,8 +27,17 @@ fn add_routes(edit router: http.Router<Text>) {
   router.health("/healthz", () => true)
 }
 
-fn main() {
+pub fn main() {
   system.private_file_modes()  // so that this machine's other users can't read what it saves
+
+  // Check the settings first, since opening the data may upgrade it, and that can't be undone.
+  setup = Setup.from_env()
+  with saved_state.Store = open_store() { serve(setup) }
+}
+
+pub type Setup { host: net.Host, port: net.Port, tokens: access.Tokens, http_config: http.Config }
+
+pub fn Setup.from_env() -> Setup {
   host = settings.host("HOST") else "127.0.0.1"
   port = settings.port("PORT") else 8080
   tokens = access.Tokens.from_env()
@@ -38,23 +48,27 @@ fn main() {
     time_limit: 10m,  // for a long history. A route's own `time_limit` would turn off its `slow`.
   }
 
-  // A feed may post each quote by itself, with its own key. The keys are on disk, and last a day.
-  store_options = saved_state.Options { max_idempotency_keys_per_caller: system.no_limit }
-
-  // Check the settings first, since opening the data may upgrade it, and that can't be undone.
   http_config.validate(host)
-  with saved_state.Store = saved_state_disk.open(database, store_options) {
-    upgrade.end_older_spans()
-    cores.each(config.core_count(port), _ => {
-      http.serve(
-        host,
-        port,
-        http_config,
-        request => tokens.sign_in(request),
-        http.coded_errors,
-        add_routes,
-        store: database.upkeep(),
-      )
-    })
-  }
+  Setup { host, port, tokens, http_config }
+}
+
+pub fn open_store() -> saved_state_disk.OpenStore<State> {
+  // A feed may post each quote by itself, with its own key. The keys are on disk, and last a day.
+  options = saved_state.Options { max_idempotency_keys_per_caller: system.no_limit }
+  saved_state_disk.open(database, options)
+}
+
+pub fn serve(setup: Setup) {
+  upgrade.end_older_spans()
+  cores.each(config.core_count(setup.port), _ => {
+    http.serve(
+      setup.host,
+      setup.port,
+      setup.http_config,
+      request => setup.tokens.sign_in(request),
+      http.coded_errors,
+      add_routes,
+      store: database.upkeep(),
+    )
+  })
 }

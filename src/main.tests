@@ -9,16 +9,13 @@ import ./client {
   clerk, feed, supervisor, today, trade, gram_at, post_quotes, post_rates, quote, rate, void, buy,
   grams_for, post_ask, post_rate, post_trade,
 }
-import server/rules
 import ./market { Direction, Quote, Side, Trade }
 import ./model { Deal, QuotePost, RatePost, Tick, World }
 import ./replies { best_ask, best_at, is_refused, morning, references }
 import ./samples
-import ./state
+import ./scenes { Restart, restart, with_server, with_stopped_server }
 
 with scenarios
-
-pub fn with_server(scene: fn()) { scenarios.run(main, settings: client.token_settings, scene) }
 
 test "a feed posts rates, and a stranger can't" {
   with_server(() => {
@@ -107,18 +104,6 @@ test "a quote is replaced by timestamp, and by order of arrival only in a tie" {
     post_ask("noor", gram_at("306"), "08:05:00", "08:06:00")
     expect best_ask("08:05:00") == "306.0000"
   })
-}
-
-pub type Restart = clean | killed | power_lost
-
-pub fn restart(how: Restart) {
-  match how {
-    :clean => scenarios.send_sigterm()
-    :killed => kill()
-    :power_lost => scenarios.power_loss()
-  }
-
-  start([])
 }
 
 fn post_pair(price: Str, aed_per_unit: Str) {
@@ -389,7 +374,7 @@ test "each role can use only its own routes" {
 }
 
 test "the server won't start if two roles share a name or a token" {
-  scenarios.run(main, autostart: false, settings: client.token_settings, () => {
+  with_stopped_server(() => {
     list = each("CLERK_TOKENS", "SUPERVISOR_TOKENS")
     pair = each("wire:another-token-for-tests", "omar:token-of-wire-for-tests")
     ended = scenarios.run_command("{list}={pair}")
@@ -509,55 +494,24 @@ test "the server agrees with the model, after a restart partway through the post
   })
 }
 
-// The server, on a disk where any read fails for the dealer or the currency that IDLE names. If
-// OLDER is set, the bars of the dealer "idle" are saved as they were before a span knew its last
-// quote.
-fn serve_without_idle() {
-  (tokens, config) = (access.Tokens.from_env(), http.Config { accepts_quoted_numbers: true })
-  var opened = saved_state_disk.open(database)
-  if settings.text("IDLE") is some(name) { opened.fail_reads(name) }
-  with saved_state.Store = edit opened {
-    if settings.has("OLDER") {
-      database.change(rules.no_caller(), (saved, _) => {
-        for side in Side.all { state.list_as_older(edit saved, (side.name, "idle", "bar")) }
-      })
-    }
-
-    http.serve(
-      "127.0.0.1",
-      scenarios.port,
-      config,
-      request => tokens.sign_in(request),
-      http.coded_errors,
-      add_routes,
-      store: database.upkeep(),
-    )
-  }
-}
-
-fn main_without_idle() -> u8 {
-  if not settings.has("IDLE") and not settings.has("OLDER") { return main() }
-  serve_without_idle() catch _ { return 1 }
-  0
-}
-
 test "a bar that was withdrawn isn't read, though it hasn't expired" {
-  scenarios.run(main_without_idle, settings: client.token_settings, () => {
+  scenes.with_rigged_store(() => {
+    start([])
     _ = post_quotes([
       quote("idle", "ask", gram_at("300"), "06:00:00", "23:00:00"),
       quote("idle", "ask", gram_at("300"), "07:00:00", "07:00:00"),
     ])
 
     kill()
-    start(["IDLE=idle"])
+    start(["UNREADABLE=idle"])
     expect best_at("06:59:59").status() == 503 and best_at("07:00:00").status() == 200
   })
 }
 
 // A bar is withdrawn at 07:00, in data that an older build wrote.
 fn with_older_bar(scene: fn()) {
-  scenarios.run(main_without_idle, autostart: false, settings: client.token_settings, () => {
-    start(["OLDER=1"])
+  scenes.with_rigged_store(() => {
+    start(["WITHOUT_LAST=idle"])
     post_ask("idle", gram_at("300"), "06:00:00", "23:00:00", "bar")
     post_ask("idle", gram_at("300"), "07:00:00", "07:00:00", "bar")
     kill()
@@ -574,14 +528,14 @@ fn expect_the_next_start_to_finish() {
   restart(:killed)
   expect_the_older_bar()
   kill()
-  start(["IDLE=idle"])
+  start(["UNREADABLE=idle"])
   expect best_at("07:00:00").status() == 200
 }
 
 test "older data can be read while the disk is too full to update it" {
   with_older_bar(() => {
     scenarios.set_disk_fault(:full)
-    start(["OLDER="])
+    start(["WITHOUT_LAST="])
     expect_the_older_bar()
     scenarios.set_disk_fault(:ok)
     expect_the_next_start_to_finish()
@@ -591,7 +545,7 @@ test "older data can be read while the disk is too full to update it" {
 test "whatever fails while older data is updated, the next start finishes that" {
   set_time_limit(120s)
   with_older_bar(() => {
-    simulate(() => start(["OLDER="]))
+    simulate(() => start(["WITHOUT_LAST="]))
     expect_the_next_start_to_finish()
   })
 }
@@ -606,8 +560,8 @@ test "no lookup reads a series that hadn't begun, or that had no quote left to s
   (pace, side) = (model.Pace.microseconds, first.side)
   posts = ([first] + others).map(post => QuotePost { ..post, side, dealer: :a, is_bar: true })
   world = World { pace, quotes: posts, rates: [] }
-  scenarios.run(main_without_idle, autostart: false, settings: client.token_settings, () => {
-    start(if is_older { ["OLDER=1"] } else { [] })
+  scenes.with_rigged_store(() => {
+    start(if is_older { ["WITHOUT_LAST=idle"] } else { [] })
     for post in posts {
       quote = Quote { ..post.quote(pace), dealer: "idle" }
       client.send([(side, quote)], [])
@@ -617,7 +571,7 @@ test "no lookup reads a series that hadn't begun, or that had no quote left to s
     }
 
     kill()
-    start(["OLDER="])
+    start(["WITHOUT_LAST="])
     for tick in 0..=2 * model.last_tick {
       best = clerk().get("/best?at={pace.moment(tick)}")
       is_empty = best.json_at(side.name) == `{"best":null,"missing_rates":[]}`
@@ -625,7 +579,7 @@ test "no lookup reads a series that hadn't begun, or that had no quote left to s
     }
 
     kill()
-    start(["IDLE=idle"])
+    start(["UNREADABLE=idle"])
     for tick in -1..=2 * model.last_tick {
       is_between = posts.any(post => post.at <= tick) and posts.any(post => tick < post.at)
       if is_between or not world.standing(side, tick).is_empty() { continue }
@@ -648,14 +602,15 @@ test "no lookup reads a rate, unless its trade or a quote that stands is in that
   deal: Deal,
 ) {
   set_time_limit(120s)
-  scenarios.run(main_without_idle, settings: client.token_settings, () => {
+  scenes.with_rigged_store(() => {
+    start([])
     client.send_posts(
       world.quotes,
       world.rates + [RatePost { is_euro: true, halves: 1, at: 0 }],
       world.pace,
     )
     kill()
-    start(["IDLE=EUR"])
+    start(["UNREADABLE=EUR"])
     for tick in 0..=model.last_tick {
       in_euros = Side.all.filter(side => {
         world.standing(side, tick).any(post => post.deal.money == :eur)

@@ -1,7 +1,7 @@
 // These tests run the real server.
 import server/scenarios { anonymous }
 import ./client { clerk, feed, supervisor }
-import ./main { with_server }
+import ./scenes { with_server }
 import ./replies { is_refused }
 
 with scenarios

@@ -2,7 +2,7 @@
 import tasks
 import server/scenarios
 import ./client { clerk, gram_at, post_ask, strike, supervisor }
-import ./main { Restart, restart, with_server }
+import ./scenes { Restart, restart, with_server }
 import ./replies { best_ask, is_refused }
 
 with scenarios

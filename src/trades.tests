@@ -1,7 +1,7 @@
 // These tests run the real server.
 import server/scenarios
 import ./client { buy, gram_at, supervisor, today }
-import ./main { with_server }
+import ./scenes { with_server }
 import ./model { Few }
 import ./replies { is_refused, references }
 

@@ -1,11 +1,143 @@
 // These tests run the real server.
+import tasks
 import server/scenarios
-import ./client { buy, gram_at, supervisor, today }
-import ./scenes { with_server }
+import ./client {
+  buy, clerk, gram_at, grams_for, post_ask, post_quotes, post_rates, post_trade, quote, rate,
+  supervisor, today, trade, void,
+}
 import ./model { Few }
-import ./replies { is_refused, references }
+import ./replies { is_refused, morning, references }
+import ./scenes { Restart, restart, with_server }
 
 with scenarios
+
+// ## Recording and reporting
+
+test "a trade is recorded once, however its reference is written" {
+  with_server(() => {
+    expect post_trade(trade("t-1", "buy", gram_at("300"), "08:00:00")).text_at("reference") == "T-1"
+    expect post_trade(trade("T-1", "buy", gram_at("301"), "08:05:00")).text_at("error")
+      == "reference_taken"
+    expect is_refused(post_trade(trade("T-1 ", "buy", gram_at("300"), "08:00:00")), "reference")
+    expect is_refused(post_trade(trade("T-2", "buy", gram_at("300"), "12:00:00")), "at")
+  })
+}
+
+test "when two requests record the same trade at once, only one succeeds" {
+  with_server(() => {
+    statuses = simulate(
+      only: [],
+      () => tasks.map_index(
+        2,
+        _ => post_trade(trade("T-1", "buy", gram_at("300"), "08:00:00")).status(),
+      ),
+    )
+    expect statuses.sorted() == [201, 409]
+  })
+}
+
+test "a supervisor sees how a trade compared, with quotes that arrived after it" {
+  with_server(() => {
+    buy("T-1", grams_for(100, "8200", "USD"), "08:10:00")
+    expect supervisor().get("/trades/T-1").text_at("verdict") == "no_rate"
+    _ = post_rates([rate("USD", "3.6725", "08:00:00"), rate("USD", "3", "08:10:00.000001")])
+    expect supervisor().get("/trades/T-1").text_at("verdict") == "no_quote"
+    _ = post_quotes([
+      quote("noor", "ask", gram_at("301"), "08:10:00", "08:20:00"),
+      quote("souk", "ask", gram_at("290"), "08:10:00.000001", "08:20:00"),
+    ])
+
+    report = supervisor().get("/trades/t-1")
+    expect report.text_at("verdict") == "worse" and report.text_at("aed_per_gram") == "301.1450"
+    expect report.text_at("gain_per_gram") == "-0.1450" and report.text_at("gain") == "-14.50"
+    expect report.text_at("rate.at") == today("08:00:00.000")
+    expect report.text_at("market.best.quote.dealer") == "noor"
+    expect supervisor().get("/trades/T-2").status() == 404
+  })
+}
+
+// ## Voids
+
+test "a void trade keeps its reference, and is listed and judged as before" {
+  with_server(() => {
+    post_ask("noor", gram_at("300"), "07:00:00", "10:00:00")
+    buy("C", gram_at("299"), "08:00:00")
+    before = supervisor().get("/trades/C")
+    expect before.json_at("void") == "null"
+
+    voided = void("c", by: client.other_clerk())
+    expect voided.status() == 201 and voided.text_at("reference") == "C"
+    expect void("C", "another reason").status() == 409
+      and post_trade(trade("C", "buy", gram_at("300"), "08:00:00")).status() == 409
+    restart(each(Restart.all))
+
+    report = supervisor().get("/trades/C")
+    expect report.text_at("void.reason") == "mistyped"
+    expect report.text_at("void.receipt.sender") == "zaid"
+    expect report.text_at("void.receipt.at").starts_with("2027-03-01T09:00")
+    expect report.json_at("void") == voided.json_at("void")
+    expect report.body.replace(report.json_at("void"), "null") == before.body
+    expect supervisor().get("/trades?{morning()}&verdict=better").json_at("trades.0") == report.body
+  })
+}
+
+test "a void needs a trade, and a reason of 1 to 500 characters" {
+  with_server(() => {
+    buy("A", gram_at("300"), "08:00:00")
+    expect void("Z").status() == 404
+    for bad in ["", " ", "\t\n\u{a0}", "x".repeat(501)] {
+      expect is_refused(void("A", bad), "reason")
+    }
+
+    expect is_refused(clerk().post("/trades/A/void", "\{}"), "reason")
+    expect void("A", "خ".repeat(500)).text_at("void.reason") == "خ".repeat(500)
+  })
+}
+
+test "when two clerks void a trade at once, only one succeeds, and that void is kept" {
+  with_server(() => {
+    buy("A", gram_at("300"), "08:00:00")
+    clerks = [clerk(), client.other_clerk()]
+    replies =
+      simulate(only: [], () => tasks.map_index(2, index => void("A", "{index}", clerks[index])))
+    expect replies.map(reply => reply.status()).sorted() == [201, 409]
+    winner = replies.find_where(reply => reply.status() == 201)
+    expect supervisor().get("/trades/A").text_at("void.reason").to_int() == winner
+  })
+}
+
+test "a void that's sent again with its key gets the first reply" {
+  with_server(() => {
+    buy("A", gram_at("300"), "08:00:00")
+    retrying = clerk().with_header("idempotency-key", "void-a")
+    first = void("A", by: retrying)
+    again = void("A", by: retrying)
+    expect again.status() == 201 and again.body == first.body
+  })
+}
+
+// ## Lists and their cursors
+
+test "a period's trades are listed in time order, by page and by verdict" {
+  with_server(() => {
+    post_ask("noor", gram_at("300"), "07:00:00", "10:00:00")
+    for (reference, price, at) in [
+      ("A", "301", "08:30:00"),
+      ("B", "299", "08:30:00"),
+      ("C", "302", "08:00:00"),
+      ("EARLY", "301", "07:59:59"),
+      ("LATE", "301", "09:00:00"),
+    ] {
+      buy(reference, gram_at(price), at)
+    }
+
+    first = supervisor().get("/trades?{morning()}&limit=2")
+    rest = supervisor().get("/trades?{morning()}&limit=2&cursor={first.text_at("next")}")
+    expect references(first) == ["C", "A"] and references(rest) == ["B"]
+    expect rest.json_at("next") == "null"
+    expect references(supervisor().get("/trades?{morning()}&verdict=worse")) == ["C", "A"]
+  })
+}
 
 fn page(
   cursor: Str,

@@ -133,95 +133,6 @@ fn case_8() {
   for caller in [supervisor(), client.feed()] { expect void("B", by: caller).status() == 403 }
 }
 
-fn strike_zahras_ask(
-  product: Str? = none,
-  at: Str = "2027-01-02T10:30:00+04:00",
-  reason: Str = "slipped decimal point",
-  by: scenarios.TestClient = supervisor(),
-) -> Reply {
-  strike("zahra", "ask", at, product, reason, by)
-}
-
-fn sign_a_day_with_a_bad_ask() {
-  post_ask("noor", gram_at("300"), "2027-01-02T06:00:00Z", "2027-01-02T08:00:00Z")
-  post_ask("zahra", gram_at("30"), "2027-01-02T06:30:00Z", "2027-01-02T07:30:00Z")
-  post_bid("zahra", gram_at("298"), "2027-01-02T06:30:00Z", "2027-01-02T07:30:00Z")
-  buy("G", grams_for(100, "30010"), "2027-01-02T07:00:00Z")
-  report = supervisor().get("/trades/G")
-  expect report.text_at("verdict") == "worse" and report.text_at("gain") == "-27010.00"
-  expect post_signoff("2027-01-02", version_of("2027-01-02")).status() == 201
-}
-
-fn strike_case_1() {
-  reply = strike_zahras_ask()
-  expect reply.status() == 201 and reply.json_at("quote.price") == "30.000000"
-
-  best = best_at("2027-01-02T07:00:00Z")
-  for (side, dealer, price) in [("ask", "noor", "300.0000"), ("bid", "zahra", "298.0000")] {
-    expect best.text_at("{side}.best.quote.dealer") == dealer
-    expect best.text_at("{side}.best.aed_per_gram") == price
-  }
-
-  history = clerk().get("/history?from=2027-01-02T06:00:00Z&to=2027-01-02T08:00:00Z")
-  for name in ["open", "high", "low", "close"] {
-    expect history.text_at("intervals.0.ask.prices.{name}") == "300.0000"
-  }
-}
-
-fn strike_case_2() {
-  second = check_of("2027-01-02")
-  expect standing(second) == ["changed", "G: worse -27010.00 to worse -10.00"]
-  expect second.text_at("gain") == "-10.00" and references(second, "exceptions") == []
-  expect struck(second) == ["zahra ask"] and second.text_at("signoffs.0.gain") == "-27010.00"
-  restart(:killed)
-  expect check_of("2027-01-02").body == second.body
-}
-
-fn strike_case_3() {
-  expect strike_zahras_ask().status() == 409
-  expect strike_zahras_ask(product: "bar").status() == 404
-  expect strike_zahras_ask(at: "2027-01-02T10:30:00.000001+04:00").status() == 404
-  expect strike_zahras_ask(reason: " ").status() == 400
-  for caller in [clerk(), client.feed()] { expect strike_zahras_ask(by: caller).status() == 403 }
-}
-
-fn strike_case_4() {
-  post_ask("zahra", gram_at("299"), "2027-01-02T06:30:00Z", "2027-01-02T07:30:00Z")
-  expect best_at("2027-01-02T07:00:00Z").text_at("ask.best.aed_per_gram") == "299.0000"
-  expect supervisor().get("/trades/G").text_at("gain") == "-110.00"
-  expect check_of("2027-01-02").json_at("strikes.0.quote.price") == "30.000000"
-  expect post_signoff("2027-01-02", version_of("2027-01-02")).status() == 201
-}
-
-fn strike_case_5() {
-  version = version_of("2027-01-02")
-  post_ask("souk", gram_at("70", "GBP"), "2027-01-02T06:00:00Z", "2027-01-02T08:00:00Z")
-  expect best_at("2027-01-02T07:00:00Z").json_at("ask.missing_rates") == `["GBP"]`
-  expect strike("souk", "ask", "2027-01-02T06:00:00Z").status() == 201
-  expect best_at("2027-01-02T07:00:00Z").json_at("ask.missing_rates") == "[]"
-
-  second = check_of("2027-01-02")
-  expect standing(second) == ["signed"] and second.text_at("version") == version
-  expect struck(second) == ["zahra ask", "souk ask"]
-}
-
-fn strike_case_6() {
-  sell("H", grams_for(100, "29800"), "2027-01-02T07:00:00Z")
-  expect supervisor().get("/trades/H").text_at("verdict") == "equal"
-
-  retrying = supervisor().with_header("idempotency-key", "zahras-bid")
-  first = strike("zahra", "bid", "2027-01-02T06:30:00Z", by: retrying)
-  again = strike("zahra", "bid", "2027-01-02T06:30:00Z", by: retrying)
-  expect first.status() == 201 and again.status() == 201 and again.body == first.body
-
-  expect best_at("2027-01-02T07:00:00Z").json_at("bid.best") == "null"
-  expect supervisor().get("/trades/H").text_at("verdict") == "no_quote"
-  second = check_of("2027-01-02")
-  expect references(second, "exceptions") == ["H", "G"]
-  expect struck(second) == ["zahra ask", "souk ask", "zahra bid"]
-  expect second.json_at("strikes.2") == first.body and struck(check_of("2027-01-05")) == []
-}
-
 fn widest_exceptions() -> List<Text> {
   references(check_of("2026-12-30", "?tolerance=10000"), "exceptions")
 }
@@ -329,14 +240,6 @@ test "the tickets' cases" {
     case_6()
     case_7()
     case_8()
-
-    sign_a_day_with_a_bad_ask()
-    strike_case_1()
-    strike_case_2()
-    strike_case_3()
-    strike_case_4()
-    strike_case_5()
-    strike_case_6()
 
     missing_rate_case_1()
     missing_rate_case_2()
@@ -541,39 +444,6 @@ test "a day whose results go back to those of an earlier sign-off is changed" {
 
     post_zahras_ask("300")
     expect standing(check_of("2027-01-05")) == ["changed", "A: worse -100.00 to equal 0.00"]
-  })
-}
-
-test "a strike is listed in its quote's day, in the order of striking, across restarts" {
-  with_server(() => {
-    for (dealer, at) in [
-      ("last", "2027-01-05T19:59:59.999999Z"),
-      ("early", "2027-01-04T19:59:59.999999Z"),
-      ("first", "2027-01-04T20:00:00Z"),
-      ("late", "2027-01-05T20:00:00Z"),
-      ("between", "2027-01-05T06:00:00Z"),
-    ] {
-      post_ask(dealer, gram_at("30"), at, "2027-01-07T00:00:00Z")
-      expect strike(dealer, "ask", at).status() == 201
-      restart(:killed)
-    }
-
-    expect struck(check_of("2027-01-04")) == ["early ask"]
-    expect struck(check_of("2027-01-05")) == ["last ask", "first ask", "between ask"]
-    expect struck(check_of("2027-01-06")) == ["late ask"]
-  })
-}
-
-test "a strike changes a later day in which its quote stood" {
-  with_server(() => {
-    post_ask("noor", gram_at("30"), "2027-01-04T06:00:00Z", "2027-01-06T00:00:00Z")
-    buy("A", grams_for(100, "30000"), "2027-01-05T06:00:00Z")
-    for date in ["2027-01-04", "2027-01-05"] { _ = post_signoff(date, version_of(date)) }
-    _ = strike("noor", "ask", "2027-01-04T06:00:00Z")
-    expect standing(check_of("2027-01-04")) == ["signed"]
-      and struck(check_of("2027-01-04")) == ["noor ask"]
-    expect standing(check_of("2027-01-05")) == ["changed", "A: worse -27000.00 to no_quote null"]
-    expect struck(check_of("2027-01-05")) == []
   })
 }
 

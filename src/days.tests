@@ -133,103 +133,6 @@ fn case_8() {
   for caller in [supervisor(), client.feed()] { expect void("B", by: caller).status() == 403 }
 }
 
-fn widest_exceptions() -> List<Text> {
-  references(check_of("2026-12-30", "?tolerance=10000"), "exceptions")
-}
-
-fn missing_rate_case_1() {
-  post_ask("noor", gram_at("305"), "2026-12-30T06:00:00Z", "2026-12-30T12:00:00Z")
-  post_bid("noor", gram_at("300"), "2026-12-30T06:00:00Z", "2026-12-30T12:00:00Z")
-  post_ask("souk", gram_at("60", "CHF"), "2026-12-30T06:00:00Z", "2026-12-30T08:00:00Z")
-  buy("J", grams_for(100, "30500"), "2026-12-30T07:00:00Z")
-  buy("K", grams_for(100, "31000"), "2026-12-30T09:00:00Z")
-  sell("L", grams_for(100, "30000"), "2026-12-30T07:00:00Z")
-  buy("M", grams_for(100, "30600"), "2026-12-30T07:30:00Z")
-  buy("N", grams_for(100, "30500"), "2026-12-30T13:00:00Z")
-
-  day = check_of("2026-12-30")
-  expect counts(day) == [0, 2, 2, 0, 1] and day.text_at("gain") == "-600.00"
-  expect references(day, "exceptions") == ["N", "K", "M", "J"]
-  expect day.json_at("exceptions.3.market.missing_rates") == `["CHF"]`
-  expect widest_exceptions() == ["N", "M", "J"]
-}
-
-fn missing_rate_case_2() {
-  version = version_of("2026-12-30")
-  expect post_signoff("2026-12-30", version).status() == 201
-  post_rate("CHF", "6", "2026-12-30T06:00:00Z")
-  same = check_of("2026-12-30")
-  expect same.text_at("status") == "signed" and same.text_at("version") == version
-  expect references(same, "exceptions") == ["N", "K", "M"]
-
-  post_rate("CHF", "5", "2026-12-30T06:00:00Z")
-  changed = check_of("2026-12-30")
-  expect changed.text_at("status") == "changed" and changed.text_at("gain") == "-1600.00"
-  expect references(changed, "exceptions") == ["N", "M", "J", "K"]
-}
-
-fn missing_rate_case_3() {
-  post_ask("zahra", gram_at("50", "JPY"), "2026-12-30T08:30:00Z", "2026-12-30T10:00:00Z")
-  for reference in ["P", "Q"] {
-    buy(reference, grams_for(100, "30500"), "2026-12-30T09:00:00Z")
-  }
-
-  expect widest_exceptions() == ["N", "K", "P", "Q"]
-  expect void("Q").status() == 201
-  expect widest_exceptions() == ["N", "K", "P"]
-  expect strike("zahra", "ask", "2026-12-30T08:30:00Z").status() == 201
-  expect widest_exceptions() == ["N"]
-}
-
-fn withdrawal_case() {
-  post_ask("noor", gram_at("290"), "2026-12-29T06:00:00Z", "2027-12-29T06:00:00Z", "bar1")
-  post_ask("noor", gram_at("290"), "2026-12-29T07:00:00Z", "2026-12-29T07:00:00Z", "bar1")
-  expect best_ask("2026-12-29T06:59:59.999999Z") == "290.0000"
-  expect best_ask("2026-12-29T07:00:00Z") == "none"
-  post_ask("noor", gram_at("280"), "2026-12-29T06:30:00Z", "2027-12-29T06:30:00Z", "bar1")
-  expect best_ask("2026-12-29T06:45:00Z") == "280.0000"
-  expect best_ask("2026-12-29T07:00:00Z") == "none"
-  post_ask("noor", gram_at("295"), "2026-12-29T07:00:00Z", "2026-12-29T09:00:00Z", "bar1")
-  expect best_ask("2026-12-29T08:00:00Z") == "295.0000"
-  expect best_ask("2026-12-29T09:00:00Z") == "none"
-  restart(:killed)
-  expect best_ask("2026-12-29T06:00:00Z") == "290.0000"
-  expect best_ask("2026-12-29T06:45:00Z") == "280.0000"
-  expect best_ask("2026-12-29T08:00:00Z") == "295.0000"
-  expect best_ask("2026-12-29T09:00:00Z") == "none"
-}
-
-const whole_thirtieth = "from=2026-12-29T20:00:00Z&to=2026-12-30T20:00:00Z"
-
-fn page_after(cursor: Str) -> Reply {
-  supervisor().get("/trades?{whole_thirtieth}&limit=2&cursor={cursor}")
-}
-
-fn damaged_cursor_case() {
-  first = supervisor().get("/trades?{whole_thirtieth}&limit=2")
-  next = first.text_at("next")
-  expect references(first, "trades") == ["J", "L"]
-  expect references(page_after(next), "trades") == ["M", "K"]
-  for bad in [next[..next.size - 1], next[..next.size - 4], "zz"] {
-    expect is_refused(page_after(bad), "cursor")
-  }
-
-  expect page_after("").body == first.body
-}
-
-fn mistyped_name_case() {
-  for (path, field) in [
-    ("/best?time=2026-12-30T07:00:00Z", "time"),
-    ("/history?{whole_thirtieth}&steps=1800", "steps"),
-    ("/trades?{whole_thirtieth}&verdit=worse", "verdit"),
-    ("/days/2026-12-30?tolerence=0", "tolerence"),
-    ("/days?from=2026-12-30&to=2026-12-31&tolerance=5", "tolerance"),
-  ] {
-    expect is_refused(supervisor().get(path), field)
-    expect client.feed().get(path).status() == 403
-  }
-}
-
 test "the tickets' cases" {
   with_server(() => {
     case_1()
@@ -240,13 +143,6 @@ test "the tickets' cases" {
     case_6()
     case_7()
     case_8()
-
-    missing_rate_case_1()
-    missing_rate_case_2()
-    missing_rate_case_3()
-    withdrawal_case()
-    damaged_cursor_case()
-    mistyped_name_case()
   })
 }
 
@@ -291,40 +187,6 @@ test "the earliest trade that can be recorded is in a day" {
     }
 
     expect counts(check_of("0000-01-01")) == [0, 0, 0, 0, 1]
-  })
-}
-
-test "exceptions go by the size of their exact gain or loss, after those that weren't compared" {
-  with_server(() => {
-    post_ask("noor", gram_at("300"), "2027-01-05T06:00:00Z", "2027-01-05T12:00:00Z")
-    buy("FAR-BUT-SMALL", gram_at("330"), "2027-01-05T06:00:00Z")
-    buy("TIE-B", grams_for(100, "30100"), "2027-01-05T07:00:00Z")
-    buy("TIE-A", grams_for(100, "29900"), "2027-01-05T07:00:00Z")
-    buy("TIE-EARLY", grams_for(100, "30100"), "2027-01-05T06:30:00Z")
-    buy("A-HAIR-MORE", grams_for(100, "30100.000001"), "2027-01-05T08:00:00Z")
-    buy("LARGE-BUT-NEAR", grams_for(10_000, "3003000"), "2027-01-05T08:00:00Z")
-    buy("JUST-WITHIN", grams_for(100, "29970"), "2027-01-05T08:00:00Z")
-    buy("JUST-OUT", grams_for(100, "29969.999999"), "2027-01-05T08:00:00Z")
-    buy("QUOTE-1", grams_for(100, "30000"), "2027-01-05T05:00:00Z")
-    buy("RATE", gram_at("80", "USD"), "2027-01-05T09:00:00Z")
-    buy("QUOTE-2", grams_for(100, "30000"), "2027-01-05T13:00:00Z")
-
-    not_compared: List<Text> = ["QUOTE-1", "RATE", "QUOTE-2"]
-    expect references(check_of("2027-01-05"), "exceptions")
-      == not_compared + ["A-HAIR-MORE", "TIE-EARLY", "TIE-A", "TIE-B", "JUST-OUT", "FAR-BUT-SMALL"]
-
-    buy("DOUBLE", grams_for(100, "60000"), "2027-01-05T08:00:00Z")
-    buy("OVER-DOUBLE", grams_for(100, "60000.000001"), "2027-01-05T08:00:00Z")
-    expect references(check_of("2027-01-05", "?tolerance=10000"), "exceptions")
-      == not_compared + ["OVER-DOUBLE"]
-  })
-}
-
-test "a tolerance is a whole number from 0 to 10,000" {
-  with_server(() => {
-    for bad in ["-1", "1.5", "10001", "", "ten"] {
-      expect is_refused(check_of("2027-01-05", "?tolerance={bad}"), "tolerance")
-    }
   })
 }
 

@@ -108,3 +108,23 @@ test "a feed's retry doesn't bring back a quote that was replaced in the same in
     expect best_ask("08:10:00") == "305.0000"
   })
 }
+
+test "a withdrawal ends every earlier quote, even a late one, until it's itself replaced" {
+  with_server(() => {
+    post_ask("noor", gram_at("290"), "2026-12-29T06:00:00Z", "2027-12-29T06:00:00Z", "bar1")
+    post_ask("noor", gram_at("290"), "2026-12-29T07:00:00Z", "2026-12-29T07:00:00Z", "bar1")
+    expect best_ask("2026-12-29T06:59:59.999999Z") == "290.0000"
+    expect best_ask("2026-12-29T07:00:00Z") == "none"
+    post_ask("noor", gram_at("280"), "2026-12-29T06:30:00Z", "2027-12-29T06:30:00Z", "bar1")
+    expect best_ask("2026-12-29T06:45:00Z") == "280.0000"
+    expect best_ask("2026-12-29T07:00:00Z") == "none"
+    post_ask("noor", gram_at("295"), "2026-12-29T07:00:00Z", "2026-12-29T09:00:00Z", "bar1")
+    expect best_ask("2026-12-29T08:00:00Z") == "295.0000"
+    expect best_ask("2026-12-29T09:00:00Z") == "none"
+    restart(:killed)
+    expect best_ask("2026-12-29T06:00:00Z") == "290.0000"
+    expect best_ask("2026-12-29T06:45:00Z") == "280.0000"
+    expect best_ask("2026-12-29T08:00:00Z") == "295.0000"
+    expect best_ask("2026-12-29T09:00:00Z") == "none"
+  })
+}

@@ -45,6 +45,21 @@ test "a mistyped name is the field, even if the name that was meant is required"
   })
 }
 
+test "each route refuses a likely slip in a name, and refuses a feed first" {
+  with_server(() => {
+    for (path, field) in [
+      ("/best?time=2026-12-30T07:00:00Z", "time"),
+      ("/history?{period}&steps=1800", "steps"),
+      ("/trades?{period}&verdit=worse", "verdit"),
+      ("/days/2026-12-30?tolerence=0", "tolerence"),
+      ("/days?from=2026-12-30&to=2026-12-31&tolerance=5", "tolerance"),
+    ] {
+      expect is_refused(supervisor().get(path), field)
+      expect feed().get(path).status() == 403
+    }
+  })
+}
+
 test "a name may be escaped, and an empty pair is no name, but a value needs one" {
   with_server(() => {
     expect clerk().get("/best?&%61t=2027-03-01T08:00:00Z&&").text_at("at")

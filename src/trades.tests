@@ -193,6 +193,29 @@ test "each trade is on one page, and a damaged cursor gives no other page" (
   })
 }
 
+test "a cursor that's cut short is refused, and an empty one means the first page" {
+  with_server(() => {
+    for (reference, at) in [
+      ("J", "08:00:00"),
+      ("K", "08:50:00"),
+      ("L", "08:00:00"),
+      ("M", "08:30:00"),
+      ("N", "08:55:00"),
+    ] {
+      buy(reference, gram_at("300"), at)
+    }
+
+    first = supervisor().get("/trades?{morning()}&limit=2")
+    next = first.text_at("next")
+    expect references(first) == ["J", "L"] and references(page(next, 2)) == ["M", "K"]
+    for bad in [next[..next.size - 1], next[..next.size - 4], "zz"] {
+      expect is_refused(page(bad, 2), "cursor")
+    }
+
+    expect page("", 2).body == first.body
+  })
+}
+
 test "a cursor stays good when earlier trades arrive, and in another period" {
   with_server(() => {
     for (reference, at) in [("B", "08:10:00"), ("C", "08:20:00"), ("D", "08:30:00")] {

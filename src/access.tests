@@ -4,10 +4,10 @@ import server/request_search
 import server/scenarios { anonymous }
 import server/two_worlds
 import ./client {
-  clerk, feed, gram_at, post_ask, post_quotes, post_rates, post_trade, quote, rate, supervisor,
-  today, trade, void,
+  buy, clerk, feed, gram_at, post_signoff, post_ask, post_quotes, post_rates, post_trade, quote,
+  rate, supervisor, today, trade, void,
 }
-import ./replies { morning }
+import ./replies { morning, version_of }
 import ./scenes { with_server, with_stopped_server }
 
 with scenarios
@@ -43,6 +43,19 @@ test "each role can use only its own routes" {
   })
 }
 
+test "another role is refused a day, a sign-off or a void that would otherwise be accepted" {
+  with_server(() => {
+    buy("B", gram_at("300"), "2027-01-05T06:00:00Z")
+    for caller in [clerk(), feed()] {
+      expect caller.get("/days/2027-01-05").status() == 403
+      expect caller.get("/days?from=2027-01-04&to=2027-01-07").status() == 403
+      expect post_signoff("2027-01-05", version_of("2027-01-05"), by: caller).status() == 403
+    }
+
+    for caller in [supervisor(), feed()] { expect void("B", by: caller).status() == 403 }
+  })
+}
+
 test "the server won't start if two roles share a name or a token" {
   with_stopped_server(() => {
     list = each("CLERK_TOKENS", "SUPERVISOR_TOKENS")
@@ -65,7 +78,7 @@ fn set_up(name: Str) -> Customer {
   _ = client.strike("zahra", "ask", "08:00:00", "gold", name)
   _ = supervisor().get("/days/2027-03-01")
   _ = supervisor().get("/days?from=2027-02-28&to=2027-03-02")
-  _ = client.post_signoff("2027-02-28", replies.version_of("2027-02-28"), name)
+  _ = post_signoff("2027-02-28", version_of("2027-02-28"), name)
   for path in ["/trades/{name}", "/trades?{morning()}", "/history?{morning()}&step=600"] {
     _ = supervisor().get(path)
   }
@@ -100,7 +113,7 @@ fn morning_reads() -> List<Text> {
 fn try_posting(outsiders: [scenarios.TestClient]) {
   for outsider in outsiders {
     _ = post_rates([rate("USD", "4", "08:00:00")], by: outsider)
-    _ = client.post_signoff("2027-03-01", "a guess", by: outsider)
+    _ = post_signoff("2027-03-01", "a guess", by: outsider)
     _ = client.strike("noor", "ask", "08:00:00", by: outsider)
   }
 }

@@ -56,6 +56,17 @@ test "another role is refused a day, a sign-off or a void that would otherwise b
   })
 }
 
+test "anyone can see that the server is up" {
+  with_server(() => { expect anonymous().get("/healthz").status() == 200 })
+}
+
+test "not even a supervisor can delete a trade" {
+  with_server(() => {
+    buy("U", gram_at("300"), "08:00:00")
+    expect supervisor().delete("/trades/U").status() == 405
+  })
+}
+
 test "the server won't start if two roles share a name or a token" {
   with_stopped_server(() => {
     list = each("CLERK_TOKENS", "SUPERVISOR_TOKENS")

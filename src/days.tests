@@ -56,6 +56,24 @@ test "a void trade leaves its day's totals and exceptions, and is listed as void
   })
 }
 
+// A supervisor may read a version before an upgrade, and sign it afterwards.
+test "a day's version is the same in every build, before a void and after it" {
+  with_server(() => {
+    sample_days.trade_in_three_currencies()
+    day = check_of("2026-12-27")
+    expect day.text_at("gain") == "390.00" and references(day, "exceptions") == ["W", "V"]
+    version = "240640c627bffc2059b985d40b170f0996c052cf175b5d6d8bab593f3460be6f"
+    expect day.text_at("version") == version
+
+    expect post_signoff("2026-12-27", version).status() == 201 and void("W").status() == 201
+    changed = check_of("2026-12-27")
+    expect standing(changed) == ["changed", "W: no_rate null to void"]
+    expect changed.text_at("gain") == "390.00"
+    expect changed.text_at("version")
+      == "fdd39413f1d5bead3b2b74639c630bce766f7c3d4a01ee251ba052c91484c8cd"
+  })
+}
+
 test "a bad date, tolerance or period is refused" {
   with_server(() => {
     for path in [

@@ -3,6 +3,7 @@ import tasks
 import server/scenarios { kill, start }
 import ./client { clerk, gram_at, post_quotes, post_rate, quote, today }
 import ./replies { best_at, best_ask, is_refused, morning }
+import ./sample_days
 import ./scenes { with_server }
 
 with scenarios
@@ -58,6 +59,45 @@ test "a clerk reads a period's prices whole, or in steps" {
     expect steps.text_at("intervals.2.from") == today("08:50:00.000")
     expect steps.text_at("intervals.2.to") == today("09:00:00.000")
     expect steps.json_at("intervals.2.bid.prices") == "null"
+  })
+}
+
+const sample_period = "from=2026-12-27T06:00:00Z&to=2026-12-27T12:00:00Z"
+
+test "of equal asks in any currency the earliest is best, until it goes or a rate moves" {
+  with_server(() => {
+    sample_days.quote_equal_asks()
+    for (clock, dealer, price) in [
+      ("07:30", "souk", "300.0000"),
+      ("08:00", "noor", "300.0000"),
+      ("09:00", "zahra", "292.5000"),
+      ("10:00", "noor", "300.0000"),
+    ] {
+      best = best_at("2026-12-27T{clock}:00Z")
+      expect best.text_at("ask.best.quote.dealer") == dealer
+      expect best.text_at("ask.best.aed_per_gram") == price
+    }
+
+    history = clerk().get("/history?{sample_period}")
+    expect history.json_at("intervals.0.bid.prices") == "null"
+    asks = "intervals.0.ask.prices"
+    expect ["open", "high", "low", "close"].map(name => history.text_at("{asks}.{name}"))
+      == ["300.0000", "300.0000", "292.5000", "300.0000"]
+    expect history.text_at("{asks}.high_at") == "2026-12-27T06:00:00.000Z"
+    expect history.text_at("{asks}.low_at") == "2026-12-27T09:00:00.000Z"
+  })
+}
+
+test "missing rates are listed in order, and only while their quotes stand" {
+  with_server(() => {
+    sample_days.quote_equal_asks()
+    sample_days.quote_bars_without_rates()
+    expect best_at("2026-12-27T10:30:00Z").json_at("ask.missing_rates") == `["GBP","JPY"]`
+    expect best_at("2026-12-27T11:00:00Z").json_at("ask.missing_rates") == "[]"
+
+    history = clerk().get("/history?{sample_period}&step=10800")
+    expect history.json_at("intervals.0.ask.missing_rates") == "[]"
+    expect history.json_at("intervals.1.ask.missing_rates") == `["GBP","JPY"]`
   })
 }
 

@@ -1,6 +1,7 @@
 // These tests run the real server.
 import server/scenarios { anonymous }
 import ./client { clerk, feed, supervisor }
+import ./sample_days
 import ./scenes { with_server }
 import ./replies { is_refused }
 
@@ -66,6 +67,20 @@ test "a name may be escaped, and an empty pair is no name, but a value needs one
       == "2027-03-01T08:00:00.000Z"
     expect clerk().get("/best?").status() == 200
     for bad in ["=5", "%ff=1", "%zz=1"] { expect clerk().get("/best?{bad}").status() == 400 }
+  })
+}
+
+test "a name that's sent twice is refused" {
+  with_server(() => {
+    expect is_refused(supervisor().get("/days/2026-12-27?tolerance=0&tolerance=100"), "tolerance")
+  })
+}
+
+test "a route that takes no query ignores one" {
+  with_server(() => {
+    sample_days.trade_in_three_currencies()
+    report = supervisor().get("/trades/U?x=1")
+    expect report.status() == 200 and report.body == supervisor().get("/trades/U").body
   })
 }
 

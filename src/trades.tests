@@ -7,6 +7,7 @@ import ./client {
 }
 import ./model { Few }
 import ./replies { is_refused, morning, references }
+import ./sample_days
 import ./scenes { Restart, restart, with_server }
 
 with scenarios
@@ -53,6 +54,44 @@ test "a supervisor sees how a trade compared, with quotes that arrived after it"
     expect report.text_at("rate.at") == today("08:00:00.000")
     expect report.text_at("market.best.quote.dealer") == "noor"
     expect supervisor().get("/trades/T-2").status() == 404
+  })
+}
+
+test "a report's figures are rounded half away from zero, and are null if it has no rate" {
+  with_server(() => {
+    sample_days.trade_in_three_currencies()
+    for (reference, verdict, figures) in [
+      ("U", "worse", `"300.0001" "-0.0001" "-0.01"`),
+      ("V", "better", `"288.6000" "3.9000" "390.00"`),
+      ("W", "no_rate", "null null null"),
+    ] {
+      report = supervisor().get("/trades/{reference}")
+      expect report.text_at("verdict") == verdict
+      expect ["aed_per_gram", "gain_per_gram", "gain"].map(name => report.json_at(name)).join(" ")
+        == figures
+    }
+
+    expect supervisor().get("/trades/W").text_at("market.best.quote.dealer") == "noor"
+  })
+}
+
+test "a trade with an unknown name in its body is refused, and saves nothing" {
+  with_server(() => {
+    terms = grams_for(100, "30000")
+    with_desk = trade("X", "buy", terms + `,"desk":"north"`, "2026-12-27T11:30:00Z")
+    expect is_refused(post_trade(with_desk), "desk")
+    buy("X", terms, "2026-12-27T11:30:00Z")
+  })
+}
+
+test "an idempotency key can't be used again for another trade" {
+  with_server(() => {
+    keyed = clerk().with_header("idempotency-key", "one")
+    (terms, at) = (grams_for(100, "30000"), "2026-12-27T11:30:00Z")
+    expect post_trade(trade("X", "buy", terms, at), by: keyed).status() == 201
+    reused = post_trade(trade("Y", "buy", terms, at), by: keyed)
+    expect reused.status() == 409 and reused.text_at("error") == "key_reused"
+    expect supervisor().get("/trades/Y").status() == 404
   })
 }
 

@@ -5,7 +5,7 @@
 // offer goes or its rate changes, it looks at just the best quote in each currency.
 import ./fraction { Fraction, Ratio }
 import ./leaders { Leaders, leads, leads_at_any_rate }
-import ./market { Quote, Rate, Series, Side }
+import ./market { Quote, Rate, Slot, Side }
 import ./money { dirham }
 
 // A quote with its price in dirhams per gram of pure gold. One in dirhams has no rate.
@@ -14,7 +14,7 @@ pub data Offer { quote: Quote, rate: Rate?, per_gram: Fraction }
 pub type Book {
   pub readonly side: Side,
   pub readonly now: Moment,
-  pub readonly quotes: Map<Series, Quote> = Map(),
+  pub readonly quotes: Map<Slot, Quote> = Map(),
   pub readonly rates: Map<Text, Rate> = Map(),  // by currency
 
   // The highest bid or the lowest ask. Of equal prices, it's the one that was quoted first.
@@ -28,9 +28,7 @@ pub type Book {
   // The currencies of the quotes that can't be compared, for want of a rate.
   unpriced: Set<Text> = Set(),
 }
-  claim every series, quote in @quotes {
-    series == quote.series() and quote.at <= @now < quote.expires
-  }
+  claim every slot, quote in @quotes { slot == quote.slot() and quote.at <= @now < quote.expires }
   claim every _, quote in @quotes { @next_expiry is some(next) and next <= quote.expires }
   claim if @next_expiry is some(next) { @now < next }
   claim every _, rate in @rates { rate.at <= @now }
@@ -45,15 +43,15 @@ pub type Book {
 pub spec fn is_best(
   best: Offer?,
   side: Side,
-  quotes: Map<Series, Quote>,
+  quotes: Map<Slot, Quote>,
   rates: Map<Text, Rate>,
 ) -> Bool {
   is_among(best, quotes, rates) and every _, quote in quotes { holds_off(best, side, quote, rates) }
 }
 
-pub spec fn is_among(best: Offer?, quotes: Map<Series, Quote>, rates: Map<Text, Rate>) -> Bool {
+pub spec fn is_among(best: Offer?, quotes: Map<Slot, Quote>, rates: Map<Text, Rate>) -> Bool {
   if best is some(offer) {
-    quotes.get(offer.quote.series()) == offer.quote and offer.is_priced_by(rates)
+    quotes.get(offer.quote.slot()) == offer.quote and offer.is_priced_by(rates)
   }
 }
 
@@ -93,7 +91,7 @@ pub spec fn Book.is_like(self, other: Book) -> Bool {
 // It makes no difference in which order the quotes and rates came, or what other rates it has.
 pub proof fn contents_decide(one: Book, other: Book) {
   require one.side == other.side
-  require every series: Series { one.quotes.get(series) == other.quotes.get(series) }
+  require every slot: Slot { one.quotes.get(slot) == other.quotes.get(slot) }
   require every _, quote in one.quotes {
     currency = quote.terms.currency
     currency == dirham or one.rates.get(currency) == other.rates.get(currency)
@@ -101,27 +99,27 @@ pub proof fn contents_decide(one: Book, other: Book) {
 
   claim one.is_like(other)
 
-  prove every series, quote in one.quotes {
+  prove every slot, quote in one.quotes {
     currency = quote.terms.currency
-    other.quotes.get(series) == quote
+    other.quotes.get(slot) == quote
       and missing_rate(quote, one.rates) == missing_rate(quote, other.rates)
       and market.exact_price(quote.terms, one.rates.get(currency))
         == market.exact_price(quote.terms, other.rates.get(currency))
   }
 
-  prove every series, quote in other.quotes { one.quotes.get(series) == quote }
+  prove every slot, quote in other.quotes { one.quotes.get(slot) == quote }
   prove one.price() == other.price()
 }
 
 pub fn Book.new(side: Side, now: Moment) -> Book { Book { side, now } }
 
-pub fn Book.withdraw(edit self, series: Series) {
+pub fn Book.withdraw(edit self, slot: Slot) {
   claim @side == old @side and @now == old @now and identical(@rates, old @rates)
-  claim every other: Series {
-    @quotes.get(other) == if other == series { none } else { (old @quotes).get(other) }
+  claim every other: Slot {
+    @quotes.get(other) == if other == slot { none } else { (old @quotes).get(other) }
   }
 
-  gone = @quotes.swap_remove(series) else return
+  gone = @quotes.swap_remove(slot) else return
   @leaders.withdraw(gone)
   prove @leaders.fit(@side, @quotes)
   currency = gone.terms.currency
@@ -129,19 +127,19 @@ pub fn Book.withdraw(edit self, series: Series) {
     _ = @unpriced.swap_remove(currency)
   }
 
-  if @best is some(best) and best.quote.series() == series {
+  if @best is some(best) and best.quote.slot() == slot {
     @best = find_best(edit @leaders, @side, @quotes, @rates)
   }
 }
 
-// The quote replaces the last of its series, even if it has itself already expired.
+// The quote replaces the one in its slot, even if it has itself already expired.
 pub fn Book.add_quote(edit self, quote: Quote) {
   require quote.at <= @now
   claim @side == old @side and @now == old @now and identical(@rates, old @rates)
-  claim every series: Series {
-    @quotes.get(series)
-      == if series != quote.series() {
-        (old @quotes).get(series)
+  claim every slot: Slot {
+    @quotes.get(slot)
+      == if slot != quote.slot() {
+        (old @quotes).get(slot)
       } else if quote.expires > @now {
         some(quote)
       } else {
@@ -149,11 +147,11 @@ pub fn Book.add_quote(edit self, quote: Quote) {
       }
   }
 
-  series = quote.series()
-  @withdraw(series)
+  slot = quote.slot()
+  @withdraw(slot)
   if quote.expires <= @now { return }
-  prove every _, leader in @leaders.known { leader.quote.series() != series }
-  @quotes[series] = quote
+  prove every _, leader in @leaders.known { leader.quote.slot() != slot }
+  @quotes[slot] = quote
   @next_expiry = min(@next_expiry else quote.expires, quote.expires)
   prove every currency, leader in @leaders.known { leader.is_among(@quotes, currency) }
   @leaders.add(@side, quote)
@@ -180,9 +178,9 @@ pub fn Book.add_rate(edit self, rate: Rate) {
 pub fn Book.advance(edit self, to: Moment) {
   require to >= @now
   claim @side == old @side and @now == to and identical(@rates, old @rates)
-  claim every series: Series {
-    @quotes.get(series)
-      == if (old @quotes).get(series) is some(quote) and quote.expires > to {
+  claim every slot: Slot {
+    @quotes.get(slot)
+      == if (old @quotes).get(slot) is some(quote) and quote.expires > to {
         some(quote)
       } else {
         none
@@ -209,14 +207,14 @@ pub fn Book.missing_rates(self) -> List<Text> {
   @unpriced.keys().sorted()
 }
 
-fn has_currency(quotes: Map<Series, Quote>, currency: Str) -> Bool {
+fn has_currency(quotes: Map<Slot, Quote>, currency: Str) -> Bool {
   quotes.any((_, quote) => quote.terms.currency == currency)
 }
 
 fn find_best(
   edit leaders: Leaders,
   side: Side,
-  quotes: Map<Series, Quote>,
+  quotes: Map<Slot, Quote>,
   rates: Map<Text, Rate>,
 ) -> Offer? {
   proved require leaders.fit(side, quotes)
@@ -240,7 +238,7 @@ fn consider_currency(
   edit best: Offer?,
   edit leaders: Leaders,
   side: Side,
-  quotes: Map<Series, Quote>,
+  quotes: Map<Slot, Quote>,
   rates: Map<Text, Rate>,
   currency: Text,
 ) {

@@ -91,5 +91,5 @@ test "a tie between one dealer's quotes goes by product" {
   rival = Quote { ..quote("b", 300, 1, 99), product: "1g" }
   all = quotes + [rival]
   best = book_of(each(Side.all), each(all, all.reversed())).best else panic("they all stand")
-  expect best.quote.series() == ("a", "bar")
+  expect best.quote.slot() == ("a", "bar")
 }

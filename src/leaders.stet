@@ -2,7 +2,7 @@
 // can be the best of a book, however the rates move.
 import ./fraction { Fraction, Ratio }
 import ./gold { Terms }
-import ./market { Quote, Series, Side }
+import ./market { Quote, Slot, Side }
 import ./money { ExchangeRate }
 
 // `per_gram` is in the quote's own currency.
@@ -54,17 +54,17 @@ proof fn scaling_keeps_order(
   claim scaled.is_below(other_scaled) == one.is_below(other)
 }
 
-pub spec fn Leader.is_among(self, quotes: Map<Series, Quote>, currency: Text) -> Bool {
-  quotes.get(@quote.series()) == @quote and @quote.terms.currency == currency and @is_priced()
+pub spec fn Leader.is_among(self, quotes: Map<Slot, Quote>, currency: Text) -> Bool {
+  quotes.get(@quote.slot()) == @quote and @quote.terms.currency == currency and @is_priced()
 }
 
 spec fn Leader.is_priced(self) -> Bool { @per_gram.exact() == @quote.terms.exact_per_gram(1) }
 
 // Each known leader is the best of its currency's quotes, and no currency is left out.
-pub spec fn Leaders.fit(self, side: Side, quotes: Map<Series, Quote>) -> Bool {
+pub spec fn Leaders.fit(self, side: Side, quotes: Map<Slot, Quote>) -> Bool {
   (every currency, leader in @known { leader.is_among(quotes, currency) })
-    and every series, quote in quotes {
-      series == quote.series()
+    and every slot, quote in quotes {
+      slot == quote.slot()
         and @currencies.has(quote.terms.currency)
         and if @known.get(quote.terms.currency) is some(leader) {
           leads(side, leader.quote, quote, 1)
@@ -122,7 +122,7 @@ pub fn Leaders.advance(edit self, to: Moment) {
 }
 
 // Makes the currency's leader known, if it has any quotes.
-pub fn Leaders.find(edit self, side: Side, quotes: Map<Series, Quote>, currency: Text) {
+pub fn Leaders.find(edit self, side: Side, quotes: Map<Slot, Quote>, currency: Text) {
   proved require @fit(side, quotes)
   claim @fit(side, quotes)
   claim every _, quote in quotes { quote.terms.currency != currency or @known.has(currency) }
@@ -131,8 +131,8 @@ pub fn Leaders.find(edit self, side: Side, quotes: Map<Series, Quote>, currency:
   var found: Leader? = none
   for _, quote in quotes {
     invariant if found is some(leader) { leader.is_among(quotes, currency) }
-    invariant every series, seen in quotes {
-      _rest.has(series)
+    invariant every slot, seen in quotes {
+      _rest.has(slot)
         or seen.terms.currency != currency
         or (found is some(leader) and leads(side, leader.quote, seen, 1))
     }

@@ -176,7 +176,7 @@ pub spec fn has_standing_quote(book: Book, state: State, key: QuoteKey) -> Bool 
       and not state.is_struck(key)
       and state.stored_quote(key) is some(quote)
       and book.now < quote.expires {
-    book.quotes.get(quote.series()) == quote
+    book.quotes.get(quote.slot()) == quote
   }
 }
 

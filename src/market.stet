@@ -45,10 +45,11 @@ pub data Quote {
   receipt: Receipt,
 }
 
-// A dealer and a product. On each side, a quote replaces the one before it in its series.
-pub type Series = (Text, Text)
+// A dealer and a product. A side's book has room for one quote in each slot, so a new quote
+// replaces the one that's there.
+pub type Slot = (Text, Text)
 
-pub fn Quote.series(self) -> Series { (@dealer, @product) }
+pub fn Quote.slot(self) -> Slot { (@dealer, @product) }
 
 // Of equal prices, the best is the one quoted first, and then the first by dealer and product.
 pub spec fn Quote.wins_tie(self, other: Quote) -> Bool {

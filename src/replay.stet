@@ -95,13 +95,13 @@ proof fn nothing_changes(earlier: Book, later: Book, state: State) {
     }
   }
 
-  prove every series, quote in earlier.quotes { later.quotes.get(series) == quote }
+  prove every slot, quote in earlier.quotes { later.quotes.get(slot) == quote }
 
   prove every key: RateKey {
     state.is_last_rate(key, earlier.now) == state.is_last_rate(key, later.now)
   }
 
-  prove every series, quote in later.quotes { earlier.quotes.get(series) == quote }
+  prove every slot, quote in later.quotes { earlier.quotes.get(slot) == quote }
 
   book.contents_decide(later, earlier)
 }
@@ -159,13 +159,13 @@ spec fn awaits_quotes(book: Book, walk: QuoteWalk, state: State) -> Bool {
         walk.has_left(state, key) == (key.3 > book.now)
       }
     })
-    and (every series, quote in book.quotes {
+    and (every slot, quote in book.quotes {
       any key: QuoteKey {
         key.0 == book.side.name
           and ((state.is_last_quote(key, book.now)
               and not state.is_struck(key)
               and state.stored_quote(key) == quote)
-            or ((key.1, key.2) == series and key.3 == book.now and walk.has_left(state, key)))
+            or ((key.1, key.2) == slot and key.3 == book.now and walk.has_left(state, key)))
       }
     })
     and every key: QuoteKey {
@@ -195,7 +195,7 @@ fn add_quotes(edit book: Book, edit walk: QuoteWalk, state: State) {
 
     // A struck quote still replaces the one before it.
     quote = row.quote(key)
-    if state.strikes.has(key) { book.withdraw(quote.series()) } else { book.add_quote(quote) }
+    if state.strikes.has(key) { book.withdraw(quote.slot()) } else { book.add_quote(quote) }
     walk.step(state)
   }
 }

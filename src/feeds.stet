@@ -5,9 +5,10 @@ import server/http { Created, Reply, Request, Response }
 import server/verbs { Verbs }
 import ./access { Feed }
 import ./gold { Terms }
+import ./keys { QuoteKey, RateKey }
 import ./market { Code, Quote, Rate, Receipt, Side }
 import ./money { Currency, ExchangeRate }
-import ./state { QuoteKey, QuoteRow, RateKey, RateRow, State, database, receipt }
+import ./state { QuoteRow, RateRow, State, database, receipt }
 import ./times { SentTime }
 
 pub fn add_routes(edit router: http.Router<Text>) {

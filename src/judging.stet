@@ -1,9 +1,10 @@
 // Compares a trade with the best price that the firm could have had at that moment.
 import ./book { Book, Offer }
 import ./fraction { Fraction, Ratio }
+import ./keys { QuoteKey }
 import ./lookup
 import ./market { Direction, Rate, Side, Trade }
-import ./state { QuoteKey, State }
+import ./state { State }
 
 // The first three say how the firm did. `no_rate` means that the trade's own currency had no rate
 // yet, and `no_quote` that there was no best price.

@@ -2,10 +2,13 @@
 // arrives late takes its place in the history by its timestamp.
 import server/store { Prefix, SavedKey }
 import ./book { Book }
+import ./keys {
+  QuoteKey, RateKey, SeriesKey, currency_of, quote_time, rate_time, series_of, side_of,
+}
 import ./market { Quote, Rate, Side }
 import ./money { dirham }
 import ./spans { Length }
-import ./state { EndKey, QuoteKey, RateKey, SeriesKey, State }
+import ./state { EndKey, State }
 
 // Whether the store's `through(last)` keeps the key. The lemmas say what that means for ours.
 spec fn reaches<K: SavedKey>(last: Prefix<K>, key: K) -> Bool {
@@ -13,27 +16,37 @@ spec fn reaches<K: SavedKey>(last: Prefix<K>, key: K) -> Bool {
 }
 
 proof fn quotes_end_at(moment: Moment, key: QuoteKey) {
-  claim reaches<QuoteKey>((key.0, key.1, key.2, moment), key) == (key.3 <= moment)
+  claim reaches<QuoteKey>(quotes_up_to(series_of(key), moment), key) == (quote_time(key) <= moment)
 
-  own: Prefix<QuoteKey> = (key.0, key.1, key.2, moment)
-  prove own.covers(key) == (key.3 == moment)
-  prove own.follows(key) == (key.3 < moment)
+  own = quotes_up_to(series_of(key), moment)
+  prove own.covers(key) == (quote_time(key) == moment)
+  prove own.follows(key) == (quote_time(key) < moment)
+}
+
+spec fn quotes_up_to(series: SeriesKey, moment: Moment) -> Prefix<QuoteKey> {
+  (side, dealer, product) = series
+  (side, dealer, product, moment)
 }
 
 proof fn rates_end_at(moment: Moment, key: RateKey) {
-  claim reaches<RateKey>((key.0, moment), key) == (key.1 <= moment)
+  claim reaches<RateKey>((currency_of(key), moment), key) == (rate_time(key) <= moment)
 }
 
-proof fn spans_end_at(moment: Moment, key: EndKey) {
-  claim reaches<EndKey>((key.0, key.1, moment), key) == (key.2 <= moment)
+proof fn spans_end_at(moment: Moment, side: Text, length: Text, end: Moment) {
+  claim reaches<EndKey>((side, length, moment), (side, length, end)) == (end <= moment)
 
-  own: Prefix<EndKey> = (key.0, key.1, moment)
-  prove own.covers(key) == (key.2 == moment)
+  own: Prefix<EndKey> = (side, length, moment)
+  prove own.covers((side, length, end)) == (end == moment)
+}
+
+spec fn is_on(side: Side, series: SeriesKey) -> Bool {
+  (side_name, _, _) = series
+  side_name == side.name
 }
 
 // The series is on this side, had begun by `moment`, and its last quote hadn't ended.
 spec fn is_in_use(state: State, series: SeriesKey, side: Side, moment: Moment) -> Bool {
-  series.0 == side.name and state.series.row(series) is some(span) and span.has(moment)
+  is_on(side, series) and state.series.row(series) is some(span) and span.has(moment)
 }
 
 spec fn has_length(state: State, series: SeriesKey, length: Length) -> Bool {
@@ -71,17 +84,17 @@ fn series_of_length(state: State, side: Side, length: Length, moment: Moment) ->
   spec first: Prefix<EndKey> = (side.name, length.name, moment)
   spec last: Prefix<EndKey> = (side.name, length.name, moment + length.longest)
   prove every key: EndKey {
-    group.covers(key) == (key.0 == side.name and key.1 == length.name)
+    (side_name, length_name, _) = key
+    group.covers(key) == (side_name == side.name and length_name == length.name)
   }
 
-  prove every key: EndKey {
-    if key.0 == side.name and key.1 == length.name {
-      (first.follows(key) or first.covers(key)) == (key.2 <= moment)
-        and (last.follows(key) or last.covers(key)) == (key.2 <= moment + length.longest)
-    }
+  prove every end: Moment {
+    key: EndKey = (side.name, length.name, end)
+    (first.follows(key) or first.covers(key)) == (end <= moment)
+      and (last.follows(key) or last.covers(key)) == (end <= moment + length.longest)
   } by {
-    spans_end_at(moment, key)
-    spans_end_at(moment + length.longest, key)
+    spans_end_at(moment, side.name, length.name, end)
+    spans_end_at(moment + length.longest, side.name, length.name, end)
   }
 
   ending = state.series
@@ -90,7 +103,7 @@ fn series_of_length(state: State, side: Side, length: Length, moment: Moment) ->
     .after((side.name, length.name, moment))
     .through((side.name, length.name, moment + length.longest))
     .keys()
-  prove every series in ending { series.0 == side.name }
+  prove every series in ending { is_on(side, series) }
   prove every series: SeriesKey {
     if is_in_use(state, series, side, moment) and has_length(state, series, length) {
       ending.has(series)
@@ -103,21 +116,23 @@ fn series_of_length(state: State, side: Side, length: Length, moment: Moment) ->
 // The series' last quote up to and including `moment`, even if that has expired or is struck.
 pub fn latest_quote(state: State, series: SeriesKey, moment: Moment) -> (QuoteKey, Quote)? {
   claim if result is some((key, quote)) {
-    (key.0, key.1, key.2) == series
+    series_of(key) == series
       and state.is_last_quote(key, moment)
       and state.stored_quote(key) == quote
   }
 
   claim every key: QuoteKey {
-    if (key.0, key.1, key.2) == series and state.is_last_quote(key, moment) { result?.0 == key }
+    if series_of(key) == series and state.is_last_quote(key, moment) {
+      result is some((found, _)) and found == key
+    }
   }
 
   (side, dealer, product) = series
   rows = state.quotes.all().under(series).through((side, dealer, product, moment))
   spec last: Prefix<QuoteKey> = (side, dealer, product, moment)
   prove every key: QuoteKey {
-    if (key.0, key.1, key.2) == series {
-      (last.follows(key) or last.covers(key)) == (key.3 <= moment)
+    if series_of(key) == series {
+      (last.follows(key) or last.covers(key)) == (quote_time(key) <= moment)
     }
   } by {
     quotes_end_at(moment, key)
@@ -137,13 +152,17 @@ fn latest_rate(state: State, currency: Str, moment: Moment) -> Rate? {
   }
 
   claim every key: RateKey {
-    if key.0 == currency and state.is_last_rate(key, moment) { result == state.stored_rate(key) }
+    if currency_of(key) == currency and state.is_last_rate(key, moment) {
+      result == state.stored_rate(key)
+    }
   }
 
   rows = state.rates.all().under(currency).through((currency, moment))
   spec last: Prefix<RateKey> = (currency, moment)
   prove every key: RateKey {
-    if key.0 == currency { (last.follows(key) or last.covers(key)) == (key.1 <= moment) }
+    if currency_of(key) == currency {
+      (last.follows(key) or last.covers(key)) == (rate_time(key) <= moment)
+    }
   } by {
     rates_end_at(moment, key)
   }
@@ -157,7 +176,7 @@ fn latest_rate(state: State, currency: Str, moment: Moment) -> Rate? {
 pub spec fn has_only_latest(book: Book, state: State) -> Bool {
   (every _, quote in book.quotes {
     any key: QuoteKey {
-      key.0 == book.side.name
+      side_of(key) == book.side.name
         and state.is_last_quote(key, book.now)
         and not state.is_struck(key)
         and state.stored_quote(key) == quote
@@ -171,7 +190,7 @@ pub spec fn has_only_latest(book: Book, state: State) -> Bool {
 }
 
 pub spec fn has_standing_quote(book: Book, state: State, key: QuoteKey) -> Bool {
-  if key.0 == book.side.name
+  if side_of(key) == book.side.name
       and state.is_last_quote(key, book.now)
       and not state.is_struck(key)
       and state.stored_quote(key) is some(quote)
@@ -181,12 +200,14 @@ pub spec fn has_standing_quote(book: Book, state: State, key: QuoteKey) -> Bool 
 }
 
 pub spec fn has_last_rate(book: Book, state: State, key: RateKey) -> Bool {
-  if state.is_last_rate(key, book.now) { book.rates.get(key.0) == state.stored_rate(key) }
+  if state.is_last_rate(key, book.now) {
+    book.rates.get(currency_of(key)) == state.stored_rate(key)
+  }
 }
 
 pub spec fn knows_rate(book: Book, state: State, currency: Text) -> Bool {
   every key: RateKey {
-    if key.0 == currency and state.currencies.row(key.0) is not none {
+    if currency_of(key) == currency and state.currencies.row(currency_of(key)) is not none {
       has_last_rate(book, state, key)
     }
   }
@@ -194,7 +215,7 @@ pub spec fn knows_rate(book: Book, state: State, currency: Text) -> Bool {
 
 pub spec fn knows_every_rate(book: Book, state: State) -> Bool {
   every key: RateKey {
-    if state.currencies.row(key.0) is not none { has_last_rate(book, state, key) }
+    if state.currencies.row(currency_of(key)) is not none { has_last_rate(book, state, key) }
   }
 }
 
@@ -229,7 +250,7 @@ pub fn book_at(state: State, side: Side, moment: Moment) -> Book {
     invariant book.side == side and book.now == moment and has_only_latest(book, state)
     invariant book.rates.is_empty()
     invariant every key: QuoteKey {
-      if listed[..done].has((key.0, key.1, key.2)) { has_standing_quote(book, state, key) }
+      if listed[..done].has(series_of(key)) { has_standing_quote(book, state, key) }
     }
 
     (key, quote) = latest_quote(state, series, moment) else continue
@@ -247,7 +268,8 @@ pub fn add_latest_rates(edit book: Book, state: State, currencies: [Text]) {
   claim identical(book.quotes, old book.quotes) and has_only_latest(book, state)
   claim every key: RateKey {
     if has_last_rate(old book, state, key)
-        or (currencies.has(key.0) and state.currencies.row(key.0) is not none) {
+        or (currencies.has(currency_of(key))
+          and state.currencies.row(currency_of(key)) is not none) {
       has_last_rate(book, state, key)
     }
   }
@@ -257,7 +279,8 @@ pub fn add_latest_rates(edit book: Book, state: State, currencies: [Text]) {
     invariant identical(book.quotes, first.quotes) and has_only_latest(book, state)
     invariant every key: RateKey {
       if has_last_rate(first, state, key)
-          or (currencies[..done].has(key.0) and state.currencies.row(key.0) is not none) {
+          or (currencies[..done].has(currency_of(key))
+            and state.currencies.row(currency_of(key)) is not none) {
         has_last_rate(book, state, key)
       }
     }

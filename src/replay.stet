@@ -1,8 +1,9 @@
 // Moves one side's book forward through the stored quotes and rates.
 import ./book { Book }
+import ./keys { QuoteKey, RateKey, currency_of, quote_time, rate_time, side_of, slot_of }
 import ./lookup
 import ./market { Side }
-import ./state { QuoteKey, RateKey, State }
+import ./state { State }
 import ./walks { QuoteWalk, RateWalk }
 
 pub type Replay { pub readonly book: Book, quotes: QuoteWalk, rates: RateWalk }
@@ -50,8 +51,8 @@ pub fn Replay.advance(edit self, state: State, limit: Moment) {
 
   spec was_in_step = @is_in_step(state)
   var until = min(limit, @book.next_expiry else limit)
-  if @quotes.next is some((key, _)) { until = min(until, key.3) }
-  if @rates.next is some((key, _)) { until = min(until, key.1) }
+  if @quotes.next is some((key, _)) { until = min(until, quote_time(key)) }
+  if @rates.next is some((key, _)) { until = min(until, rate_time(key)) }
   prove every other: Book {
     if was_in_step
         and state.is_valid()
@@ -77,20 +78,20 @@ proof fn nothing_changes(earlier: Book, later: Book, state: State) {
   require lookup.has_only_latest(later, state) and lookup.has_all_latest(later, state)
   require every _, quote in earlier.quotes { later.now < quote.expires }
   require every key: QuoteKey {
-    if state.quotes.row(key) is not none and key.0 == later.side.name {
-      not (earlier.now < key.3 <= later.now)
+    if state.quotes.row(key) is not none and side_of(key) == later.side.name {
+      not (earlier.now < quote_time(key) <= later.now)
     }
   }
 
   require every key: RateKey {
-    if state.rates.row(key) is not none { not (earlier.now < key.1 <= later.now) }
+    if state.rates.row(key) is not none { not (earlier.now < rate_time(key) <= later.now) }
   }
 
   claim later.is_like(earlier)
 
   // The same quotes are the last at both moments, and so are the same rates.
   prove every key: QuoteKey {
-    if key.0 == later.side.name {
+    if side_of(key) == later.side.name {
       state.is_last_quote(key, earlier.now) == state.is_last_quote(key, later.now)
     }
   }
@@ -110,18 +111,20 @@ proof fn nothing_changes(earlier: Book, later: Book, state: State) {
 spec fn awaits_rates(book: Book, walk: RateWalk, state: State) -> Bool {
   walk.is_on_a_row(state)
     and (every key: RateKey {
-      if state.rates.row(key) is not none and key.1 != book.now {
-        walk.has_left(state, key) == (key.1 > book.now)
+      if state.rates.row(key) is not none and rate_time(key) != book.now {
+        walk.has_left(state, key) == (rate_time(key) > book.now)
       }
     })
     and (every currency, rate in book.rates {
       rate.currency == currency and any key: RateKey {
         (state.is_last_rate(key, book.now) and state.stored_rate(key) == rate)
-          or (key.0 == currency and key.1 == book.now and walk.has_left(state, key))
+          or (currency_of(key) == currency
+            and rate_time(key) == book.now
+            and walk.has_left(state, key))
       }
     })
     and every key: RateKey {
-      if state.currencies.row(key.0) is not none and not walk.has_left(state, key) {
+      if state.currencies.row(currency_of(key)) is not none and not walk.has_left(state, key) {
         lookup.has_last_rate(book, state, key)
       }
     }
@@ -137,7 +140,7 @@ fn add_rates(edit book: Book, edit walk: RateWalk, state: State) {
 
   spec first_book = book
   spec first_walk = walk
-  while walk.next is some((key, row)) and key.1 == book.now {
+  while walk.next is some((key, row)) and rate_time(key) == book.now {
     invariant book.side == first_book.side and book.now == first_book.now
     invariant identical(book.quotes, first_book.quotes)
     invariant if walk.is_faithful { first_walk.is_faithful }
@@ -155,17 +158,19 @@ spec fn awaits_quotes(book: Book, walk: QuoteWalk, state: State) -> Bool {
   walk.side == book.side
     and walk.is_on_a_row(state)
     and (every key: QuoteKey {
-      if state.quotes.row(key) is not none and key.0 == book.side.name and key.3 != book.now {
-        walk.has_left(state, key) == (key.3 > book.now)
+      if state.quotes.row(key) is not none
+          and side_of(key) == book.side.name
+          and quote_time(key) != book.now {
+        walk.has_left(state, key) == (quote_time(key) > book.now)
       }
     })
     and (every slot, quote in book.quotes {
       any key: QuoteKey {
-        key.0 == book.side.name
+        side_of(key) == book.side.name
           and ((state.is_last_quote(key, book.now)
               and not state.is_struck(key)
               and state.stored_quote(key) == quote)
-            or ((key.1, key.2) == slot and key.3 == book.now and walk.has_left(state, key)))
+            or (slot_of(key) == slot and quote_time(key) == book.now and walk.has_left(state, key)))
       }
     })
     and every key: QuoteKey {
@@ -185,7 +190,7 @@ fn add_quotes(edit book: Book, edit walk: QuoteWalk, state: State) {
 
   spec first_book = book
   spec first_walk = walk
-  while walk.next is some((key, row)) and key.3 == book.now {
+  while walk.next is some((key, row)) and quote_time(key) == book.now {
     invariant book.side == first_book.side and book.now == first_book.now
     invariant identical(book.rates, first_book.rates)
     invariant if walk.is_faithful { first_walk.is_faithful }

@@ -51,8 +51,7 @@ pub fn sign(
       and version == result.results.version(draft.date)
       and (result.receipt, result.note) == (received, note)
       and any number: Int {
-        is_latest(state, (draft.date, number))
-          and state.signoffs.row((draft.date, number)) == result
+        is_latest(state, draft.date, number) and state.signoffs.row((draft.date, number)) == result
       }
   }
 
@@ -72,16 +71,18 @@ pub fn sign(
   signoff
 }
 
-// There's a sign-off with this key, and none of its date came after it.
-spec fn is_latest(state: State, key: SignoffKey) -> Bool {
-  state.signoffs.row(key) is not none and every other: SignoffKey {
-    if other.0 == key.0 and state.signoffs.row(other) is not none { other.1 <= key.1 }
+// The date has a sign-off with this number, and none that came after it.
+spec fn is_latest(state: State, date: Date, number: Int) -> Bool {
+  state.signoffs.row((date, number)) is not none and every other: Int {
+    if state.signoffs.row((date, other)) is not none { other <= number }
   }
 }
 
 fn latest(state: State, date: Date) -> (SignoffKey, Signoff)? {
-  claim if result is some((key, signoff)) {
-    key.0 == date and is_latest(state, key) and state.signoffs.row(key) == signoff
+  claim if result is some(((signed_date, number), signoff)) {
+    signed_date == date
+      and is_latest(state, date, number)
+      and state.signoffs.row((date, number)) == signoff
   } else {
     every number: Int { state.signoffs.row((date, number)) is none }
   }
@@ -93,7 +94,7 @@ fn latest(state: State, date: Date) -> (SignoffKey, Signoff)? {
 pub fn last_signed(state: State, date: Date) -> Results? {
   claim (result is none) == every number: Int { state.signoffs.row((date, number)) is none }
   claim every number: Int {
-    if is_latest(state, (date, number)) { result == state.signoffs.row((date, number))?.results }
+    if is_latest(state, date, number) { result == state.signoffs.row((date, number))?.results }
   }
 
   (_, signoff) = try latest(state, date)

@@ -1,11 +1,9 @@
 // When a series was in use. Rows are never removed, so a lookup has to be able to pass over the
 // series that had ended or not yet begun, without visiting them.
+import ./keys { Place }
 
 // The time between the first Moment and the last. `forever` is only about 30 years.
 const all_time = (1 << 60) * 1us
-
-// A quote's timestamp and its row's number. It's replaced by any of its series with a later place.
-pub type Place = (Moment, Int)
 
 // From the timestamp of a series' first quote, until just before its last quote ends. That has
 // replaced all of the others, however long they were to last.
@@ -22,7 +20,8 @@ pub fn Span.has(self, moment: Moment) -> Bool { @from <= moment < @until }
 
 // The quote can't stand outside the span, since it has ended or been replaced by the span's end.
 pub fn Span.covers(self, quote: Place, ends: Moment) -> Bool {
-  @from <= quote.0 and match @last {
+  (at, _) = quote
+  @from <= at and match @last {
     some(last) => quote < last or (quote == last and ends <= @until)
     none => ends <= @until
   }
@@ -39,11 +38,13 @@ pub fn Span.follows(self, earlier: Span) -> Bool {
 }
 
 pub fn Span.of(quote: Place, ends: Moment) -> Span {
-  Span { from: quote.0, until: ends, last: quote }
+  (at, _) = quote
+  Span { from: at, until: ends, last: quote }
 }
 
 pub fn Span.with_quote(self, quote: Place, ends: Moment) -> Span {
-  from = min(@from, quote.0)
+  (at, _) = quote
+  from = min(@from, at)
   last = @last else return Span { ..self, from, until: max(@until, ends) }
   if quote < last { Span { ..self, from } } else { Span { from, until: ends, last: quote } }
 }

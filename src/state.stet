@@ -4,13 +4,14 @@ import server/saved_state { Tx }
 import server/store { InMemory, OnDisk, Table }
 import ./access
 import ./gold { Terms }
+import ./keys {
+  Place, QuoteKey, RateKey, SeriesKey, currency_of, place_of, quote_key, quote_number, quote_time,
+  rate_number, rate_time, series_of, side_of,
+}
 import ./market { Quote, Rate, Receipt, Side, Trade, Void }
 import ./money { ExchangeRate }
 import ./signoffs { Signoff, SignoffKey }
-import ./spans { Place, Span }
-
-// A side's name, a dealer and a product.
-pub type SeriesKey = (Text, Text, Text)
+import ./spans { Span }
 
 // A side's name, and the length and the end of a series' span.
 pub type EndKey = (Text, Text, Moment)
@@ -18,19 +19,12 @@ pub data SeriesIndexes { end: store.Index<EndKey> }
 
 pub SeriesIndexes is store.Indexes<SeriesKey, Span> {
   fn add_keys(edit self, key: SeriesKey, span: Span) {
-    @end.add((key.0, span.length().name, span.until))
+    (side, _, _) = key
+    @end.add((side, span.length().name, span.until))
   }
 }
 
-// The series, the timestamp and the row's number.
-pub type QuoteKey = (Text, Text, Text, Moment, Int)
 pub data QuoteRow { terms: Terms, expires: Moment, receipt: Receipt }
-
-fn series_of(key: QuoteKey) -> SeriesKey { (key.0, key.1, key.2) }
-
-fn key_at(series: SeriesKey, place: Place) -> QuoteKey {
-  (series.0, series.1, series.2, place.0, place.1)
-}
 
 pub fn QuoteRow.quote(self, key: QuoteKey) -> Quote {
   (_, dealer, product, at, _) = key
@@ -40,11 +34,11 @@ pub fn QuoteRow.quote(self, key: QuoteKey) -> Quote {
 pub data QuoteIndexes { time: store.Index<(Text, Moment)> }  // by side and timestamp
 
 pub QuoteIndexes is store.Indexes<QuoteKey, QuoteRow> {
-  fn add_keys(edit self, key: QuoteKey, _row: QuoteRow) { @time.add((key.0, key.3)) }
+  fn add_keys(edit self, key: QuoteKey, _row: QuoteRow) {
+    @time.add((side_of(key), quote_time(key)))
+  }
 }
 
-// The currency, the timestamp and the row's number.
-pub type RateKey = (Text, Moment, Int)
 pub data RateRow { aed_per_unit: ExchangeRate, receipt: Receipt }
 
 pub fn RateRow.rate(self, key: RateKey) -> Rate {
@@ -55,7 +49,7 @@ pub fn RateRow.rate(self, key: RateKey) -> Rate {
 pub data RateIndexes { time: store.Index<Moment> }
 
 pub RateIndexes is store.Indexes<RateKey, RateRow> {
-  fn add_keys(edit self, key: RateKey, _row: RateRow) { @time.add(key.1) }
+  fn add_keys(edit self, key: RateKey, _row: RateRow) { @time.add(rate_time(key)) }
 }
 
 pub data TradeIndexes { time: store.Index<Moment> }
@@ -69,7 +63,7 @@ pub data Strike { number: Int, reason: Text, receipt: Receipt }
 pub data StrikeIndexes { time: store.Index<Moment> }  // by the quote's timestamp
 
 pub StrikeIndexes is store.Indexes<QuoteKey, Strike> {
-  fn add_keys(edit self, key: QuoteKey, _strike: Strike) { @time.add(key.3) }
+  fn add_keys(edit self, key: QuoteKey, _strike: Strike) { @time.add(quote_time(key)) }
 }
 
 pub data Listed {}
@@ -104,28 +98,23 @@ pub fn receipt(tx: Tx) -> Receipt { Receipt { sender: tx.user_id, at: tx.now } }
 // a slip in one of those fails a proof.
 pub spec fn State.stored_quote(self, key: QuoteKey) -> Quote? {
   row = @quotes.row(key) else return none
-  Quote {
-    dealer: key.1,
-    product: key.2,
-    terms: row.terms,
-    at: key.3,
-    expires: row.expires,
-    receipt: row.receipt,
-  }
+  (_, dealer, product, at, _) = key
+  Quote { dealer, product, terms: row.terms, at, expires: row.expires, receipt: row.receipt }
 }
 
 pub spec fn State.stored_rate(self, key: RateKey) -> Rate? {
   row = @rates.row(key) else return none
-  Rate { currency: key.0, aed_per_unit: row.aed_per_unit, at: key.1, receipt: row.receipt }
+  (currency, at, _) = key
+  Rate { currency, aed_per_unit: row.aed_per_unit, at, receipt: row.receipt }
 }
 
 // The stored quote had been made by `moment`, and nothing had replaced it. It may have expired or
 // been struck, and a struck quote replaces others as any does.
 pub spec fn State.is_last_quote(self, key: QuoteKey, moment: Moment) -> Bool {
-  @quotes.row(key) is not none and key.3 <= moment and every other: QuoteKey {
-    is_rival = (other.0, other.1, other.2) == (key.0, key.1, key.2)
-    if is_rival and @quotes.row(other) is not none and other.3 <= moment {
-      other.3 < key.3 or (other.3 == key.3 and other.4 <= key.4)
+  @quotes.row(key) is not none and quote_time(key) <= moment and every other: QuoteKey {
+    is_rival = series_of(other) == series_of(key)
+    if is_rival and @quotes.row(other) is not none and quote_time(other) <= moment {
+      place_of(other) <= place_of(key)
     }
   }
 }
@@ -133,9 +122,11 @@ pub spec fn State.is_last_quote(self, key: QuoteKey, moment: Moment) -> Bool {
 pub spec fn State.is_struck(self, key: QuoteKey) -> Bool { @strikes.row(key) is not none }
 
 pub spec fn State.is_last_rate(self, key: RateKey, moment: Moment) -> Bool {
-  @rates.row(key) is not none and key.1 <= moment and every other: RateKey {
-    if other.0 == key.0 and @rates.row(other) is not none and other.1 <= moment {
-      other.1 < key.1 or (other.1 == key.1 and other.2 <= key.2)
+  @rates.row(key) is not none and rate_time(key) <= moment and every other: RateKey {
+    if currency_of(other) == currency_of(key)
+        and @rates.row(other) is not none
+        and rate_time(other) <= moment {
+      (rate_time(other), rate_number(other)) <= (rate_time(key), rate_number(key))
     }
   }
 }
@@ -143,16 +134,14 @@ pub spec fn State.is_last_rate(self, key: RateKey, moment: Moment) -> Bool {
 // The quote is stored, and its series is listed for all the time in which it could stand.
 pub spec fn State.lists(self, key: QuoteKey) -> Bool {
   @quotes.row(key) is some(row)
-    and @series.row((key.0, key.1, key.2)) is some(span)
-    and span.covers((key.3, key.4), if @is_struck(key) { key.3 } else { row.expires })
-    and @has_last_quote((key.0, key.1, key.2))
+    and @series.row(series_of(key)) is some(span)
+    and span.covers(place_of(key), if @is_struck(key) { quote_time(key) } else { row.expires })
+    and @has_last_quote(series_of(key))
 }
 
 // If the series' span names a last quote, that's stored.
 pub spec fn State.has_last_quote(self, series: SeriesKey) -> Bool {
-  if @series.row(series)?.last is some((at, number)) {
-    @quotes.row((series.0, series.1, series.2, at, number)) is not none
-  }
+  if @series.row(series)?.last is some(last) { @quotes.row(quote_key(series, last)) is not none }
 }
 
 // Every row can be found through the lists, and has a lower number than the next row will. No quote
@@ -160,7 +149,7 @@ pub spec fn State.has_last_quote(self, series: SeriesKey) -> Bool {
 pub spec fn State.is_valid(self) -> Bool {
   (every key: QuoteKey {
     if @quotes.row(key) is some(row) {
-      @lists(key) and key.3 <= row.expires and key.4 <= @last_number
+      @lists(key) and quote_time(key) <= row.expires and quote_number(key) <= @last_number
     }
   })
     and (every series: SeriesKey { @has_last_quote(series) })
@@ -171,7 +160,7 @@ pub spec fn State.is_valid(self) -> Bool {
     })
     and every key: RateKey {
       if @rates.row(key) is not none {
-        @currencies.row(key.0) is not none and key.2 <= @last_number
+        @currencies.row(currency_of(key)) is not none and rate_number(key) <= @last_number
       }
     }
 }
@@ -197,7 +186,7 @@ pub spec fn State.extends(self, before: State) -> Bool {
     })
     and every key: RateKey {
       @rates.row(key) == before.rates.row(key)
-        or (before.rates.row(key) is none and @currencies.row(key.0) is not none)
+        or (before.rates.row(key) is none and @currencies.row(currency_of(key)) is not none)
     }
 }
 
@@ -233,7 +222,7 @@ pub fn State.add_quote(edit self, side: Side, quote: Quote) {
   place: Place = (quote.at, @last_number)
   span = @series.get(series) else Span.of(place, quote.expires)
   @series.put(series, span.with_quote(place, quote.expires))
-  @quotes.insert(key_at(series, place), QuoteRow {
+  @quotes.insert(quote_key(series, place), QuoteRow {
     terms: quote.terms,
     expires: quote.expires,
     receipt: quote.receipt,
@@ -258,8 +247,8 @@ pub fn State.add_rate(edit self, rate: Rate) {
 
 pub fn State.add_strike(edit self, key: QuoteKey, reason: Str, receipt: Receipt) {
   @strikes.insert(key, Strike { number: @strikes.size(), reason, receipt })
-  if @series.get(series_of(key)) is some(span) and span.last == (key.3, key.4) {
-    @series.put(series_of(key), Span { ..span, until: key.3 })
+  if @series.get(series_of(key)) is some(span) and span.last == place_of(key) {
+    @series.put(series_of(key), Span { ..span, until: quote_time(key) })
   }
 }
 
@@ -270,16 +259,16 @@ pub fn State.find_last_quote(edit self, series: SeriesKey) {
   span = @series.get(series) else return
   if span.last is not none { return }
   (key, row) = @quotes.all().under(series).reversed().limit(1).to_list().first() else return
-  @series.put(series, Span { ..span, until: @end_of(key, row), last: (key.3, key.4) })
+  @series.put(series, Span { ..span, until: @end_of(key, row), last: place_of(key) })
 }
 
 // When the quote stops standing, unless it's replaced first. One that's struck never stands.
 fn State.end_of(self, key: QuoteKey, row: QuoteRow) -> Moment {
-  if @strikes.has(key) { key.3 } else { row.expires }
+  if @strikes.has(key) { quote_time(key) } else { row.expires }
 }
 
 fn State.is_listed(self, key: QuoteKey, row: QuoteRow) -> Bool {
-  @series.get(series_of(key)) is some(span) and span.covers((key.3, key.4), @end_of(key, row))
+  @series.get(series_of(key)) is some(span) and span.covers(place_of(key), @end_of(key, row))
 }
 
 pub State is saved_state.Stored {
@@ -306,10 +295,10 @@ pub State is saved_state.Stored {
       after.is_listed(key, row else return true)
     })
       and series.all_changes(before.series, (name, _, span) => {
-        key = key_at(name, span?.last else return true)
+        key = quote_key(name, span?.last else return true)
         quotes.get(key) is some(row) and after.is_listed(key, row)
       })
-      and rates.all_changes(before.rates, (key, _, _) => currencies.has(key.0))
+      and rates.all_changes(before.rates, (key, _, _) => currencies.has(currency_of(key)))
 
     tx.guard_rule("every series and currency is listed", listed)
 

@@ -17,10 +17,10 @@ fn signoff(note: Str) -> Signoff {
 }
 
 fn strike(edit state: State, number: Int) {
-  state.add_strike(quote_key(number), "slipped decimal point", samples.receipt())
+  state.add_strike(noors_key(number), "slipped decimal point", samples.receipt())
 }
 
-fn quote_key(number: Int) -> QuoteKey { ("ask", "noor", "gold", start, number) }
+fn noors_key(number: Int) -> QuoteKey { ("ask", "noor", "gold", start, number) }
 
 // Lists a series that has no quotes yet. Its span then grows just as an older build's did.
 pub fn list_as_older(edit state: State, series: SeriesKey) {
@@ -74,8 +74,8 @@ test "a sign-off is never altered or removed" {
 test "a strike is never altered or removed" {
   role = access.supervisor_role
   reworded = Strike { number: 0, reason: "stale", receipt: samples.receipt() }
-  expect not is_allowed(role, state => state.strikes.remove(quote_key(1)))
-  expect not is_allowed(role, state => state.strikes.put(quote_key(1), reworded))
+  expect not is_allowed(role, state => state.strikes.remove(noors_key(1)))
+  expect not is_allowed(role, state => state.strikes.put(noors_key(1), reworded))
 }
 
 test "every series and currency is listed" {

@@ -6,9 +6,10 @@ import server/http { Created, Reply, Request, Response }
 import server/verbs { Verbs }
 import ./access { Supervisor }
 import ./dubai
+import ./keys { QuoteKey, quote_time, series_of, side_of }
 import ./lookup
 import ./market { Code, Reason, Receipt, Side }
-import ./state { QuoteKey, State, database, receipt }
+import ./state { State, database, receipt }
 import ./times { SentTime }
 import ./views { QuoteView }
 
@@ -28,7 +29,7 @@ pub fn StrikeView.of(state: State, key: QuoteKey) -> StrikeView {
   strike = state.strikes.get(key) else panic("the key is a strike's")
   row = state.quotes.get(key) else panic("a struck quote is stored")
   StrikeView {
-    side: key.0,
+    side: side_of(key),
     quote: QuoteView.of(row.quote(key)),
     reason: strike.reason,
     receipt: strike.receipt,
@@ -44,8 +45,9 @@ fn strike_quote(supervisor: Supervisor, request: Request, new: NewStrike) -> Res
 
 // The key is of the last to arrive of the quotes that match.
 spec fn NewStrike.means(self, state: State, key: QuoteKey) -> Bool {
-  (key.0, key.1, key.2, key.3) == (@side.name, @dealer, @product, @at.moment)
-    and state.is_last_quote(key, key.3)
+  series_of(key) == (@side.name, @dealer, @product)
+    and quote_time(key) == @at.moment
+    and state.is_last_quote(key, quote_time(key))
 }
 
 fn save_strike(edit state: State, new: NewStrike, received: Receipt) -> QuoteKey {
@@ -74,7 +76,7 @@ fn save_strike(edit state: State, new: NewStrike, received: Receipt) -> QuoteKey
 
   at = times.not_in_future("at", new.at, received.at)
   (key, _) = error.found(lookup.latest_quote(state, (new.side.name, new.dealer, new.product), at))
-  if key.3 != at { fail error.not_found() }
+  if quote_time(key) != at { fail error.not_found() }
   if state.strikes.has(key) {
     fail error.conflict("that quote is already struck", code: "already_struck")
   }
@@ -86,7 +88,8 @@ fn save_strike(edit state: State, new: NewStrike, received: Receipt) -> QuoteKey
 // The day's quotes that are struck, in the order that they were struck.
 pub fn of_day(state: State, date: Date) -> List<QuoteKey> {
   claim every key: QuoteKey {
-    result.has(key) == (state.is_struck(key) and dubai.start(date) <= key.3 < dubai.end(date))
+    result.has(key)
+      == (state.is_struck(key) and dubai.start(date) <= quote_time(key) < dubai.end(date))
   }
 
   claim every index in 1..result.size {

@@ -4,8 +4,9 @@
 // whether it `is_faithful`: the index has so far given each of the right rows once, in order. The
 // claims about a history have that as their condition, and walks.tests tests it.
 import server/store { ByIndex, Iter, OnDisk }
+import ./keys { QuoteKey, RateKey, quote_time, rate_time, side_of }
 import ./market { Side }
-import ./state { QuoteKey, QuoteRow, RateKey, RateRow, State }
+import ./state { QuoteRow, RateRow, State }
 
 pub type QuoteWalk {
   pub readonly side: Side,
@@ -14,30 +15,39 @@ pub type QuoteWalk {
   rest: Iter<QuoteKey, QuoteRow, OnDisk, ByIndex<(Text, Moment)>>,
 }
 
+// The order in which the index gives one side's quotes.
+spec fn quote_order(key: QuoteKey) -> (Moment, Text, Text, Int) {
+  (_, dealer, product, at, number) = key
+  (at, dealer, product, number)
+}
+
 // The key is of a stored quote on this side, which is `next` or comes after it in the index.
 pub spec fn QuoteWalk.has_left(self, state: State, key: QuoteKey) -> Bool {
   state.quotes.row(key) is not none
-    and key.0 == @side.name
+    and side_of(key) == @side.name
     and @next is some((first, _))
-    and (first.3, first.1, first.2, first.4) <= (key.3, key.1, key.2, key.4)
+    and quote_order(first) <= quote_order(key)
 }
 
 pub spec fn QuoteWalk.is_on_a_row(self, state: State) -> Bool {
-  if @next is some((key, row)) { key.0 == @side.name and state.quotes.row(key) == row }
+  if @next is some((key, row)) { side_of(key) == @side.name and state.quotes.row(key) == row }
 }
 
 // What's left is just the side's quotes from after `moment`.
 pub spec fn QuoteWalk.is_after(self, state: State, moment: Moment) -> Bool {
   @is_on_a_row(state) and every key: QuoteKey {
     @has_left(state, key)
-      == (state.quotes.row(key) is not none and key.0 == @side.name and key.3 > moment)
+      == (state.quotes.row(key) is not none
+        and side_of(key) == @side.name
+        and quote_time(key) > moment)
   }
 }
 
 // What's left is what `earlier` had left, less its next row.
 pub spec fn QuoteWalk.follows(self, earlier: QuoteWalk, state: State) -> Bool {
   @is_on_a_row(state) and every key: QuoteKey {
-    @has_left(state, key) == (earlier.has_left(state, key) and earlier.next?.0 != key)
+    @has_left(state, key)
+      == (earlier.has_left(state, key) and earlier.next is some((given, _)) and given != key)
   }
 }
 
@@ -65,10 +75,15 @@ pub type RateWalk {
   rest: Iter<RateKey, RateRow, OnDisk, ByIndex<Moment>>,
 }
 
+spec fn rate_order(key: RateKey) -> (Moment, Text, Int) {
+  (currency, at, number) = key
+  (at, currency, number)
+}
+
 pub spec fn RateWalk.has_left(self, state: State, key: RateKey) -> Bool {
   state.rates.row(key) is not none
     and @next is some((first, _))
-    and (first.1, first.0, first.2) <= (key.1, key.0, key.2)
+    and rate_order(first) <= rate_order(key)
 }
 
 pub spec fn RateWalk.is_on_a_row(self, state: State) -> Bool {
@@ -77,13 +92,14 @@ pub spec fn RateWalk.is_on_a_row(self, state: State) -> Bool {
 
 pub spec fn RateWalk.is_after(self, state: State, moment: Moment) -> Bool {
   @is_on_a_row(state) and every key: RateKey {
-    @has_left(state, key) == (state.rates.row(key) is not none and key.1 > moment)
+    @has_left(state, key) == (state.rates.row(key) is not none and rate_time(key) > moment)
   }
 }
 
 pub spec fn RateWalk.follows(self, earlier: RateWalk, state: State) -> Bool {
   @is_on_a_row(state) and every key: RateKey {
-    @has_left(state, key) == (earlier.has_left(state, key) and earlier.next?.0 != key)
+    @has_left(state, key)
+      == (earlier.has_left(state, key) and earlier.next is some((given, _)) and given != key)
   }
 }
 

@@ -7,8 +7,12 @@ test "a walk gives each of its side's later quotes once, in order" (
 ) {
   (state, moment) = (world.saved(), world.pace.moment(tick))
   var walk = QuoteWalk.after(state, side, moment)
-  later = state.quotes.all().to_list().filter(((key, _)) => key.0 == side.name and key.3 > moment)
-  for row in later.sorted_by(((key, _)) => (key.3, key.1[..], key.2[..], key.4)) {
+  later = state.quotes.all()
+    .to_list()
+    .filter(((key, _)) => side_of(key) == side.name and quote_time(key) > moment)
+  for row in later.sorted_by(
+    (((_, dealer, product, at, number), _)) => (at, dealer[..], product[..], number)
+  ) {
     expect walk.next == row
     walk.step(state)
   }
@@ -19,8 +23,8 @@ test "a walk gives each of its side's later quotes once, in order" (
 test "a walk gives each later rate once, in order" (world: World, tick: Tick) {
   (state, moment) = (world.saved(), world.pace.moment(tick))
   var walk = RateWalk.after(state, moment)
-  later = state.rates.all().to_list().filter(((key, _)) => key.1 > moment)
-  for row in later.sorted_by(((key, _)) => (key.1, key.0[..], key.2)) {
+  later = state.rates.all().to_list().filter(((key, _)) => rate_time(key) > moment)
+  for row in later.sorted_by((((currency, at, number), _)) => (at, currency[..], number)) {
     expect walk.next == row
     walk.step(state)
   }

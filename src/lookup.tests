@@ -47,14 +47,14 @@ test "a bar that was withdrawn isn't read, though it hasn't expired" with scenar
 test "no lookup reads a series that hadn't begun, or that had no quote left to stand" (
   first: QuotePost,
   others: List<QuotePost>,
-  is_older: Bool,
+  is_loose: Bool,
 ) with scenarios {
   set_time_limit(120s)
   (pace, side) = (model.Pace.microseconds, first.side)
   posts = ([first] + others).map(post => QuotePost { ..post, side, dealer: :a, is_bar: true })
   world = World { pace, quotes: posts, rates: [] }
   scenes.with_rigged_store(() => {
-    start(if is_older { ["WITHOUT_LAST=idle"] } else { [] })
+    start(if is_loose { ["LOOSE=idle"] } else { [] })
     for post in posts {
       quote = Quote { ..post.quote(pace), dealer: "idle" }
       client.send([(side, quote)], [])
@@ -64,7 +64,7 @@ test "no lookup reads a series that hadn't begun, or that had no quote left to s
     }
 
     kill()
-    start(["WITHOUT_LAST="])
+    start(["LOOSE="])
     for tick in 0..=2 * model.last_tick {
       best = clerk().get("/best?at={pace.moment(tick)}")
       is_empty = best.json_at(side.name) == `{"best":null,"missing_rates":[]}`

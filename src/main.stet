@@ -16,7 +16,6 @@ import ./prices
 import ./state { State, database }
 import ./strikes
 import ./trades
-import ./upgrade
 
 fn add_routes(edit router: http.Router<Text>) {
   feeds.add_routes(edit router)
@@ -59,7 +58,7 @@ pub fn open_store() -> saved_state_disk.OpenStore<State> {
 }
 
 pub fn serve(setup: Setup) {
-  upgrade.end_older_spans()
+  state.tighten_loose_spans()
   cores.each(config.core_count(setup.port), _ => {
     http.serve(
       setup.host,

@@ -30,13 +30,13 @@ pub fn restart(how: Restart) {
 // The scene has to start the server itself, and can give it two more settings. Each lasts until a
 // later start empties it.
 // - UNREADABLE=name makes every read from the disk fail for that dealer or currency.
-// - WITHOUT_LAST=dealer saves that dealer's bars as builds did before a span knew its last quote.
+// - LOOSE=dealer gives that dealer's bars a loose span, as an earlier build would have.
 pub fn with_rigged_store(scene: fn()) {
   scenarios.run(rigged_main, autostart: false, settings: token_settings, scene)
 }
 
 fn rigged_main() -> u8 {
-  if not settings.has("UNREADABLE") and not settings.has("WITHOUT_LAST") { return main.main() }
+  if not settings.has("UNREADABLE") and not settings.has("LOOSE") { return main.main() }
   serve_rigged_store() catch _ { return 1 }
   0
 }
@@ -45,10 +45,10 @@ fn serve_rigged_store() {
   var opened = main.open_store()
   if settings.text("UNREADABLE") is some(name) { opened.fail_reads(name) }
   with saved_state.Store = edit opened {
-    if settings.text("WITHOUT_LAST") is some(dealer) {
+    if settings.text("LOOSE") is some(dealer) {
       database.change(rules.no_caller(), (saved, _) => {
         for side in Side.all {
-          state.list_as_older(edit saved, (side.name, copy Str(dealer), "bar"))
+          state.list_loosely(edit saved, (side.name, copy Str(dealer), "bar"))
         }
       })
     }

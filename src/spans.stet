@@ -8,13 +8,17 @@ const all_time = (1 << 60) * 1us
 // From the timestamp of a series' first quote, until just before its last quote ends. That has
 // replaced all of the others, however long they were to last.
 //
-// Older data has these defaults, which cover all time. A span that doesn't know its last quote
-// can only widen.
+// A span is exact if it knows its `last` quote, as every new one does. Earlier builds saved two
+// kinds that don't. Those are loose, and can only widen until state_upgrade.stet makes them exact:
+// - The first builds saved no times at all, so their spans have these defaults, and cover all time.
+// - The next saved `from` and `until`, but `until` was the latest expiry of any of the quotes.
 pub data Span {
   from: Moment = Moment.epoch() - all_time,
   until: Moment = Moment.epoch() + all_time,
   last: Place? = none,
 } where if last is some((at, _)) { at <= until } else { true }
+
+pub fn Span.is_exact(self) -> Bool { @last is not none }
 
 pub fn Span.has(self, moment: Moment) -> Bool { @from <= moment < @until }
 

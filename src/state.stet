@@ -1,5 +1,6 @@
 // The stored tables, and how a quote, a rate or a strike is added to them. Those, and trades, voids
 // and sign-offs, are only ever added.
+import server/rules
 import server/saved_state { Tx }
 import server/store { InMemory, OnDisk, Table }
 import ./access
@@ -13,7 +14,7 @@ import ./money { ExchangeRate }
 import ./signoffs { Signoff, SignoffKey }
 import ./spans { Span }
 
-part state_meaning, state_rules, state_spans
+part state_meaning, state_rules, state_spans, state_upgrade
 
 // A side's name, and the length and the end of a series' span.
 pub type EndKey = (Text, Text, Moment)
@@ -143,14 +144,4 @@ pub fn State.add_rate(edit self, rate: Rate) {
 pub fn State.add_strike(edit self, key: QuoteKey, reason: Str, receipt: Receipt) {
   @strikes.insert(key, Strike { number: @strikes.size(), reason, receipt })
   @end_span_if_last(key)
-}
-
-// Tells the series' span which of its quotes is the last.
-pub fn State.find_last_quote(edit self, series: SeriesKey) {
-  claim @extends(old self) and if (old self).is_valid() { @is_valid() }
-
-  span = @series.get(series) else return
-  if span.last is not none { return }
-  (key, row) = @quotes.all().under(series).reversed().limit(1).to_list().first() else return
-  @series.put(series, Span { ..span, until: @end_of(key, row), last: place_of(key) })
 }

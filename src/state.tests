@@ -22,8 +22,8 @@ fn strike(edit state: State, number: Int) {
 
 fn noors_key(number: Int) -> QuoteKey { ("ask", "noor", "gold", start, number) }
 
-// Lists a series that has no quotes yet. Its span then grows just as an older build's did.
-pub fn list_as_older(edit state: State, series: SeriesKey) {
+// Lists a series that has no quotes yet. Its span then only widens, just as an earlier build's did.
+pub fn list_loosely(edit state: State, series: SeriesKey) {
   state.series.insert(series, Span { from: Span {}.until, until: Span {}.from })
 }
 

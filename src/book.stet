@@ -155,7 +155,11 @@ pub fn Book.add_quote(edit self, quote: Quote) {
   @next_expiry = min(@next_expiry else quote.expires, quote.expires)
   prove every currency, leader in @leaders.known { leader.is_among(@quotes, currency) }
   @leaders.add(@side, quote)
-  if not consider(edit @best, @side, quote, @rates) { _ = @unpriced.add(quote.terms.currency) }
+  if can_convert(quote.terms.currency, @rates) {
+    consider(edit @best, @side, quote, @rates)
+  } else {
+    _ = @unpriced.add(quote.terms.currency)
+  }
 }
 
 pub fn Book.add_rate(edit self, rate: Rate) {
@@ -207,6 +211,10 @@ pub fn Book.missing_rates(self) -> List<Text> {
   @unpriced.keys().sorted()
 }
 
+fn can_convert(currency: Str, rates: Map<Text, Rate>) -> Bool {
+  currency == dirham or rates.has(currency)
+}
+
 fn has_currency(quotes: Map<Slot, Quote>, currency: Str) -> Bool {
   quotes.any((_, quote) => quote.terms.currency == currency)
 }
@@ -250,10 +258,10 @@ fn consider_currency(
     }
   }
 
-  if currency != dirham and not rates.has(currency) { return }
+  if not can_convert(currency, rates) { return }
   leaders.find(side, quotes, currency)
   leader = leaders.known.get(currency) else return
-  _ = consider(edit best, side, leader.quote, rates)
+  consider(edit best, side, leader.quote, rates)
   prove every _, quote in quotes {
     if quote.terms.currency == currency { holds_off(best, side, quote, rates) }
   } by {
@@ -277,9 +285,8 @@ proof fn holds_off_follower(
   leads_at_any_rate(side, leader, quote, rate)
 }
 
-// Makes the quote the best offer if it beats the one so far. Returns false if it has no rate.
-fn consider(edit best: Offer?, side: Side, quote: Quote, rates: Map<Text, Rate>) -> Bool {
-  claim result == (missing_rate(quote, rates) is none)
+// Makes the quote the best offer, if it has a price and that beats the best so far.
+fn consider(edit best: Offer?, side: Side, quote: Quote, rates: Map<Text, Rate>) {
   claim best == old best
     or (best is some(offer) and offer.quote == quote and offer.is_priced_by(rates))
   claim holds_off(best, side, quote, rates)
@@ -288,12 +295,10 @@ fn consider(edit best: Offer?, side: Side, quote: Quote, rates: Map<Text, Rate>)
   }
 
   rate = rates.get(quote.terms.currency)
-  per_gram = market.convert(quote.terms, rate) else return false
-  if best is some(leader) {
-    order = side.compare(per_gram, leader.per_gram)
-    if order < 0 or (order == 0 and not quote.comes_before(leader.quote)) { return true }
+  per_gram = market.convert(quote.terms, rate) else return
+  if best is some(so_far) and not side.ranks_first(quote, per_gram, so_far.quote, so_far.per_gram) {
+    return
   }
 
   best = Offer { quote, rate, per_gram }
-  true
 }

@@ -1,5 +1,5 @@
-// The best quote in each currency. A currency's quotes rank the same at any rate, so no other quote
-// can be the best of a book, however the rates move.
+// A leader is the best quote in one currency. A currency's quotes rank the same at any rate, so a
+// book's best offer is always one of its leaders, however the rates move.
 import ./fraction { Fraction, Ratio }
 import ./gold { Terms }
 import ./market { Quote, Slot, Side }
@@ -158,7 +158,6 @@ fn successor(side: Side, leader: Leader, quote: Quote) -> Leader? {
   claim (result else leader).takes_in(side, leader, quote)
 
   per_gram = quote.terms.per_gram(1)
-  order = side.compare(per_gram, leader.per_gram)
-  if order < 0 or (order == 0 and not quote.comes_before(leader.quote)) { return none }
+  if not side.ranks_first(quote, per_gram, leader.quote, leader.per_gram) { return none }
   Leader { quote, per_gram }
 }

@@ -46,13 +46,13 @@ fn expect_shown(reply: Reply, field: Str, price: model.Ratio?, places: Int = 4) 
 fn expect_best(world: World, at: Int) {
   reply = clerk().get("/best?at={world.pace.moment(at)}")
   for side in Side.all {
-    leader = world.leader(side, at) else {
+    best = world.best_quote(side, at) else {
       expect reply.json_at("{side.name}.best") == "null"
       continue
     }
 
     expect_shown(reply, "{side.name}.best.aed_per_gram", world.best(side, at))
-    sent = leader.quote(world.pace)
+    sent = best.quote(world.pace)
     shown = ["dealer", "product", "at", "expires"].map(
       name => reply.text_at("{side.name}.best.quote.{name}")
     )

@@ -57,10 +57,26 @@ pub spec fn Quote.wins_tie(self, other: Quote) -> Bool {
   if @dealer != other.dealer { @dealer < other.dealer } else { @product < other.product }
 }
 
-pub fn Quote.comes_before(self, other: Quote) -> Bool {
+fn Quote.comes_before(self, other: Quote) -> Bool {
   claim result == @wins_tie(other)
 
   (@at, @dealer[..], @product[..]) < (other.at, other.dealer[..], other.product[..])
+}
+
+// The better price wins, and then the earlier quote. Both prices have to be in the same currency.
+pub fn Side.ranks_first(
+  self,
+  quote: Quote,
+  price: Fraction,
+  other: Quote,
+  other_price: Fraction,
+) -> Bool {
+  claim result
+    == (@prefers(price.exact(), other_price.exact())
+      or (not @prefers(other_price.exact(), price.exact()) and quote.wins_tie(other)))
+
+  order = @compare(price, other_price)
+  order > 0 or (order == 0 and quote.comes_before(other))
 }
 
 pub data Rate { currency: Text, aed_per_unit: ExchangeRate, at: Moment, receipt: Receipt }

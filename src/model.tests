@@ -108,7 +108,7 @@ pub fn World.best(self, side: Side, at: Int) -> Ratio? {
 }
 
 // The quote that sets the best price.
-pub fn World.leader(self, side: Side, at: Int) -> QuotePost? {
+pub fn World.best_quote(self, side: Side, at: Int) -> QuotePost? {
   best = @best(side, at)
   tied = @standing(side, at).filter(quote => is_equal(@per_gram(quote.deal, at), best))
   tied.min_by(quote => (quote.at, Int(quote.dealer), not quote.is_bar))

@@ -9,11 +9,11 @@ import ./exceptions { Concern, Tolerance }
 import ./judging { Verdict }
 import ./market { Receipt }
 import ./queries
+import ./refusals
 import ./results { Outcome, Results, Totals }
 import ./signoffs { Change, Draft, Signoff, Status }
 import ./state { State, database, receipt }
 import ./strikes { StrikeView }
-import ./times
 import ./trades { Report }
 import ./views
 
@@ -33,7 +33,7 @@ pub fn add_routes(edit router: http.Router<Text>) {
 
 // A handler that took a Date from its path would answer a bad one with 404.
 fn read_date(text: Str) -> Date {
-  Date.parse(text) else fail times.invalid("date", "must be a date like 2027-01-05")
+  Date.parse(text) else fail refusals.bad_field("date", "must be a date like 2027-01-05")
 }
 
 data SignoffView { receipt: Receipt, note: Text?, totals: Flat<Totals> }
@@ -103,12 +103,12 @@ fn Check.of(state: State, date: Date, tolerance: Tolerance) -> Check {
   }
 }
 
-data Wanted is http.Query { tolerance: Tolerance = 10 }
+data CheckQuery is http.Query { tolerance: Tolerance = 10 }
 
-fn show(_: Supervisor, request: Request, date: Str, query: Later<Wanted>) -> Check {
-  wanted = queries.read(request, query)
+fn show(_: Supervisor, request: Request, date: Str, query: Later<CheckQuery>) -> Check {
+  tolerance = queries.read(request, query).tolerance
   day = read_date(date)
-  database.read(request, state => Check.of(state, day, wanted.tolerance))
+  database.read(request, state => Check.of(state, day, tolerance))
 }
 
 type Note = Text where it.char_count() <= 500, "can't be over 500 characters"
@@ -127,7 +127,7 @@ fn sign_off(supervisor: Supervisor, request: Request, date: Str, new: NewSignoff
 
 const max_days = 92
 
-data Period is http.Query { from: Date, to: Date }
+data DaysQuery is http.Query { from: Date, to: Date }
 data Summary { date: Date, status: Status, totals: Flat<Totals> }
 data Summaries is Json { days: List<Summary> }
 
@@ -137,10 +137,12 @@ fn Summary.of(state: State, date: Date) -> Summary {
   Summary { date, status, totals: Flat(results.totals()) }
 }
 
-fn list(_: Supervisor, request: Request, query: Later<Period>) -> Summaries {
+fn list(_: Supervisor, request: Request, query: Later<DaysQuery>) -> Summaries {
   period = queries.read(request, query)
   count = time.days_between(period.from, period.to)
-  if not 1 <= count <= max_days { fail times.invalid("to", "must be 1 to 92 days after from") }
+  if not 1 <= count <= max_days {
+    fail refusals.bad_field("to", "must be 1 to 92 days after from")
+  }
 
   // Each day has its own read, since the store may cut a long one short to compact its files.
   dates = period.from.through(period.to)

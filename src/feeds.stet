@@ -8,6 +8,7 @@ import ./gold { Terms }
 import ./keys { QuoteKey, RateKey }
 import ./market { Code, Quote, Rate, Receipt, Side }
 import ./money { Currency, ExchangeRate }
+import ./refusals
 import ./state { QuoteRow, RateRow, State, database, receipt }
 import ./times { SentTime }
 
@@ -70,7 +71,7 @@ fn save_quotes(edit state: State, quotes: [NewQuote], received: Receipt) {
     // One that expires at once is allowed, since that's how a dealer withdraws its last.
     expires = sent.expires.moment
     if expires < at {
-      fail times.invalid("quotes[{index}].expires", "can't be before at")
+      fail refusals.bad_field("quotes[{index}].expires", "can't be before at")
     }
 
     quote = Quote {

@@ -1,5 +1,6 @@
-// Finds what stood at a moment. Nothing that's worked out is stored, so a quote or a rate that
-// arrives late takes its place in the history by its timestamp.
+// Finds what stood at a moment. A best price is worked out afresh each time, so a quote or a rate
+// that arrives late takes its place in the history by its timestamp. The stored spans only say
+// which series are worth reading.
 import server/store { Prefix, SavedKey }
 import ./book { Book }
 import ./keys {

@@ -3,7 +3,7 @@
 import format
 import url
 import server/http { Later, Request }
-import ./times
+import ./refusals
 
 const names<T: http.Query>: List<Text> = format.names_of<T, http.InQuery>().map(name => copy name)
 
@@ -11,7 +11,7 @@ const names<T: http.Query>: List<Text> = format.names_of<T, http.InQuery>().map(
 pub fn read<T: http.Query + http.Input + Owned>(request: Request, query: Later<T>) -> T {
   for param in url.parse_query(request.target().cut('?').1 else "") {
     if not names<T>.has(param.name) {
-      fail times.invalid(param.name, "isn't a name that this route takes")
+      fail refusals.bad_field(param.name, "isn't a name that this route takes")
     }
   }
 

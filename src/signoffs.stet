@@ -30,6 +30,10 @@ pub fn Draft.of(state: State, date: Date) -> Draft {
 
 // Counts every row that could bear on the day's results, without reading them. Rows are only ever
 // added, so the results stay the same for as long as this does.
+//
+// It counts the voids of every day. They're stored by reference, with no index by their trades'
+// times, so the day's own can't be counted without reading them. The cost is that another day's
+// void makes `sign` judge this one again, while the feeds wait.
 fn rows_that_matter(state: State, date: Date) -> Int {
   end = dubai.end(date)
   trades = state.trades.all_by(it => it.time).from(dubai.start(date)).before(end).count()

@@ -1,6 +1,6 @@
 // The times that callers send.
-import error
 import time
+import ./refusals
 
 // An RFC 3339 time that's exactly a Moment. One that would have to be moved is refused, or a quote
 // from just after a trade could seem to be from the same instant, or from before it.
@@ -35,16 +35,15 @@ const clock_tolerance = 5m
 
 // Refuses a time in the future, which is usually Dubai time that was marked as UTC.
 pub fn not_in_future(field: Str, sent: SentTime, now: Moment) -> Moment {
-  if sent.moment > now + clock_tolerance { fail invalid(field, "can't be in the future") }
+  if sent.moment > now + clock_tolerance {
+    fail refusals.bad_field(field, "can't be in the future")
+  }
+
   sent.moment
 }
 
 // A query's period, which runs until just before `to`.
 pub fn period(from: SentTime, to: SentTime) -> (Moment, Moment) {
-  if to.moment <= from.moment { fail invalid("to", "must be after from") }
+  if to.moment <= from.moment { fail refusals.bad_field("to", "must be after from") }
   (from.moment, to.moment)
-}
-
-pub fn invalid(field: Str, reason: error.Sentence) -> error.Error {
-  error.with_field(error.bad_request(reason), field)
 }

@@ -9,6 +9,7 @@ import ./gold { Terms }
 import ./judging { Judgment, Verdict }
 import ./market { Direction, Rate, Reason, Receipt, Trade, Void }
 import ./queries
+import ./refusals
 import ./state { State, database, receipt }
 import ./times { SentTime }
 import ./views { BookView }
@@ -143,7 +144,7 @@ fn show(_: Supervisor, request: Request, reference: Reference) -> Report {
 
 type PageSize = Int where 1 <= it <= 1000
 
-data Wanted is http.Query {
+data TradesQuery is http.Query {
   from: SentTime,
   to: SentTime,
   verdict: Verdict? = none,
@@ -164,11 +165,14 @@ fn first_after(state: State, cursor: Str) -> List<Text> {
   state.trades.all_by(it => it.time).page<Text>(cursor, 1, (reference, _) => reference).items
 }
 
-fn list(_: Supervisor, request: Request, query: Later<Wanted>) -> Reports {
+fn list(_: Supervisor, request: Request, query: Later<TradesQuery>) -> Reports {
   wanted = queries.read(request, query)
   (from, to) = times.period(wanted.from, wanted.to)
   database.read(request, state => {
-    if not is_cursor(state, wanted.cursor) { fail times.invalid("cursor", "isn't a page's next") }
+    if not is_cursor(state, wanted.cursor) {
+      fail refusals.bad_field("cursor", "isn't a page's next")
+    }
+
     rows = state.trades.all_by(it => it.time).from(from).before(to)
     page = rows.page(wanted.cursor, wanted.limit, (reference, trade) => {
       judgment = judging.judge(state, trade)

@@ -103,7 +103,7 @@ Checked on every call:
 
 Only tested:
 - The time indexes and the code that reads them, since the prover can't see into an index on disk. Their rows are compared with a sorted list.
-- Reading requests and putting replies together, including which value goes in which field, a rounded number's digits, and which trades are on a page. The whole server is compared with a slow model, at whole seconds and a microsecond on either side, and test/run.py checks the built server against Python's fractions.
+- Reading requests and putting replies together, including which value goes in which field, a rounded number's digits, and which trades are on a page. The whole server is compared with a slow model, at whole seconds and a microsecond on either side, and test/history_and_trades.py checks the built server against Python's fractions.
 - A day's results: which trades it has, which of them are void, and that each is given its own verdict and gain. Also which count a trade goes in, which gains are added, which trades `exceptions` and `voided` list, the order of those and of `changes`, and the totals that a sign-off keeps. Checks are compared with a slow model through posts, voids, strikes, sign-offs and restarts, and test/days.py checks a busy day against Python's fractions.
 - That two versions are the same just when their dates and results are. A version is a SHA-256 hash, and relies on equal gains having the same lowest terms, as `status` and `changes` do.
 - That a sign-off is accepted with the day's present version and refused with any other, even if a post or a strike changes the day just before it's saved.

@@ -4,51 +4,20 @@
 Every quote has its own odd weight, so the gains have few factors in common. Pass a number of trades
 to time a larger day.
 """
-import http.client
-import json
-import os
 import random
-import subprocess
 import sys
 import time
 from concurrent.futures import ThreadPoolExecutor
-from datetime import datetime, timedelta, timezone
+from datetime import datetime
 from fractions import Fraction
+
+from harness import DUBAI, Server, Timeline, gram_at, shown
 
 TRADES = int(sys.argv[1]) if len(sys.argv) > 1 else 5_000
 DEALERS = 20
 DAY = "/days/2024-01-05"
-START = datetime(2024, 1, 5, tzinfo=timezone(timedelta(hours=4)))
-TOKENS = {role: f"token-of-the-{role}-for-tests" for role in ("feed", "clerk", "supervisor")}
+stamp = Timeline("2024-01-05", DUBAI).stamp
 rng = random.Random(1)
-
-
-def stamp(second):
-    return (START + timedelta(seconds=second)).isoformat()
-
-
-def start_server():
-    settings = {f"{role.upper()}_TOKENS": f"{role}:{token}" for role, token in TOKENS.items()}
-    with open("server.log", "a") as log:
-        server = subprocess.Popen(
-            [os.environ["PROGRAM"]], env=os.environ | settings, stdout=subprocess.PIPE, stderr=log
-        )
-    assert server.stdout.readline().startswith(b"ready"), "the server didn't start"
-    return server
-
-
-def call(role, path, body=None, or_status=None):
-    connection = http.client.HTTPConnection("127.0.0.1", int(os.environ["PORT"]), timeout=600)
-    headers = {"authorization": f"Bearer {TOKENS[role]}", "content-type": "application/json"}
-    began = time.monotonic()
-    connection.request("POST" if body else "GET", path, body and json.dumps(body), headers)
-    reply = connection.getresponse()
-    text = reply.read()
-    connection.close()
-    assert reply.status in (201 if body else 200, or_status), (path, reply.status, text[:500])
-    if path.startswith("/days"):
-        print(f"{time.monotonic() - began:.2f} s  {path}")
-    return json.loads(text)
 
 
 def draw_terms():
@@ -61,16 +30,11 @@ def draw_terms():
     return terms, Fraction(price), grams
 
 
-def shown(amount):
-    cents = (abs(amount) * 200 + 1) // 2
-    return f"{'-' if amount < 0 and cents else ''}{cents // 100}.{cents % 100:02}"
-
-
 def post_asks(asks):
-    call("feed", "/quotes", {"quotes": [
+    server.post("quotes", [
         dict(terms, dealer=dealer, side="ask", at=stamp(at), expires=stamp(at + 60))
         for dealer, at, terms in asks
-    ]})
+    ])
 
 
 # Each dealer quotes once a minute, except in the day's first. A hundredth of the trades are void.
@@ -83,13 +47,12 @@ voided = [reference for _, reference, *_ in trades[::100]]
 def load():
     for minute, quoted in asks.items():
         post_asks((f"dealer-{n}", minute * 60, terms) for n, (terms, _, _) in enumerate(quoted))
-    with ThreadPoolExecutor(16) as pool:
-        list(pool.map(lambda body: call("clerk", "/trades", body), [
-            dict(terms, reference=reference, direction="buy", at=stamp(at))
-            for at, reference, terms, _, _ in trades
-        ]))
+    server.record([
+        dict(terms, reference=reference, direction="buy", at=stamp(at))
+        for at, reference, terms, _, _ in trades
+    ])
     for reference in voided:
-        call("clerk", f"/trades/{reference}/void", {"reason": "mistyped"})
+        server.call("clerk", f"/trades/{reference}/void", {"reason": "mistyped"})
 
 
 def total(gains):
@@ -113,23 +76,19 @@ def check(status, tolerance):
         if abs(worth - paid) * 10_000 > worth * tolerance:
             out.append((-abs(worth - paid), at, reference))
 
-    day = call("supervisor", f"{DAY}?tolerance={tolerance}")
-    assert (day["status"], day["counts"], day["gain"]) == (status, counts, shown(total(gains)))
+    day = server.timed_call("supervisor", f"{DAY}?tolerance={tolerance}")
+    assert (day["status"], day["counts"], day["gain"]) == (status, counts, shown(total(gains), 2))
     exceptions = not_compared + [reference for _, _, reference in sorted(out)]
     assert [report["trade"]["reference"] for report in day["exceptions"]] == exceptions
     assert [report["trade"]["reference"] for report in day["voided"]] == voided
     return day
 
 
-def gram_at(price):
-    return dict(price=price, currency="AED", weight=1, unit="gram", purity={"karat": 24})
-
-
 def sign(version, ask):
     """Signs while a feed keeps posting the ask."""
     with ThreadPoolExecutor(1) as pool:
         body = {"version": version, "note": "\N{COIN}" * 500}
-        signing = pool.submit(call, "supervisor", f"{DAY}/signoffs", body)
+        signing = pool.submit(server.timed_call, "supervisor", f"{DAY}/signoffs", body)
         waits = []
         while not waits or not signing.done():
             time.sleep(0.1)
@@ -143,12 +102,14 @@ def sign(version, ask):
 def race(version, ask):
     """The sign-off is refused, unless it was saved before the ask was."""
     with ThreadPoolExecutor(1) as pool:
-        signing = pool.submit(call, "supervisor", f"{DAY}/signoffs", {"version": version}, 409)
+        path, body = f"{DAY}/signoffs", {"version": version}
+        signing = pool.submit(server.timed_call, "supervisor", path, body, or_status=409)
         time.sleep(0.1)
         post_asks([ask])
         reply = signing.result()
     if reply.get("error") != "stale_version":
-        market = call("clerk", f"/best?at={stamp(ask[1]).replace('+', '%2B')}")["ask"]["best"]
+        at = stamp(ask[1]).replace("+", "%2B")
+        market = server.call("clerk", f"/best?at={at}")["ask"]["best"]
         times = [datetime.fromisoformat(row["receipt"]["at"]) for row in (reply, market["quote"])]
         assert times == sorted(times), times
 
@@ -159,27 +120,21 @@ def strike_the_best():
     for minute in rng.sample(list(asks), len(asks)):
         prices = sorted((price / grams, n) for n, (_, price, grams) in enumerate(asks[minute]))
         quote = dict(dealer=f"dealer-{prices[0][1]}", side="ask", at=stamp(minute * 60))
-        strikes.append(call("supervisor", "/strikes", dict(quote, reason="\N{COIN}" * 500)))
+        strike = dict(quote, reason="\N{COIN}" * 500)
+        strikes.append(server.call("supervisor", "/strikes", strike))
         if best[minute] == prices[0][0]:
             best[minute] = prices[1][0]
     return strikes
 
 
-def restart(server):
-    server.kill()
-    server.wait()
-    return start_server()
-
-
-server = start_server()
-try:
+with Server() as server:
     load()
-    server = restart(server)
+    server.restart()
     version = check("open", 0)["version"]
 
     # Neither ask changes the results. The second is late, so the write has to find that out.
     signoffs = [sign(version, ("dear", at, gram_at(900))) for at in (86_400, 3600)]
-    server = restart(server)
+    server.restart()
     day = check("signed", 10)
     assert (day["version"], day["signoffs"], day["changes"]) == (version, signoffs, [])
 
@@ -192,12 +147,10 @@ try:
     assert [change["reference"] for change in day["changes"]] == changed
 
     strikes = strike_the_best()
-    server = restart(server)
+    server.restart()
     day = check("changed", 10)
     assert day["strikes"] == strikes
 
-    days = call("supervisor", "/days?from=2024-01-01&to=2024-04-02")["days"]
+    days = server.timed_call("supervisor", "/days?from=2024-01-01&to=2024-04-02")["days"]
     assert len(days) == 92
     assert days[4] == {name: day[name] for name in ("date", "status", "counts", "gain")}
-finally:
-    server.kill()

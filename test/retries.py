@@ -2,24 +2,23 @@
 """Runs the built server on a day of two quotes a second, each posted alone with its own key."""
 import asyncio
 import json
-import os
-import subprocess
+
+from harness import TOKENS, Server, gram_at
 
 POSTS = 2 * 86_400
 CONNECTIONS = 200
-TOKENS = {role: f"token-of-the-{role}-for-tests" for role in ("feed", "clerk", "supervisor")}
-QUOTE = dict(
-    dealer="noor", side="ask", currency="AED", weight=1, unit="gram", purity={"karat": 24},
-    at="2024-01-01T08:00:00Z", expires="2024-01-01T09:00:00Z",
-)
+QUOTE = dict(dealer="noor", side="ask", at="2024-01-01T08:00:00Z", expires="2024-01-01T09:00:00Z")
 
 
 async def post_all(posts):
-    """Posts a quote for each key and price, over one connection. Returns the statuses."""
-    reader, writer = await asyncio.open_connection("127.0.0.1", int(os.environ["PORT"]))
+    """Posts a quote for each key and price, over one connection. Returns the statuses.
+
+    `Server.call` opens a connection for each request, which is too slow for this many.
+    """
+    reader, writer = await asyncio.open_connection("127.0.0.1", server.port)
     statuses = set()
     for key, price in posts:
-        body = json.dumps({"quotes": [dict(QUOTE, price=price)]})
+        body = json.dumps({"quotes": [QUOTE | gram_at(price)]})
         writer.write(
             f"POST /quotes HTTP/1.1\r\nhost: 127.0.0.1\r\nidempotency-key: post-{key}\r\n"
             f"authorization: Bearer {TOKENS['feed']}\r\ncontent-type: application/json\r\n"
@@ -42,13 +41,5 @@ async def check():
     assert await post_all([(0, 301), (POSTS - 1, 301)]) == {409}
 
 
-settings = {f"{role.upper()}_TOKENS": f"{role}:{token}" for role, token in TOKENS.items()}
-with open("server.log", "a") as log:
-    server = subprocess.Popen(
-        [os.environ["PROGRAM"]], env=os.environ | settings, stdout=subprocess.PIPE, stderr=log
-    )
-try:
-    assert server.stdout.readline().startswith(b"ready"), "the server didn't start"
+with Server() as server:
     asyncio.run(check())
-finally:
-    server.kill()

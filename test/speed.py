@@ -4,66 +4,18 @@
 Each case loads a plain input into one server and a harder one into another. The harder may take
 twice as long. Pass `full` for the sizes that users reported, and then the names of any cases.
 """
-import http.client
-import json
-import os
 import random
-import subprocess
 import sys
 import time
-from concurrent.futures import ThreadPoolExecutor
-from datetime import datetime, timedelta, timezone
 from fractions import Fraction
+
+from harness import DUBAI, Server, Timeline, gram_at, shown
 
 IS_FULL = sys.argv[1:2] == ["full"]
 HOUR, DAY = 3600, 86_400
-START = datetime(2024, 1, 1, tzinfo=timezone(timedelta(hours=4)))
-TOKENS = {role: f"token-of-the-{role}-for-tests" for role in ("feed", "clerk", "supervisor")}
+TIMELINE = Timeline("2024-01-01", DUBAI)
+stamp, date = TIMELINE.utc_stamp, TIMELINE.date
 rng = random.Random(1)
-
-
-def stamp(second):
-    return (START + timedelta(seconds=second)).astimezone(timezone.utc).strftime("%FT%TZ")
-
-
-def date(day):
-    return (START + timedelta(days=day)).strftime("%F")
-
-
-class Server:
-    def __init__(self, data, offset):
-        self.port = int(os.environ["PORT"]) + offset
-        settings = {f"{role.upper()}_TOKENS": f"{role}:{token}" for role, token in TOKENS.items()}
-        settings |= {"DATA": data, "PORT": str(self.port)}
-        command, env = [os.environ["PROGRAM"]], os.environ | settings
-        with open(f"{data}.log", "a") as log:
-            self.process = subprocess.Popen(command, env=env, stdout=subprocess.PIPE, stderr=log)
-        assert self.process.stdout.readline().startswith(b"ready"), "the server didn't start"
-
-    def __enter__(self):
-        return self
-
-    def __exit__(self, *_):
-        self.process.kill()
-        self.process.wait()
-
-    def call(self, role, path, body=None):
-        connection = http.client.HTTPConnection("127.0.0.1", self.port, timeout=600)
-        headers = {"authorization": f"Bearer {TOKENS[role]}", "content-type": "application/json"}
-        connection.request("POST" if body else "GET", path, body and json.dumps(body), headers)
-        reply = connection.getresponse()
-        text = reply.read()
-        connection.close()
-        assert reply.status == (201 if body else 200), (path, reply.status, text[:500])
-        return json.loads(text)
-
-    def post(self, name, rows):
-        for first in range(0, len(rows), 1000):
-            self.call("feed", f"/{name}", {name: rows[first : first + 1000]})
-
-    def record(self, trades):
-        with ThreadPoolExecutor(16) as pool:
-            list(pool.map(lambda trade: self.call("clerk", "/trades", trade), trades))
 
 
 def compare(plain, harder, path, body=None):
@@ -90,8 +42,8 @@ def compare_days(plain, harder, days):
     compare(plain, harder, f"{last}/signoffs", {"version": checks[0]["version"]})
 
 
-def gram_at(price):
-    return dict(price=f"{price:.2f}", currency="AED", weight=1, unit="gram", purity={"karat": 24})
+def draw_gram():
+    return gram_at(f"{rng.uniform(310, 315):.2f}")
 
 
 def quote(terms, dealer, product, side, at, lasts):
@@ -101,7 +53,7 @@ def quote(terms, dealer, product, side, at, lasts):
 
 def buys(days):
     return [
-        dict(gram_at(rng.uniform(310, 315)), reference=f"T-{day}-{number}", direction="buy")
+        dict(draw_gram(), reference=f"T-{day}-{number}", direction="buy")
         | dict(at=stamp(day * DAY + rng.randrange(DAY)))
         for day in days
         for number in range(500)
@@ -111,7 +63,7 @@ def buys(days):
 def withdrawn_bars(plain, harder):
     """200 bars a day are each withdrawn after an hour. They'd expire in two hours, or in a year."""
     days = range(83, 90) if IS_FULL else range(8, 10)
-    bars = [(at, gram_at(rng.uniform(310, 315))) for at in range(0, days.stop * DAY, 432)]
+    bars = [(at, draw_gram()) for at in range(0, days.stop * DAY, 432)]
     trades = buys(days)
     for server, lasts in [(plain, 2 * HOUR), (harder, 365 * DAY)]:
         server.post("quotes", [
@@ -232,8 +184,8 @@ def check_history(history, books, euro_rates):
         deciding = dict(open=rates[0], high=max(rates), low=min(rates), close=rates[-1])
         for name, at_rate in deciding.items():
             millionths = best(dollars + [price * at_rate for price in euros])
-            units = (millionths / (Fraction("31.1034768") * Fraction("0.9999")) + 50) // 100
-            expected[name] = f"{units // 10_000}.{units % 10_000:04}"
+            grams = Fraction("31.1034768") * Fraction("0.9999")
+            expected[name] = shown(millionths / grams / 1_000_000, 4)
         found = history["intervals"][hour][side]["prices"]
         assert {name: found[name] for name in expected} == expected, (side, hour, found)
 

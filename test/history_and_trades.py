@@ -4,19 +4,15 @@
 It strikes some, kills the server, and then checks the largest history and page of trades against
 Python's own fractions. Pass a number of days to time a longer history.
 """
-import http.client
-import json
-import os
 import random
-import subprocess
 import sys
 import time
-from datetime import datetime, timedelta, timezone
 from fractions import Fraction
 
+from harness import Server, Timeline, batches, shown
+
 SECONDS = 86_400 * (int(sys.argv[1]) if len(sys.argv) > 1 else 1)
-START = datetime(2024, 1, 1, tzinfo=timezone.utc)
-TOKENS = {role: f"token-of-the-{role}-for-tests" for role in ("feed", "clerk", "supervisor")}
+stamp = Timeline("2024-01-01").stamp
 
 # A unit, the weight, the purity, and the grams of pure gold in that.
 LOTS = [
@@ -29,34 +25,6 @@ USUAL_RATES = {"AED": 1, "USD": 3.6725, "EUR": 4.02, "INR": 0.0442}
 rng = random.Random(1)
 
 
-def stamp(second):
-    return (START + timedelta(seconds=second)).strftime("%Y-%m-%dT%H:%M:%SZ")
-
-
-def start_server():
-    settings = {f"{role.upper()}_TOKENS": f"{role}:{token}" for role, token in TOKENS.items()}
-    with open("server.log", "a") as log:
-        server = subprocess.Popen(
-            [os.environ["PROGRAM"]], env=os.environ | settings, stdout=subprocess.PIPE, stderr=log
-        )
-    assert server.stdout.readline().startswith(b"ready"), "the server didn't start"
-    return server
-
-
-def call(role, path, body=None, timeout=600):
-    connection = http.client.HTTPConnection("127.0.0.1", int(os.environ["PORT"]), timeout=timeout)
-    headers = {"authorization": f"Bearer {TOKENS[role]}", "content-type": "application/json"}
-    began = time.monotonic()
-    connection.request("POST" if body else "GET", path, body and json.dumps(body), headers)
-    reply = connection.getresponse()
-    text = reply.read()
-    connection.close()
-    assert reply.status == (201 if body else 200), (path, reply.status, text)
-    if not body:
-        print(f"{time.monotonic() - began:.2f} s  {path}")
-    return json.loads(text)
-
-
 def draw_terms():
     """Returns terms near 300 AED a gram, and their price per pure gram in their own currency."""
     unit, weight, purity, grams = rng.choice(LOTS)
@@ -64,12 +32,6 @@ def draw_terms():
     price = f"{rng.uniform(295, 305) * float(grams) / USUAL_RATES[currency]:.6f}"
     terms = dict(price=price, currency=currency, weight=weight, unit=unit, purity=purity)
     return terms, Fraction(price) / grams
-
-
-def shown(amount, places=4):
-    scale = 10**places
-    units = (abs(amount) * 2 * scale + 1) // 2
-    return f"{'-' if amount < 0 and units else ''}{units // scale}.{units % scale:0{places}}"
 
 
 # Each side has a quote a second, from one of 20 dealers. Rates change each minute.
@@ -100,11 +62,11 @@ def best(side, second):
 
 
 def post_all(name, rows):
-    batches = [rows[at : at + 1000] for at in range(0, len(rows), 1000)]
-    rng.shuffle(batches)
+    shuffled = batches(rows)
+    rng.shuffle(shuffled)
     began = time.monotonic()
-    for batch in batches:
-        assert call("feed", f"/{name}", {name: batch}) == {"saved": len(batch)}
+    for batch in shuffled:
+        server.post(name, batch)
     print(f"{time.monotonic() - began:.2f} s  posting {len(rows)} {name}")
 
 
@@ -127,49 +89,46 @@ def load():
     ])
     for second, direction, terms, _ in trades:
         trade = dict(terms, reference=f"T-{second}", direction=direction, at=stamp(second))
-        call("clerk", "/trades", trade)
+        server.call("clerk", "/trades", trade)
     for side in struck:
         for at in struck[side]:
             quote = dict(dealer=f"dealer-{quotes[side][at][0]}", side=side, at=stamp(at))
-            call("supervisor", "/strikes", dict(quote, reason="mistyped"))
+            server.call("supervisor", "/strikes", dict(quote, reason="mistyped"))
 
 
 def check_history():
-    intervals = call("clerk", f"/history?from={stamp(0)}&to={stamp(80_000)}&step=8")["intervals"]
+    path = f"/history?from={stamp(0)}&to={stamp(80_000)}&step=8"
+    intervals = server.timed_call("clerk", path)["intervals"]
     assert len(intervals) == 10_000
-    whole = call("clerk", f"/history?from={stamp(0)}&to={stamp(SECONDS)}")["intervals"][0]
+    path = f"/history?from={stamp(0)}&to={stamp(SECONDS)}"
+    whole = server.timed_call("clerk", path)["intervals"][0]
     for side in quotes:
         for index in rng.sample(range(10_000), 200):
             prices = [p for at in range(index * 8, index * 8 + 8) if (p := best(side, at))]
-            expected = [shown(p) for p in (prices[0], max(prices), min(prices), prices[-1])]
+            expected = [shown(p, 4) for p in (prices[0], max(prices), min(prices), prices[-1])]
             found = intervals[index][side]["prices"]
             assert [found[name] for name in ("open", "high", "low", "close")] == expected, found
-        assert whole[side]["prices"]["close"] == shown(best(side, SECONDS - 1))
+        assert whole[side]["prices"]["close"] == shown(best(side, SECONDS - 1), 4)
 
 
 def check_trades():
     path = f"/trades?from={stamp(0)}&to={stamp(SECONDS)}&limit=1000"
-    page = call("supervisor", path, timeout=30)  # It should take about a second.
+    page = server.timed_call("supervisor", path, timeout=30)  # It should take about a second.
     for report, (second, direction, terms, price) in zip(page["trades"], trades, strict=True):
         market = best("ask" if direction == "buy" else "bid", second)
         gain = (market - in_dirhams(terms, price, second)) * (1 if direction == "buy" else -1)
-        assert report["market"]["best"]["aed_per_gram"] == shown(market), report
+        assert report["market"]["best"]["aed_per_gram"] == shown(market, 4), report
         assert report["verdict"] == ("better" if gain > 0 else "worse" if gain else "equal"), report
-        assert report["aed_per_gram"] == shown(in_dirhams(terms, price, second)), report
-        assert report["gain_per_gram"] == shown(gain), report
+        assert report["aed_per_gram"] == shown(in_dirhams(terms, price, second), 4), report
+        assert report["gain_per_gram"] == shown(gain, 4), report
         grams = next(grams for unit, _, _, grams in LOTS if unit == terms["unit"])
         assert report["gain"] == shown(gain * grams, 2), report
 
 
-server = start_server()
-try:
+with Server() as server:
     load()
-    server.kill()
-    server.wait()
-    server = start_server()
+    server.restart()
     check_history()
     check_trades()
-    server.terminate()
-    assert server.wait(30) == 0, "the server didn't stop cleanly"
-finally:
-    server.kill()
+    server.process.terminate()
+    assert server.process.wait(30) == 0, "the server didn't stop cleanly"

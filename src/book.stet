@@ -212,6 +212,10 @@ pub fn Book.missing_rates(self) -> List<Text> {
 }
 
 fn can_convert(currency: Str, rates: Map<Text, Rate>) -> Bool {
+  claim every quote: Quote {
+    if quote.terms.currency == currency { result == (missing_rate(quote, rates) is none) }
+  }
+
   currency == dirham or rates.has(currency)
 }
 
